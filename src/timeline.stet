@@ -1,0 +1,44 @@
+// The history of something that holds its value until it next changes, such as a valve or a flow.
+
+pub data Change<T> { at: Moment, value: T }
+
+pub type Timeline<T> { pub readonly changes: List<Change<T>> = [] }
+  claim every later in 0..@changes.size {
+    every earlier in 0..later { @changes[earlier].at <= @changes[later].at }
+  }
+
+pub fn Timeline.new<T>() -> Timeline<T> { Timeline {} }
+
+// Returns how many changes had happened by this moment, including any at the moment itself.
+pub fn Timeline.count_by(self, moment: Moment) -> Size {
+  claim result <= @changes.size
+  claim every i in 0..@changes.size { (i < result) == (@changes[i].at <= moment) }
+
+  @changes.partition_point(change => change.at <= moment)
+}
+
+// Changes may be reported in any order. Of two at the same moment, the one added later wins.
+pub fn Timeline.add<T: Plain>(edit self, at: Moment, value: T) {
+  spec place = (old self).count_by(at)
+  claim @changes == (old @changes)[..place] + [Change { at, value }] + (old @changes)[place..]
+
+  @changes.insert(@count_by(at), Change { at, value })
+}
+
+// Returns none before the first change.
+pub fn Timeline.value_at<T: Plain>(self, moment: Moment) -> T? {
+  count = @count_by(moment)
+  if count == 0 { none } else { @changes[count - 1].value }
+}
+
+test "a value holds until the next change, whatever order they're reported in" {
+  var valve = Timeline.new<Int>()
+  for (second, value) in [(20, 2), (10, 1), (20, 3)] {
+    valve.add(Moment.from_seconds(second), value)
+  }
+
+  expect valve.value_at(Moment.from_seconds(9)) is none
+  expect valve.value_at(Moment.from_seconds(10)) == 1
+  expect valve.value_at(Moment.from_seconds(19)) == 1
+  expect valve.value_at(Moment.from_seconds(20)) == 3
+}
