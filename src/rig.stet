@@ -31,6 +31,50 @@ pub data Rig {
 // Volumes are counted exactly, as a Flow's units times microseconds.
 const micros_per_minute = 60_000_000
 
+// The volume that left a reactor between two times in microseconds. Each reading holds until the
+// next one, and only a known, forward flow counts.
+spec fn volume_between(readings: [Change<Flows?>], from: Int, to: Int) -> Int {
+  claim result >= 0
+  claim if to <= from { result == 0 }
+
+  last = readings.last() else return 0
+  start = min(max(last.at.micros(), from), to)
+  rate = if last.value is some(flows) { max(flows.flow_out.units, 0) } else { 0 }
+  volume_between(readings[..readings.size - 1], from, start) + rate * (to - start)
+}
+
+// The valve's change number `first` connected this reactor, and none up to `moment` moved it away.
+spec fn stayed_on(turns: [Change<Position>], first: Int, reactor: Int, moment: Moment) -> Bool {
+  0 <= first < turns.size and turns[first].at <= moment and every i in first..turns.size {
+    turns[i].at > moment or turns[i].value is :connected(other) and other == reactor
+  }
+}
+
+// The valve had been on this reactor, without a break, for long enough to pass `flush` of its gas.
+pub spec fn is_flushed_by(rig: Rig, reactor: Reactor, moment: Moment, flush: Milliliters) -> Bool {
+  turns = rig.valve.changes
+  any first in 0..turns.size {
+    stayed_on(turns, first, reactor, moment)
+      and volume_between(rig.meters[reactor - 1].changes, turns[first].at.micros(), moment.micros())
+        >= flush.units * micros_per_minute
+  }
+}
+
+proof fn earlier_start_passes_more(readings: [Change<Flows?>], early: Int, late: Int, to: Int) {
+  require early <= late
+  claim volume_between(readings, early, to) >= volume_between(readings, late, to)
+}
+
+proof fn later_readings_are_ignored(readings: [Change<Flows?>], count: Int, from: Int, to: Int) {
+  require 0 <= count <= readings.size
+  require every i in count..readings.size { readings[i].at.micros() > to }
+  claim volume_between(readings, from, to) == volume_between(readings[..count], from, to)
+
+  if count < readings.size {
+    later_readings_are_ignored(readings[..readings.size - 1], count, from, to)
+  }
+}
+
 pub fn Rig.flows_at(self, reactor: Reactor, moment: Moment) -> Flows? {
   try @meters[reactor - 1].value_at(moment)
 }
@@ -38,6 +82,16 @@ pub fn Rig.flows_at(self, reactor: Reactor, moment: Moment) -> Flows? {
 // Says whose gas was at the analyzer's end of the pipe. A reactor's gas is pure once `flush` of it
 // has gone through since the valve turned to it.
 pub fn Rig.gas_at(self, moment: Moment, flush: Milliliters) -> Gas {
+  claim every reactor: Reactor {
+    (result == :pure(reactor)) == is_flushed_by(self, reactor, moment, flush)
+  }
+
+  // Nobody is credited with another reactor's gas, or with what was there as the valve turned.
+  claim if result is :pure(reactor) {
+    @valve.value_at(moment) == :connected(reactor)
+      and @valve.value_at(moment - 1us) == :connected(reactor)
+  }
+
   count = @valve.count_by(moment)
   if count == 0 { return :valve_unknown }
 
@@ -48,6 +102,16 @@ pub fn Rig.gas_at(self, moment: Moment, flush: Milliliters) -> Gas {
       since = @valve.changes[visit_start(@valve.changes, count - 1)].at
       needed = i128(flush.units) * micros_per_minute
       passed = volume_up_to(needed, @meters[reactor - 1], since, moment)
+      spec readings = @meters[reactor - 1].changes
+      prove every turn in @valve.changes {
+        if since <= turn.at {
+          volume_between(readings, turn.at.micros(), moment.micros())
+            <= volume_between(readings, since.micros(), moment.micros())
+        }
+      } by {
+        earlier_start_passes_more(readings, since.micros(), turn.at.micros(), moment.micros())
+      }
+
       if passed == needed { :pure(reactor) } else { :mixed(reactor, Int(passed * 100 / needed)) }
     }
   }
@@ -57,6 +121,9 @@ pub fn Rig.gas_at(self, moment: Moment, flush: Milliliters) -> Gas {
 // that it's already in doesn't start the flush again.
 fn visit_start(changes: [Change<Position>], latest: Size) -> Size {
   require latest < changes.size
+  claim result <= latest
+    and every i in result..=latest { changes[i].value == changes[latest].value }
+  claim result == 0 or changes[result - 1].value != changes[latest].value
 
   var first = latest
   while first > 0 and changes[first - 1].value == changes[latest].value { first -= 1 }
@@ -71,8 +138,17 @@ fn flushing_rate(flows: Flows?) -> Int {
 // Returns the volume that left a reactor between two moments, or `limit` if that's less. Stopping
 // at the limit keeps this quick when the valve stays on one reactor for days.
 fn volume_up_to(limit: i128, meter: Timeline<Flows?>, from: Moment, to: Moment) -> i128 {
+  require from <= to
+  claim result == min(volume_between(meter.changes, from.micros(), to.micros()), limit)
+
   var volume: i128 = 0, end = to, count = meter.count_by(to)
+  proof later_readings_are_ignored(meter.changes, count, from.micros(), to.micros())
   while count > 0 and from < end and volume < limit {
+    invariant from <= end and count <= meter.changes.size
+    invariant count == 0 or meter.changes[count - 1].at <= end
+    invariant volume_between(meter.changes, from.micros(), to.micros())
+      == volume + volume_between(meter.changes[..count], from.micros(), end.micros())
+
     reading = meter.changes[count - 1]
     start = max(reading.at, from)
     volume += i128(flushing_rate(reading.value)) * (end.micros() - start.micros())
