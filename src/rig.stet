@@ -6,9 +6,12 @@ pub const reactor_count = 8
 // Reactors are numbered as on the bench.
 pub type Reactor = Int where 1 <= it <= reactor_count
 
+pub fn parse_reactor(word: Str) -> Reactor? { Reactor.of(try word.to_int()) }
+
 // In mL/min. A meter that's at rest can read a little below zero.
 pub type Flow = Decimal(3)
-pub type Milliliters = Decimal(3) where it > 0
+pub type Milliliters = Decimal(3)
+pub type FlushVolume = Milliliters where it > 0
 
 // What's fed to a reactor, and what leaves it for the valve.
 pub data Flows { flow_in: Flow, flow_out: Flow }
@@ -51,7 +54,7 @@ spec fn stayed_on(turns: [Change<Position>], first: Int, reactor: Int, moment: M
 }
 
 // The valve had been on this reactor, without a break, for long enough to pass `flush` of its gas.
-pub spec fn is_flushed_by(rig: Rig, reactor: Reactor, moment: Moment, flush: Milliliters) -> Bool {
+pub spec fn is_flushed_by(rig: Rig, reactor: Reactor, moment: Moment, flush: FlushVolume) -> Bool {
   turns = rig.valve.changes
   any first in 0..turns.size {
     stayed_on(turns, first, reactor, moment)
@@ -81,7 +84,7 @@ pub fn Rig.flows_at(self, reactor: Reactor, moment: Moment) -> Flows? {
 
 // Says whose gas was at the analyzer's end of the pipe. A reactor's gas is pure once `flush` of it
 // has gone through since the valve turned to it.
-pub fn Rig.gas_at(self, moment: Moment, flush: Milliliters) -> Gas {
+pub fn Rig.gas_at(self, moment: Moment, flush: FlushVolume) -> Gas {
   claim every reactor: Reactor {
     (result == :pure(reactor)) == is_flushed_by(self, reactor, moment, flush)
   }

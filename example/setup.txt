@@ -1,0 +1,26 @@
+# Making methane from CO2. The feed is 16% CO2 in hydrogen and argon.
+
+reactor 1: Ni/Al2O3
+reactor 2: Ni/CeO2
+reactor 3: Ni/SiO2
+reactor 4: Ni-Fe/MgO
+reactor 5: Ru/TiO2
+reactor 6: Ru/Al2O3
+reactor 7: Co/ZrO2
+reactor 8: Rh/CeO2
+
+# How many mL of a reactor's gas have to go through the shared pipe to flush it.
+flush volume: 90
+
+# How far the carbon that comes out may be from what went in, in percent.
+carbon tolerance: 3
+
+# What the analyzer reports. Here, each is a percentage of the gas.
+readings: CO2 CH4 CO
+
+# A formula can use the readings, flow_in, flow_out and any formula above it.
+# These four are required, and you can add others. Conversion and yield are in percent.
+carbon_in = flow_in * 0.16
+carbon_out = flow_out * (CO2 + CH4 + CO) / 100
+conversion = 100 - flow_out * CO2 / carbon_in
+yield = flow_out * CH4 / carbon_in
