@@ -1,0 +1,53 @@
+const noon = "1970-01-01T12:00:00Z"
+const everyone: List<Reactor> = [1, 2, 3, 4, 5, 6, 7, 8]
+
+fn event(rest: Str) -> Event { parse("{noon} {rest}").event }
+
+test "each kind of line is read" {
+  expect event("valve 8") == :valve(:connected(8))
+  expect event("valve off") == :valve(:closed)
+  expect event("flow 2\tin=5e1  out=-0.0236\r") == :flow(2, Flows { flow_in: 50, flow_out: -0.024 })
+  expect event("sample GC-17") == :sample("GC-17")
+  expect event("result 17 A=1.5 B=0")
+    == :result("17", [Reading { name: "A", value: 1.5 }, Reading { name: "B", value: 0.0 }])
+}
+
+test "a time's offset is honored, and required" {
+  expect parse("1970-01-01T13:00:00+01:00 valve 1").stamp.moment == Moment.epoch() + 12h
+  expect parse("1970-01-01T13:00:00 valve 1") fails :bad_time
+}
+
+test "a line that's nearly right is refused" {
+  expect event(each("valve", "valve 0", "valve 9", "valve 1 2")) fails :bad_valve
+  expect event(
+    each("flow 1 in=5", "flow 1 out=5 in=5", "flow 1 in=nan out=5", "flow 1 in=5 out=1e99")
+  ) fails :bad_flow
+  expect event("sample") fails :bad_sample
+  expect event(each("result A=1", "result 1 A", "result 1 A=inf")) fails :bad_result
+  expect event("result 1 A=1 A=2") fails :repeated_reading
+  expect event("vlave 1") fails :bad_kind
+  expect parse([0xff]) fails :bad_text
+}
+
+fn hidden(rest: Str) -> (Bool, List<Reactor>) {
+  found = damage("{noon} {rest}")
+  (found.hides_valve, found.hidden_flows)
+}
+
+test "an unreadable line puts in doubt only what it may have reported" {
+  expect hidden("result 1 A=n.d.") == (false, [])
+  expect hidden("valve 9") == (true, [])
+  expect hidden("flow 3 in=?") == (false, [3])
+  expect hidden("flow ? in=1 out=1") == (false, everyone)
+  expect hidden("vlave 1") == (true, everyone)
+}
+
+test "a line that has run into the next puts both in doubt" {
+  expect hidden("result 1 A=1{noon} valve 2") == (true, [])
+  expect hidden("flow 3 in=1{noon} flow 4 in=1 out=1") == (false, everyone)
+}
+
+test "any bytes are read or refused, without a panic" (line: List<u8>) {
+  _ = damage(line)
+  _ = parse(line) catch _ { return }
+}
