@@ -1,4 +1,5 @@
 // What the tests of several modules share.
+import ./log { Log }
 import ./setup { Setup }
 
 // A feed of pure A turns into B. With equal flows, the yield is B, and the carbon balance is A + B.
@@ -16,4 +17,26 @@ pub const setup_text = """
 
 pub fn simple_setup() -> Setup {
   setup.parse(setup_text) catch e { panic("{e.reason}") }
+}
+
+pub fn minute(n: Int) -> Moment { Moment.epoch() + 1m * n }
+
+// Turns lines such as "5 valve 1", which begin with a count of minutes, into a log's text.
+pub fn log_text(lines: [Str]) -> Text {
+  var text = ""
+  for line in lines {
+    if line.cut(' ') is (first, some(rest)) and first.to_int() is some(minutes) {
+      text.add("{minute(minutes)} {rest}\n")
+    } else {
+      text.add("{line}\n")
+    }
+  }
+
+  text
+}
+
+pub fn log_of(lines: [Str]) -> Log {
+  var read = Log.new()
+  read.add_lines(log_text(lines))
+  read
 }
