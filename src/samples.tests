@@ -1,0 +1,83 @@
+import random
+import ./fixtures { log_of, simple_setup }
+
+// The pipe takes a minute to flush. The valve is on reactor 1 from minute 0, and on 2 from 10.
+const bench: [Str] = ["0 flow 1 in=60 out=60", "0 flow 2 in=60 out=60", "0 valve 1", "10 valve 2"]
+
+fn assessed(lines: [Str]) -> List<Sample> { assess_all(log_of(lines), simple_setup(), Set()) }
+
+fn only_sample(lines: [Str]) -> Sample {
+  [sample] = assessed(bench + lines) else panic("expected one sample")
+  sample
+}
+
+test "a late result belongs to the reactor that its sample was drawn from" {
+  sample = only_sample(["9 sample a", "15 result a A=60 B=40"])
+  expect sample.owner() == 1
+  expect sample.outcome == :balanced(Figures { conversion: 40, yield: 40, carbon: 100 })
+}
+
+test "it's calculated with that reactor's flows at the draw" {
+  sample = only_sample([
+    "8 flow 1 in=60 out=30",
+    "9 sample a",
+    "10 flow 1 in=60 out=1",
+    "15 result a A=120 B=80",
+  ])
+  expect sample.outcome == :balanced(Figures { conversion: 40, yield: 40, carbon: 100 })
+}
+
+test "results that overtake each other keep their reactors" {
+  all = assessed(
+    bench + ["12 sample b", "9 sample a", "13 result b A=9 B=91", "30 result a A=60 B=40"]
+  )
+  expect all.map(sample => (sample.id, sample.owner(), sample.figures()?.yield))
+    == [("a", 1, 40), ("b", 2, 91)]
+}
+
+test "a sample from an unflushed pipe counts for nobody" {
+  sample = only_sample(["10 sample a", "15 result a A=60 B=40"])
+  expect sample.origin == :drawn_from(:mixed(2, 0)) and sample.outcome == :nobodys
+}
+
+test "a valve change that's logged late moves the samples after it" {
+  expect only_sample(["9 sample a", "5 valve 2"]).owner() == 2
+}
+
+test "an unreadable valve change doesn't credit the reactor before it" {
+  expect only_sample(["20 valve 1O", "25 sample a"]).origin == :drawn_from(:valve_unknown)
+}
+
+test "a result that can't be tied to one draw counts for nobody" {
+  expect only_sample(["5 result a A=60 B=40"]).origin == :never_drawn
+  expect only_sample(["5 result a A=60 B=40", "6 sample a"]).origin == :analyzed_before_drawn
+  expect only_sample(["5 sample a", "15 sample a", "20 result a A=60 B=40"]).origin == :contradicted
+}
+
+test "a sample that isn't usable keeps its reactor and its figures" {
+  expect only_sample(["5 sample a"]).outcome == :waiting
+  expect only_sample(["5 sample a", "6 result a A=1"]).outcome
+    == :incalculable("there's no value for B")
+
+  leaky = only_sample(["5 sample a", "6 result a A=40 B=40"])
+  expect leaky.owner() == 1
+  expect leaky.outcome == :unbalanced(Figures { conversion: 50, yield: 40, carbon: 80 })
+}
+
+test "the order of the log's lines makes no difference" (seed: u64) {
+  lines = bench + [
+    "5 sample a",
+    "10 sample b",
+    "11 sample c",
+    "12 flow 2 in=60 out=30",
+    "13 sample d",
+    "14 result a A=60 B=40",
+    "15 result b A=1 B=99",
+    "16 result d A=60 B=40",
+    "17 result e A=1",
+  ]
+
+  var shuffled = copy lines, rng = random.new(seed)
+  rng.shuffle(edit shuffled)
+  expect assessed(shuffled) == assessed(lines)
+}
