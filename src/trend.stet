@@ -1,0 +1,65 @@
+// Which samples shape a catalyst's trend, and the straight line through them.
+import ./figures { Figures, Percent }
+import ./rig { Reactor }
+import ./samples { Sample }
+
+pub type Measure = conversion | yield
+
+pub fn Measure.of_figures(self, figures: Figures) -> Percent {
+  match self {
+    :conversion => figures.conversion
+    :yield => figures.yield
+  }
+}
+
+pub data Point { drawn: Moment, figures: Figures }
+
+pub fn points(samples: [Sample], reactor: Reactor) -> List<Point> {
+  samples.filter_map(sample => point_for(sample, reactor))
+}
+
+fn point_for(sample: Sample, reactor: Reactor) -> Point? {
+  if sample.owner() != reactor or sample.is_rejected { return none }
+  :balanced(figures) = sample.outcome else return none
+  Point { drawn: (try sample.record.drawn).moment, figures }
+}
+
+pub data Line {
+  start: Moment,
+  // In percent, at `start`.
+  level: F64,
+  // In percentage points. It's negative for a catalyst that's losing its effect.
+  per_hour: F64,
+  // The standard error of `per_hour`, which takes at least three points.
+  error: F64?,
+}
+
+pub fn hours_between(start: Moment, end: Moment) -> F64 { (end - start).float_seconds() / 3600.0 }
+
+pub fn Line.value_at(self, moment: Moment) -> F64 {
+  @level + @per_hour * hours_between(@start, moment)
+}
+
+// Fits by least squares. Returns none unless the points were drawn at two or more moments.
+pub fn fit(points: [Point], measure: Measure) -> Line? {
+  start = (try points.first()).drawn
+  if points.all(point => point.drawn == start) { return none }
+
+  pairs =
+    points.map(point => (hours_between(start, point.drawn), F64(measure.of_figures(point.figures))))
+  count = F64(pairs.size)
+  mean_x = total(pairs, (x, _) => x) / count
+  mean_y = total(pairs, (_, y) => y) / count
+  spread = total(pairs, (x, _) => (x - mean_x).powi(2))
+  per_hour = total(pairs, (x, y) => (x - mean_x) * (y - mean_y)) / spread
+  level = mean_y - per_hour * mean_x
+  scatter = total(pairs, (x, y) => (y - level - per_hour * x).powi(2))
+  error: F64? = if pairs.size > 2 { (scatter / (count - 2.0) / spread).sqrt() } else { none }
+  Line { start, level, per_hour, error }
+}
+
+fn total(pairs: [(F64, F64)], term: fn(F64, F64) -> F64) -> F64 {
+  var sum = 0.0
+  for (x, y) in pairs { sum += term(x, y) }
+  sum
+}
