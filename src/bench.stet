@@ -1,0 +1,31 @@
+// Everything that's known about a run. The samples are assessed again after every change.
+import ./log { Log }
+import ./rig { Reactor }
+import ./samples { Sample, assess_all }
+import ./setup { Setup }
+import ./trend { Point }
+
+pub type Bench {
+  pub readonly setup: Setup,
+  pub readonly log: Log = Log.new(),
+  pub readonly rejected: Set<Text> = Set(),
+  pub readonly samples: List<Sample> = [],
+}
+
+pub fn Bench.new(take setup: Setup) -> Bench { Bench { setup } }
+
+pub fn Bench.add_lines(edit self, lines: [u8]) {
+  @log.add_lines(lines)
+  @samples = assess_all(@log, @setup, @rejected)
+}
+
+// Forgets the log, so that it can be read again from the start.
+pub fn Bench.clear_log(edit self) { (@log, @samples) = (Log.new(), []) }
+
+pub fn Bench.set_rejected(edit self, take ids: Set<Text>) {
+  @rejected = ids
+  @samples = assess_all(@log, @setup, @rejected)
+}
+
+// Returns what this reactor's trends are fitted to, in the order of drawing.
+pub fn Bench.points(self, reactor: Reactor) -> List<Point> { trend.points(@samples, reactor) }
