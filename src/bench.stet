@@ -1,7 +1,7 @@
 // Everything that's known about a run. The samples are assessed again after every change.
 import ./log { Log }
 import ./rig { Reactor }
-import ./samples { Sample, assess_all }
+import ./samples { Sample, assess_all, belongs_to, carbon_adds_up, is_assessment }
 import ./setup { Setup }
 import ./trend { Point }
 
@@ -11,6 +11,7 @@ pub type Bench {
   pub readonly rejected: Set<Text> = Set(),
   pub readonly samples: List<Sample> = [],
 }
+  claim is_assessment(@samples, @log, @setup, @rejected)
 
 pub fn Bench.new(take setup: Setup) -> Bench { Bench { setup } }
 
@@ -28,4 +29,16 @@ pub fn Bench.set_rejected(edit self, take ids: Set<Text>) {
 }
 
 // Returns what this reactor's trends are fitted to, in the order of drawing.
-pub fn Bench.points(self, reactor: Reactor) -> List<Point> { trend.points(@samples, reactor) }
+pub fn Bench.points(self, reactor: Reactor) -> List<Point> {
+  // No trend is shaped by another reactor's gas, an unflushed pipe, a carbon miss or a rejected
+  // sample.
+  claim every point in result {
+    carbon_adds_up(point.figures, @setup.tolerance) and any id, record in @log.records {
+      record.drawn?.moment == point.drawn
+        and belongs_to(record, reactor, @log.rig, @setup.flush)
+        and not @rejected.has(id)
+    }
+  }
+
+  trend.points(@samples, reactor)
+}

@@ -2,8 +2,8 @@
 import ./figures { Figures, calculate }
 import ./log { Log, Record }
 import ./log_line { Stamp }
-import ./rig { Flows, FlushVolume, Gas, Reactor, Rig }
-import ./setup { Setup }
+import ./rig { Flows, FlushVolume, Gas, Reactor, Rig, is_flushed_by }
+import ./setup { Setup, Tolerance }
 
 pub type Origin =
   | drawn_from(Gas)
@@ -44,14 +44,57 @@ pub fn Sample.stamp(self) -> read Stamp {
   panic("a record begins with a draw or a result")
 }
 
+// The sample's one draw came no later than its result, from a pipe flushed with this reactor's gas.
+pub spec fn belongs_to(record: Record, reactor: Reactor, rig: Rig, flush: FlushVolume) -> Bool {
+  drawn = record.drawn else return false
+  not record.is_contradicted
+    and (record.analysis is not some(analysis) or drawn.moment <= analysis.reported.moment)
+    and is_flushed_by(rig, reactor, drawn.moment, flush)
+}
+
+pub spec fn carbon_adds_up(found: Figures, tolerance: Tolerance) -> Bool {
+  10_000 - tolerance.units <= found.carbon.units <= 10_000 + tolerance.units
+}
+
+spec fn follows_rules(sample: Sample, rig: Rig, setup: Setup) -> Bool {
+  has_right_owner = every reactor: Reactor {
+    (sample.origin == :drawn_from(:pure(reactor)))
+      == belongs_to(sample.record, reactor, rig, setup.flush)
+  }
+
+  has_right_owner and match sample.outcome {
+    :nobodys => sample.origin is not :drawn_from(:pure(_))
+    :waiting => sample.record.analysis is none
+    :incalculable(_) => true
+    :unbalanced(found) => not carbon_adds_up(found, setup.tolerance)
+    :balanced(found) => carbon_adds_up(found, setup.tolerance)
+  }
+}
+
+// Each sample in the log is listed just once, with the right owner, verdict and rejection.
+pub spec fn is_assessment(all: [Sample], log: Log, setup: Setup, rejected: Set<Text>) -> Bool {
+  lists_each_once = every id, _ in log.records { all.count(sample => sample.id == id) == 1 }
+  lists_each_once and every sample in all {
+    log.records.get(sample.id) is some(record)
+      and identical(sample.record, record)
+      and sample.is_rejected == rejected.has(sample.id)
+      and follows_rules(sample, log.rig, setup)
+  }
+}
+
 // Returns every sample in the log, in the order they were drawn.
 pub fn assess_all(log: Log, setup: Setup, rejected: Set<Text>) -> List<Sample> {
+  claim is_assessment(result, log, setup, rejected)
+
   var all = log.records.map((id, record) => assess(id, record, log.rig, setup, rejected.has(id)))
   all.sort_by(sample => sample.stamp().moment)
   all
 }
 
 fn assess(id: Str, record: Record, rig: Rig, setup: Setup, is_rejected: Bool) -> Sample {
+  claim result.id == id and identical(result.record, record) and result.is_rejected == is_rejected
+  claim follows_rules(result, rig, setup)
+
   origin = trace_origin(record, rig, setup.flush)
   if origin is :drawn_from(:pure(reactor)) and record.drawn is some(drawn) {
     flows = rig.flows_at(reactor, drawn.moment)

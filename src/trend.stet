@@ -14,7 +14,24 @@ pub fn Measure.of_figures(self, figures: Figures) -> Percent {
 
 pub data Point { drawn: Moment, figures: Figures }
 
+spec fn is_good_for(sample: Sample, reactor: Reactor) -> Bool {
+  sample.origin == :drawn_from(:pure(reactor))
+    and sample.record.drawn is not none
+    and sample.outcome is :balanced(_)
+    and not sample.is_rejected
+}
+
+spec fn is_point_of(point: Point, sample: Sample) -> Bool {
+  sample.record.drawn is some(drawn)
+    and point.drawn == drawn.moment
+    and sample.outcome == :balanced(point.figures)
+}
+
 pub fn points(samples: [Sample], reactor: Reactor) -> List<Point> {
+  // There's one point for each good sample, and no other.
+  spec good = samples.filter(sample => is_good_for(sample, reactor))
+  claim result.size == good.size and every i in 0..good.size { is_point_of(result[i], good[i]) }
+
   samples.filter_map(sample => point_for(sample, reactor))
 }
 
