@@ -1,0 +1,68 @@
+// The files of one run: the lab's setup, the log that the rig appends to, and the rejections.
+import io
+import ./bench { Bench }
+import ./setup { Setup }
+
+pub type RunFolder {
+  path: Path,
+  // The whole lines that the bench has been given, and the state of the file that they came from.
+  followed: List<u8> = [],
+  log_stat: io.Stat? = none,
+  // The rig may still be writing the last line, so it isn't used until its newline comes.
+  pub readonly has_unfinished_line: Bool = false,
+}
+
+pub type Decision = reject | restore
+
+// How long to wait for another monitor that's saving a rejection.
+const turn_wait = 2s
+
+pub fn RunFolder.new(path: Path) -> RunFolder { RunFolder { path } }
+
+pub fn RunFolder.read_setup(self) -> Setup { setup.parse(io.read_text("{@path}/setup.txt")) }
+
+// Gives the bench whatever the rig has added. If earlier lines have changed, as when someone
+// corrects one, the bench is given the whole log afresh.
+pub fn RunFolder.follow_log(edit self, edit bench: Bench) {
+  file = io.open("{@path}/rig.log")
+  stat = file.stat()
+  if stat == @log_stat { return }
+
+  var contents = file.read_exact(0, stat.size) else fail file.error(:changed)
+  contents.truncate(if contents.find_last('\n') is some(last) { last + 1 } else { 0 })
+  if not contents.starts_with(@followed) {
+    bench.clear_log()
+    @followed.clear()
+  }
+
+  bench.add_lines(contents[@followed.size..])
+  @has_unfinished_line = contents.size < stat.size
+  (@followed, @log_stat) = (contents, stat)
+}
+
+// Picks up rejections from an earlier session, or from another monitor on the same folder.
+pub fn RunFolder.follow_rejections(self, edit bench: Bench) {
+  saved = io.read(@rejections_path()) catch io.Error { reason: :missing, .. } { List<u8>() }
+  ids = @parse_ids(saved)
+  if ids != bench.rejected { bench.set_rejected(ids) }
+}
+
+// Changes just this sample's entry in the file, so that other monitors' decisions are kept.
+pub fn RunFolder.save_decision(self, id: Str, decision: Decision) {
+  io.update(@rejections_path(), wait: turn_wait, saved => {
+    var ids = @parse_ids(saved else [])
+    match decision {
+      :reject => ids.add(id)
+      :restore => ids.retain(other => other != id)
+    }
+
+    ids.map(each => "{each}\n").join("").into_bytes()
+  })
+}
+
+fn RunFolder.rejections_path(self) -> Path { "{@path}/rejected.txt" }
+
+fn RunFolder.parse_ids(self, saved: [u8]) -> Set<Text> fails io.Error {
+  text = saved.utf8() else fail io.error(@rejections_path(), :not_utf8)
+  Set.of(text.trim_prefix("\u{feff}").words().map(id => Text(id)))
+}

@@ -1,0 +1,68 @@
+import system { FakeDisk }
+import ./fixtures { log_text, simple_setup }
+
+with Fs, Disk, FileInfo, FileControl = FakeDisk.new()
+
+fn new_run() -> (RunFolder, Bench) {
+  io.make_folders("run")
+  (RunFolder.new("run"), Bench.new(simple_setup()))
+}
+
+fn Bench.owners(self) -> List<Int?> { @samples.map(sample => sample.owner()) }
+
+const start: [Str] = ["0 flow 1 in=60 out=60", "0 flow 2 in=60 out=60", "0 valve 1", "5 sample 1"]
+
+test "a log that arrives in any pieces is read as if it were whole" (sizes: List<u8>) {
+  run_as_written()
+  var (folder, bench) = new_run()
+  whole = log_text(start + ["6 oops", "7 valve 2", "8 result 1 A=60 B=40", "9 sample 12"])
+  io.save("run/rig.log", "")
+
+  var end = 0
+  for size in sizes.map(each => Int(each % 60)) + [whole.size] {
+    piece = whole.bytes[end..].first_items(size)
+    io.open_to_write("run/rig.log").add(piece)
+    end += piece.size
+    folder.follow_log(edit bench)
+    expect folder.has_unfinished_line == (end > 0 and whole[end - 1] != '\n')
+  }
+
+  var at_once = Bench.new(simple_setup())
+  at_once.add_lines(whole)
+  expect bench.samples == at_once.samples and bench.log.problems == at_once.log.problems
+}
+
+test "a log that's corrected or emptied is read again" {
+  var (folder, bench) = new_run()
+  io.save("run/rig.log", log_text(start))
+  folder.follow_log(edit bench)
+  expect bench.owners() == [1]
+
+  io.save("run/rig.log", log_text(start + ["6 sample 2"]).replace("valve 1", "valve 2"))
+  folder.follow_log(edit bench)
+  expect bench.owners() == [2, 2]
+
+  io.save("run/rig.log", "")
+  folder.follow_log(edit bench)
+  expect bench.samples.is_empty()
+}
+
+test "decisions are saved, and making one twice does no harm" {
+  var (folder, bench) = new_run()
+  folder.follow_rejections(edit bench)
+  expect bench.rejected.is_empty()
+
+  for id in ["1", "12", "#3", "12"] { folder.save_decision(id, :reject) }
+  for id in ["1", "1", "9"] { folder.save_decision(id, :restore) }
+  folder.follow_rejections(edit bench)
+  expect bench.rejected == Set.of(["12", "#3"])
+  expect io.read_text("run/rejected.txt") == "12\n#3\n"
+}
+
+test "a damaged list of rejections is neither ignored nor overwritten" {
+  var (folder, bench) = new_run()
+  io.save("run/rejected.txt", [0xff])
+  expect folder.follow_rejections(edit bench) fails io.Error { reason: :not_utf8, .. }
+  expect folder.save_decision("1", :reject) fails io.Error { reason: :not_utf8, .. }
+  expect io.read("run/rejected.txt") == [0xff]
+}
