@@ -40,3 +40,25 @@ pub fn log_of(lines: [Str]) -> Log {
   read.add_lines(log_text(lines))
   read
 }
+
+// Nickel's yield falls by 2 points an hour. Sample n3 is a carbon miss, u1 was drawn too early, and
+// c2 is still in the analyzer. The pipe takes a minute to flush.
+pub const short_run: [Str] = [
+  "0 flow 1 in=60 out=60",
+  "0 flow 2 in=60 out=60",
+  "0 valve 1",
+  "10 sample n1",
+  "15 result n1 A=20 B=80",
+  "70 sample n2",
+  "75 result n2 A=22 B=78",
+  "100 sample n3",
+  "105 result n3 A=45 B=45",
+  "130 sample n4",
+  "132 valve 2",
+  "132 sample u1",
+  "135 result n4 A=24 B=76",
+  "137 result u1 A=30 B=70",
+  "140 sample c1",
+  "145 result c1 A=60 B=39",
+  "150 sample c2",
+]

@@ -44,8 +44,12 @@ fn Log.add_line(edit self, line: [u8]) {
     return @distrust(log_line.damage(line))
   }
 
-  if @latest is not some(latest) or latest.moment < entry.stamp.moment { @latest = entry.stamp }
+  @note_time(entry.stamp)
   @add_entry(entry) catch contradiction { @report(line, contradiction.reason) }
+}
+
+fn Log.note_time(edit self, stamp: Stamp) {
+  if @latest is not some(latest) or latest.moment < stamp.moment { @latest = stamp }
 }
 
 fn Log.add_entry(edit self, take entry: Entry) fails Contradiction {
@@ -85,7 +89,8 @@ fn Log.report(edit self, line: [u8], reason: Str) {
 // Just skipping an unreadable valve change would credit the next samples to the wrong reactor. So
 // whatever the line may have changed is unknown until it's next reported.
 fn Log.distrust(edit self, damage: log_line.Damage) {
-  moment = damage.moment else @latest?.moment else return
+  if damage.stamp is some(stamp) { @note_time(stamp) }
+  moment = damage.stamp?.moment else @latest?.moment else return
   if damage.hides_valve { @rig.valve.add(moment, :unknown) }
   for reactor in damage.hidden_flows { @rig.meters[reactor - 1].add(moment, none) }
 }

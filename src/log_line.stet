@@ -33,9 +33,13 @@ pub table Unreadable | reason: Str {
 pub fn parse(line: [u8]) -> Entry fails Unreadable {
   text = line.utf8() else fail Unreadable.bad_text
   words = text.words().list()
-  [written, ..] = words else fail Unreadable.bad_time
-  moment = time.parse(written) else fail Unreadable.bad_time
-  Entry { stamp: Stamp { moment, written }, event: parse_event(words[1..]) }
+  stamp = parse_stamp(words) else fail Unreadable.bad_time
+  Entry { stamp, event: parse_event(words[1..]) }
+}
+
+fn parse_stamp(words: [Str]) -> Stamp? {
+  written = try words.first()
+  Stamp { moment: try time.parse(written), written }
 }
 
 fn parse_event(words: [Str]) -> Event fails Unreadable {
@@ -78,7 +82,7 @@ fn parse_readings(words: [Str]) -> List<Reading> fails Unreadable {
 }
 
 // What an unreadable line may have been reporting, and when, if that much can be read.
-pub data Damage { moment: Moment?, hides_valve: Bool, hidden_flows: List<Reactor> }
+pub data Damage { stamp: Stamp?, hides_valve: Bool, hidden_flows: List<Reactor> }
 
 pub fn damage(line: [u8]) -> Damage {
   text = line.utf8_lossy()
@@ -93,7 +97,7 @@ pub fn damage(line: [u8]) -> Damage {
   }
 
   Damage {
-    moment: if words.first() is some(written) { time.parse(written) } else { none },
+    stamp: parse_stamp(words),
     hides_valve: not has_kind or text.contains("valve"),
     hidden_flows,
   }
