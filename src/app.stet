@@ -1,9 +1,16 @@
 // The state of the interface. There are no ports here.
 import ./bench { Bench }
+import ./rig { Reactor }
 import ./trend { Measure }
+
+pub type Page = overview | catalyst(Reactor) | all_samples
 
 pub data App {
   bench: Bench,
+  page: Page = :overview,
+  // A sample's id and not its row, so that a new sample can't slide under the selection just as
+  // the user rejects it.
+  selected: Text? = none,
   measure: Measure = :conversion,
   // What's wrong with the run's files at the moment, if anything.
   file_trouble: Text? = none,
@@ -14,4 +21,24 @@ pub fn App.switch_measure(edit self) {
     :conversion => :yield
     :yield => :conversion
   }
+}
+
+pub fn App.open(edit self, page: Page) {
+  if page != @page { (@page, @selected) = (page, none) }
+}
+
+// Returns the positions in `bench.samples` of those that this page lists, newest first.
+pub fn App.listed(self) -> List<Size> {
+  var positions = List<Size>()
+  for position, sample in reverse @bench.samples {
+    is_listed = match @page {
+      :overview => false
+      :catalyst(reactor) => sample.owner() == reactor
+      :all_samples => true
+    }
+
+    if is_listed { positions.push(position) }
+  }
+
+  positions
 }

@@ -4,17 +4,36 @@ import extra/tui { Run }
 import ./app { App }
 import ./bench { Bench }
 import ./overview
+import ./rig { reactor_count }
+import ./sample_list
 import ./wording { alarm, caution, good, muted, strong }
 
 // This runs again after every key or timer, so it changes the state only inside a handler.
 pub fn show(edit app: App) {
   header(app.bench)
-  overview.show(app)
+  match app.page {
+    :overview => overview.show(app)
+    :catalyst(reactor) => {
+      ui.label(wording.reactor_title(app.bench.setup, reactor), style: strong)
+      sample_list.show(edit app, :fill)
+    }
+    :all_samples => sample_list.show(edit app, :fill)
+  }
+
   if app.file_trouble is some(trouble) { ui.label(trouble, style: alarm) }
 
+  for reactor in 1..=reactor_count {
+    if ui.is_pressed(:char(Char('0' + u8(reactor)))) { app.open(:catalyst(reactor)) }
+  }
+
+  if ui.is_pressed(:char('s')) { app.open(:all_samples) }
+  if ui.is_pressed(:char('b')) or ui.is_pressed(:escape) { app.open(:overview) }
   if ui.is_pressed(:char('m')) { app.switch_measure() }
   if ui.is_pressed(:char('q')) { ui.quit() }
-  ui.label("Showing {app.measure}   m measure  q quit", style: muted)
+  ui.label(
+    "Showing {app.measure}   b bench  1-8 catalyst  s samples  m measure  q quit",
+    style: muted,
+  )
 }
 
 fn header(bench: Bench) {

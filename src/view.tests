@@ -48,3 +48,44 @@ test "the header follows the valve and the flush" {
   expect screen_after(["0 valve off"], "").starts_with("Valve off")
   expect screen_after(["0 valve 1", "1 valve"], "").starts_with("Valve unknown")
 }
+
+const down = "\x1b[B"
+
+test "s lists every sample, including those that shape no trend" {
+  expect screen_after(short_run, "s").contains("""
+    Sample Drawn Reactor Conv. % Yield % Carbon % Status
+    c2 01-01 02:30:00 2 · in analyzer
+    c1 01-01 02:20:00 2 39.39 39.00 99.00 ● counted
+    u1 01-01 02:12:00 - ~ not flushed
+    n4 01-01 02:10:00 1 76.00 76.00 100.00 ● counted
+    n3 01-01 01:40:00 1 50.00 45.00 90.00 ! carbon miss
+    n2 01-01 01:10:00 1 78.00 78.00 100.00 ● counted
+    n1 01-01 00:10:00 1 80.00 80.00 100.00 ● counted
+    """)
+}
+
+test "a digit lists that reactor's samples, and Esc goes back" {
+  shown = screen_after(short_run, "1")
+  expect shown.contains("! carbon miss") and not shown.contains("c1") and not shown.contains("u1")
+  expect screen_after(short_run, "8").contains("There are no samples here yet.")
+  expect screen_after(short_run, each("1\x1b", "sb")) == screen_after(short_run, "")
+}
+
+test "the selected sample is explained" {
+  expect screen_after(short_run, "1{down}").contains("""
+    Reactor 1, Nickel: carbon is 90.00%, outside 100 ± 5.
+    in=60 out=60 A=45 B=45 reported 01-01 01:45:00
+    """)
+  expect screen_after(short_run, "s{down}{down}")
+    .contains("Counts for nobody: the pipe was only 0% flushed by reactor 2.\nA=30 B=70")
+  expect screen_after(["5 result a A=1"], "s").contains("the log doesn't say when it was drawn")
+  expect screen_after(short_run + ["155 result c2 A=1"], "2")
+    .contains("can't be calculated, as there's no value for B")
+}
+
+test "the selection stays on its sample as others arrive" {
+  var screen = Screen(short_run)
+  _ = screen.press("2")
+  screen.app.bench.add_lines(log_text(["160 sample c3"]))
+  expect ui.highlighted_text(screen.frame_after("")).starts_with("c2")
+}

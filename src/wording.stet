@@ -3,6 +3,7 @@ import extra/tui { Style }
 import ./figures { Percent }
 import ./log_line { Stamp }
 import ./rig { Reactor }
+import ./samples { Origin, Sample }
 import ./setup { Setup }
 import ./trend { Line }
 
@@ -29,4 +30,52 @@ fn rate_places(line: Line) -> Int {
 pub fn rate(line: Line) -> Text {
   rounded = line.per_hour.round_to(rate_places(line))
   "{if rounded > 0.0 { "+" } else { "" }}{rounded.to_fixed(rate_places(line))}"
+}
+
+// Each status has a mark as well as a color, for terminals and eyes that lack colors.
+pub table Status | mark: Str | word: Str     | style: Style {
+  counted        | "●"       | "counted"     | Style {}
+  carbon_miss    | "!"       | "carbon miss" | caution
+  rejected       | "×"       | "rejected"    | Style { color: :red }
+  incalculable   | "?"       | "no figures"  | caution
+  waiting        | "·"       | "in analyzer" | muted
+  unflushed      | "~"       | "not flushed" | muted
+  unassigned     | "-"       | "no reactor"  | muted
+}
+
+pub fn status(sample: Sample) -> Status {
+  if sample.is_rejected { return :rejected }
+  match sample.outcome {
+    :balanced(_) => :counted
+    :unbalanced(_) => :carbon_miss
+    :incalculable(_) => :incalculable
+    :waiting => :waiting
+    :nobodys => if sample.origin is :drawn_from(:mixed(_, _)) { :unflushed } else { :unassigned }
+  }
+}
+
+pub fn explanation(sample: Sample, setup: Setup) -> Text {
+  origin = origin_text(sample.origin, setup)
+  reason = match sample.outcome {
+    :nobodys => "Counts for nobody: {origin}."
+    :waiting => "{origin}: its result hasn't come yet."
+    :incalculable(why) => "{origin}: can't be calculated, as {why}."
+    :unbalanced(found) =>
+      "{origin}: carbon is {found.carbon}%, outside 100 ± {F64(setup.tolerance)}."
+    :balanced(found) => "{origin}: carbon is {found.carbon}%, within 100 ± {F64(setup.tolerance)}."
+  }
+
+  if sample.is_rejected { "Rejected. {reason}" } else { reason }
+}
+
+fn origin_text(origin: Origin, setup: Setup) -> Text {
+  match origin {
+    :drawn_from(:pure(reactor)) => "Reactor {reactor}, {setup.catalyst(reactor)}"
+    :drawn_from(:mixed(reactor, done)) => "the pipe was only {done}% flushed by reactor {reactor}"
+    :drawn_from(:valve_closed) => "the valve was off"
+    :drawn_from(:valve_unknown) => "the log doesn't say where the valve was"
+    :never_drawn => "the log doesn't say when it was drawn"
+    :analyzed_before_drawn => "its result is dated before it was drawn"
+    :contradicted => "the log has two draws or two results with this id"
+  }
 }
