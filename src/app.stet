@@ -1,6 +1,7 @@
 // The state of the interface. There are no ports here.
 import ./bench { Bench }
 import ./rig { Reactor }
+import ./run_folder { Decision }
 import ./trend { Measure }
 
 pub type Page = overview | catalyst(Reactor) | all_samples
@@ -12,6 +13,10 @@ pub data App {
   // the user rejects it.
   selected: Text? = none,
   measure: Measure = :conversion,
+  // What the user has just decided about a sample, which is still to be saved.
+  decided: (Text, Decision)? = none,
+  // Why the last decision couldn't be saved.
+  save_trouble: Text? = none,
   // What's wrong with the run's files at the moment, if anything.
   file_trouble: Text? = none,
 }

@@ -39,6 +39,17 @@ fn poll(edit folder: RunFolder, edit app: App) {
   }
 }
 
+// The screen learns of a decision only by reading it back, so it never shows one that isn't saved.
+fn save_decision(edit folder: RunFolder, edit app: App) {
+  (id, decision) = app.decided.take() else return
+  app.save_trouble = none
+  folder.save_decision(id, decision) catch e {
+    app.save_trouble = "Couldn't {decision} sample {id}: {e.unquoted()}"
+  }
+
+  poll(edit folder, edit app)
+}
+
 // The state isn't copied for each event, since a long run's is large. A panic loses nothing, as
 // every decision is saved when it's made.
 fn run_on_screen(edit folder: RunFolder, edit app: App) -> ui.Ending {
@@ -46,6 +57,7 @@ fn run_on_screen(edit folder: RunFolder, edit app: App) -> ui.Ending {
     ui.run_without_undo((edit provider) => with ui.View = edit provider {
       if ui.every("poll", poll_period) { poll(edit folder, edit app) }
       view.show(edit app)
+      save_decision(edit folder, edit app)
     })
   })
 

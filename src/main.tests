@@ -1,6 +1,8 @@
 // These tests run the real main on a simulated machine. Waiting takes no time there.
 import extra/tui
-import server/scenarios { HostProcess, becomes_true, run_command, start_command, write_file }
+import server/scenarios {
+  HostProcess, becomes_true, main_host, read_file, run_command, start_command, write_file,
+}
 import ./fixtures { log_text, setup_text, short_run }
 
 fn screen(monitor: HostProcess) -> Text {
@@ -79,5 +81,49 @@ test "the terminal is put back after SIGTERM" with scenarios {
 
     // This leaves the alternate screen.
     expect monitor.terminal_output().contains("\x1b[?1049l")
+  })
+}
+
+const down = "\x1b[B"
+
+test "a rejected sample leaves its trend, even after a kill, until it's restored" with scenarios {
+  scenarios.run(main, autostart: false, () => {
+    write_short_run()
+    first = start_monitor()
+    first.type_text("1x")
+    expect comes_to_show(first, "× rejected")
+    first.signal(:kill)
+
+    second = start_monitor()
+    expect comes_to_show(second, "78.00%") and comes_to_show(second, "2/4")
+    second.type_text("1ub")
+    expect comes_to_show(second, "76.00%") and comes_to_show(second, "3/4")
+    expect read_file("run/rig.log") == log_text(short_run)
+      and read_file("run/setup.txt") == setup_text
+  })
+}
+
+test "monitors that reject at the same time keep and show each other's decisions" with scenarios {
+  scenarios.run(main, autostart: false, () => {
+    write_short_run()
+    monitors = [start_monitor(), start_monitor(), start_monitor()]
+    for i, monitor in monitors { monitor.type_text("1{down.repeat(i)}xb") }
+    for monitor in monitors { expect comes_to_show(monitor, "1/4") }
+    expect read_file("run/rejected.txt").map(text => text.lines().sorted().join(" ")) == "n2 n3 n4"
+  })
+}
+
+test "a rejection that can't be saved isn't shown as made" with scenarios {
+  scenarios.run(main, autostart: false, () => {
+    write_short_run()
+    monitor = start_monitor()
+    main_host().edit_disk(disk => disk.free_bytes = 0)
+    monitor.type_text("1x")
+    expect comes_to_show(monitor, "Couldn't reject sample n4")
+    expect not screen(monitor).contains("× rejected")
+
+    main_host().edit_disk(disk => disk.free_bytes = 1 << 20)
+    monitor.type_text("x")
+    expect comes_to_show(monitor, "× rejected") and not screen(monitor).contains("Couldn't")
   })
 }

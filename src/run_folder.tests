@@ -1,3 +1,4 @@
+import sim
 import system { FakeDisk }
 import ./fixtures { log_text, simple_setup }
 
@@ -65,4 +66,19 @@ test "a damaged list of rejections is neither ignored nor overwritten" {
   expect folder.follow_rejections(edit bench) fails io.Error { reason: :not_utf8, .. }
   expect folder.save_decision("1", :reject) fails io.Error { reason: :not_utf8, .. }
   expect io.read("run/rejected.txt") == [0xff]
+}
+
+test "a crash or a power cut loses no rejection that was saved, and invents none" {
+  var (folder, bench) = new_run()
+  folder.save_decision("old", :reject)
+
+  is_saved = simulate(() => sim.with_crashes(() => {
+    folder.save_decision("17", :reject) catch _ { return false }
+    true
+  }))
+
+  Disk.restart(Sim.below(9))
+  folder.follow_rejections(edit bench)
+  expect bench.rejected == Set.of(["old", "17"])
+    or not is_saved and bench.rejected == Set.of(["old"])
 }

@@ -36,8 +36,11 @@ pub fn show(edit app: App, height: ui.Length) {
     (row, column) => { cell(app.bench.samples[rows[row]], Column.all[column]) },
   )
 
-  app.selected = app.bench.samples[rows[chosen]].id
-  account(app.bench.samples[rows[chosen]], app)
+  sample = app.bench.samples[rows[chosen]]
+  account(sample, app)
+  app.selected = sample.id
+  if ui.is_pressed(:char('x')) { app.decided = (sample.id, :reject) }
+  if ui.is_pressed(:char('u')) { app.decided = (sample.id, :restore) }
 }
 
 fn cell(sample: Sample, column: Column) {

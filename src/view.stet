@@ -20,7 +20,9 @@ pub fn show(edit app: App) {
     :all_samples => sample_list.show(edit app, :fill)
   }
 
-  if app.file_trouble is some(trouble) { ui.label(trouble, style: alarm) }
+  for trouble in [app.file_trouble, app.save_trouble] {
+    if trouble is some(message) { ui.text(message, style: alarm) }
+  }
 
   for reactor in 1..=reactor_count {
     if ui.is_pressed(:char(Char('0' + u8(reactor)))) { app.open(:catalyst(reactor)) }
@@ -30,10 +32,7 @@ pub fn show(edit app: App) {
   if ui.is_pressed(:char('b')) or ui.is_pressed(:escape) { app.open(:overview) }
   if ui.is_pressed(:char('m')) { app.switch_measure() }
   if ui.is_pressed(:char('q')) { ui.quit() }
-  ui.label(
-    "Showing {app.measure}   b bench  1-8 catalyst  s samples  m measure  q quit",
-    style: muted,
-  )
+  key_hints(app)
 }
 
 fn header(bench: Bench) {
@@ -59,4 +58,26 @@ fn valve_state(bench: Bench, now: Moment) -> List<Run> {
   }
 
   [Run { text: "Valve {position}  ", style: strong }, state]
+}
+
+fn key_hints(app: App) {
+  hints: List<(Str, Str)> = match app.page {
+    :overview => [("1-8", "catalyst"), ("s", "samples"), ("m", "conversion/yield")]
+    :catalyst(_) => [
+      ("↑↓", "select"),
+      ("x", "reject"),
+      ("u", "restore"),
+      ("m", "measure"),
+      ("b", "bench"),
+    ]
+    :all_samples => [("↑↓", "select"), ("x", "reject"), ("u", "restore"), ("b", "bench")]
+  }
+
+  var runs = List<Run>()
+  for (key, action) in hints + [("q", "quit")] {
+    runs.push(Run { text: key, style: strong })
+    runs.push(Run { text: " {action}  ", style: muted })
+  }
+
+  ui.styled_text(runs, wraps: false)
 }

@@ -1,6 +1,7 @@
 // A Session runs the view with no terminal.
 import extra/tui { Frame }
 import ./fixtures { log_text, short_run, simple_setup }
+import ./run_folder { Decision }
 
 type Screen { app: App, session: ui.Session }
 
@@ -88,4 +89,17 @@ test "the selection stays on its sample as others arrive" {
   _ = screen.press("2")
   screen.app.bench.add_lines(log_text(["160 sample c3"]))
   expect ui.highlighted_text(screen.frame_after("")).starts_with("c2")
+}
+
+test "x and u decide about the selected sample, and do nothing where there's none" {
+  (keys, expected) = each(
+    ("1x", some((Text("n4"), Decision.reject))),
+    ("s{down}u", some((Text("c1"), Decision.restore))),
+    ("1bx", none),
+    ("18x", none),
+  )
+
+  var screen = Screen(short_run)
+  _ = screen.press(keys)
+  expect screen.app.decided == expected
 }
