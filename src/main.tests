@@ -127,3 +127,14 @@ test "a rejection that can't be saved isn't shown as made" with scenarios {
     expect comes_to_show(monitor, "× rejected") and not screen(monitor).contains("Couldn't")
   })
 }
+
+test "the demo runs by itself, and takes rejections" with scenarios {
+  scenarios.run(main, autostart: false, () => {
+    expect run_command(each("", "run --demo")).exit_code == 2
+
+    monitor = start_command("--demo", has_terminal: true)
+    expect comes_to_show(monitor, "Ni/CeO2") and comes_to_show(monitor, "as of 01-08 00:02:00")
+    monitor.type_text("1x")
+    expect comes_to_show(monitor, "× rejected")
+  })
+}

@@ -14,6 +14,20 @@ pub type RunFolder {
 
 pub type Decision = reject | restore
 
+pub fn Decision.applied(self, take rejected: Set<Text>, id: Str) -> Set<Text> {
+  claim result.has(id) == (self is :reject)
+  claim every other: Text {
+    other == id or result.has(other) == (old rejected).has(other)
+  }
+
+  match self {
+    :reject => rejected.add(id)
+    :restore => rejected.retain(other => other != id)
+  }
+
+  rejected
+}
+
 // How long to wait for another monitor that's saving a rejection.
 const turn_wait = 2s
 
@@ -50,12 +64,7 @@ pub fn RunFolder.follow_rejections(self, edit bench: Bench) {
 // Changes just this sample's entry in the file, so that other monitors' decisions are kept.
 pub fn RunFolder.save_decision(self, id: Str, decision: Decision) {
   io.update(@rejections_path(), wait: turn_wait, saved => {
-    var ids = @parse_ids(saved else [])
-    match decision {
-      :reject => ids.add(id)
-      :restore => ids.retain(other => other != id)
-    }
-
+    ids = decision.applied(@parse_ids(saved else []), id)
     ids.map(each => "{each}\n").join("").into_bytes()
   })
 }

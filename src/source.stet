@@ -1,0 +1,72 @@
+// Where the bench's news comes from, and where the user's decisions go.
+import ./app { App }
+import ./bench { Bench }
+import ./demo { DemoRig, demo_setup }
+import ./run_folder { RunFolder }
+
+pub type Source = folder(RunFolder) | demo(DemoRig)
+
+// So that there are trends to look at from the start.
+const demo_head_start_minutes = 16 * 60
+
+// The rig may not have begun its log yet, but without the rejections every trend could be wrong.
+pub fn open_folder(path: Path) -> (Source, App) {
+  var folder = RunFolder.new(path)
+  var app = App { bench: Bench.new(folder.read_setup()) }
+  folder.follow_rejections(edit app.bench)
+  poll_folder(edit folder, edit app)
+  (:folder(folder), app)
+}
+
+pub fn open_demo() -> (Source, App) {
+  var simulated = DemoRig.new(), bench = Bench.new(demo_setup())
+  bench.add_lines(simulated.run(demo_head_start_minutes))
+  (:demo(simulated), App { bench })
+}
+
+pub fn Source.poll_period(self) -> Duration {
+  match self {
+    :folder(_) => 1s
+    :demo(_) => 400ms
+  }
+}
+
+pub fn Source.poll(edit self, edit app: App) {
+  match edit self {
+    :folder(folder) => poll_folder(edit folder, edit app)
+    :demo(simulated) => app.bench.add_lines(simulated.run(1))
+  }
+}
+
+// A file that can't be read may come back, so the screen keeps what it has, and says so.
+fn poll_folder(edit folder: RunFolder, edit app: App) {
+  app.file_trouble = none
+  folder.follow_log(edit app.bench) catch e {
+    app.file_trouble = "Can't follow the log: {e.unquoted()}"
+  }
+
+  folder.follow_rejections(edit app.bench) catch e {
+    app.file_trouble = "Can't read the rejections: {e.unquoted()}"
+  }
+
+  if app.file_trouble is none and folder.has_unfinished_line {
+    app.file_trouble = "The log's last line has no newline yet, so it isn't used."
+  }
+}
+
+// Carries out what the user has just decided, if anything.
+pub fn Source.save_decision(edit self, edit app: App) {
+  (id, decision) = app.decided.take() else return
+  match edit self {
+    :folder(folder) => {
+      app.save_trouble = none
+      folder.save_decision(id, decision) catch e {
+        app.save_trouble = "Couldn't {decision} sample {id}: {e.unquoted()}"
+      }
+
+      // The screen learns of a decision by reading it back, so it never shows one that isn't saved.
+      poll_folder(edit folder, edit app)
+    }
+    :demo(_) => app.bench.set_rejected(decision.applied(app.bench.rejected, id))
+  }
+}
