@@ -2,21 +2,57 @@
 import extra/term_ui as ui
 import extra/tui { Style }
 import ./app { App }
+import ./bench { Bench }
+import ./chart { Axes, Spot }
 import ./rig { Reactor, reactor_count }
-import ./trend
+import ./trend { Measure, Point }
 import ./wording { muted, strong }
 
 const tiles_across = 4
+const axis_steps = 4
 
 pub fn show(app: App) {
+  points = List.filled_by(reactor_count, i => app.bench.points(i + 1))
+  axes = shared_axes(points.flat_map(each => spots(each, app.measure)))
+  ui.row(gap: 2, () => {
+    ui.label("Latest {app.measure}, and its trend in points an hour", style: muted, width: :fill)
+    if axes is some(shared) {
+      hours = trend.hours_between(shared.start, shared.end)
+      ui.label("graphs span {hours.to_fixed(1)} h", style: muted)
+    }
+  })
+
   for first in 1..=reactor_count by tiles_across {
-    ui.row(height: :fill, () => for reactor in first..first + tiles_across { tile(app, reactor) })
+    ui.row(
+      height: :fill,
+      () => for reactor in first..first + tiles_across {
+        tile(app, reactor, points[reactor - 1], axes)
+      },
+    )
   }
+
+  latest_result(app.bench)
 }
 
-fn tile(app: App, reactor: Reactor) {
+fn spots(points: [Point], measure: Measure) -> List<Spot> {
+  points.map(point => Spot { at: point.drawn, value: F64(measure.of_figures(point.figures)) })
+}
+
+// Every tile has the same axes, so that their slopes can be compared by eye.
+fn shared_axes(all: [Spot]) -> Axes? {
+  moments = all.map(spot => spot.at)
+  Axes.around(try moments.min(), try moments.max(), all.map(spot => spot.value), axis_steps)
+}
+
+fn latest_result(bench: Bench) {
+  sample = bench.samples.last_where(each => each.record.analysis is not none) else return
+  status = wording.status(sample)
+  explanation = wording.explanation(sample, bench.setup)
+  ui.label("{status.mark} Sample {sample.id}. {explanation}", style: status.style)
+}
+
+fn tile(app: App, reactor: Reactor, points: [Point], axes: Axes?) {
   bench = app.bench
-  points = bench.points(reactor)
   is_connected = bench.log.latest is some(now)
     and bench.log.rig.valve.value_at(now.moment) == :connected(reactor)
   title = "{if is_connected { "▶ " } else { "" }}{wording.reactor_title(bench.setup, reactor)}"
@@ -34,7 +70,12 @@ fn tile(app: App, reactor: Reactor) {
       ui.label("no good result", style: muted)
     }
 
-    ui.spacer()
+    ui.canvas(
+      (edit frame) => if axes is some(shared) and chart.begin(edit frame, shared) is some(plot) {
+        plot.draw_dots(edit frame, spots(points, app.measure), wording.reactor_style(reactor))
+      }
+    )
+
     analyzed =
       bench.samples.count(sample => sample.owner() == reactor and sample.outcome is not :waiting)
     two_sided(current_flow(app, reactor), "{points.size}/{analyzed}", muted)

@@ -3,6 +3,7 @@ import extra/term_ui as ui
 import extra/tui { Run }
 import ./app { App }
 import ./bench { Bench }
+import ./catalyst_page
 import ./overview
 import ./rig { reactor_count }
 import ./sample_list
@@ -13,10 +14,7 @@ pub fn show(edit app: App) {
   header(app.bench)
   match app.page {
     :overview => overview.show(app)
-    :catalyst(reactor) => {
-      ui.label(wording.reactor_title(app.bench.setup, reactor), style: strong)
-      sample_list.show(edit app, :fill)
-    }
+    :catalyst(reactor) => catalyst_page.show(edit app, reactor)
     :all_samples => sample_list.show(edit app, :fill)
   }
 

@@ -103,3 +103,73 @@ test "x and u decide about the selected sample, and do nothing where there's non
   _ = screen.press(keys)
   expect screen.app.decided == expected
 }
+
+// The rows of a catalyst's page from its title to its time axis.
+fn graph_part(shown: Str) -> Text { shown.cut_text("└").0.lines()[1..].join("\n") }
+
+test "a carbon miss is on the graph, and leaves the rate alone" {
+  graph = graph_part(screen_after(short_run, "1"))
+  expect graph.starts_with("1 Nickel conversion -2.00 ± 0.00 points/h\n")
+  expect graph.count("●") == 3 and graph.count("↓") == 1
+
+  within_scale = log_text(short_run).replace("A=45 B=45", "A=18 B=62")
+  expect graph_part(screen_after(within_scale.lines(), "1")).count("!") == 1
+}
+
+test "a rejected sample stays on the graph, and the selected one is highlighted there" {
+  var screen = Screen(short_run)
+  screen.app.bench.set_rejected(Set.of(["n2"]))
+  expect graph_part(screen.press("1")).count("×") == 1
+  expect ui.highlighted_text(screen.frame_after("")).starts_with("●\nn4")
+  expect ui.highlighted_text(screen.frame_after("{down}{down}")).starts_with("×\nn2")
+}
+
+test "the last six good samples have a rate of their own" {
+  var lines: List<Text> = ["0 flow 1 in=60 out=60", "0 valve 1"]
+  for hour, b in [90, 80, 79, 78, 77, 76, 75] {
+    lines.push("{hour * 60 + 5} sample {hour}")
+    lines.push("{hour * 60 + 9} result {hour} A={100 - b} B={b}")
+  }
+
+  expect screen_after(lines.map(line => line[..]), "1")
+    .contains("-1.96 ± 0.56 points/h, last 6: -1.00")
+}
+
+test "a slow decline doesn't read as none" {
+  slow = [
+    "0 flow 1 in=1 out=1",
+    "0 valve 1",
+    "60 sample a",
+    "6060 sample b",
+    "61 result a A=20 B=80",
+    "6061 result b A=20.3 B=79.7",
+  ]
+  expect screen_after(slow, "").contains("-0.0030/h")
+}
+
+test "the first page graphs the good samples, and explains the latest result" {
+  shown = screen_after(short_run, "")
+  expect shown.chars.filter(c => c is '\u{2801}'..='\u{28ff}').size == 4
+  expect shown.contains("● Sample c1. Reactor 2, Cobalt #2: carbon is 99.00%, within 100 ± 5.")
+}
+
+test "any keys can be pressed on a screen of any size" (columns: u8, rows: u8, choices: List<u8>) {
+  var screen = Screen(short_run, (Int(columns), Int(rows % 60)))
+  _ = screen.frame_after("")
+  for choice in choices.first_items(12) {
+    events = screen.session.active_events()
+    screen.session.send_event(events[choice % events.size])
+    _ = screen.frame_after("")
+  }
+}
+
+test "far-out values and dates can be drawn" {
+  odd = short_run + [
+    "9999-12-31T23:59:59Z sample future",
+    "9999-12-31T23:59:59Z result future A=-1e12 B=1000000000100",
+    "0000-01-01T00:00:00+23:59 result past A=1",
+    "155 result c2 A=-5 B=-1e11",
+  ]
+
+  expect screen_after(odd, each("", "2", "s")).contains("quit")
+}

@@ -2,7 +2,7 @@
 import extra/tui { Style }
 import ./figures { Percent }
 import ./log_line { Stamp }
-import ./rig { Reactor }
+import ./rig { Reactor, reactor_count }
 import ./samples { Origin, Sample }
 import ./setup { Setup }
 import ./trend { Line }
@@ -12,6 +12,13 @@ pub const strong = Style { bold: true }
 pub const good = Style { color: :green }
 pub const caution = Style { color: :yellow }
 pub const alarm = Style { color: :red, bold: true }
+
+// These stay clear of the yellow and red that mark a sample which is left out.
+const reactor_colors: [u8; reactor_count] = [39, 41, 170, 37, 69, 106, 135, 73]
+
+pub fn reactor_style(reactor: Reactor) -> Style {
+  Style { color: :numbered(reactor_colors[reactor - 1]) }
+}
 
 pub fn reactor_title(setup: Setup, reactor: Reactor) -> Text {
   "{reactor} {setup.catalyst(reactor)}"
@@ -30,6 +37,11 @@ fn rate_places(line: Line) -> Int {
 pub fn rate(line: Line) -> Text {
   rounded = line.per_hour.round_to(rate_places(line))
   "{if rounded > 0.0 { "+" } else { "" }}{rounded.to_fixed(rate_places(line))}"
+}
+
+pub fn rate_with_error(line: Line) -> Text {
+  error = line.error else return rate(line)
+  "{rate(line)} ± {error.to_fixed(rate_places(line))}"
 }
 
 // Each status has a mark as well as a color, for terminals and eyes that lack colors.
