@@ -4,7 +4,7 @@ import ./rig { Reactor }
 import ./run_folder { Decision }
 import ./trend { Measure }
 
-pub type Page = overview | catalyst(Reactor) | all_samples
+pub type Page = overview | catalyst(Reactor) | all_samples | problems | help
 
 pub data App {
   bench: Bench,
@@ -37,7 +37,7 @@ pub fn App.listed(self) -> List<Size> {
   var positions = List<Size>()
   for position, sample in reverse @bench.samples {
     is_listed = match @page {
-      :overview => false
+      :overview | :problems | :help => false
       :catalyst(reactor) => sample.owner() == reactor
       :all_samples => true
     }

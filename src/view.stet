@@ -4,10 +4,33 @@ import extra/tui { Run }
 import ./app { App }
 import ./bench { Bench }
 import ./catalyst_page
+import ./log { Problem }
 import ./overview
 import ./rig { reactor_count }
 import ./sample_list
 import ./wording { alarm, caution, good, muted, strong }
+
+const help_text = """
+
+  b, Esc  the bench: all eight catalysts, graphed on the same axes
+  1 to 8  one catalyst's graph, rate of decline and samples
+  s       every sample, including those that count for nobody
+  p       lines of the log that can't be used
+  m       switch between conversion and yield
+  x, u    reject the selected sample, or restore it
+
+  A tile has the latest good result, the trend in percentage points an hour,
+  the flow out, and good samples out of those analyzed. ▶ marks the valve.
+
+  ● counted      shapes its catalyst's trend, as no other sample does
+  ! carbon miss  its carbon balance is outside the tolerance
+  × rejected     a chemist has left it out
+  ? no figures   a formula has no answer for it
+  · in analyzer  its result hasn't come yet
+  ~ not flushed  it was drawn too soon after the valve turned
+  - no reactor   the log doesn't show whose gas it was
+  ↑ ↓            on a graph, a sample that's left out and is off the scale
+  """
 
 // This runs again after every key or timer, so it changes the state only inside a handler.
 pub fn show(edit app: App) {
@@ -16,6 +39,14 @@ pub fn show(edit app: App) {
     :overview => overview.show(app)
     :catalyst(reactor) => catalyst_page.show(edit app, reactor)
     :all_samples => sample_list.show(edit app, :fill)
+    :problems => problem_list(app.bench.log.problems)
+    :help => ui.scroll("help", () => ui.text(help_text))
+  }
+
+  problem_count = app.bench.log.problems.size
+  if problem_count > 0 and app.page is not :problems {
+    lines = problem_count.with_noun("line", "lines")
+    ui.label("{lines} of the log can't be used. Press p to see why.", style: caution)
   }
 
   for trouble in [app.file_trouble, app.save_trouble] {
@@ -27,6 +58,8 @@ pub fn show(edit app: App) {
   }
 
   if ui.is_pressed(:char('s')) { app.open(:all_samples) }
+  if ui.is_pressed(:char('p')) { app.open(:problems) }
+  if ui.is_pressed(:char('?')) { app.open(:help) }
   if ui.is_pressed(:char('b')) or ui.is_pressed(:escape) { app.open(:overview) }
   if ui.is_pressed(:char('m')) { app.switch_measure() }
   if ui.is_pressed(:char('q')) { ui.quit() }
@@ -58,6 +91,22 @@ fn valve_state(bench: Bench, now: Moment) -> List<Run> {
   [Run { text: "Valve {position}  ", style: strong }, state]
 }
 
+fn problem_list(problems: [Problem]) {
+  if problems.is_empty() {
+    return ui.column(
+      height: :fill,
+      () => ui.label("Every line of the log can be used.", style: good),
+    )
+  }
+
+  ui.label("Correct a line in rig.log, and every sample is assessed again.", style: muted)
+  ui.scroll_list("problems", problems.size, i => {
+    problem = problems[i]
+    ui.label("Line {problem.line_number}: {problem.reason}", style: caution)
+    ui.label("  {problem.line}")
+  })
+}
+
 fn key_hints(app: App) {
   hints: List<(Str, Str)> = match app.page {
     :overview => [("1-8", "catalyst"), ("s", "samples"), ("m", "conversion/yield")]
@@ -69,10 +118,11 @@ fn key_hints(app: App) {
       ("b", "bench"),
     ]
     :all_samples => [("↑↓", "select"), ("x", "reject"), ("u", "restore"), ("b", "bench")]
+    :problems | :help => [("↑↓", "scroll"), ("b", "bench")]
   }
 
   var runs = List<Run>()
-  for (key, action) in hints + [("q", "quit")] {
+  for (key, action) in hints + [("?", "help"), ("q", "quit")] {
     runs.push(Run { text: key, style: strong })
     runs.push(Run { text: " {action}  ", style: muted })
   }

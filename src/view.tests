@@ -173,3 +173,17 @@ test "far-out values and dates can be drawn" {
 
   expect screen_after(odd, each("", "2", "s")).contains("quit")
 }
+
+test "a line that can't be used is announced, and p shows it" {
+  damaged = short_run + ["151 valve 12\x1b[2J"]
+  expect screen_after(damaged, each("", "1", "s")).contains("1 line of the log can't be used")
+  expect screen_after(damaged, "p").contains(
+    "Line 18: expected valve and 1 to 8, or valve off\n1970-01-01T02:31:00.000Z valve 12?[2J"
+  )
+  expect screen_after(short_run, "p").contains("Every line of the log can be used.")
+}
+
+test "the help explains every status" {
+  shown = screen_after([], "?")
+  for status in wording.Status.all { expect shown.contains("{status.mark} {status.word}") }
+}
