@@ -133,7 +133,7 @@ test "the demo runs by itself, and takes rejections" with scenarios {
     expect run_command(each("", "run --demo")).exit_code == 2
 
     monitor = start_command("--demo", has_terminal: true)
-    expect comes_to_show(monitor, "Ni/CeO2") and comes_to_show(monitor, "as of 01-08 00:02:00")
+    expect comes_to_show(monitor, "Ni/CeO2") and comes_to_show(monitor, "as of 2027-01-08 00:02:00")
     monitor.type_text("1x")
     expect comes_to_show(monitor, "× rejected")
   })

@@ -61,8 +61,8 @@ fn cell(sample: Sample, column: Column) {
 
 fn account(sample: Sample, app: App) {
   ui.separator()
-  ui.label(wording.explanation(sample, app.bench.setup))
-  ui.label(raw_values(sample), style: muted)
+  ui.text("Sample {sample.id}. {wording.explanation(sample, app.bench.setup)}")
+  ui.text(raw_values(sample), style: muted)
 }
 
 fn raw_values(sample: Sample) -> Text {

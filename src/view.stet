@@ -72,8 +72,8 @@ fn header(bench: Bench) {
   waiting = bench.samples.count(sample => sample.record.analysis is none)
   ui.row(gap: 2, () => {
     ui.styled_text(valve_state(bench, now.moment), wraps: false, width: :fill)
-    ui.label("{waiting} awaiting results")
-    ui.label("as of {wording.short_time(now)}", style: muted)
+    ui.label("{waiting} in analyzer")
+    ui.label("as of {wording.full_time(now)}", style: muted)
   })
 }
 
@@ -85,7 +85,7 @@ fn valve_state(bench: Bench, now: Moment) -> List<Run> {
       ("on {reactor}", Run { text: "flushing {bar} {percent}%", style: caution })
     }
     :valve_closed => ("off", Run { text: "" })
-    :valve_unknown => ("unknown", Run { text: "samples count for nobody", style: alarm })
+    :valve_unknown => ("unknown", Run { text: "no sample counts", style: alarm })
   }
 
   [Run { text: "Valve {position}  ", style: strong }, state]

@@ -43,7 +43,7 @@ test "m switches between conversion and yield" {
 test "the header follows the valve and the flush" {
   expect screen_after([], "").contains("nothing is logged yet")
   expect screen_after(short_run, "")
-    .starts_with("Valve on 2 flushed 1 awaiting results as of 01-01 02:30:00\n")
+    .starts_with("Valve on 2 flushed 1 in analyzer as of 1970-01-01 02:30:00\n")
   expect screen_after(["0 flow 3 in=9 out=9", "0 valve 3", "3 sample a"], "")
     .starts_with("Valve on 3 flushing ████░░░░░░ 45%")
   expect screen_after(["0 valve off"], "").starts_with("Valve off")
@@ -186,4 +186,10 @@ test "a line that can't be used is announced, and p shows it" {
 test "the help explains every status" {
   shown = screen_after([], "?")
   for status in wording.Status.all { expect shown.contains("{status.mark} {status.word}") }
+}
+
+test "a long id and many readings can be read in full" {
+  readings = List.filled_by(20, i => "gas{i}=1.5").join(" ")
+  shown = screen_after(["5 result GC2-2027-01-07-0001 {readings}"], "s")
+  expect shown.contains("GC2-2027-01-07-0001") and shown.contains("gas19=1.5")
 }

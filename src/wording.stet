@@ -24,8 +24,11 @@ pub fn reactor_title(setup: Setup, reactor: Reactor) -> Text {
   "{reactor} {setup.catalyst(reactor)}"
 }
 
-// As in 01-07 09:03:00. These parts have fixed places in RFC 3339.
-pub fn short_time(stamp: Stamp) -> Text { "{stamp.written[5..10]} {stamp.written[11..19]}" }
+// As in 2027-01-07 09:03:00. These parts have fixed places in RFC 3339.
+pub fn full_time(stamp: Stamp) -> Text { "{stamp.written[..10]} {stamp.written[11..19]}" }
+
+// Without the year.
+pub fn short_time(stamp: Stamp) -> Text { full_time(stamp)[5..] }
 
 pub fn percent(value: Percent) -> Text { F64(value).round_to(2).to_fixed(2) }
 

@@ -34,9 +34,9 @@ fn main() {
   :started(child) = exec.start("{program} run", options) else panic("it didn't start")
   terminal = Exec.stream(child, :input) else panic("it has no terminal")
   var screen = tui.Pane.new(80, 24, 0)
-  wait_for(terminal, edit screen, "1 awaiting results")
+  wait_for(terminal, edit screen, "1 in analyzer")
   io.append_lines("run/rig.log", "2027-01-07T12:25:00+01:00 result 9 CO2=4.66 CH4=23.2 CO=0.3\n")
-  wait_for(terminal, edit screen, "0 awaiting results")
+  wait_for(terminal, edit screen, "0 in analyzer")
   terminal.add("q".bytes)
 
   // Read to the end, since it can't end while the terminal's buffer is full.
