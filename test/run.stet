@@ -1,45 +1,28 @@
-// Types into the built program, PROGRAM, on a terminal of its own, and checks what it draws.
-import exec
+// Follows the example run with the built program, rejects a sample and starts again.
 import io
-import net
-import settings
-import tasks
-import extra/tui
+import ./driver
 
-const example_setup: Str = embed "../example/setup.txt"
 const example_log: Str = embed "../example/rig.log"
-
-// Plays the program's output on `screen`, which is a terminal emulator, until that shows `text`.
-fn wait_for(terminal: net.Conn, edit screen: tui.Pane, text: Str) {
-  while not screen.frame(0).text().contains(text) {
-    output = tasks.limit_waits(10s, () => terminal.next()) catch _ { none }
-    _ = screen.push(output else panic("it didn't show {text}, but {screen.frame(0).text()}"))
-  }
-}
 
 fn main() {
   io.make_folders("run")
-  io.save("run/setup.txt", example_setup)
+  io.save("run/setup.txt", driver.example_setup)
   io.save("run/rig.log", example_log)
 
-  program = settings.program("PROGRAM") else panic("PROGRAM isn't set")
-  options = exec.Start {
-    input: :terminal,
-    output: :terminal,
-    rows: 24,
-    columns: 80,
-    input_permit: exec.any_input(),
-  }
-
-  :started(child) = exec.start("{program} run", options) else panic("it didn't start")
-  terminal = Exec.stream(child, :input) else panic("it has no terminal")
-  var screen = tui.Pane.new(80, 24, 0)
-  wait_for(terminal, edit screen, "1 in analyzer")
+  var first = driver.start()
+  first.wait_for("1 in analyzer")
   io.append_lines("run/rig.log", "2027-01-07T12:25:00+01:00 result 9 CO2=4.66 CH4=23.2 CO=0.3\n")
-  wait_for(terminal, edit screen, "0 in analyzer")
-  terminal.add("q".bytes)
+  first.wait_for("0 in analyzer")
+  first.press("s")
+  first.wait_for("! carbon miss")
+  first.wait_for("~ not flushed")
+  first.press("x")
+  first.wait_for("Sample 9. Rejected.")
+  first.quit()
 
-  // Read to the end, since it can't end while the terminal's buffer is full.
-  while tasks.limit_waits(10s, () => terminal.next()) is not none {}
-  if not exec.wait_for_end(child) is :exited(0) { panic("it didn't end cleanly") }
+  var second = driver.start()
+  second.wait_for("3/4")
+  second.press("2")
+  second.wait_for("Sample 9. Rejected.")
+  second.quit()
 }

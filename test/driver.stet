@@ -1,0 +1,52 @@
+// Runs the built program, PROGRAM, on a terminal of its own, for the scripts in this folder.
+import exec
+import settings
+import tasks
+import extra/tui
+
+pub const example_setup: Str = embed "../example/setup.txt"
+
+const patience = 60s
+
+// `screen` is a terminal emulator, on which the program's output is played.
+pub type Monitor { child: exec.Child, screen: tui.Pane }
+
+// Starts it on the folder called run.
+pub fn start() -> Monitor {
+  program = settings.program("PROGRAM") else panic("PROGRAM isn't set")
+  options = exec.Start {
+    input: :terminal,
+    output: :terminal,
+    rows: 24,
+    columns: 80,
+    input_permit: exec.any_input(),
+  }
+
+  :started(child) = exec.start("{program} run", options) else panic("it didn't start")
+  Monitor { child, screen: tui.Pane.new(80, 24, 0) }
+}
+
+fn Monitor.next_output(self) -> List<u8>? {
+  terminal = Exec.stream(@child, :input) else panic("it has no terminal")
+  tasks.limit_waits(patience, () => terminal.next())
+}
+
+pub fn Monitor.wait_for(edit self, text: Str) {
+  while not @screen.frame(0).text().contains(text) {
+    output = @next_output() catch _ { none }
+    _ = @screen.push(output else panic("it didn't show {text}, but {@screen.frame(0).text()}"))
+  }
+}
+
+pub fn Monitor.press(self, keys: Str) {
+  terminal = Exec.stream(@child, :input) else panic("it has no terminal")
+  terminal.add(keys.bytes)
+}
+
+pub fn Monitor.quit(self) {
+  @press("q")
+
+  // Read to the end, since it can't end while the terminal's buffer is full.
+  while @next_output() is not none {}
+  if not exec.wait_for_end(@child) is :exited(0) { panic("it didn't end cleanly") }
+}
