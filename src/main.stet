@@ -9,6 +9,7 @@ import system
 import terminal
 import extra/term_ui as ui
 import ./app { App }
+import ./run_folder { RunFolder }
 import ./setup
 import ./source { Source }
 import ./view
@@ -21,6 +22,9 @@ data Options {
 } where demo == (folder is none), "give either a FOLDER or --demo"
 
 Options is cli.Cli { folder as "FOLDER" }
+
+// Saving a decision is the only way in which the monitor changes a file.
+claim never uses files except [files.read, RunFolder.save_decision]
 
 // How long the program has to finish after a signal such as SIGTERM.
 const time_to_stop = 5s
