@@ -4,6 +4,7 @@
 - **How does the equipment report?** The spec names no instrument or format. The monitor follows a text log that the rig's software appends to, and never drives the valve.
 - **When is the pipe flushed?** We take it to be once a set volume of the connected reactor's gas has gone through it, so that a slow flow takes longer. It isn't a fixed wait.
 - **Is "how much became the wanted product" a share of the feed, or of the feed that reacted?** The screen calls it yield, a share of the feed. The lab supplies the formula, so it can be either.
+- **Can a sample be analyzed again?** We can't tell a corrected result from a reused id, so two different results for one id count for nobody.
 - **Which law does a decline follow?** None is given, so a trend is a least-squares straight line, in percentage points an hour.
 
 ## Rules that must always hold
@@ -14,3 +15,18 @@
 5. Every good sample counts, once, and only for its own catalyst.
 6. The monitor never guesses. If a line can't be read or a formula has no answer, it says so, and leaves out the samples that depend on it.
 7. The monitor never changes the rig's log or my setup.
+
+## Other rules that a user would notice
+- A sample drawn at the very moment of a valve change counts for nobody. Of two changes at one moment, the later line wins.
+- Logging the position that the valve is already in doesn't restart the flush.
+- An outlet flow that's unknown or negative flushes nothing. Flows are rounded to 0.001 mL/min.
+- A result is calculated with its reactor's flows at the draw. If any formula has no answer, or `carbon_in` isn't above zero, the sample has no figures. Readings that the setup doesn't name are shown, but not used.
+- The carbon balance is `carbon_out` as a percentage of `carbon_in`. It's judged as it's shown, to two decimals, and a miss of exactly the tolerance passes.
+- Conversion and yield aren't held to 0 to 100%.
+- A trend takes good samples from at least two moments. Its ± is the standard error of the slope, which takes three samples.
+- After an unreadable line that may have been a valve change or a flow, that valve position or flow is unknown until it's next logged. If the line's time can't be read, this starts at the latest time logged above it.
+- A draw or a result that's logged again unchanged is harmless. An id with two different draws or results counts for nobody until the log is corrected.
+- The log's times are trusted, and the screen is "as of" the latest of them. The computer's clock isn't used.
+- The log's last line isn't used until it ends in a newline.
+- If the log goes missing, the screen keeps what it has and says so. If rejected.txt goes missing, nothing is rejected. If it can't be read, the monitor doesn't start.
+- A rejection shows only once it's saved. A sample can be rejected before its result comes.
