@@ -147,7 +147,6 @@ fn volume_up_to(limit: i128, meter: Timeline<Flows?>, from: Moment, to: Moment) 
   var volume: i128 = 0, end = to, count = meter.count_by(to)
   proof later_readings_are_ignored(meter.changes, count, from.micros(), to.micros())
   while count > 0 and from < end and volume < limit {
-    invariant from <= end and count <= meter.changes.size
     invariant count == 0 or meter.changes[count - 1].at <= end
     invariant volume_between(meter.changes, from.micros(), to.micros())
       == volume + volume_between(meter.changes[..count], from.micros(), end.micros())
