@@ -45,7 +45,7 @@ Given what was read from the log:
 - A sample is a reactor's exactly when the valve had been on that reactor, without a break, for long enough to pass the flush volume by the time of the draw. The exceptions count for nobody: a result with no draw, one dated before its draw, and an id that was found to be used twice.
 - Each sample is in the bench's list just once, whatever its carbon balance.
 - The points that a trend is fitted to never include another reactor's sample, an unflushed or rejected one, or one whose calculated carbon balance misses the tolerance. Each other sample that has figures gives its reactor one point.
-- Rejecting or restoring a sample leaves every other decision as it was, and saving a decision is the only thing that changes a file.
+- Saving a rejection or a restoration is the only thing that changes a file.
 
 ## What's only tested
-Reading the setup and the log, including damaged lines and reused ids; finding the flows at a draw; evaluating the formulas; fitting the line; and all that's drawn on the screen. So is saving: that it touches only rejected.txt, and survives crashes, power cuts and other monitors. A month's log of two million lines is run through the built program.
+Reading the setup and the log, including damaged lines and reused ids; finding the flows at a draw; evaluating the formulas; fitting the line; and all that's drawn on the screen. So is saving: that it touches only rejected.txt, keeps other samples' and other monitors' decisions, and survives crashes and power cuts. A month's log of two million lines is run through the built program.

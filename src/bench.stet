@@ -3,7 +3,7 @@ import ./log { Log }
 import ./rig { Reactor }
 import ./samples { Sample, assess_all, belongs_to, carbon_adds_up, is_assessment }
 import ./setup { Setup }
-import ./trend { Point }
+import ./trend { Point, is_good_for, is_point_of }
 
 pub type Bench {
   pub readonly setup: Setup,
@@ -30,6 +30,10 @@ pub fn Bench.set_rejected(edit self, take ids: Set<Text>) {
 
 // Returns what this reactor's trends are fitted to, in the order of drawing.
 pub fn Bench.points(self, reactor: Reactor) -> List<Point> {
+  // Every good sample counts, once.
+  spec good = @samples.filter(sample => is_good_for(sample, reactor))
+  claim result.size == good.size and every i in 0..good.size { is_point_of(result[i], good[i]) }
+
   // No trend is shaped by another reactor's gas, an unflushed pipe, a carbon miss or a rejected
   // sample.
   claim every point in result {

@@ -14,14 +14,14 @@ pub fn Measure.of_figures(self, figures: Figures) -> Percent {
 
 pub data Point { drawn: Moment, figures: Figures }
 
-spec fn is_good_for(sample: Sample, reactor: Reactor) -> Bool {
+pub spec fn is_good_for(sample: Sample, reactor: Reactor) -> Bool {
   sample.origin == :drawn_from(:pure(reactor))
     and sample.record.drawn is not none
     and sample.outcome is :balanced(_)
     and not sample.is_rejected
 }
 
-spec fn is_point_of(point: Point, sample: Sample) -> Bool {
+pub spec fn is_point_of(point: Point, sample: Sample) -> Bool {
   sample.record.drawn is some(drawn)
     and point.drawn == drawn.moment
     and sample.outcome == :balanced(point.figures)
