@@ -70,11 +70,11 @@ fn tile(app: App, reactor: Reactor, points: [Point], axes: Axes?) {
       ui.label("no good result", style: muted)
     }
 
-    ui.canvas(
-      (edit frame) => if axes is some(shared) and chart.begin(edit frame, shared) is some(plot) {
-        plot.draw_dots(edit frame, spots(points, app.measure), wording.reactor_style(reactor))
-      }
-    )
+    ui.canvas((edit frame) => {
+      if points.is_empty() { return }
+      plot = chart.begin(edit frame, axes else return) else return
+      plot.draw_dots(edit frame, spots(points, app.measure), wording.reactor_style(reactor))
+    })
 
     analyzed =
       bench.samples.count(sample => sample.owner() == reactor and sample.outcome is not :waiting)

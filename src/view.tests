@@ -150,6 +150,7 @@ test "a slow decline doesn't read as none" {
 test "the first page graphs the good samples, and explains the latest result" {
   shown = screen_after(short_run, "")
   expect shown.chars.filter(c => c is '\u{2801}'..='\u{28ff}').size == 4
+  expect shown.count("80┤") == 2  // Only the two tiles with samples have an axis.
   expect shown.contains("● Sample c1. Reactor 2, Cobalt #2: carbon is 99.00%, within 100 ± 5.")
 }
 
