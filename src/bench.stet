@@ -1,7 +1,9 @@
 // Everything that's known about a run. The samples are assessed again after every change.
 import ./log { Log }
 import ./rig { Reactor }
-import ./samples { Sample, assess_all, belongs_to, carbon_adds_up, is_assessment }
+import ./samples {
+  Sample, assess_all, belongs_to, carbon_adds_up, is_assessment, is_in_drawing_order,
+}
 import ./setup { Setup }
 import ./trend { Point, is_good_for, is_point_of }
 
@@ -12,6 +14,7 @@ pub type Bench {
   pub readonly samples: List<Sample> = [],
 }
   claim is_assessment(@samples, @log, @setup, @rejected)
+  claim is_in_drawing_order(@samples)
 
 pub fn Bench.new(take setup: Setup) -> Bench { Bench { setup } }
 
@@ -28,7 +31,7 @@ pub fn Bench.set_rejected(edit self, take ids: Set<Text>) {
   @samples = assess_all(@log, @setup, @rejected)
 }
 
-// Returns what this reactor's trends are fitted to, in the order of drawing.
+// Returns what this reactor's trends are fitted to.
 pub fn Bench.points(self, reactor: Reactor) -> List<Point> {
   // Every good sample counts, once.
   spec good = @samples.filter(sample => is_good_for(sample, reactor))
@@ -42,6 +45,11 @@ pub fn Bench.points(self, reactor: Reactor) -> List<Point> {
         and belongs_to(record, reactor, @log.rig, @setup.flush)
         and not @rejected.has(id)
     }
+  }
+
+  // The latest result, the "last 6" rate and the time axis all rely on this.
+  claim every later in 0..result.size {
+    every earlier in 0..later { result[earlier].drawn <= result[later].drawn }
   }
 
   trend.points(@samples, reactor)

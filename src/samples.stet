@@ -82,9 +82,25 @@ pub spec fn is_assessment(all: [Sample], log: Log, setup: Setup, rejected: Set<T
   }
 }
 
-// Returns every sample in the log, in the order they were drawn.
+// A result with no draw takes its place by when it came.
+spec fn listed_at(record: Record) -> Moment? {
+  record.drawn?.moment else record.analysis?.reported.moment
+}
+
+pub spec fn is_in_drawing_order(all: [Sample]) -> Bool {
+  every later in 0..all.size {
+    every earlier in 0..later {
+      if listed_at(all[earlier].record) is some(first)
+          and listed_at(all[later].record) is some(second) {
+        first <= second
+      }
+    }
+  }
+}
+
 pub fn assess_all(log: Log, setup: Setup, rejected: Set<Text>) -> List<Sample> {
   claim is_assessment(result, log, setup, rejected)
+  claim is_in_drawing_order(result)
 
   var all = log.records.map((id, record) => assess(id, record, log.rig, setup, rejected.has(id)))
   all.sort_by(sample => sample.stamp().moment)

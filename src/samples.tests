@@ -35,6 +35,13 @@ test "results that overtake each other keep their reactors" {
     == [("a", 1, 40), ("b", 2, 91)]
 }
 
+test "samples are in the order of drawing, whatever the order of their ids, lines and results" {
+  all = assessed(
+    bench + ["7 sample 10", "8 result 10 A=1", "6 result 99 A=1", "5 sample 9", "20 result 9 A=1"]
+  )
+  expect all.map(sample => sample.id) == ["9", "99", "10"]
+}
+
 test "a sample from an unflushed pipe counts for nobody" {
   sample = only_sample(["10 sample a", "15 result a A=60 B=40"])
   expect sample.origin == :drawn_from(:mixed(2, 0)) and sample.outcome == :nobodys
