@@ -62,8 +62,9 @@ spec fn follows_rules(sample: Sample, rig: Rig, setup: Setup) -> Bool {
       == belongs_to(sample.record, reactor, rig, setup.flush)
   }
 
-  has_right_owner and match sample.outcome {
-    :nobodys => sample.origin is not :drawn_from(:pure(_))
+  is_judged_if_owned = (sample.outcome is not :nobodys) == (sample.origin is :drawn_from(:pure(_)))
+  has_right_owner and is_judged_if_owned and match sample.outcome {
+    :nobodys => true
     :waiting => sample.record.analysis is none
     :incalculable(_) => true
     :unbalanced(found) => not carbon_adds_up(found, setup.tolerance)

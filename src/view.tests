@@ -84,6 +84,18 @@ test "the selected sample is explained" {
     .contains("can't be calculated, as there's no value for B")
 }
 
+test "a sample that counts for nobody has no figures, however good its result, and says why" {
+  (lines, reason) = each(
+    (["10 valve off", "20 sample a"], "the valve was off"),
+    (["10 valve ?", "20 sample a"], "the log doesn't say where the valve was"),
+    (["0 valve 1", "40 sample a"], "its result is dated before it was drawn"),
+    (["10 sample a", "20 sample a"], "the log has two draws or two results with this id"),
+  )
+
+  shown = screen_after(["0 flow 1 in=60 out=60", "0 valve 1", "30 result a A=20 B=80"] + lines, "s")
+  expect shown.contains(":00 - - no reactor\n") and shown.contains("Counts for nobody: {reason}.")
+}
+
 test "the selection stays on its sample as others arrive" {
   var screen = Screen(short_run)
   _ = screen.press("2")

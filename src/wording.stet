@@ -1,11 +1,12 @@
 // How the screen words and colors what the bench knows.
 import extra/tui { Style }
+import ./bench { Bench }
 import ./figures { Percent }
 import ./log_line { Stamp }
 import ./rig { Reactor, reactor_count }
 import ./samples { Origin, Sample }
 import ./setup { Setup }
-import ./trend { Line }
+import ./trend { Line, is_good_for }
 
 pub const muted = Style { dim: true }
 pub const strong = Style { bold: true }
@@ -59,6 +60,10 @@ pub table Status | mark: Str | word: Str     | style: Style {
 }
 
 pub fn status(sample: Sample) -> Status {
+  claim (result is :counted) == (sample.outcome is :balanced(_) and not sample.is_rejected)
+  claim (result is :carbon_miss) == (sample.outcome is :unbalanced(_) and not sample.is_rejected)
+  claim (result is :rejected) == sample.is_rejected
+
   if sample.is_rejected { return :rejected }
   match sample.outcome {
     :balanced(_) => :counted
@@ -67,6 +72,12 @@ pub fn status(sample: Sample) -> Status {
     :waiting => :waiting
     :nobodys => if sample.origin is :drawn_from(:mixed(_, _)) { :unflushed } else { :unassigned }
   }
+}
+
+// The screen calls a sample "counted" exactly when it shapes some catalyst's trend.
+pub proof fn counted_means_in_a_trend(bench: Bench, sample: Sample) {
+  require any listed in bench.samples { identical(listed, sample) }
+  claim (status(sample) is :counted) == any reactor: Reactor { is_good_for(sample, reactor) }
 }
 
 pub fn explanation(sample: Sample, setup: Setup) -> Text {
