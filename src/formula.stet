@@ -90,9 +90,56 @@ fn parse_number(edit input: scan.Scanner) -> F64 {
   written.to_float() else fail input.error("{written} isn't a number")
 }
 
+// A formula has no answer only if a name has no value, it divides by zero, or a step overflows.
+pub spec fn answer_of(formula: Formula, values: SpecMap<Text, F64>) -> F64? {
+  (try operands_after(formula.steps, values)).last()
+}
+
+spec fn operands_after(steps: [Step], values: SpecMap<Text, F64>) -> [F64]? {
+  step = steps.last() else return some([])
+  before = try operands_after(steps[..steps.size - 1], values)
+  count = before.size
+  (kept, value) = match step {
+    :number(number) => (before, number)
+    :name(name) => (before, try values.get(name))
+    :negate if count >= 1 => (before[..count - 1], -before[count - 1])
+    :apply(operator) if count >= 2 =>
+      (before[..count - 2], try arithmetic(before[count - 2], operator, before[count - 1]))
+    else => return none
+  }
+
+  if value.is_finite() { kept + [value] } else { none }
+}
+
+spec fn arithmetic(left: F64, operator: Operator, right: F64) -> F64? {
+  match operator {
+    :add => left + right
+    :subtract => left - right
+    :multiply => left * right
+    :divide => if right == 0.0 { none } else { left / right }
+  }
+}
+
+proof fn no_answer_is_final(steps: [Step], count: Int, values: SpecMap<Text, F64>) {
+  require 0 <= count <= steps.size
+  claim operands_after(steps[..count], values) is not none or operands_after(steps, values) is none
+
+  if count < steps.size { no_answer_is_final(steps[..steps.size - 1], count, values) }
+}
+
 pub fn Formula.evaluate(self, values: Map<Text, F64>) -> F64 fails NoAnswer {
+  spec known = SpecMap.of(values)
+  claim if answer_of(self, known) is some(answer) {
+    succeeds and identical(result, answer)
+  } else {
+    fails
+  }
+
   var stack = List<F64>()
-  for step in @steps {
+  for done, step in @steps {
+    invariant operands_after(@steps[..done], known) is some(operands) and identical(stack, operands)
+
+    proof no_answer_is_final(@steps, done + 1, known)
     value = match step {
       :number(number) => number
       :name(name) => values.get(name) else fail NoAnswer.missing(name)
