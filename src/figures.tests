@@ -35,12 +35,22 @@ test "what can't be calculated says why" {
   expect refusal(gas(1.0, 1.0), none) == "there's no value for flow_in"
   expect refusal(gas(0.0, 0.0), equal_flows) == "conversion divides by zero"
   expect refusal(gas(1e200, 0.0), equal_flows) == "carbon_out is too large"
+  expect refusal(gas(1e308, 1e308), equal_flows) == "carbon_out is too large"
+  expect refusal(gas(70.0, 30.0), Flows { flow_in: 0.0, flow_out: 50 }) == "yield divides by zero"
   expect refusal(gas(70.0, 30.0), Flows { flow_in: -1, flow_out: -1 }) == "no carbon went in"
 }
 
 test "a reading can't pose as a flow" {
   expect refusal(gas(70.0, 30.0) + [Reading { name: "flow_in", value: 50.0 }], none)
     == "there's no value for flow_in"
+}
+
+test "readings that the setup doesn't name change nothing, however many there are" (
+  extra: List<F64>,
+) {
+  others = List.filled_by(extra.size, i => Reading { name: "gas{i}", value: extra[i] })
+  expect calculate(simple_setup(), others + gas(70.0, 30.0), equal_flows)
+    == Figures { conversion: 30, yield: 30, carbon: 100 }
 }
 
 test "formulas that use no flows don't need any" {

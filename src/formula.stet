@@ -92,6 +92,8 @@ fn parse_number(edit input: scan.Scanner) -> F64 {
 
 // A formula has no answer only if a name has no value, it divides by zero, or a step overflows.
 pub spec fn answer_of(formula: Formula, values: SpecMap<Text, F64>) -> F64? {
+  opaque
+
   (try operands_after(formula.steps, values)).last()
 }
 
