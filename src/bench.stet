@@ -1,8 +1,8 @@
 // Everything that's known about a run. The samples are assessed again after every change.
-import ./log { Log }
+import ./log { Log, Record }
 import ./rig { Reactor }
 import ./samples {
-  Sample, assess_all, belongs_to, carbon_adds_up, is_assessment, is_in_drawing_order,
+  Sample, assess_all, belongs_to, carbon_adds_up, is_assessment, is_in_drawing_order, own_figures,
 }
 import ./setup { Setup }
 import ./trend { Point, is_good_for, is_point_of }
@@ -31,19 +31,37 @@ pub fn Bench.set_rejected(edit self, take ids: Set<Text>) {
   @samples = assess_all(@log, @setup, @rejected)
 }
 
+// This goes by the log alone, and not by what the list of samples says of it.
+spec fn earns_point(
+  bench: Bench,
+  reactor: Reactor,
+  id: Text,
+  record: Record,
+  point: Point,
+) -> Bool {
+  belongs_to(record, reactor, bench.log.rig, bench.setup.flush)
+    and record.drawn?.moment == point.drawn
+    and own_figures(record, reactor, bench.log.rig, bench.setup) == point.figures
+    and carbon_adds_up(point.figures, bench.setup.tolerance)
+    and not bench.rejected.has(id)
+}
+
 // Returns what this reactor's trends are fitted to.
 pub fn Bench.points(self, reactor: Reactor) -> List<Point> {
   // Every good sample counts, once.
   spec good = @samples.filter(sample => is_good_for(sample, reactor))
   claim result.size == good.size and every i in 0..good.size { is_point_of(result[i], good[i]) }
 
-  // No trend is shaped by another reactor's gas, an unflushed pipe, a carbon miss or a rejected
-  // sample.
+  // No trend is shaped by another reactor's gas or flows, another sample's result, an unflushed
+  // pipe, a carbon miss or a rejected sample.
   claim every point in result {
-    carbon_adds_up(point.figures, @setup.tolerance) and any id, record in @log.records {
-      record.drawn?.moment == point.drawn
-        and belongs_to(record, reactor, @log.rig, @setup.flush)
-        and not @rejected.has(id)
+    any id, record in @log.records { earns_point(self, reactor, id, record, point) }
+  }
+
+  // No good sample vanishes from its trend.
+  claim every id, record in @log.records {
+    every point: Point {
+      if earns_point(self, reactor, id, record, point) { result.has(point) }
     }
   }
 

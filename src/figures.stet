@@ -34,6 +34,8 @@ spec fn with_answers(definitions: [Definition], inputs: SpecMap<Text, F64>) -> S
 // There are no figures only if a formula has no answer, no carbon went in, or a figure is too large
 // to hold.
 pub spec fn figures_for(setup: Setup, readings: [Reading], flows: Flows?) -> Figures? {
+  opaque
+
   values = try with_answers(setup.definitions, input_values(setup, readings, flows))
   (carbon_in, carbon_out) = (try values.get("carbon_in"), try values.get("carbon_out"))
   if carbon_in <= 0.0 { return none }

@@ -78,7 +78,15 @@ proof fn later_readings_are_ignored(readings: [Change<Flows?>], count: Int, from
   }
 }
 
+// What this reactor's own meter last reported by this moment, and never a later report.
+pub spec fn flows_in_force(rig: Rig, reactor: Reactor, moment: Moment) -> Flows? {
+  readings = rig.meters[reactor - 1].changes
+  readings[try readings.find_last_where(reading => reading.at <= moment)].value
+}
+
 pub fn Rig.flows_at(self, reactor: Reactor, moment: Moment) -> Flows? {
+  claim result == flows_in_force(self, reactor, moment)
+
   try @meters[reactor - 1].value_at(moment)
 }
 

@@ -1,8 +1,8 @@
 // Decides whose gas each sample was, and whether its result can be used.
-import ./figures { Figures, calculate }
+import ./figures { Figures, calculate, figures_for }
 import ./log { Log, Record }
 import ./log_line { Stamp }
-import ./rig { Flows, FlushVolume, Gas, Reactor, Rig, is_flushed_by }
+import ./rig { Flows, FlushVolume, Gas, Reactor, Rig, flows_in_force, is_flushed_by }
 import ./setup { Setup, Tolerance }
 
 pub type Origin =
@@ -56,23 +56,39 @@ pub spec fn carbon_adds_up(found: Figures, tolerance: Tolerance) -> Bool {
   10_000 - tolerance.units <= found.carbon.units <= 10_000 + tolerance.units
 }
 
+// What a sample's own result comes to, with its reactor's flows at the draw.
+pub spec fn own_figures(record: Record, reactor: Reactor, rig: Rig, setup: Setup) -> Figures? {
+  flows = flows_in_force(rig, reactor, (try record.drawn).moment)
+  figures_for(setup, (try record.analysis).readings, flows)
+}
+
+spec fn is_judged_for(sample: Sample, reactor: Reactor, rig: Rig, setup: Setup) -> Bool {
+  drawn = sample.record.drawn else return false
+  own = own_figures(sample.record, reactor, rig, setup)
+  sample.flows == flows_in_force(rig, reactor, drawn.moment) and match sample.outcome {
+    :nobodys => false
+    :waiting => sample.record.analysis is none
+    :incalculable(_) => sample.record.analysis is not none and own is none
+    :unbalanced(found) => own == found and not carbon_adds_up(found, setup.tolerance)
+    :balanced(found) => own == found and carbon_adds_up(found, setup.tolerance)
+  }
+}
+
 spec fn follows_rules(sample: Sample, rig: Rig, setup: Setup) -> Bool {
   has_right_owner = every reactor: Reactor {
     (sample.origin == :drawn_from(:pure(reactor)))
       == belongs_to(sample.record, reactor, rig, setup.flush)
   }
 
-  is_judged_if_owned = (sample.outcome is not :nobodys) == (sample.origin is :drawn_from(:pure(_)))
-  has_right_owner and is_judged_if_owned and match sample.outcome {
-    :nobodys => true
-    :waiting => sample.record.analysis is none
-    :incalculable(_) => true
-    :unbalanced(found) => not carbon_adds_up(found, setup.tolerance)
-    :balanced(found) => carbon_adds_up(found, setup.tolerance)
-  }
+  has_right_owner
+    and if sample.origin is :drawn_from(:pure(reactor)) {
+      is_judged_for(sample, reactor, rig, setup)
+    } else {
+      sample.outcome is :nobodys and sample.flows is none
+    }
 }
 
-// Each sample in the log is listed just once, with the right owner, verdict and rejection.
+// Each sample in the log is listed just once, with the right owner, figures, verdict and rejection.
 pub spec fn is_assessment(all: [Sample], log: Log, setup: Setup, rejected: Set<Text>) -> Bool {
   lists_each_once = every id, _ in log.records { all.count(sample => sample.id == id) == 1 }
   lists_each_once and every sample in all {

@@ -27,6 +27,12 @@ test "it's calculated with that reactor's flows at the draw" {
   expect sample.outcome == :balanced(Figures { conversion: 40, yield: 40, carbon: 100 })
 }
 
+test "another reactor's flows are never used" {
+  sample = only_sample(["11 flow 2 in=30 out=15", "20 sample a", "25 result a A=120 B=80"])
+  expect sample.flows == Flows { flow_in: 30, flow_out: 15 }
+  expect sample.outcome == :balanced(Figures { conversion: 40, yield: 40, carbon: 100 })
+}
+
 test "results that overtake each other keep their reactors" {
   all = assessed(
     bench + ["12 sample b", "9 sample a", "13 result b A=9 B=91", "30 result a A=60 B=40"]
