@@ -30,7 +30,65 @@ pub table Unreadable | reason: Str {
   repeated_reading   | "a reading is given twice"
 }
 
+// The format, as a test of whether a line is one way to write an entry.
+pub spec fn spells(line: [u8], entry: Entry) -> Bool {
+  opaque
+
+  words = line.word_list()
+  is_utf8(line)
+    and words.size > 0
+    and words[0] == entry.stamp.written.bytes
+    and time.parse(entry.stamp.written) == entry.stamp.moment
+    and spell_event(words[1..], entry.event)
+}
+
+spec fn spell_event(words: [[u8]], event: Event) -> Bool {
+  words.size >= 2 and match event {
+    :valve(position) => words[0] == "valve" and words.size == 2 and match position {
+      :connected(reactor) => parsed_int(words[1]) == reactor
+      :closed => words[1] == "off"
+      :unknown => false
+    }
+    :flow(reactor, flows) => words[0] == "flow"
+      and words.size == 4
+      and parsed_int(words[1]) == reactor
+      and flow_in_word(words[2], "in=") == flows.flow_in
+      and flow_in_word(words[3], "out=") == flows.flow_out
+    :sample(id) => words[0] == "sample" and words.size == 2 and words[1] == id.bytes
+    :result(id, readings) => words[0] == "result"
+      and words[1] == id.bytes
+      and not id.has('=')
+      and spell_readings(words[2..], readings)
+  }
+}
+
+spec fn number_in(word: [u8]) -> F64? { (try word.utf8()).to_float() }
+
+spec fn flow_in_word(word: [u8], label: [u8]) -> Flow? {
+  Flow.from_float(try number_in(try word.strip_prefix(label)), :half_even)
+}
+
+spec fn spell_readings(words: [[u8]], readings: [Reading]) -> Bool {
+  words.size == readings.size and every i, reading in readings {
+    spells_reading(words[i], reading)
+      and every earlier in 0..i { readings[earlier].name != reading.name }
+  }
+}
+
+spec fn spells_reading(word: [u8], reading: Reading) -> Bool {
+  word.cut('=') is (name, some(number))
+    and name == reading.name.bytes
+    and identical(number_in(number), some(reading.value))
+}
+
 pub fn parse(line: [u8]) -> Entry fails Unreadable {
+  claim if succeeds { spells(line, result) }
+
+  // No line that's in the format is refused.
+  claim every entry: Entry {
+    if spells(line, entry) { succeeds }
+  }
+
   text = line.utf8() else fail Unreadable.bad_text
   words = text.words().list()
   stamp = parse_stamp(words) else fail Unreadable.bad_time
@@ -43,6 +101,11 @@ fn parse_stamp(words: [Str]) -> Stamp? {
 }
 
 fn parse_event(words: [Str]) -> Event fails Unreadable {
+  claim if succeeds { spell_event(words, result) }
+  claim every event: Event {
+    if spell_event(words, event) { succeeds }
+  }
+
   match words {
     ["valve", "off"] => :valve(:closed)
     ["valve", number] => :valve(:connected(parse_reactor(number) else fail Unreadable.bad_valve))
@@ -70,8 +133,20 @@ fn parse_flows(flow_in: Str, flow_out: Str) -> Flows? {
 fn parse_flow(number: Str) -> Flow? { Flow.from_float(try number.to_float(), :half_even) }
 
 fn parse_readings(words: [Str]) -> List<Reading> fails Unreadable {
+  claim if succeeds { spell_readings(words, result) }
+  claim every wanted: List<Reading> {
+    if spell_readings(words, wanted) { succeeds }
+  }
+
   var readings = List<Reading>(), names = Set<Text>()
-  for word in words {
+  for done, word in words {
+    invariant spell_readings(words[..done], readings)
+    invariant every name in names {
+      any reading in readings { reading.name == name }
+    }
+
+    invariant every reading in readings { names.has(reading.name) }
+
     (name, some(number)) = word.cut('=') else fail Unreadable.bad_result
     if names.has(name) { fail Unreadable.repeated_reading }
     names.add(name)
@@ -84,15 +159,46 @@ fn parse_readings(words: [Str]) -> List<Reading> fails Unreadable {
 // What an unreadable line may have been reporting, and when, if that much can be read.
 pub data Damage { stamp: Stamp?, hides_valve: Bool, hidden_flows: List<Reactor> }
 
+// There's something in front of a whole time.
+spec fn ends_in_time(word: [u8]) -> Bool {
+  any start in 1..word.size { time.is_valid_timestamp(word[start..]) }
+}
+
+// A line is cleared of doubt only by naming another kind, or another reactor, and not mentioning
+// this one anywhere.
+pub spec fn is_damage_of(line: [u8], found: Damage) -> Bool {
+  opaque
+
+  text = line.utf8_lossy()
+  words = text.word_list()
+  kind: [u8] = words.get(1) else ""
+  is_kind_known = (kind == "valve" or kind == "flow" or kind == "sample" or kind == "result")
+    and not ends_in_time(words[0])
+  named = if kind == "flow" and words.size > 2 { parsed_int(words[2]) else 0 } else { 0 }
+  spares_flows = is_kind_known and text.count("flow") == 0
+  hides_one_flow = is_kind_known and text.count("flow") == 1 and 1 <= named <= reactor_count
+
+  found.stamp?.moment == (if words.size > 0 { time.parse(words[0]) } else { none })
+    and found.hides_valve == (not is_kind_known or text.contains("valve"))
+    and every reactor: Reactor {
+      found.hidden_flows.has(reactor)
+        == if hides_one_flow { reactor == named } else { not spares_flows }
+    }
+}
+
 pub fn damage(line: [u8]) -> Damage {
+  claim is_damage_of(line, result)
+
   text = line.utf8_lossy()
   words = text.words().list()
-  has_kind = words.get(1) is some("valve" | "flow" | "sample" | "result")
 
-  // A write that was cut short runs into the next line, so the whole line is searched.
+  // A write that was cut short runs into the next line, so the whole line is searched. If it was
+  // cut within its time, the second word is the next line's, and says nothing of what was lost.
+  has_kind =
+    words.get(1) is some("valve" | "flow" | "sample" | "result") and not runs_into_time(words[0])
   hidden_flows: List<Reactor> = match (text.count("flow"), words[..]) {
     (0, _) if has_kind => []
-    (1, [_, "flow", number, ..]) if parse_reactor(number) is some(reactor) => [reactor]
+    (1, [_, "flow", number, ..]) if has_kind and parse_reactor(number) is some(reactor) => [reactor]
     else => List.filled_by(reactor_count, i => Reactor(i + 1))
   }
 
@@ -101,4 +207,14 @@ pub fn damage(line: [u8]) -> Damage {
     hides_valve: not has_kind or text.contains("valve"),
     hidden_flows,
   }
+}
+
+fn runs_into_time(word: [u8]) -> Bool {
+  claim result == ends_in_time(word)
+
+  for start in 1..word.size {
+    if time.parse(word[start..]) is not none { return true }
+  }
+
+  false
 }

@@ -22,6 +22,7 @@ test "a line that's nearly right is refused" {
   expect event(
     each("flow 1 in=5", "flow 1 out=5 in=5", "flow 1 in=nan out=5", "flow 1 in=5 out=1e99")
   ) fails :bad_flow
+  expect event("flow 9 in=5 out=5") fails :bad_flow
   expect event("sample") fails :bad_sample
   expect event(each("result A=1", "result 1 A", "result 1 A=inf")) fails :bad_result
   expect event("result 1 A=1 A=2") fails :repeated_reading
@@ -45,6 +46,28 @@ test "an unreadable line puts in doubt only what it may have reported" {
 test "a line that has run into the next puts both in doubt" {
   expect hidden("result 1 A=1{noon} valve 2") == (true, [])
   expect hidden("flow 3 in=1{noon} flow 4 in=1 out=1") == (false, everyone)
+}
+
+test "a mistyped time doesn't put the rest of its line in doubt" {
+  found = damage("1970-01-01T12:OO:00Z flow 3 in=1 out=1")
+  expect (found.hides_valve, found.hidden_flows) == (false, [3])
+}
+
+test "wherever a write is cut short, no valve change or flow that it spoils is trusted" {
+  events = ["valve 2", "flow 3 in=60 out=60", "sample a", "result a A=1"]
+  for first in events {
+    for second in events {
+      whole = "{noon} {first}"
+      for end in 1..=whole.size {
+        line = "{whole[..end]}{noon} {second}"
+        expect parse(line) fails _
+
+        found = damage(line)
+        expect found.hides_valve or not [first, second].has(events[0])
+        expect found.hidden_flows.has(3) or not [first, second].has(events[1])
+      }
+    }
+  }
 }
 
 test "any bytes are read or refused, without a panic" (line: List<u8>) {

@@ -61,6 +61,11 @@ test "an unreadable valve change doesn't credit the reactor before it" {
   expect only_sample(["20 valve 1O", "25 sample a"]).origin == :drawn_from(:valve_unknown)
 }
 
+test "nor does one that was cut short within its time" {
+  torn = "1970-01-01T00:21970-01-01T00:22:00Z result z A=1"
+  expect only_sample([torn, "25 sample a"]).origin == :drawn_from(:valve_unknown)
+}
+
 test "a result that can't be tied to one draw counts for nobody" {
   expect only_sample(["5 result a A=60 B=40"]).origin == :never_drawn
   expect only_sample(["5 result a A=60 B=40", "6 sample a"]).origin == :analyzed_before_drawn
