@@ -74,12 +74,17 @@ fn Record.add_draw(edit self, take stamp: Stamp) fails Contradiction {
 }
 
 fn Record.add_analysis(edit self, take analysis: Analysis) fails Contradiction {
-  if @analysis is none {
+  edit first = @analysis else {
     @analysis = analysis
-  } else if @analysis is some(first) and first.readings != analysis.readings {
+    return
+  }
+
+  if first.readings != analysis.readings {
     @is_contradicted = true
     fail Contradiction { reason: "this sample already has a different result" }
   }
+
+  if analysis.reported.moment < first.reported.moment { first.reported = analysis.reported }
 }
 
 fn Log.report(edit self, line: [u8], reason: Str) {

@@ -72,6 +72,12 @@ test "a result that can't be tied to one draw counts for nobody" {
   expect only_sample(["5 sample a", "15 sample a", "20 result a A=60 B=40"]).origin == :contradicted
 }
 
+test "a result that's sent twice goes by its earlier time, whichever line comes first" {
+  (early, late) = ("3 result a A=60 B=40", "9 result a A=60 B=40")
+  expect only_sample(each([early, "5 sample a", late], [late, "5 sample a", early])).origin
+    == :analyzed_before_drawn
+}
+
 test "a sample that isn't usable keeps its reactor and its figures" {
   expect only_sample(["5 sample a"]).outcome == :waiting
   expect only_sample(["5 sample a", "6 result a A=1"]).outcome
