@@ -1,8 +1,10 @@
 // All that the rig's log has said so far. Nothing is judged here, since a later line may report
 // something that happened earlier.
 import ./figures { Reading }
-import ./log_line { Entry, Stamp }
-import ./rig { Rig }
+import ./log_line { Damage, Entry, Stamp }
+import ./rig { Flows, Position, Reactor, Rig, reactor_count }
+import ./timeline { values_for }
+import ./transcript { Line, flow_reports, is_understood, latest_time, split_lines, valve_reports }
 
 pub data Analysis { reported: Stamp, readings: List<Reading> }
 
@@ -22,7 +24,21 @@ pub type Log {
   pub readonly problems: List<Problem> = [],
   pub readonly latest: Stamp? = none,
   line_count: Int = 0,
+  // Every line so far, which the claims hold the other fields to.
+  pub readonly lines: ProofOnly<List<Line>> = proof_only([]),
 }
+  claim every line in @lines { is_understood(line) }
+  claim @latest?.moment == latest_time(@lines)
+
+  // Each valve change and flow is recorded, at its line's time and for its line's reactor.
+  claim every moment: Moment {
+    values_for(@rig.valve.changes, moment) == valve_reports(@lines, moment)
+  }
+  claim every reactor: Reactor {
+    every moment: Moment {
+      values_for(@rig.meters[reactor - 1].changes, moment) == flow_reports(@lines, reactor, moment)
+    }
+  }
 
 type Contradiction { reason: Text }
 
@@ -30,36 +46,55 @@ pub fn Log.new() -> Log { Log {} }
 
 // Reads whole lines, which follow those that it has already read.
 pub fn Log.add_lines(edit self, lines: [u8]) {
+  claim @lines.map(line => line.text) == (old @lines).map(line => line.text) + split_lines(lines)
+
   if lines.is_empty() { return }
   for line in (lines.strip_suffix("\n") else lines).split('\n') {
-    @line_count += 1
-    content = (line.strip_prefix("\u{feff}") else line).trim()
-    if not content.is_empty() and not content.starts_with("#") { @add_line(content) }
+    invariant @lines.map(each => each.text) + _rest.remaining()
+      == (old @lines).map(each => each.text) + split_lines(lines)
+
+    @add_line(line)
   }
 }
 
-fn Log.add_line(edit self, line: [u8]) {
-  entry = log_line.parse(line) catch unreadable {
-    @report(line, unreadable.reason)
-    return @distrust(log_line.damage(line))
+fn Log.add_line(edit self, text: [u8]) {
+  claim @lines.map(line => line.text) == (old @lines).map(line => line.text) + [text]
+
+  @line_count += 1
+  content = (text.strip_prefix("\u{feff}") else text).trim()
+  if content.is_empty() or content.starts_with("#") {
+    @lines = proof_only(@lines + [Line { text, meaning: :ignored }])
+    return
   }
 
-  @note_time(entry.stamp)
-  @add_entry(entry) catch contradiction { @report(line, contradiction.reason) }
+  entry = log_line.parse(content) catch unreadable {
+    damage = log_line.damage(content)
+    @lines = proof_only(@lines + [Line { text, meaning: :damaged(damage) }])
+    @problems.push(problem(@line_count, content, unreadable.reason))
+    if damage.stamp is some(stamp) { note_time(edit @latest, stamp) }
+    return distrust(edit @rig, damage, damage.stamp?.moment else @latest?.moment else return)
+  }
+
+  @lines = proof_only(@lines + [Line { text, meaning: :entry(entry) }])
+  note_time(edit @latest, entry.stamp)
+  add_entry(edit @rig, edit @records, entry) catch contradiction {
+    @problems.push(problem(@line_count, content, contradiction.reason))
+  }
 }
 
-fn Log.note_time(edit self, stamp: Stamp) {
-  if @latest is not some(latest) or latest.moment < stamp.moment { @latest = stamp }
+fn note_time(edit latest: Stamp?, stamp: Stamp) {
+  if latest is not some(known) or known.moment < stamp.moment { latest = stamp }
 }
 
-fn Log.add_entry(edit self, take entry: Entry) fails Contradiction {
+fn add_entry(edit rig: Rig, edit records: Map<Text, Record>, take entry: Entry)
+    fails Contradiction {
   Entry { stamp, event } = take entry
   match take event {
-    :valve(position) => @rig.valve.add(stamp.moment, position)
-    :flow(reactor, flows) => @rig.meters[reactor - 1].add(stamp.moment, flows)
-    :sample(id) => @records.get_or_insert(id, Record {}).add_draw(stamp)
+    :valve(position) => rig.valve.add(stamp.moment, position)
+    :flow(reactor, flows) => rig.meters[reactor - 1].add(stamp.moment, flows)
+    :sample(id) => records.get_or_insert(id, Record {}).add_draw(stamp)
     :result(id, readings) => {
-      @records.get_or_insert(id, Record {}).add_analysis(Analysis { reported: stamp, readings })
+      records.get_or_insert(id, Record {}).add_analysis(Analysis { reported: stamp, readings })
     }
   }
 }
@@ -87,15 +122,37 @@ fn Record.add_analysis(edit self, take analysis: Analysis) fails Contradiction {
   if analysis.reported.moment < first.reported.moment { first.reported = analysis.reported }
 }
 
-fn Log.report(edit self, line: [u8], reason: Str) {
-  @problems.push(Problem { line_number: @line_count, line: line.utf8_lossy(), reason })
+fn problem(line_number: Int, line: [u8], reason: Str) -> Problem {
+  Problem { line_number, line: line.utf8_lossy(), reason }
 }
 
 // Just skipping an unreadable valve change would credit the next samples to the wrong reactor. So
 // whatever the line may have changed is unknown until it's next reported.
-fn Log.distrust(edit self, damage: log_line.Damage) {
-  if damage.stamp is some(stamp) { @note_time(stamp) }
-  moment = damage.stamp?.moment else @latest?.moment else return
-  if damage.hides_valve { @rig.valve.add(moment, :unknown) }
-  for reactor in damage.hidden_flows { @rig.meters[reactor - 1].add(moment, none) }
+fn distrust(edit rig: Rig, damage: Damage, from: Moment) {
+  claim every moment: Moment {
+    values_for(rig.valve.changes, moment)
+      == values_for((old rig).valve.changes, moment)
+        + if moment == from and damage.hides_valve { [Position.unknown] } else { [] }
+  }
+
+  claim hides_flows(old rig, rig, damage, from, reactor_count)
+
+  if damage.hides_valve { rig.valve.add(from, :unknown) }
+  for done in 0..reactor_count {
+    invariant hides_flows(old rig, rig, damage, from, done)
+
+    if damage.hidden_flows.has(done + 1) { rig.meters[done].add(from, none) }
+  }
+}
+
+// Of the reactors up to `last`, each that the damage hides has one more report, of no flows.
+spec fn hides_flows(before: Rig, after: Rig, damage: Damage, from: Moment, last: Int) -> Bool {
+  every reactor: Reactor {
+    every moment: Moment {
+      is_hidden = reactor <= last and moment == from and damage.hidden_flows.has(reactor)
+      added: [Flows?] = if is_hidden { [none] } else { [] }
+      values_for(after.meters[reactor - 1].changes, moment)
+        == values_for(before.meters[reactor - 1].changes, moment) + added
+    }
+  }
 }

@@ -170,6 +170,8 @@ pub spec fn is_damage_of(line: [u8], found: Damage) -> Bool {
   opaque
 
   text = line.utf8_lossy()
+  if text.size > Size.max_items() { return false }  // No real text is that long.
+
   words = text.word_list()
   kind: [u8] = words.get(1) else ""
   is_kind_known = (kind == "valve" or kind == "flow" or kind == "sample" or kind == "result")

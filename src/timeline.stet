@@ -17,10 +17,24 @@ pub fn Timeline.count_by(self, moment: Moment) -> Size {
   @changes.partition_point(change => change.at <= moment)
 }
 
+// The values that were reported for exactly this moment, in the order that they were added.
+pub spec fn values_for<T: Plain>(changes: [Change<T>], moment: Moment) -> [T] {
+  changes.filter(change => change.at == moment).map(change => change.value)
+}
+
 // Changes may be reported in any order. Of two at the same moment, the one added later wins.
 pub fn Timeline.add<T: Plain>(edit self, at: Moment, value: T) {
   spec place = (old self).count_by(at)
   claim @changes == (old @changes)[..place] + [Change { at, value }] + (old @changes)[place..]
+  claim every moment: Moment {
+    identical(
+      values_for(@changes, moment),
+      values_for(old @changes, moment) + if moment == at { [value] } else { [] },
+    )
+  } by {
+    filter_join((old @changes)[..place], (old @changes)[place..], change => change.at == moment)
+    filter_none((old @changes)[place..], change => change.at == at)
+  }
 
   @changes.insert(@count_by(at), Change { at, value })
 }

@@ -1,0 +1,71 @@
+// What a log's lines say, worked out afresh from the lines themselves. Only claims use this: a Log
+// is proved to agree with it.
+import ./log_line { Damage, Entry, is_damage_of, spells }
+import ./rig { Flows, Position, Reactor }
+
+pub type Meaning = ignored | entry(Entry) | damaged(Damage)
+
+pub data Line { text: List<u8>, meaning: Meaning }
+
+pub spec fn split_lines(bytes: [u8]) -> [[u8]] {
+  if bytes.size == 0 { [] } else { (bytes.strip_suffix("\n") else bytes).parts('\n') }
+}
+
+// Only a blank line or a comment is ignored, and only one that spells no entry is damaged.
+pub spec fn is_understood(line: Line) -> Bool {
+  content = (line.text.strip_prefix("\u{feff}") else line.text).trim()
+  is_remark = content.size == 0 or content[0] == '#'
+  match line.meaning {
+    :ignored => is_remark
+    :entry(entry) => not is_remark and spells(content, entry)
+    :damaged(damage) => not is_remark
+      and is_damage_of(content, damage)
+      and every entry: Entry { not spells(content, entry) }
+  }
+}
+
+spec fn time_of(line: Line) -> Moment? {
+  match line.meaning {
+    :ignored => none
+    :entry(entry) => entry.stamp.moment
+    :damaged(damage) => damage.stamp?.moment
+  }
+}
+
+pub spec fn latest_time(lines: [Line]) -> Moment? {
+  last = lines.last() else return none
+  above = latest_time(lines[..lines.size - 1])
+  own = time_of(last) else return above
+  max(own, above else own)
+}
+
+// A damaged line with no time of its own applies from the latest time above it.
+spec fn applies_at(line: Line, above: [Line], moment: Moment) -> Bool {
+  (time_of(line) else latest_time(above)) == moment
+}
+
+// What the lines reported of the valve for exactly this moment, from the top down.
+pub spec fn valve_reports(lines: [Line], moment: Moment) -> [Position] {
+  last = lines.last() else return []
+  above = lines[..lines.size - 1]
+  if not applies_at(last, above, moment) { return valve_reports(above, moment) }
+
+  valve_reports(above, moment) + match last.meaning {
+    :entry(Entry { event: :valve(position), .. }) => [position]
+    :damaged(damage) if damage.hides_valve => [Position.unknown]
+    else => []
+  }
+}
+
+// The same, for one reactor's flows.
+pub spec fn flow_reports(lines: [Line], reactor: Reactor, moment: Moment) -> [Flows?] {
+  last = lines.last() else return []
+  above = lines[..lines.size - 1]
+  if not applies_at(last, above, moment) { return flow_reports(above, reactor, moment) }
+
+  flow_reports(above, reactor, moment) + match last.meaning {
+    :entry(Entry { event: :flow(named, flows), .. }) if named == reactor => [some(flows)]
+    :damaged(damage) if damage.hidden_flows.has(reactor) => [none]
+    else => []
+  }
+}
