@@ -4,7 +4,9 @@ import ./figures { Reading }
 import ./log_line { Damage, Entry, Stamp }
 import ./rig { Flows, Position, Reactor, Rig, reactor_count }
 import ./timeline { values_for }
-import ./transcript { Line, flow_reports, is_understood, latest_time, split_lines, valve_reports }
+import ./transcript {
+  Line, are_records_of, flow_reports, is_understood, latest_time, split_lines, valve_reports,
+}
 
 pub data Analysis { reported: Stamp, readings: List<Reading> }
 
@@ -37,6 +39,17 @@ pub type Log {
   claim every reactor: Reactor {
     every moment: Moment {
       values_for(@rig.meters[reactor - 1].changes, moment) == flow_reports(@lines, reactor, moment)
+    }
+  }
+
+  // So is each draw and result, for its line's id.
+  claim are_records_of(@records, @lines)
+
+  // Each line that can't be read is reported, by its number.
+  claim @line_count == @lines.size
+  claim every i, line in @lines {
+    if line.meaning is :damaged(_) {
+      any each in @problems { each.line_number == i + 1 }
     }
   }
 

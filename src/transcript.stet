@@ -1,6 +1,7 @@
 // What a log's lines say, worked out afresh from the lines themselves. Only claims use this: a Log
 // is proved to agree with it.
-import ./log_line { Damage, Entry, is_damage_of, spells }
+import ./log { Analysis, Record }
+import ./log_line { Damage, Entry, Stamp, is_damage_of, spells }
 import ./rig { Flows, Position, Reactor }
 
 pub type Meaning = ignored | entry(Entry) | damaged(Damage)
@@ -67,5 +68,50 @@ pub spec fn flow_reports(lines: [Line], reactor: Reactor, moment: Moment) -> [Fl
     :entry(Entry { event: :flow(named, flows), .. }) if named == reactor => [some(flows)]
     :damaged(damage) if damage.hidden_flows.has(reactor) => [none]
     else => []
+  }
+}
+
+pub spec fn draws_of(lines: [Line], id: Text) -> [Stamp] {
+  last = lines.last() else return []
+  draws_of(lines[..lines.size - 1], id) + match last.meaning {
+    :entry(Entry { stamp, event: :sample(named) }) if named == id => [stamp]
+    else => []
+  }
+}
+
+pub spec fn results_of(lines: [Line], id: Text) -> [Analysis] {
+  last = lines.last() else return []
+  results_of(lines[..lines.size - 1], id) + match last.meaning {
+    :entry(Entry { stamp, event: :result(named, readings) }) if named == id => [
+      Analysis { reported: stamp, readings },
+    ]
+    else => []
+  }
+}
+
+// A record has its id's first draw and first readings, and is marked exactly if others differ.
+pub spec fn is_record_of(record: Record, draws: [Stamp], results: [Analysis]) -> Bool {
+  is_reused = (any i in 1..draws.size { draws[i].moment != draws[0].moment })
+    or any i in 1..results.size { results[i].readings != results[0].readings }
+
+  record.is_contradicted == is_reused and record.drawn == draws.first() and match record.analysis {
+    none => results.size == 0
+    some(kept) => results.size > 0
+      and identical(kept.readings, results[0].readings)
+      and (is_reused or is_earliest(kept.reported, results))
+  }
+}
+
+spec fn is_earliest(stamp: Stamp, results: [Analysis]) -> Bool {
+  (any each in results { each.reported == stamp })
+    and every each in results { stamp.moment <= each.reported.moment }
+}
+
+// There's a record for each id that the lines have, and for no other.
+pub spec fn are_records_of(records: Map<Text, Record>, lines: [Line]) -> Bool {
+  every id: Text {
+    (draws, results) = (draws_of(lines, id), results_of(lines, id))
+    records.has(id) == (draws.size + results.size > 0)
+      and if records.get(id) is some(record) { is_record_of(record, draws, results) } else { true }
   }
 }
