@@ -5,6 +5,8 @@ import ./samples {
   Sample, assess_all, belongs_to, carbon_adds_up, is_assessment, is_in_drawing_order, own_figures,
 }
 import ./setup { Setup }
+import ./timeline { last_report_holds }
+import ./transcript { Line, draws_of, results_of, split_lines, texts_of, valve_reports }
 import ./trend { Point, is_good_for, is_point_of }
 
 pub type Bench {
@@ -16,17 +18,28 @@ pub type Bench {
   claim is_assessment(@samples, @log, @setup, @rejected)
   claim is_in_drawing_order(@samples)
 
+  // Neither new lines nor a corrected log can undo a rejection.
+  claim every method except [set_rejected] { identical(@rejected, old @rejected) }
+
 pub fn Bench.new(take setup: Setup) -> Bench { Bench { setup } }
 
 pub fn Bench.add_lines(edit self, lines: [u8]) {
+  claim texts_of(@log.lines) == texts_of(old @log.lines) + split_lines(lines)
+
   @log.add_lines(lines)
   @samples = assess_all(@log, @setup, @rejected)
 }
 
 // Forgets the log, so that it can be read again from the start.
-pub fn Bench.clear_log(edit self) { (@log, @samples) = (Log.new(), []) }
+pub fn Bench.clear_log(edit self) {
+  claim @log.lines.size == 0
+
+  (@log, @samples) = (Log.new(), [])
+}
 
 pub fn Bench.set_rejected(edit self, take ids: Set<Text>) {
+  claim identical(@rejected, old ids) and identical(@log, old @log)
+
   @rejected = ids
   @samples = assess_all(@log, @setup, @rejected)
 }
@@ -71,4 +84,30 @@ pub fn Bench.points(self, reactor: Reactor) -> List<Point> {
   }
 
   trend.points(@samples, reactor)
+}
+
+// The valve line for `turned` is the last one up to `moment`.
+spec fn is_last_turn(lines: [Line], turned: Moment, moment: Moment) -> Bool {
+  turned <= moment and valve_reports(lines, turned).size > 0 and every later: Moment {
+    if turned < later <= moment { valve_reports(lines, later).size == 0 }
+  }
+}
+
+// This goes straight from the log's lines to a sample's owner. Whatever else is logged, a sample is
+// only a reactor's if its lines agree on when it was drawn, none of its results is dated earlier,
+// and the last valve line up to then can be read and names that reactor.
+pub proof fn owner_follows_the_lines(bench: Bench, index: Size, reactor: Reactor, turned: Moment) {
+  require index < bench.samples.size and bench.samples[index].owner() == reactor
+
+  spec (lines, id) = (bench.log.lines, bench.samples[index].id)
+  spec drawn = bench.samples[index].record.drawn?.moment else Moment.epoch()
+
+  claim draws_of(lines, id).size > 0 and every draw in draws_of(lines, id) { draw.moment == drawn }
+  claim every each in results_of(lines, id) { drawn <= each.reported.moment }
+  claim if is_last_turn(lines, turned, drawn) {
+    valve_reports(lines, turned).last() == :connected(reactor)
+  } by {
+    last_report_holds(bench.log.rig.valve, turned, drawn)
+    prove bench.log.rig.valve.value_at(drawn) == :connected(reactor)
+  }
 }

@@ -5,7 +5,8 @@ import ./log_line { Damage, Entry, Stamp }
 import ./rig { Flows, Position, Reactor, Rig, reactor_count }
 import ./timeline { values_for }
 import ./transcript {
-  Line, are_records_of, flow_reports, is_understood, latest_time, split_lines, valve_reports,
+  Line, are_records_of, flow_reports, is_understood, latest_time, split_lines, texts_of,
+  valve_reports,
 }
 
 pub data Analysis { reported: Stamp, readings: List<Reading> }
@@ -59,19 +60,18 @@ pub fn Log.new() -> Log { Log {} }
 
 // Reads whole lines, which follow those that it has already read.
 pub fn Log.add_lines(edit self, lines: [u8]) {
-  claim @lines.map(line => line.text) == (old @lines).map(line => line.text) + split_lines(lines)
+  claim texts_of(@lines) == texts_of(old @lines) + split_lines(lines)
 
   if lines.is_empty() { return }
   for line in (lines.strip_suffix("\n") else lines).split('\n') {
-    invariant @lines.map(each => each.text) + _rest.remaining()
-      == (old @lines).map(each => each.text) + split_lines(lines)
+    invariant texts_of(@lines) + _rest.remaining() == texts_of(old @lines) + split_lines(lines)
 
     @add_line(line)
   }
 }
 
 fn Log.add_line(edit self, text: [u8]) {
-  claim @lines.map(line => line.text) == (old @lines).map(line => line.text) + [text]
+  claim texts_of(@lines) == texts_of(old @lines) + [text]
 
   @line_count += 1
   content = (text.strip_prefix("\u{feff}") else text).trim()

@@ -45,6 +45,26 @@ pub fn Timeline.value_at<T: Plain>(self, moment: Moment) -> T? {
   if count == 0 { none } else { @changes[count - 1].value }
 }
 
+// The value that holds is the last one that was added for the latest moment that has any.
+pub proof fn last_report_holds<T: Plain>(timeline: Timeline<T>, reported: Moment, moment: Moment) {
+  spec changes = timeline.changes
+
+  require reported <= moment, values_for(changes, reported).size > 0
+  require every later: Moment {
+    if reported < later <= moment { values_for(changes, later).size == 0 }
+  }
+
+  claim identical(timeline.value_at(moment), values_for(changes, reported).last())
+
+  count = timeline.count_by(moment)
+  prove any change in changes { change.at == reported }
+  prove count > 0
+  prove values_for(changes, changes[count - 1].at).size > 0
+  prove changes[count - 1].at == reported
+  filter_none(changes[count..], change => change.at == reported)
+  filter_join(changes[..count], changes[count..], change => change.at == reported)
+}
+
 test "a value holds until the next change, whatever order they're reported in" {
   var valve = Timeline.new<Int>()
   for (second, value) in [(20, 2), (10, 1), (20, 3)] {

@@ -12,6 +12,8 @@ pub spec fn split_lines(bytes: [u8]) -> [[u8]] {
   if bytes.size == 0 { [] } else { (bytes.strip_suffix("\n") else bytes).parts('\n') }
 }
 
+pub spec fn texts_of(lines: [Line]) -> [[u8]] { lines.map(line => line.text) }
+
 // Only a blank line or a comment is ignored, and only one that spells no entry is damaged.
 pub spec fn is_understood(line: Line) -> Bool {
   content = (line.text.strip_prefix("\u{feff}") else line.text).trim()
