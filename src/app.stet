@@ -2,6 +2,7 @@
 import ./bench { Bench }
 import ./rig { Reactor }
 import ./run_folder { Decision }
+import ./samples { Sample }
 import ./trend { Measure }
 
 pub type Page = overview | catalyst(Reactor) | all_samples | problems | help
@@ -32,8 +33,22 @@ pub fn App.open(edit self, page: Page) {
   if page != @page { (@page, @selected) = (page, none) }
 }
 
+// Neither a carbon miss nor a rejection takes a sample off a page.
+pub spec fn is_on_page(sample: Sample, page: Page) -> Bool {
+  page is :all_samples
+    or page is :catalyst(reactor) and sample.origin == :drawn_from(:pure(reactor))
+}
+
 // Returns the positions in `bench.samples` of those that this page lists, newest first.
 pub fn App.listed(self) -> List<Size> {
+  claim every position, sample in @bench.samples {
+    result.has(position) == is_on_page(sample, @page)
+  }
+
+  claim every row, position in result {
+    position < @bench.samples.size and (row == 0 or position < result[row - 1])
+  }
+
   var positions = List<Size>()
   for position, sample in reverse @bench.samples {
     is_listed = match @page {

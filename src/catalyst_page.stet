@@ -14,6 +14,19 @@ import ./wording { muted, strong }
 const recent_count = 6
 
 pub fn show(edit app: App, reactor: Reactor) {
+  // The page's rates and its line come from this reactor's points, and from nothing else.
+  spec own = (old app).bench.points(reactor)
+  spec chosen = (old app).measure
+  claim before summary(points, line, measure) {
+    points == own and measure == chosen and identical(line, trend.fit(own, chosen))
+  }
+
+  claim before draw_graph(_, _, graphed, line) {
+    graphed == reactor and identical(line, trend.fit(own, chosen))
+  }
+
+  claim sample_list.show called
+
   points = app.bench.points(reactor)
   line = trend.fit(points, app.measure)
   color = wording.reactor_style(reactor)
@@ -29,6 +42,11 @@ pub fn show(edit app: App, reactor: Reactor) {
 }
 
 fn summary(points: [Point], line: Line?, measure: Measure) -> List<Run> {
+  claim before wording.rate_with_error(shown) { identical(some(shown), line) }
+  claim before wording.rate(shown) {
+    identical(some(shown), line) or identical(some(shown), trend.fit(points.last_items(6), measure))
+  }
+
   whole =
     line else return [Run { text: "{measure}: too few good samples for a trend", style: muted }]
   var runs: List<Run> = [
@@ -50,6 +68,12 @@ fn summary(points: [Point], line: Line?, measure: Measure) -> List<Run> {
 data Graphed { drawn: Stamp, mark: Mark, is_counted: Bool, is_selected: Bool }
 
 fn graphed_sample(sample: Sample, app: App, reactor: Reactor) -> Graphed? {
+  // A carbon miss or a rejected sample is graphed too.
+  claim (result is not none)
+    == (sample.origin == :drawn_from(:pure(reactor))
+      and sample.record.drawn is not none
+      and sample.outcome is :balanced(_) | :unbalanced(_))
+
   if sample.owner() != reactor { return none }
   drawn = try sample.record.drawn
   spot = Spot { at: drawn.moment, value: F64(app.measure.of_figures(try sample.figures())) }

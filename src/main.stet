@@ -9,10 +9,14 @@ import system
 import terminal
 import extra/term_ui as ui
 import ./app { App }
+import ./catalyst_page
+import ./overview
 import ./run_folder { RunFolder }
 import ./setup
 import ./source { Source }
+import ./trend
 import ./view
+import ./wording
 
 // Assigns a shared analyzer's results to eight reactors, and graphs each catalyst's decline.
 // FOLDER has the run's setup.txt and rig.log.
@@ -25,6 +29,10 @@ Options is cli.Cli { folder as "FOLDER" }
 
 // Saving a decision is the only way in which the monitor changes a file.
 claim never uses files except [files.read, RunFolder.save_decision]
+
+// A rate reaches the screen only through these, which claim what it's fitted to.
+claim never uses trend.fit except [overview.tile, catalyst_page.show]
+claim never uses wording.rate except [overview.tile, catalyst_page.summary]
 
 // How long the program has to finish after a signal such as SIGTERM.
 const time_to_stop = 5s

@@ -12,6 +12,8 @@ const tiles_across = 4
 const axis_steps = 4
 
 pub fn show(app: App) {
+  claim before tile(_, reactor, points, _) { points == app.bench.points(reactor) }
+
   points = List.filled_by(reactor_count, i => app.bench.points(i + 1))
   axes = shared_axes(points.flat_map(each => spots(each, app.measure)))
   ui.row(gap: 2, () => {
@@ -52,6 +54,8 @@ fn latest_result(bench: Bench) {
 }
 
 fn tile(app: App, reactor: Reactor, points: [Point], axes: Axes?) {
+  claim before wording.rate(shown) { identical(some(shown), trend.fit(points, app.measure)) }
+
   bench = app.bench
   is_connected = bench.log.latest is some(now)
     and bench.log.rig.valve.value_at(now.moment) == :connected(reactor)

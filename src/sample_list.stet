@@ -15,6 +15,14 @@ table Column | title: Str | width: ui.Length | align: ui.Align {
 }
 
 pub fn show(edit app: App, height: ui.Length) {
+  // The table has a row for each sample that belongs on this page.
+  spec listed = (old app).listed()
+  claim listed.size == 0 or ui.table_list called
+  claim before ui.table_list(count: row_count) { row_count == listed.size }
+
+  // Only the selected sample can be rejected or restored.
+  claim app.decided == (old app).decided or app.decided is some((id, _)) and app.selected == id
+
   rows = app.listed()
   if rows.is_empty() {
     return ui.column(height: height, () => ui.label("There are no samples here yet.", style: muted))

@@ -34,6 +34,11 @@ const help_text = """
 
 // This runs again after every key or timer, so it changes the state only inside a handler.
 pub fn show(edit app: App) {
+  claim before catalyst_page.show(_, reactor) { (old app).page == :catalyst(reactor) }
+
+  // No key changes what's known of the run. A decision has to be saved first.
+  claim identical(app.bench, (old app).bench)
+
   header(app.bench)
   match app.page {
     :overview => overview.show(app)

@@ -128,6 +128,27 @@ test "a carbon miss is on the graph, and leaves the rate alone" {
   expect graph_part(screen_after(within_scale.lines(), "1")).count("!") == 1
 }
 
+// Each of these spoils sample z, which is drawn from reactor 1 unless the lines say otherwise.
+const spoilers: [[Str]] = [
+  ["50 sample z", "55 result z A=1 B=2"],
+  ["50 sample z", "55 result z A=1"],
+  ["0 sample z", "55 result z A=99 B=1"],
+  ["50 sample z", "45 result z A=99 B=1"],
+  ["50 sample z", "51 sample z", "55 result z A=99 B=1"],
+  ["50 sample z", "55 result z A=99 B=1", "56 result z A=98 B=2"],
+  ["40 valve 3", "41 flow 3 in=60 out=60", "50 sample z", "55 result z A=99 B=1", "60 valve 1"],
+  ["40 valve ?", "50 sample z", "55 result z A=99 B=1", "60 valve 1"],
+  ["40 flow 1 in=?", "50 sample z", "55 result z A=99 B=1", "60 flow 1 in=60 out=60"],
+]
+
+test "a sample that's left out, for whatever reason, moves no rate on either page" {
+  var screen =
+    Screen(short_run + ["60 sample r", "65 result r A=99 B=1"] + spoilers[each(0..spoilers.size)])
+  screen.app.bench.set_rejected(Set.of(["r"]))
+  expect screen.press(each("", "m")).contains("│76.00% -2.00/h│")
+  expect screen.press("1").contains(" -2.00 ± 0.00 points/h\n")
+}
+
 test "a rejected sample stays on the graph, and the selected one is highlighted there" {
   var screen = Screen(short_run)
   screen.app.bench.set_rejected(Set.of(["n2"]))
