@@ -31,6 +31,8 @@ pub fn Decision.applied(self, take rejected: Set<Text>, id: Str) -> Set<Text> {
 // How long to wait for another monitor that's saving a rejection.
 const turn_wait = 2s
 
+const byte_order_mark = "\u{feff}"
+
 pub fn RunFolder.new(path: Path) -> RunFolder { RunFolder { path } }
 
 pub fn RunFolder.read_setup(self) -> Setup { setup.parse(io.read_text("{@path}/setup.txt")) }
@@ -63,9 +65,16 @@ pub fn RunFolder.follow_rejections(self, edit bench: Bench) {
 
 // Changes just this sample's entry in the file, so that other monitors' decisions are kept.
 pub fn RunFolder.save_decision(self, id: Str, decision: Decision) {
+  // It changes no file but the one that rejections are read from.
+  claim never uses files except [io.update]
+  claim before io.update(path: saved_to) { saved_to == @rejections_path() }
+
   io.update(@rejections_path(), wait: turn_wait, saved => {
     ids = decision.applied(@parse_ids(saved else []), id)
-    ids.map(each => "{each}\n").join("").into_bytes()
+    text = ids.map(each => "{each}\n").join("")
+
+    // Reading drops one byte-order mark, which mustn't be part of the first id.
+    (if text.starts_with(byte_order_mark) { byte_order_mark + text } else { text }).into_bytes()
   })
 }
 
@@ -73,5 +82,5 @@ fn RunFolder.rejections_path(self) -> Path { "{@path}/rejected.txt" }
 
 fn RunFolder.parse_ids(self, saved: [u8]) -> Set<Text> fails io.Error {
   text = saved.utf8() else fail io.error(@rejections_path(), :not_utf8)
-  Set.of(text.trim_prefix("\u{feff}").words().map(id => Text(id)))
+  Set.of(text.trim_prefix(byte_order_mark).words().map(id => Text(id)))
 }

@@ -60,6 +60,15 @@ test "decisions are saved, and making one twice does no harm" {
   expect io.read_text("run/rejected.txt") == "12\n#3\n"
 }
 
+test "a rejection is read back for the very id that was rejected" {
+  var (folder, bench) = new_run()
+  id = each("GC-17/b", "#", "é\u{a0}1", "a\x0bb", "\u{feff}17")
+  bench.add_lines(log_text(["5 sample {id}", "6 sample 17"]))
+  folder.save_decision(id, :reject)
+  folder.follow_rejections(edit bench)
+  expect bench.samples.map(sample => sample.is_rejected) == [true, false]
+}
+
 test "a damaged list of rejections is neither ignored nor overwritten" {
   var (folder, bench) = new_run()
   io.save("run/rejected.txt", [0xff])
