@@ -128,6 +128,19 @@ test "a rejection that can't be saved isn't shown as made" with scenarios {
   })
 }
 
+test "rejections that become unreadable are kept in force, and it says so" with scenarios {
+  scenarios.run(main, autostart: false, () => {
+    write_short_run()
+    write_file("run/rejected.txt", "n4\n")
+    monitor = start_monitor()
+    write_file("run/rejected.txt", [0xff])
+    expect comes_to_show(monitor, "Can't read the rejections") and screen(monitor).contains("2/4")
+
+    write_file("run/rejected.txt", "")
+    expect comes_to_show(monitor, "3/4") and not screen(monitor).contains("Can't")
+  })
+}
+
 test "the demo runs by itself, and takes rejections" with scenarios {
   scenarios.run(main, autostart: false, () => {
     expect run_command(each("", "run --demo")).exit_code == 2

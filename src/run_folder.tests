@@ -1,5 +1,6 @@
 import sim
 import system { FakeDisk }
+import tasks
 import ./fixtures { log_text, simple_setup }
 
 with Fs, Disk, FileInfo, FileControl = FakeDisk.new()
@@ -46,6 +47,67 @@ test "a log that's corrected or emptied is read again" {
   io.save("run/rig.log", "")
   folder.follow_log(edit bench)
   expect bench.samples.is_empty()
+}
+
+// Several of these are the same length, so that a correction needn't change the file's size.
+const some_lines: [Str] = [
+  "3 valve 1",
+  "3 valve 2",
+  "3 valve ?",
+  "8 sample 2",
+  "9 sample 2",
+  "9 result 1 A=60 B=40",
+]
+
+type Choice = Int where 0 <= it < some_lines.size
+
+type Step =
+  | append(Choice)
+  | correct(place: u8, Choice)
+  | delete(place: u8)
+  | lose_log
+  | decide(is_first: Bool, Decision)
+
+type Steps = List<Step> where it.size <= 12
+
+test "whatever happens to the files, a monitor agrees with a fresh reading of them" (steps: Steps) {
+  run_as_written()
+  var (folder, bench) = new_run()
+  var lines = copy start, rejected = Set<Text>()
+  io.save("run/rig.log", log_text(lines))
+  folder.follow_log(edit bench)
+
+  for step in steps {
+    _ = tasks.sleep(1s)
+    match step {
+      :append(choice) => lines.push(some_lines[choice])
+      :correct(place, choice) => if place < lines.size { lines[place] = some_lines[choice] }
+      :delete(place) => if place < lines.size { lines.remove(place) }
+      :lose_log => {
+        before = copy bench.samples
+        io.remove("run/rig.log")
+        expect folder.follow_log(edit bench) fails io.Error { reason: :missing, .. }
+        expect bench.samples == before
+      }
+      :decide(is_first, decision) => {
+        id = if is_first { "1" } else { "2" }
+        RunFolder.new("run").save_decision(id, decision)
+        if decision is :reject { rejected.add(id) } else { _ = rejected.swap_remove(id) }
+      }
+    }
+
+    // This writes in place, as some editors do.
+    file = io.open_to_write("run/rig.log")
+    file.resize(0)
+    file.add(log_text(lines))
+    folder.follow_log(edit bench)
+    folder.follow_rejections(edit bench)
+
+    var fresh = Bench.new(simple_setup())
+    fresh.add_lines(log_text(lines))
+    fresh.set_rejected(rejected)
+    expect bench.samples == fresh.samples and bench.log.problems == fresh.log.problems
+  }
 }
 
 test "decisions are saved, and making one twice does no harm" {

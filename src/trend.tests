@@ -35,6 +35,22 @@ test "a steady decline is found at any date, from points in any order" (
   expect is_near(fitted(steady).per_hour, -F64(loss))
 }
 
+// A line is the least-squares one exactly if its misses add up to nothing, and show no slope.
+test "no straight line is closer to scattered points" (scattered: List<(u8, u8)>) {
+  all = (scattered + [(0, 50), (1, 50)]).map(
+    ((minutes, value)) => point(minutes, Percent(Int(value)))
+  )
+  line = fitted(all)
+  var sum = 0.0, tilt = 0.0
+  for each in all {
+    miss = F64(each.figures.conversion) - line.value_at(each.drawn)
+    sum += miss
+    tilt += miss * (each.drawn - minute(0)).float_seconds() / 3600.0
+  }
+
+  expect is_near(sum, 0.0) and is_near(tilt, 0.0)
+}
+
 test "only a reactor's own good samples are its points" {
   log = log_of([
     "0 flow 1 in=60 out=60",
