@@ -120,6 +120,14 @@ pub fn assess_all(log: Log, setup: Setup, rejected: Set<Text>) -> List<Sample> {
   claim is_in_drawing_order(result)
 
   var all = log.records.map((id, record) => assess(id, record, log.rig, setup, rejected.has(id)))
+
+  // Sorting keeps these counts, but the prover needs them stated before it.
+  spec entries = log.records.entry_list()
+  prove every id, _ in log.records { all.count(sample => sample.id == id) == 1 } by {
+    prove all.count(sample => sample.id == id) == entries.count(entry => entry.key == id)
+    prove entries.count(entry => entry.key == id) == 1
+  }
+
   all.sort_by(sample => sample.stamp().moment)
   all
 }
