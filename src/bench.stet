@@ -76,6 +76,10 @@ pub fn Bench.points(self, reactor: Reactor) -> List<Point> {
     every point: Point {
       if earns_point(self, reactor, id, record, point) { result.has(point) }
     }
+  } by {
+    // Without these, only a long search finds the proof.
+    prove any sample in @samples { sample.id == id }
+    prove any sample in good { is_point_of(point, sample) }
   }
 
   // The latest result, the "last 6" rate and the time axis all rely on this.

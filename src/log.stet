@@ -148,24 +148,21 @@ fn distrust(edit rig: Rig, damage: Damage, from: Moment) {
         + if moment == from and damage.hides_valve { [Position.unknown] } else { [] }
   }
 
-  claim hides_flows(old rig, rig, damage, from, reactor_count)
+  claim every reactor: Reactor {
+    every moment: Moment {
+      added: [Flows?] = if moment == from and damage.hidden_flows.has(reactor) {
+        [none]
+      } else {
+        []
+      }
+
+      values_for(rig.meters[reactor - 1].changes, moment)
+        == values_for((old rig).meters[reactor - 1].changes, moment) + added
+    }
+  }
 
   if damage.hides_valve { rig.valve.add(from, :unknown) }
-  for done in 0..reactor_count {
-    invariant hides_flows(old rig, rig, damage, from, done)
-
-    if damage.hidden_flows.has(done + 1) { rig.meters[done].add(from, none) }
-  }
-}
-
-// Of the reactors up to `last`, each that the damage hides has one more report, of no flows.
-spec fn hides_flows(before: Rig, after: Rig, damage: Damage, from: Moment, last: Int) -> Bool {
-  every reactor: Reactor {
-    every moment: Moment {
-      is_hidden = reactor <= last and moment == from and damage.hidden_flows.has(reactor)
-      added: [Flows?] = if is_hidden { [none] } else { [] }
-      values_for(after.meters[reactor - 1].changes, moment)
-        == values_for(before.meters[reactor - 1].changes, moment) + added
-    }
+  for reactor in 1..=reactor_count {
+    if damage.hidden_flows.has(reactor) { rig.meters[reactor - 1].add(from, none) }
   }
 }

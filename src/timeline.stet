@@ -32,7 +32,6 @@ pub fn Timeline.add<T: Plain>(edit self, at: Moment, value: T) {
       values_for(old @changes, moment) + if moment == at { [value] } else { [] },
     )
   } by {
-    filter_join((old @changes)[..place], (old @changes)[place..], change => change.at == moment)
     filter_none((old @changes)[place..], change => change.at == at)
   }
 
@@ -57,12 +56,7 @@ pub proof fn last_report_holds<T: Plain>(timeline: Timeline<T>, reported: Moment
   claim identical(timeline.value_at(moment), values_for(changes, reported).last())
 
   count = timeline.count_by(moment)
-  prove any change in changes { change.at == reported }
-  prove count > 0
   prove values_for(changes, changes[count - 1].at).size > 0
-  prove changes[count - 1].at == reported
-  filter_none(changes[count..], change => change.at == reported)
-  filter_join(changes[..count], changes[count..], change => change.at == reported)
 }
 
 test "a value holds until the next change, whatever order they're reported in" {
