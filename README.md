@@ -41,11 +41,34 @@ A line's time decides when it applies, so it can be logged late. If you correct 
 **rejected.txt** is written by the monitor, with the id of each rejected sample. Several monitors can share a folder.
 
 ## What's proved
-Given what was read from the log:
-- A sample is a reactor's exactly when the valve had been on that reactor, without a break, for long enough to pass the flush volume by the time of the draw. The exceptions count for nobody: a result with no draw, one dated before its draw, and an id that was found to be used twice.
-- Each sample is in the bench's list just once, whatever its carbon balance.
-- The points that a trend is fitted to never include another reactor's sample, an unflushed or rejected one, or one whose calculated carbon balance misses the tolerance. Each other sample that has figures gives its reactor one point.
-- Saving a rejection or a restoration is the only thing that changes a file.
+These start from the log's lines, and from the setup and the rejections as they were read. They say what comes out if the monitor doesn't panic, and not that it never does.
+
+**Reading the log**
+- Every line in the format above is accepted, and read as written. Any other, except a blank line or a comment, is listed as a problem by its number, and the valve position or flows that it may have hidden become unknown.
+- Each line's valve position, flow, draw or result is recorded, at its time and for its reactor or id, and nothing else is. An id is marked as reused exactly when it has two different draws or results.
+
+**Whose sample it is**
+- A sample is a reactor's exactly when the valve had been on that reactor, without a break, for long enough to pass the flush volume by the time of the draw. The exceptions count for nobody: a result with no draw, one dated before its draw, and a reused id.
+- Each sample is in the bench's list just once, in the order of drawing. One that counts for nobody has no figures.
+
+**Its figures**
+- They're the answers of the setup's formulas, for the sample's own result and its own reactor's flows at the draw.
+- A reactor's result goes without figures only if a formula lacks a value, divides by zero or overflows, if no carbon went in, or if a figure is too large to hold.
+
+**Trends**
+- A catalyst's points never include another reactor's sample, an unflushed or rejected one, or one whose carbon balance misses the tolerance. Each of its other samples that has figures gives one point, in the order of drawing.
+- The rates on a catalyst's tile and page are fitted to its points alone: all of them, or the last six.
+- A sample's status is "counted" exactly when it gives a catalyst a point.
+- The table on a catalyst's page has a row for each of its samples, including carbon misses and rejected ones, and the table at `s` has one for every sample.
+
+**Rejections and files**
+- A key can only reject or restore the selected sample. New or corrected lines in the log never undo a rejection.
+- Saving a rejection or a restoration is the only thing that changes a file, and it changes only the file that rejections are read from.
 
 ## What's only tested
-Reading the setup and the log, including damaged lines and reused ids; finding the flows at a draw; evaluating the formulas; fitting the line; and all that's drawn on the screen. So is saving: that it touches only rejected.txt, keeps other samples' and other monitors' decisions, and survives crashes and power cuts. A month's log of two million lines is run through the built program.
+- Reading setup.txt, including the order of operations in a formula.
+- Following rig.log as it grows, is corrected or goes missing.
+- The arithmetic of the fitted line and its ±.
+- What's drawn: the text of each row and rate, the graphs, the header and the counts on a tile.
+- Saving and reading rejections: that their file is rejected.txt, that other samples' and other monitors' decisions are kept, and that they survive crashes and power cuts.
+- Size: a month's log of two million lines is run through the built program.
