@@ -101,6 +101,15 @@ fn note_time(edit latest: Stamp?, stamp: Stamp) {
 
 fn add_entry(edit rig: Rig, edit records: Map<Text, Record>, take entry: Entry)
     fails Contradiction {
+  claim every moment: Moment {
+    added: [Position] = match (old entry).event {
+      :valve(position) if moment == (old entry).stamp.moment => [position]
+      else => []
+    }
+
+    values_for(rig.valve.changes, moment) == values_for((old rig).valve.changes, moment) + added
+  }
+
   Entry { stamp, event } = take entry
   match take event {
     :valve(position) => rig.valve.add(stamp.moment, position)
