@@ -77,9 +77,8 @@ pub fn Bench.points(self, reactor: Reactor) -> List<Point> {
       if earns_point(self, reactor, id, record, point) { result.has(point) }
     }
   } by {
-    // Without these, only a long search finds the proof.
+    // Without this, only a long search finds the proof.
     prove any sample in @samples { sample.id == id }
-    prove any sample in good { is_point_of(point, sample) }
   }
 
   // The latest result, the "last 6" rate and the time axis all rely on this.
