@@ -1,5 +1,5 @@
 import random
-import ./fixtures { log_of, simple_setup }
+import ./fixtures { log_of, minute, simple_setup }
 
 // The pipe takes a minute to flush. The valve is on reactor 1 from minute 0, and on 2 from 10.
 const bench: [Str] = ["0 flow 1 in=60 out=60", "0 flow 2 in=60 out=60", "0 valve 1", "10 valve 2"]
@@ -63,6 +63,12 @@ test "an unreadable valve change doesn't credit the reactor before it" {
 
 test "nor does one that was cut short within its time" {
   torn = "1970-01-01T00:21970-01-01T00:22:00Z result z A=1"
+  expect only_sample([torn, "25 sample a"]).origin == :drawn_from(:valve_unknown)
+}
+
+test "nor does one that a cut line runs into, when either of them is logged late" {
+  torn = each("9 sample {minute(20)} valve 1", "30 flow 1 in={minute(20)} valve 1")
+
   expect only_sample([torn, "25 sample a"]).origin == :drawn_from(:valve_unknown)
 }
 
