@@ -41,3 +41,45 @@ test "an unreadable flow hides only that reactor's" {
   expect read.rig.flows_at(1, minute(10)) is not none
   expect read.rig.valve.value_at(minute(10)) == :connected(1)
 }
+
+type Tick = Int where 0 <= it < 6
+type Few = Int where 1 <= it <= 2
+type Write = turn(Tick, Few) | flow(Tick, Few, rate: u8) | draw(Tick)
+type Writes = List<Write> where it.size <= 6
+
+fn Write.text(self) -> Text {
+  match self {
+    :turn(at, reactor) => "{minute(at)} valve {reactor}"
+    :flow(at, reactor, rate) => "{minute(at)} flow {reactor} in=60 out={rate}"
+    :draw(at) => "{minute(at)} sample s{at}"
+  }
+}
+
+fn log_around(above: Writes, middle: Str, below: Writes) -> Log {
+  lines = above.map(write => write.text()) + [Text(middle)] + below.map(write => write.text())
+  log_of(lines.map(line => line[..]))
+}
+
+// Damage may leave the valve or a flow unknown, but what's still known has to be what happened.
+fn Log.expect_nothing_false(self, whole: Log) {
+  for at in 0..6 {
+    position = @rig.valve.value_at(minute(at))
+    expect position is none | some(:unknown) or position == whole.rig.valve.value_at(minute(at))
+    for reactor in 1..=2 {
+      flows = @rig.flows_at(reactor, minute(at))
+      expect flows is none or flows == whole.rig.flows_at(reactor, minute(at))
+    }
+  }
+}
+
+test "a write that's cut after its time leaves nothing false, however late any line is" (
+  above: Writes,
+  cut: Write,
+  next: Write,
+  below: Writes,
+) {
+  whole = log_around(above, "{cut.text()}\n{next.text()}", below)
+  for end in "{minute(0)} ".size..=cut.text().size {
+    log_around(above, "{cut.text()[..end]}{next.text()}", below).expect_nothing_false(whole)
+  }
+}
