@@ -85,7 +85,10 @@ fn Log.add_line(edit self, text: [u8]) {
     @lines = proof_only(@lines + [Line { text, meaning: :damaged(damage) }])
     @problems.push(problem(@line_count, content, unreadable.reason))
     if damage.stamp is some(stamp) { note_time(edit @latest, stamp) }
-    return distrust(edit @rig, damage, damage.stamp?.moment else @latest?.moment else return)
+
+    var moments = copy damage.times
+    if (damage.stamp?.moment else @latest?.moment) is some(moment) { moments.add(moment) }
+    return distrust(edit @rig, damage, moments)
   }
 
   @lines = proof_only(@lines + [Line { text, meaning: :entry(entry) }])
@@ -149,17 +152,18 @@ fn problem(line_number: Int, line: [u8], reason: Str) -> Problem {
 }
 
 // Just skipping an unreadable valve change would credit the next samples to the wrong reactor. So
-// whatever the line may have changed is unknown until it's next reported.
-fn distrust(edit rig: Rig, damage: Damage, from: Moment) {
+// whatever the line may have changed is unknown from each of these moments until it's next
+// reported.
+fn distrust(edit rig: Rig, damage: Damage, moments: Set<Moment>) {
   claim every moment: Moment {
     values_for(rig.valve.changes, moment)
       == values_for((old rig).valve.changes, moment)
-        + if moment == from and damage.hides_valve { [Position.unknown] } else { [] }
+        + if moments.has(moment) and damage.hides_valve { [Position.unknown] } else { [] }
   }
 
   claim every reactor: Reactor {
     every moment: Moment {
-      added: [Flows?] = if moment == from and damage.hidden_flows.has(reactor) {
+      added: [Flows?] = if moments.has(moment) and damage.hidden_flows.has(reactor) {
         [none]
       } else {
         []
@@ -170,8 +174,8 @@ fn distrust(edit rig: Rig, damage: Damage, from: Moment) {
     }
   }
 
-  if damage.hides_valve { rig.valve.add(from, :unknown) }
+  if damage.hides_valve { rig.valve.add_at_each(moments, :unknown) }
   for reactor in 1..=reactor_count {
-    if damage.hidden_flows.has(reactor) { rig.meters[reactor - 1].add(from, none) }
+    if damage.hidden_flows.has(reactor) { rig.meters[reactor - 1].add_at_each(moments, none) }
   }
 }

@@ -157,7 +157,20 @@ fn parse_readings(words: [Str]) -> List<Reading> fails Unreadable {
 }
 
 // What an unreadable line may have been reporting, and when, if that much can be read.
-pub data Damage { stamp: Stamp?, hides_valve: Bool, hidden_flows: List<Reactor> }
+pub data Damage {
+  stamp: Stamp?,
+  // Its own time, and those of any lines that have run into it.
+  times: Set<Moment>,
+  hides_valve: Bool,
+  hidden_flows: List<Reactor>,
+}
+
+// A line that runs into another leaves its time at the end of a word.
+spec fn has_time(words: [[u8]], moment: Moment) -> Bool {
+  any word in words {
+    any start in 0..word.size { time.parse(word[start..]) == moment }
+  }
+}
 
 // There's something in front of a whole time.
 spec fn ends_in_time(word: [u8]) -> Bool {
@@ -181,6 +194,7 @@ pub spec fn is_damage_of(line: [u8], found: Damage) -> Bool {
   hides_one_flow = is_kind_known and text.count("flow") == 1 and 1 <= named <= reactor_count
 
   found.stamp?.moment == (if words.size > 0 { time.parse(words[0]) } else { none })
+    and (every moment: Moment { found.times.has(moment) == has_time(words, moment) })
     and found.hides_valve == (not is_kind_known or text.contains("valve"))
     and every reactor: Reactor {
       found.hidden_flows.has(reactor)
@@ -206,9 +220,31 @@ pub fn damage(line: [u8]) -> Damage {
 
   Damage {
     stamp: parse_stamp(words),
+    times: times_in(words),
     hides_valve: not has_kind or text.contains("valve"),
     hidden_flows,
   }
+}
+
+fn times_in(words: [Str]) -> Set<Moment> {
+  claim every moment: Moment { result.has(moment) == has_time(words, moment) }
+
+  var times = Set<Moment>()
+  for done, word in words {
+    invariant every moment: Moment { times.has(moment) == has_time(words[..done], moment) }
+
+    for start in 0..word.size {
+      invariant every moment: Moment {
+        times.has(moment)
+          == (has_time(words[..done], moment)
+            or any earlier in 0..start { time.parse(word.bytes[earlier..]) == moment })
+      }
+
+      if time.parse(word.bytes[start..]) is some(moment) { times.add(moment) }
+    }
+  }
+
+  times
 }
 
 fn runs_into_time(word: [u8]) -> Bool {

@@ -38,6 +38,27 @@ pub fn Timeline.add<T: Plain>(edit self, at: Moment, value: T) {
   @changes.insert(@count_by(at), Change { at, value })
 }
 
+pub fn Timeline.add_at_each<T: Plain>(edit self, moments: Set<Moment>, value: T) {
+  claim every moment: Moment {
+    identical(
+      values_for(@changes, moment),
+      values_for(old @changes, moment) + if moments.has(moment) { [value] } else { [] },
+    )
+  }
+
+  for at in moments {
+    invariant every moment: Moment {
+      identical(
+        values_for(@changes, moment),
+        values_for(old @changes, moment)
+          + if moments.has(moment) and not _rest.has(moment) { [value] } else { [] },
+      )
+    }
+
+    @add(at, value)
+  }
+}
+
 // Returns none before the first change.
 pub fn Timeline.value_at<T: Plain>(self, moment: Moment) -> T? {
   count = @count_by(moment)

@@ -42,9 +42,11 @@ pub spec fn latest_time(lines: [Line]) -> Moment? {
   max(own, above else own)
 }
 
-// A damaged line with no time of its own applies from the latest time above it.
+// A damaged line applies at each time that it has. With no time of its own, it also applies at the
+// latest time above it.
 spec fn applies_at(line: Line, above: [Line], moment: Moment) -> Bool {
   (time_of(line) else latest_time(above)) == moment
+    or line.meaning is :damaged(damage) and damage.times.has(moment)
 }
 
 // What the lines reported of the valve for exactly this moment, from the top down.
