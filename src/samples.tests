@@ -72,6 +72,11 @@ test "nor does one that a cut line runs into, when either of them is logged late
   expect only_sample([torn, "25 sample a"]).origin == :drawn_from(:valve_unknown)
 }
 
+test "nor does one with no time, below a line whose year is mistyped" {
+  above: [Str] = ["2072-01-01T00:12:00Z flow 1 in=60 out=60", "15 flow 1 in=60 out=60"]
+  expect only_sample(above + ["2O valve 1", "25 sample a"]).origin == :drawn_from(:valve_unknown)
+}
+
 test "a result that can't be tied to one draw counts for nobody" {
   expect only_sample(["5 result a A=60 B=40"]).origin == :never_drawn
   expect only_sample(["5 result a A=60 B=40", "6 sample a"]).origin == :analyzed_before_drawn
