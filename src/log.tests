@@ -47,11 +47,11 @@ type Few = Int where 1 <= it <= 2
 type Write = turn(Tick, Few) | flow(Tick, Few, rate: u8) | draw(Tick)
 type Writes = List<Write> where it.size <= 6
 
-fn Write.text(self) -> Text {
+fn Write.text(self, start: Int = 0) -> Text {
   match self {
-    :turn(at, reactor) => "{minute(at)} valve {reactor}"
-    :flow(at, reactor, rate) => "{minute(at)} flow {reactor} in=60 out={rate}"
-    :draw(at) => "{minute(at)} sample s{at}"
+    :turn(at, reactor) => "{minute(start + at)} valve {reactor}"
+    :flow(at, reactor, rate) => "{minute(start + at)} flow {reactor} in=60 out={rate}"
+    :draw(at) => "{minute(start + at)} sample s{at}"
   }
 }
 
@@ -62,7 +62,7 @@ fn log_around(above: Writes, middle: Str, below: Writes) -> Log {
 
 // Damage may leave the valve or a flow unknown, but what's still known has to be what happened.
 fn Log.expect_nothing_false(self, whole: Log) {
-  for at in 0..6 {
+  for at in 0..20 {
     position = @rig.valve.value_at(minute(at))
     expect position is none | some(:unknown) or position == whole.rig.valve.value_at(minute(at))
     for reactor in 1..=2 {
@@ -81,5 +81,21 @@ test "a write that's cut after its time leaves nothing false, however late any l
   whole = log_around(above, "{cut.text()}\n{next.text()}", below)
   for end in "{minute(0)} ".size..=cut.text().size {
     log_around(above, "{cut.text()[..end]}{next.text()}", below).expect_nothing_false(whole)
+  }
+}
+
+// The cut line itself is on time. With no time to read, nothing could show that it was late.
+test "a write that's cut within its time leaves nothing false, whatever is misdated further up" (
+  above: Writes,
+  misdated: Writes,
+  previous: Write,
+  cut: Write,
+) {
+  future = misdated.map(write => "{write.text(50_000_000)}\n").join("")
+  lead = "{future}{previous.text(6)}\n"
+  next = Write.draw(0).text(18)
+  whole = log_around(above, "{lead}{cut.text(12)}\n{next}", [])
+  for end in 1.."{minute(0)} ".size {
+    log_around(above, "{lead}{cut.text(12)[..end]}{next}", []).expect_nothing_false(whole)
   }
 }
