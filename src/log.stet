@@ -5,7 +5,7 @@ import ./log_line { Damage, Entry, Stamp }
 import ./rig { Flows, Position, Reactor, Rig, reactor_count }
 import ./timeline { values_for }
 import ./transcript {
-  Line, are_records_of, flow_reports, is_understood, latest_time, split_lines, texts_of,
+  Line, are_records_of, flow_reports, is_understood, last_time, latest_time, split_lines, texts_of,
   valve_reports,
 }
 
@@ -26,12 +26,14 @@ pub type Log {
   pub readonly records: Map<Text, Record> = Map(),
   pub readonly problems: List<Problem> = [],
   pub readonly latest: Stamp? = none,
+  // The time of the last line that had one.
+  previous: Moment? = none,
   line_count: Int = 0,
   // Every line so far, which the claims hold the other fields to.
   pub readonly lines: ProofOnly<List<Line>> = proof_only([]),
 }
   claim every line in @lines { is_understood(line) }
-  claim @latest?.moment == latest_time(@lines)
+  claim @latest?.moment == latest_time(@lines) and @previous == last_time(@lines)
 
   // Each valve change and flow is recorded, at its line's time and for its line's reactor.
   claim every moment: Moment {
@@ -84,21 +86,27 @@ fn Log.add_line(edit self, text: [u8]) {
     damage = log_line.damage(content)
     @lines = proof_only(@lines + [Line { text, meaning: :damaged(damage) }])
     @problems.push(problem(@line_count, content, unreadable.reason))
-    if damage.stamp is some(stamp) { note_time(edit @latest, stamp) }
-
     var moments = copy damage.times
-    if (damage.stamp?.moment else @latest?.moment) is some(moment) { moments.add(moment) }
+    if damage.stamp is some(stamp) {
+      note_time(edit @latest, edit @previous, stamp)
+    } else {
+      // Neither will do alone: the line above may be late, and the latest time may be mistyped.
+      if @previous is some(moment) { moments.add(moment) }
+      if @latest is some(stamp) { moments.add(stamp.moment) }
+    }
+
     return distrust(edit @rig, damage, moments)
   }
 
   @lines = proof_only(@lines + [Line { text, meaning: :entry(entry) }])
-  note_time(edit @latest, entry.stamp)
+  note_time(edit @latest, edit @previous, entry.stamp)
   add_entry(edit @rig, edit @records, entry) catch contradiction {
     @problems.push(problem(@line_count, content, contradiction.reason))
   }
 }
 
-fn note_time(edit latest: Stamp?, stamp: Stamp) {
+fn note_time(edit latest: Stamp?, edit previous: Moment?, stamp: Stamp) {
+  previous = stamp.moment
   if latest is not some(known) or known.moment < stamp.moment { latest = stamp }
 }
 

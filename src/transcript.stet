@@ -42,10 +42,16 @@ pub spec fn latest_time(lines: [Line]) -> Moment? {
   max(own, above else own)
 }
 
+pub spec fn last_time(lines: [Line]) -> Moment? {
+  last = lines.last() else return none
+  time_of(last) else last_time(lines[..lines.size - 1])
+}
+
 // A damaged line applies at each time that it has. With no time of its own, it also applies at the
-// latest time above it.
+// nearest time above it, and at the latest.
 spec fn applies_at(line: Line, above: [Line], moment: Moment) -> Bool {
-  (time_of(line) else latest_time(above)) == moment
+  (time_of(line) else last_time(above)) == moment
+    or (time_of(line) else latest_time(above)) == moment
     or line.meaning is :damaged(damage) and damage.times.has(moment)
 }
 
