@@ -77,6 +77,11 @@ test "nor does one with no time, below a line whose year is mistyped" {
   expect only_sample(above + ["2O valve 1", "25 sample a"]).origin == :drawn_from(:valve_unknown)
 }
 
+test "nor does one that runs into a comment with no newline" {
+  joined = "# changed the argon cylinder{minute(20)} valve 1"
+  expect only_sample([joined, "25 sample a"]).origin == :drawn_from(:valve_unknown)
+}
+
 test "a result that can't be tied to one draw counts for nobody" {
   expect only_sample(["5 result a A=60 B=40"]).origin == :never_drawn
   expect only_sample(["5 result a A=60 B=40", "6 sample a"]).origin == :analyzed_before_drawn
