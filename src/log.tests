@@ -99,3 +99,33 @@ test "a write that's cut within its time leaves nothing false, whatever is misda
     log_around(above, "{lead}{cut.text(12)[..end]}{next}", []).expect_nothing_false(whole)
   }
 }
+
+// After a space or a #, it would look just like a line that has been commented out.
+test "a line that runs into a comment's text is reported, and leaves nothing false" (
+  above: Writes,
+  next: Write,
+  below: Writes,
+) {
+  comment = "#2: at {minute(1)} valve=3, 5 °C".bytes
+  whole = log_around(above, next.text(), below)
+  for end in 1..=comment.size {
+    if comment[end - 1] is ' ' | '#' { continue }
+    joined = log_around(above, "{comment[..end].utf8_lossy()}{next.text()}", below)
+    expect joined.problems.map(each => each.line_number) == [above.size + 1]
+    joined.expect_nothing_false(whole)
+  }
+}
+
+test "a line that's commented out, or a comment that has a time, is only a comment" {
+  comment = each(
+    "#{minute(5)} valve 2",
+    "##{minute(5)} valve 2",
+    "# was\t{minute(5)} valve 2",
+    "# started={minute(5)}",
+    "# at={minute(5)} valve 2 was cleaned",
+    "# {minute(5)} result GC-{minute(4)} A=1",
+  )
+
+  read = log_of(["0 valve 1", comment])
+  expect read.problems.is_empty() and read.rig.valve.value_at(minute(9)) == :connected(1)
+}
