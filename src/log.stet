@@ -51,7 +51,7 @@ pub type Log {
   // Each line that can't be read is reported, by its number.
   claim @line_count == @lines.size
   claim every i, line in @lines {
-    if line.meaning is :damaged(_) {
+    if line.meaning is :damaged(_, _) {
       any each in @problems { each.line_number == i + 1 }
     }
   }
@@ -77,32 +77,32 @@ fn Log.add_line(edit self, text: [u8]) {
 
   @line_count += 1
   content = (text.strip_prefix("\u{feff}") else text).trim()
-  if content.is_empty() or content.starts_with("#") {
-    @lines = proof_only(@lines + [Line { text, meaning: :ignored }])
-    return
-  }
+  meaning = log_line.meaning_of(content)
+  @lines = proof_only(@lines + [Line { text, meaning }])
 
-  entry = log_line.parse(content) catch unreadable {
-    damage = log_line.damage(content)
-    @lines = proof_only(@lines + [Line { text, meaning: :damaged(damage) }])
-    @problems.push(problem(@line_count, content, unreadable.reason))
-    var moments = copy damage.times
-    if damage.stamp is some(stamp) {
-      note_time(edit @latest, edit @previous, stamp)
-    } else {
-      // Neither will do alone: the line above may be late, and the latest time may be mistyped.
-      if @previous is some(moment) { moments.add(moment) }
-      if @latest is some(stamp) { moments.add(stamp.moment) }
+  match take meaning {
+    :ignored => {}
+    :entry(entry) => {
+      note_time(edit @latest, edit @previous, entry.stamp)
+      add_entry(edit @rig, edit @records, entry) catch contradiction {
+        @problems.push(problem(@line_count, content, contradiction.reason))
+      }
     }
-
-    return distrust(edit @rig, damage, moments)
+    :damaged(damage, unreadable) => {
+      @problems.push(problem(@line_count, content, unreadable.reason))
+      distrust(edit @rig, damage, doubted_moments(damage, @previous, @latest?.moment))
+      if damage.stamp is some(stamp) { note_time(edit @latest, edit @previous, stamp) }
+    }
   }
+}
 
-  @lines = proof_only(@lines + [Line { text, meaning: :entry(entry) }])
-  note_time(edit @latest, edit @previous, entry.stamp)
-  add_entry(edit @rig, edit @records, entry) catch contradiction {
-    @problems.push(problem(@line_count, content, contradiction.reason))
-  }
+// A line with no time of its own goes by two of the times above it. Neither will do alone, since
+// the nearest line may be late, and the latest time may be mistyped.
+fn doubted_moments(damage: Damage, previous: Moment?, latest: Moment?) -> Set<Moment> {
+  var moments = copy damage.times
+  if (damage.stamp?.moment else previous) is some(moment) { moments.add(moment) }
+  if (damage.stamp?.moment else latest) is some(moment) { moments.add(moment) }
+  moments
 }
 
 fn note_time(edit latest: Stamp?, edit previous: Moment?, stamp: Stamp) {

@@ -28,10 +28,45 @@ pub table Unreadable | reason: Str {
   bad_sample         | "expected sample and one id"
   bad_result         | "expected result, an id and NAME=NUMBER for each reading"
   repeated_reading   | "a reading is given twice"
+  ran_into_comment   | "a line has run into this comment"
+}
+
+pub type Meaning = ignored | entry(Entry) | damaged(Damage, Unreadable)
+
+// Only a blank line or a mere comment is ignored, and only one that spells no entry is damaged.
+pub spec fn means(line: [u8], meaning: Meaning) -> Bool {
+  opaque
+
+  if line.size == 0 { return meaning is :ignored }
+  if line[0] == '#' {
+    lost = swallowed_by(line) else return meaning is :ignored
+    return meaning is :damaged(found, _) and is_damage_of(lost, found)
+  }
+
+  match meaning {
+    :ignored => false
+    :entry(entry) => spells(line, entry)
+    :damaged(found, _) => is_damage_of(line, found)
+      and every entry: Entry { not spells(line, entry) }
+  }
+}
+
+// The line has been trimmed.
+pub fn meaning_of(line: [u8]) -> Meaning {
+  claim means(line, result)
+
+  if line.is_empty() { return :ignored }
+  if line.starts_with("#") {
+    lost = swallowed_by(line) else return :ignored
+    return :damaged(damage(lost), :ran_into_comment)
+  }
+
+  entry = parse(line) catch unreadable { return :damaged(damage(line), unreadable) }
+  :entry(entry)
 }
 
 // The format, as a test of whether a line is one way to write an entry.
-pub spec fn spells(line: [u8], entry: Entry) -> Bool {
+spec fn spells(line: [u8], entry: Entry) -> Bool {
   opaque
 
   words = line.word_list()
@@ -81,7 +116,7 @@ spec fn spells_reading(word: [u8], reading: Reading) -> Bool {
     and identical(number_in(number), some(reading.value))
 }
 
-pub fn parse(line: [u8]) -> Entry fails Unreadable {
+fn parse(line: [u8]) -> Entry fails Unreadable {
   claim if succeeds { spells(line, result) }
 
   // No line that's in the format is refused.
@@ -156,6 +191,24 @@ fn parse_readings(words: [Str]) -> List<Reading> fails Unreadable {
   readings
 }
 
+// Returns the line that has run into a comment with no newline, if there is one. Its time is joined
+// to the comment's text, whereas a line that's commented out follows a # or a space.
+fn swallowed_by(comment: [u8]) -> [u8]? {
+  var word_end = comment.size
+  for start in reverse 1..comment.size {
+    if comment[start].is_space() {
+      word_end = start
+    } else if comment[start - 1] != '#'
+        and not comment[start - 1].is_space()
+        and time.parse(comment[start..word_end]) is not none {
+      _ = parse(comment[start..]) catch _ { continue }
+      return comment[start..]
+    }
+  }
+
+  none
+}
+
 // What an unreadable line may have been reporting, and when, if that much can be read.
 pub data Damage {
   stamp: Stamp?,
@@ -179,7 +232,7 @@ spec fn ends_in_time(word: [u8]) -> Bool {
 
 // A line is cleared of doubt only by naming another kind, or another reactor, and not mentioning
 // this one anywhere.
-pub spec fn is_damage_of(line: [u8], found: Damage) -> Bool {
+spec fn is_damage_of(line: [u8], found: Damage) -> Bool {
   opaque
 
   text = line.utf8_lossy()
@@ -202,7 +255,7 @@ pub spec fn is_damage_of(line: [u8], found: Damage) -> Bool {
     }
 }
 
-pub fn damage(line: [u8]) -> Damage {
+fn damage(line: [u8]) -> Damage {
   claim is_damage_of(line, result)
 
   text = line.utf8_lossy()

@@ -1,10 +1,8 @@
 // What a log's lines say, worked out afresh from the lines themselves. Only claims use this: a Log
 // is proved to agree with it.
 import ./log { Analysis, Record }
-import ./log_line { Damage, Entry, Stamp, is_damage_of, spells }
+import ./log_line { Entry, Meaning, Stamp, means }
 import ./rig { Flows, Position, Reactor }
-
-pub type Meaning = ignored | entry(Entry) | damaged(Damage)
 
 pub data Line { text: List<u8>, meaning: Meaning }
 
@@ -14,24 +12,15 @@ pub spec fn split_lines(bytes: [u8]) -> [[u8]] {
 
 pub spec fn texts_of(lines: [Line]) -> [[u8]] { lines.map(line => line.text) }
 
-// Only a blank line or a comment is ignored, and only one that spells no entry is damaged.
 pub spec fn is_understood(line: Line) -> Bool {
-  content = (line.text.strip_prefix("\u{feff}") else line.text).trim()
-  is_remark = content.size == 0 or content[0] == '#'
-  match line.meaning {
-    :ignored => is_remark
-    :entry(entry) => not is_remark and spells(content, entry)
-    :damaged(damage) => not is_remark
-      and is_damage_of(content, damage)
-      and every entry: Entry { not spells(content, entry) }
-  }
+  means((line.text.strip_prefix("\u{feff}") else line.text).trim(), line.meaning)
 }
 
 spec fn time_of(line: Line) -> Moment? {
   match line.meaning {
     :ignored => none
     :entry(entry) => entry.stamp.moment
-    :damaged(damage) => damage.stamp?.moment
+    :damaged(damage, _) => damage.stamp?.moment
   }
 }
 
@@ -52,7 +41,7 @@ pub spec fn last_time(lines: [Line]) -> Moment? {
 spec fn applies_at(line: Line, above: [Line], moment: Moment) -> Bool {
   (time_of(line) else last_time(above)) == moment
     or (time_of(line) else latest_time(above)) == moment
-    or line.meaning is :damaged(damage) and damage.times.has(moment)
+    or line.meaning is :damaged(damage, _) and damage.times.has(moment)
 }
 
 // What the lines reported of the valve for exactly this moment, from the top down.
@@ -63,7 +52,7 @@ pub spec fn valve_reports(lines: [Line], moment: Moment) -> [Position] {
 
   valve_reports(above, moment) + match last.meaning {
     :entry(Entry { event: :valve(position), .. }) => [position]
-    :damaged(damage) if damage.hides_valve => [Position.unknown]
+    :damaged(damage, _) if damage.hides_valve => [Position.unknown]
     else => []
   }
 }
@@ -76,7 +65,7 @@ pub spec fn flow_reports(lines: [Line], reactor: Reactor, moment: Moment) -> [Fl
 
   flow_reports(above, reactor, moment) + match last.meaning {
     :entry(Entry { event: :flow(named, flows), .. }) if named == reactor => [some(flows)]
-    :damaged(damage) if damage.hidden_flows.has(reactor) => [none]
+    :damaged(damage, _) if damage.hidden_flows.has(reactor) => [none]
     else => []
   }
 }
