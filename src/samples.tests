@@ -82,6 +82,10 @@ test "nor does one that runs into a comment with no newline" {
   expect only_sample([joined, "25 sample a"]).origin == :drawn_from(:valve_unknown)
 }
 
+test "a reading that overflowed spoils no other sample" {
+  expect only_sample(["10 result z A=overflow B=40", "25 sample a"]).owner() == 2
+}
+
 test "a result that can't be tied to one draw counts for nobody" {
   expect only_sample(["5 result a A=60 B=40"]).origin == :never_drawn
   expect only_sample(["5 result a A=60 B=40", "6 sample a"]).origin == :analyzed_before_drawn
