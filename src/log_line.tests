@@ -43,6 +43,23 @@ test "an unreadable line puts in doubt only what it may have reported" {
   expect hidden("vlave 1") == (true, everyone)
 }
 
+test "no id or reading is taken for a valve change or a flow, whatever it's called" {
+  word =
+    each("", "over", "GC-", "A=") + each("valve", "flow") + each("", "ed", "-17", "_in=5", "=5")
+  if word == "valve" or word == "flow" { return }
+
+  expect hidden("result {word} A=?") == (false, [])
+  expect hidden("result 1 {word} A=?") == (false, [])
+  expect hidden("sample {word} ?") == (false, [])
+  expect hidden("flow 3 in=5 {word}") == (false, [3])
+  expect hidden("valve {word}") == (true, [])
+}
+
+test "two cuts in a row don't hide the kind of the line between them" {
+  expect hidden("sample 1{noon} valve{noon} sample 2") == (true, [])
+  expect hidden("sample 1{noon} flow{noon} sample 2") == (false, everyone)
+}
+
 test "a line that has run into the next puts both in doubt" {
   expect hidden("result 1 A=1{noon} valve 2") == (true, [])
   expect hidden("flow 3 in=1{noon} flow 4 in=1 out=1") == (false, everyone)
