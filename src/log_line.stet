@@ -230,6 +230,11 @@ spec fn ends_in_time(word: [u8]) -> Bool {
   any start in 1..word.size { time.is_valid_timestamp(word[start..]) }
 }
 
+// The word is this kind of line's name, perhaps with the next line's time run into it.
+spec fn is_mention(word: [u8], kind: [u8]) -> Bool {
+  word == kind or word.starts_with(kind) and ends_in_time(word)
+}
+
 // A line is cleared of doubt only by naming another kind, or another reactor, and not mentioning
 // this one anywhere.
 spec fn is_damage_of(line: [u8], found: Damage) -> Bool {
@@ -243,12 +248,14 @@ spec fn is_damage_of(line: [u8], found: Damage) -> Bool {
   is_kind_known = (kind == "valve" or kind == "flow" or kind == "sample" or kind == "result")
     and not ends_in_time(words[0])
   named = if kind == "flow" and words.size > 2 { parsed_int(words[2]) else 0 } else { 0 }
-  spares_flows = is_kind_known and text.count("flow") == 0
-  hides_one_flow = is_kind_known and text.count("flow") == 1 and 1 <= named <= reactor_count
+  flow_mentions = words.count(word => is_mention(word, "flow"))
+  spares_flows = is_kind_known and flow_mentions == 0
+  hides_one_flow = is_kind_known and flow_mentions == 1 and 1 <= named <= reactor_count
 
   found.stamp?.moment == (if words.size > 0 { time.parse(words[0]) } else { none })
     and (every moment: Moment { found.times.has(moment) == has_time(words, moment) })
-    and found.hides_valve == (not is_kind_known or text.contains("valve"))
+    and found.hides_valve
+      == (not is_kind_known or words.count(word => is_mention(word, "valve")) > 0)
     and every reactor: Reactor {
       found.hidden_flows.has(reactor)
         == if hides_one_flow { reactor == named } else { not spares_flows }
@@ -265,7 +272,7 @@ fn damage(line: [u8]) -> Damage {
   // cut within its time, the second word is the next line's, and says nothing of what was lost.
   has_kind =
     words.get(1) is some("valve" | "flow" | "sample" | "result") and not runs_into_time(words[0])
-  hidden_flows: List<Reactor> = match (text.count("flow"), words[..]) {
+  hidden_flows: List<Reactor> = match (count_mentions(words, "flow"), words[..]) {
     (0, _) if has_kind => []
     (1, [_, "flow", number, ..]) if has_kind and parse_reactor(number) is some(reactor) => [reactor]
     else => List.filled_by(reactor_count, i => Reactor(i + 1))
@@ -274,9 +281,13 @@ fn damage(line: [u8]) -> Damage {
   Damage {
     stamp: parse_stamp(words),
     times: times_in(words),
-    hides_valve: not has_kind or text.contains("valve"),
+    hides_valve: not has_kind or count_mentions(words, "valve") > 0,
     hidden_flows,
   }
+}
+
+fn count_mentions(words: [Str], kind: Str) -> Int {
+  words.count(word => word == kind or word.starts_with(kind) and runs_into_time(word))
 }
 
 fn times_in(words: [Str]) -> Set<Moment> {
