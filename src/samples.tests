@@ -98,6 +98,11 @@ test "a result that's sent twice goes by its earlier time, whichever line comes 
     == :analyzed_before_drawn
 }
 
+test "a result that's sent again with its readings in another order still counts" {
+  expect only_sample(["5 sample a", "9 result a A=60 B=40", "12 result a B=40 A=60"]).outcome
+    == :balanced(Figures { conversion: 40, yield: 40, carbon: 100 })
+}
+
 test "a sample that isn't usable keeps its reactor and its figures" {
   expect only_sample(["5 sample a"]).outcome == :waiting
   expect only_sample(["5 sample a", "6 result a A=1"]).outcome
