@@ -91,7 +91,7 @@ pub spec fn results_of(lines: [Line], id: Text) -> [Analysis] {
 // A record has its id's first draw and first readings, and is marked exactly if others differ.
 pub spec fn is_record_of(record: Record, draws: [Stamp], results: [Analysis]) -> Bool {
   is_reused = (any i in 1..draws.size { draws[i].moment != draws[0].moment })
-    or any i in 1..results.size { results[i].readings != results[0].readings }
+    or any i in 1..results.size { disagree(results[i], results[0]) }
 
   record.is_contradicted == is_reused and record.drawn == draws.first() and match record.analysis {
     none => results.size == 0
@@ -99,6 +99,12 @@ pub spec fn is_record_of(record: Record, draws: [Stamp], results: [Analysis]) ->
       and identical(kept.readings, results[0].readings)
       and (is_reused or is_earliest(kept.reported, results))
   }
+}
+
+// One of them has a reading that the other lacks, or gives another value.
+spec fn disagree(one: Analysis, other: Analysis) -> Bool {
+  (any reading in one.readings { not other.readings.has(reading) })
+    or any reading in other.readings { not one.readings.has(reading) }
 }
 
 spec fn is_earliest(stamp: Stamp, results: [Analysis]) -> Bool {
