@@ -27,7 +27,7 @@
 - After an unreadable line that may have been a valve change or a flow, that valve position or flow is unknown until it's next logged. If the line's time can't be read, this starts at the time of the nearest line above it, and again at the latest time above it.
 - A write that's cut short runs into the next line. If it was cut before it said what kind of line it was, it may have been the valve or any flow. What either line may have reported is unknown from both of their times.
 - A comment that ends in a whole line, whose time is joined to the comment's text, has lost its newline. That line is treated as unreadable. After a space or a `#`, it's just commented out.
-- A draw or a result that's logged again unchanged is harmless, and a result goes by its earliest time. An id with two different draws or results counts for nobody until the log is corrected.
+- A draw or a result that's logged again unchanged is harmless, whatever the order of its readings, and a result goes by its earliest time. An id with two different draws or results counts for nobody until the log is corrected.
 - The log's times are trusted, and the screen is "as of" the latest of them. The computer's clock isn't used.
 - The log's last line isn't used until it ends in a newline.
 - If the log goes missing, the screen keeps what it has and says so. If rejected.txt goes missing, nothing is rejected. If it can't be read, the monitor doesn't start.

@@ -147,12 +147,16 @@ fn Record.add_analysis(edit self, take analysis: Analysis) fails Contradiction {
     return
   }
 
-  if first.readings != analysis.readings {
+  if not (first.has_readings_of(analysis) and analysis.has_readings_of(first)) {
     @is_contradicted = true
     fail Contradiction { reason: "this sample already has a different result" }
   }
 
   if analysis.reported.moment < first.reported.moment { first.reported = analysis.reported }
+}
+
+fn Analysis.has_readings_of(self, other: Analysis) -> Bool {
+  other.readings.all(reading => @readings.has(reading))
 }
 
 fn problem(line_number: Int, line: [u8], reason: Str) -> Problem {
