@@ -141,6 +141,18 @@ test "rejections that become unreadable are kept in force, and it says so" with 
   })
 }
 
+test "when the whole folder goes missing, rejections are kept in force, and it says so"
+    with scenarios {
+  scenarios.run(main, autostart: false, () => {
+    write_short_run()
+    write_file("run/rejected.txt", "n4\n")
+    monitor = start_monitor()
+    main_host().edit_disk(disk => disk.files.retain((path, _) => not path.contains("run/")))
+    expect comes_to_show(monitor, "Can't follow the log") and screen(monitor).contains("2/4")
+    expect screen(monitor).contains("Can't read the rejections")
+  })
+}
+
 test "the demo runs by itself, and takes rejections" with scenarios {
   scenarios.run(main, autostart: false, () => {
     expect run_command(each("", "run --demo")).exit_code == 2
