@@ -1,12 +1,13 @@
 import sim
 import system { FakeDisk }
 import tasks
-import ./fixtures { log_text, simple_setup }
+import ./fixtures { log_text, setup_text, simple_setup }
 
 with Fs, Disk, FileInfo, FileControl = FakeDisk.new()
 
 fn new_run() -> (RunFolder, Bench) {
   io.make_folders("run")
+  io.save("run/setup.txt", setup_text)
   (RunFolder.new("run"), Bench.new(simple_setup()))
 }
 
@@ -66,6 +67,8 @@ type Step =
   | correct(place: u8, Choice)
   | delete(place: u8)
   | lose_log
+  // A drive that's unmounted may leave an empty folder behind.
+  | lose_folder(leaves_empty_one: Bool, Decision)
   | decide(is_first: Bool, Decision)
 
 type Steps = List<Step> where it.size <= 12
@@ -88,6 +91,19 @@ test "whatever happens to the files, a monitor agrees with a fresh reading of th
         io.remove("run/rig.log")
         expect folder.follow_log(edit bench) fails io.Error { reason: :missing, .. }
         expect bench.samples == before
+      }
+      :lose_folder(leaves_empty_one, decision) => {
+        before = copy bench.samples
+        io.rename("run", "away")
+        if leaves_empty_one { io.make_folders("run") }
+
+        expect folder.follow_log(edit bench) fails io.Error { reason: :missing, .. }
+        expect folder.follow_rejections(edit bench) fails io.Error { reason: :missing, .. }
+        expect folder.save_decision("1", decision) fails io.Error { reason: :missing, .. }
+        expect bench.samples == before
+
+        io.remove_tree("run")
+        io.rename("away", "run")
       }
       :decide(is_first, decision) => {
         id = if is_first { "1" } else { "2" }
