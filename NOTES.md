@@ -30,5 +30,5 @@
 - A draw or a result that's logged again unchanged is harmless, whatever the order of its readings, and a result goes by its earliest time. An id with two different draws or results counts for nobody until the log is corrected.
 - The log's times are trusted, and the screen is "as of" the latest of them. The computer's clock isn't used.
 - The log's last line isn't used until it ends in a newline.
-- If the log goes missing, the screen keeps what it has and says so. If rejected.txt goes missing, nothing is rejected. If it can't be read, the monitor doesn't start.
+- If the log or the whole folder goes missing, the screen keeps what it has and says so. If rejected.txt is missing while setup.txt is there, nothing is rejected. If it can't be read, the monitor doesn't start.
 - A rejection shows only once it's saved. A sample can be rejected before its result comes.

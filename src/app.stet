@@ -18,8 +18,8 @@ pub data App {
   decided: (Text, Decision)? = none,
   // Why the last decision couldn't be saved.
   save_trouble: Text? = none,
-  // What's wrong with the run's files at the moment, if anything.
-  file_trouble: Text? = none,
+  // What's wrong with the run's files at the moment.
+  file_troubles: List<Text> = [],
 }
 
 pub fn App.switch_measure(edit self) {

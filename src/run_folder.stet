@@ -35,7 +35,7 @@ const byte_order_mark = "\u{feff}"
 
 pub fn RunFolder.new(path: Path) -> RunFolder { RunFolder { path } }
 
-pub fn RunFolder.read_setup(self) -> Setup { setup.parse(io.read_text("{@path}/setup.txt")) }
+pub fn RunFolder.read_setup(self) -> Setup { setup.parse(io.read_text(@setup_path())) }
 
 // Gives the bench whatever the rig has added. If earlier lines have changed, as when someone
 // corrects one, the bench is given the whole log afresh.
@@ -58,7 +58,7 @@ pub fn RunFolder.follow_log(edit self, edit bench: Bench) {
 
 // Picks up rejections from an earlier session, or from another monitor on the same folder.
 pub fn RunFolder.follow_rejections(self, edit bench: Bench) {
-  saved = io.read(@rejections_path()) catch io.Error { reason: :missing, .. } { List<u8>() }
+  saved = io.read(@rejections_path()) catch io.Error { reason: :missing, .. } { @no_rejections() }
   ids = @parse_ids(saved)
   if ids != bench.rejected { bench.set_rejected(ids) }
 }
@@ -66,17 +66,26 @@ pub fn RunFolder.follow_rejections(self, edit bench: Bench) {
 // Changes just this sample's entry in the file, so that other monitors' decisions are kept.
 pub fn RunFolder.save_decision(self, id: Str, decision: Decision) {
   // It changes no file but the one that rejections are read from.
-  claim never uses files except [io.update]
+  claim never uses files except [files.read, io.update]
   claim before io.update(path: saved_to) { saved_to == @rejections_path() }
 
   io.update(@rejections_path(), wait: turn_wait, saved => {
-    ids = decision.applied(@parse_ids(saved else []), id)
+    ids = decision.applied(@parse_ids(saved else @no_rejections()), id)
     text = ids.map(each => "{each}\n").join("")
 
     // Reading drops one byte-order mark, which mustn't be part of the first id.
     (if text.starts_with(byte_order_mark) { byte_order_mark + text } else { text }).into_bytes()
   })
 }
+
+// Stands in for a missing file of rejections. If the setup has gone too, the whole folder is away,
+// as when a drive is unmounted, and the rejections are unknown.
+fn RunFolder.no_rejections(self) -> List<u8> fails io.Error {
+  if not io.exists(@setup_path()) { fail io.error(@path, :missing) }
+  []
+}
+
+fn RunFolder.setup_path(self) -> Path { "{@path}/setup.txt" }
 
 fn RunFolder.rejections_path(self) -> Path { "{@path}/rejected.txt" }
 

@@ -40,17 +40,17 @@ pub fn Source.poll(edit self, edit app: App) {
 
 // A file that can't be read may come back, so the screen keeps what it has, and says so.
 fn poll_folder(edit folder: RunFolder, edit app: App) {
-  app.file_trouble = none
+  app.file_troubles.clear()
   folder.follow_log(edit app.bench) catch e {
-    app.file_trouble = "Can't follow the log: {e.unquoted()}"
+    app.file_troubles.push("Can't follow the log: {e.unquoted()}")
   }
 
   folder.follow_rejections(edit app.bench) catch e {
-    app.file_trouble = "Can't read the rejections: {e.unquoted()}"
+    app.file_troubles.push("Can't read the rejections: {e.unquoted()}")
   }
 
-  if app.file_trouble is none and folder.has_unfinished_line {
-    app.file_trouble = "The log's last line has no newline yet, so it isn't used."
+  if app.file_troubles.is_empty() and folder.has_unfinished_line {
+    app.file_troubles.push("The log's last line has no newline yet, so it isn't used.")
   }
 }
 

@@ -54,9 +54,8 @@ pub fn show(edit app: App) {
     ui.label("{lines} of the log can't be used. Press p to see why.", style: caution)
   }
 
-  for trouble in [app.file_trouble, app.save_trouble] {
-    if trouble is some(message) { ui.text(message, style: alarm) }
-  }
+  for message in app.file_troubles { ui.text(message, style: alarm) }
+  if app.save_trouble is some(message) { ui.text(message, style: alarm) }
 
   for reactor in 1..=reactor_count {
     if ui.is_pressed(:char(Char('0' + u8(reactor)))) { app.open(:catalyst(reactor)) }
