@@ -1,3 +1,4 @@
+import file_details
 import sim
 import system { FakeDisk }
 import tasks
@@ -153,6 +154,22 @@ test "a damaged list of rejections is neither ignored nor overwritten" {
   expect folder.follow_rejections(edit bench) fails io.Error { reason: :not_utf8, .. }
   expect folder.save_decision("1", :reject) fails io.Error { reason: :not_utf8, .. }
   expect io.read("run/rejected.txt") == [0xff]
+}
+
+test "a decision is refused if rejected.txt is a link to the log or the setup" {
+  (folder, _) = new_run()
+  io.save("run/rig.log", log_text(start))
+  file_details.make_symlink(each("rig.log", "setup.txt"), "run/rejected.txt")
+
+  outcome = {
+    folder.save_decision("1", :reject)
+    "saved"
+  } catch _ {
+    "refused"
+  }
+
+  expect io.read_text("run/rig.log") == log_text(start)
+  expect io.read_text("run/setup.txt") == setup_text and outcome == "refused"
 }
 
 test "a crash or a power cut loses no rejection that was saved, and invents none" {
