@@ -40,7 +40,7 @@ pub fn RunFolder.read_setup(self) -> Setup { setup.parse(io.read_text(@setup_pat
 // Gives the bench whatever the rig has added. If earlier lines have changed, as when someone
 // corrects one, the bench is given the whole log afresh.
 pub fn RunFolder.follow_log(edit self, edit bench: Bench) {
-  file = io.open("{@path}/rig.log")
+  file = io.open(@log_path())
   stat = file.stat()
   if stat == @log_stat { return }
 
@@ -69,6 +69,12 @@ pub fn RunFolder.save_decision(self, id: Str, decision: Decision) {
   claim never uses files except [files.read, io.update]
   claim before io.update(path: saved_to) { saved_to == @rejections_path() }
 
+  // That file isn't the log or the setup under another name.
+  claim before io.update(path: saved_to) {
+    io.is_same_file(saved_to, @log_path()) returned false
+      and io.is_same_file(saved_to, @setup_path()) returned false
+  }
+
   io.update(@rejections_path(), wait: turn_wait, saved => {
     ids = decision.applied(@parse_ids(saved else @no_rejections()), id)
     text = ids.map(each => "{each}\n").join("")
@@ -86,6 +92,8 @@ fn RunFolder.no_rejections(self) -> List<u8> fails io.Error {
 }
 
 fn RunFolder.setup_path(self) -> Path { "{@path}/setup.txt" }
+
+fn RunFolder.log_path(self) -> Path { "{@path}/rig.log" }
 
 fn RunFolder.rejections_path(self) -> Path { "{@path}/rejected.txt" }
 
