@@ -31,4 +31,5 @@
 - The log's times are trusted, and the screen is "as of" the latest of them. The computer's clock isn't used.
 - The log's last line isn't used until it ends in a newline.
 - If the log or the whole folder goes missing, the screen keeps what it has and says so. If rejected.txt is missing while setup.txt is there, nothing is rejected. If it can't be read, the monitor doesn't start.
+- A file in the run's folder can't be a link to a place outside it. No decision is saved while rejected.txt is a link to the log or the setup.
 - A rejection shows only once it's saved. A sample can be rejected before its result comes.

@@ -75,7 +75,12 @@ pub fn RunFolder.save_decision(self, id: Str, decision: Decision) {
       and io.is_same_file(saved_to, @setup_path()) returned false
   }
 
-  io.update(@rejections_path(), wait: turn_wait, saved => {
+  path = @rejections_path()
+  if io.is_same_file(path, @log_path()) or io.is_same_file(path, @setup_path()) {
+    fail io.error(path, :link)
+  }
+
+  io.update(path, wait: turn_wait, saved => {
     ids = decision.applied(@parse_ids(saved else @no_rejections()), id)
     text = ids.map(each => "{each}\n").join("")
 
