@@ -37,6 +37,9 @@ fn main() {
   var monitor = driver.start()
   for reactor in 1..=8 { monitor.wait_for("-0.0{reactor}00/h") }
   monitor.wait_for("1079/1079")
+
+  // The rig sends its first week again, and then the last result.
+  io.append_lines("run/rig.log", List.filled_by(7 * 24 * 12, visit => visit_lines(visit)).join(""))
   io.append_lines("run/rig.log", "{start + 5m * visit_count} {result(visit_count - 1)}\n")
   monitor.wait_for("0 in analyzer")
   monitor.press("8x")
