@@ -1,6 +1,6 @@
 // Everything that's known about a run. The samples are assessed again after every change.
 import ./log { Log, Record }
-import ./rig { Reactor }
+import ./rig { Reactor, is_settled }
 import ./samples {
   Sample, assess_all, belongs_to, carbon_adds_up, is_assessment, is_in_drawing_order, own_figures,
 }
@@ -15,6 +15,7 @@ pub type Bench {
   pub readonly rejected: Set<Text> = Set(),
   pub readonly samples: List<Sample> = [],
 }
+  claim is_settled(@log.rig)
   claim is_assessment(@samples, @log, @setup, @rejected)
   claim is_in_drawing_order(@samples)
 

@@ -2,8 +2,8 @@
 // something that happened earlier.
 import ./figures { Reading }
 import ./log_line { Damage, Entry, Stamp }
-import ./rig { Flows, Position, Reactor, Rig, reactor_count }
-import ./timeline { values_for }
+import ./rig { Flows, Position, Reactor, Rig, is_settled, reactor_count }
+import ./timeline { reports_for }
 import ./transcript {
   Line, are_records_of, flow_reports, is_understood, last_time, latest_time, split_lines, texts_of,
   valve_reports,
@@ -37,11 +37,11 @@ pub type Log {
 
   // Each valve change and flow is recorded, at its line's time and for its line's reactor.
   claim every moment: Moment {
-    values_for(@rig.valve.changes, moment) == valve_reports(@lines, moment)
+    reports_for(@rig.valve, moment) == valve_reports(@lines, moment)
   }
   claim every reactor: Reactor {
     every moment: Moment {
-      values_for(@rig.meters[reactor - 1].changes, moment) == flow_reports(@lines, reactor, moment)
+      reports_for(@rig.meters[reactor - 1], moment) == flow_reports(@lines, reactor, moment)
     }
   }
 
@@ -63,6 +63,7 @@ pub fn Log.new() -> Log { Log {} }
 // Reads whole lines, which follow those that it has already read.
 pub fn Log.add_lines(edit self, lines: [u8]) {
   claim texts_of(@lines) == texts_of(old @lines) + split_lines(lines)
+  claim is_settled(@rig) or lines.size == 0 and identical(@rig, old @rig)
 
   if lines.is_empty() { return }
   for line in (lines.strip_suffix("\n") else lines).split('\n') {
@@ -70,6 +71,8 @@ pub fn Log.add_lines(edit self, lines: [u8]) {
 
     @add_line(line)
   }
+
+  @rig.settle()
 }
 
 fn Log.add_line(edit self, text: [u8]) {
@@ -118,7 +121,7 @@ fn add_entry(edit rig: Rig, edit records: Map<Text, Record>, take entry: Entry)
       else => []
     }
 
-    values_for(rig.valve.changes, moment) == values_for((old rig).valve.changes, moment) + added
+    reports_for(rig.valve, moment) == reports_for((old rig).valve, moment) + added
   }
 
   Entry { stamp, event } = take entry
@@ -168,8 +171,8 @@ fn problem(line_number: Int, line: [u8], reason: Str) -> Problem {
 // reported.
 fn distrust(edit rig: Rig, damage: Damage, moments: Set<Moment>) {
   claim every moment: Moment {
-    values_for(rig.valve.changes, moment)
-      == values_for((old rig).valve.changes, moment)
+    reports_for(rig.valve, moment)
+      == reports_for((old rig).valve, moment)
         + if moments.has(moment) and damage.hides_valve { [Position.unknown] } else { [] }
   }
 
@@ -181,13 +184,32 @@ fn distrust(edit rig: Rig, damage: Damage, moments: Set<Moment>) {
         []
       }
 
-      values_for(rig.meters[reactor - 1].changes, moment)
-        == values_for((old rig).meters[reactor - 1].changes, moment) + added
+      reports_for(rig.meters[reactor - 1], moment)
+        == reports_for((old rig).meters[reactor - 1], moment) + added
     }
   }
 
   if damage.hides_valve { rig.valve.add_at_each(moments, :unknown) }
   for reactor in 1..=reactor_count {
+    invariant every i in reactor - 1..reactor_count {
+      identical(rig.meters[i], (old rig).meters[i])
+    }
+
+    invariant every done: Reactor {
+      every moment: Moment {
+        added: [Flows?] = if done < reactor
+            and moments.has(moment)
+            and damage.hidden_flows.has(done) {
+          [none]
+        } else {
+          []
+        }
+
+        reports_for(rig.meters[done - 1], moment)
+          == reports_for((old rig).meters[done - 1], moment) + added
+      }
+    }
+
     if damage.hidden_flows.has(reactor) { rig.meters[reactor - 1].add_at_each(moments, none) }
   }
 }

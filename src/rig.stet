@@ -1,5 +1,5 @@
 // What the valve and the flow meters did, and so whose gas was in the shared pipe at any moment.
-import ./timeline { Change, Timeline }
+import ./timeline { Change, Timeline, reports_for }
 
 pub const reactor_count = 8
 
@@ -29,6 +29,27 @@ pub data Rig {
   valve: Timeline<Position> = Timeline.new(),
   // One for each reactor. A value of none means that its flows aren't known from then on.
   meters: [Timeline<Flows?>; reactor_count] = [Timeline.new(); reactor_count],
+}
+
+pub spec fn is_settled(rig: Rig) -> Bool {
+  rig.valve.unsettled.size == 0 and every meter in rig.meters { meter.unsettled.size == 0 }
+}
+
+// Puts all that's been reported into effect.
+pub fn Rig.settle(edit self) {
+  claim is_settled(self)
+  claim every moment: Moment {
+    reports_for(@valve, moment) == reports_for(old @valve, moment)
+  }
+
+  claim every i in 0..reactor_count {
+    every moment: Moment {
+      reports_for(@meters[i], moment) == reports_for((old @meters)[i], moment)
+    }
+  }
+
+  @valve.settle()
+  for edit meter in @meters { meter.settle() }
 }
 
 // Volumes are counted exactly, as a Flow's units times microseconds.

@@ -1,9 +1,13 @@
 fn second(n: Int) -> Moment { Moment.from_seconds(n) }
 
-fn Rig.turn(edit self, at: Int, position: Position) { @valve.add(second(at), position) }
+fn Rig.turn(edit self, at: Int, position: Position) {
+  @valve.add(second(at), position)
+  @settle()
+}
 
 fn Rig.set_flow(edit self, at: Int, reactor: Reactor, flow_out: Flow) {
   @meters[reactor - 1].add(second(at), Flows { flow_in: 1000, flow_out })
+  @settle()
 }
 
 // Reactors 1 and 2 each give 1 mL a second. The valve goes to 1 at 100 s, and to 2 at 200 s.

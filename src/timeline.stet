@@ -2,7 +2,12 @@
 
 pub data Change<T> { at: Moment, value: T }
 
-pub type Timeline<T> { pub readonly changes: List<Change<T>> = [] }
+pub type Timeline<T> {
+  pub readonly changes: List<Change<T>> = [],
+  // What's been added since a change came out of order. It takes effect at `settle`, since putting
+  // each of many late changes in its place would take minutes.
+  pub readonly unsettled: List<Change<T>> = [],
+}
   claim every later in 0..@changes.size {
     every earlier in 0..later { @changes[earlier].at <= @changes[later].at }
   }
@@ -22,40 +27,138 @@ pub spec fn values_for<T: Plain>(changes: [Change<T>], moment: Moment) -> [T] {
   changes.filter(change => change.at == moment).map(change => change.value)
 }
 
+// The same, whether or not they've taken effect.
+pub spec fn reports_for<T: Plain>(timeline: Timeline<T>, moment: Moment) -> [T] {
+  values_for(timeline.changes, moment) + values_for(timeline.unsettled, moment)
+}
+
 // Changes may be reported in any order. Of two at the same moment, the one added later wins.
 pub fn Timeline.add<T: Plain>(edit self, at: Moment, value: T) {
-  spec place = (old self).count_by(at)
-  claim @changes == (old @changes)[..place] + [Change { at, value }] + (old @changes)[place..]
   claim every moment: Moment {
     identical(
-      values_for(@changes, moment),
-      values_for(old @changes, moment) + if moment == at { [value] } else { [] },
+      reports_for(self, moment),
+      reports_for(old self, moment) + if moment == at { [value] } else { [] },
     )
-  } by {
-    filter_none((old @changes)[place..], change => change.at == at)
   }
 
-  @changes.insert(@count_by(at), Change { at, value })
+  if @unsettled.is_empty() and (@changes.last()?.at else at) <= at {
+    @changes.push(Change { at, value })
+  } else {
+    @unsettled.push(Change { at, value })
+  }
 }
 
 pub fn Timeline.add_at_each<T: Plain>(edit self, moments: Set<Moment>, value: T) {
   claim every moment: Moment {
     identical(
-      values_for(@changes, moment),
-      values_for(old @changes, moment) + if moments.has(moment) { [value] } else { [] },
+      reports_for(self, moment),
+      reports_for(old self, moment) + if moments.has(moment) { [value] } else { [] },
     )
   }
 
   for at in moments {
     invariant every moment: Moment {
       identical(
-        values_for(@changes, moment),
-        values_for(old @changes, moment)
+        reports_for(self, moment),
+        reports_for(old self, moment)
           + if moments.has(moment) and not _rest.has(moment) { [value] } else { [] },
       )
     }
 
     @add(at, value)
+  }
+}
+
+// Call this after adding changes, and before asking what held when.
+pub fn Timeline.settle<T: Plain>(edit self) {
+  claim @unsettled.size == 0
+  claim every moment: Moment {
+    identical(reports_for(self, moment), reports_for(old self, moment))
+  }
+
+  if @unsettled.is_empty() { return }
+  @changes.append(replace(edit @unsettled, []))
+  sort_by_time(edit @changes)
+}
+
+fn sort_by_time<T: Plain>(edit changes: List<Change<T>>) {
+  claim every later in 0..changes.size {
+    every earlier in 0..later { changes[earlier].at <= changes[later].at }
+  }
+
+  claim every moment: Moment {
+    identical(values_for(changes, moment), values_for(old changes, moment))
+  }
+
+  changes.sort_by_int(change => change.at.micros())
+  prove any sources: List<Int> { is_stable_order(changes, old changes, sources) }
+  prove every moment: Moment {
+    every sources: List<Int> {
+      if is_stable_order(changes, old changes, sources) {
+        identical(values_for(changes, moment), values_for(old changes, moment))
+      }
+    }
+  } by {
+    stable_order_keeps_values(changes, old changes, sources, moment)
+  }
+}
+
+// `sources` has the index in `original` of each change, and those of one moment haven't swapped.
+spec fn is_stable_order<T: Plain>(
+  changes: [Change<T>],
+  original: [Change<T>],
+  sources: [Int],
+) -> Bool {
+  is_gathered(changes, original, sources) and every j in 0..changes.size {
+    every i in 0..j { sources[i] < sources[j] or changes[i].at != changes[j].at }
+  }
+}
+
+spec fn indexes_at<T: Plain>(changes: [Change<T>], indexes: [Int], moment: Moment) -> [Int] {
+  indexes.filter(index => 0 <= index < changes.size and changes[index].at == moment)
+}
+
+// A moment's values come from the same indexes before and after, and both lists of them ascend.
+proof fn stable_order_keeps_values<T: Plain>(
+  changes: [Change<T>],
+  original: [Change<T>],
+  sources: [Int],
+  moment: Moment,
+) {
+  require is_stable_order(changes, original, sources)
+  claim identical(values_for(changes, moment), values_for(original, moment))
+
+  all = range_list(0, original.size)
+  values_follow_indexes(changes, original, sources, moment)
+  values_follow_indexes(original, original, all, moment)
+  (moved, unmoved) = (indexes_at(original, sources, moment), indexes_at(original, all, moment))
+  prove every index in 0..original.size { sources.has(index) } by {
+    prove sources.count_of(index) == 1
+  }
+
+  prove every index in unmoved { moved.has(index) }
+  prove every index in moved { unmoved.has(index) }
+  same_members_sorted(moved, unmoved, (a, b) => a < b)
+}
+
+proof fn values_follow_indexes<T: Plain>(
+  changes: [Change<T>],
+  original: [Change<T>],
+  sources: [Int],
+  moment: Moment,
+) {
+  require sources.size == changes.size
+  require every i in 0..changes.size {
+    0 <= sources[i] < original.size and identical(changes[i], original[sources[i]])
+  }
+
+  spec (values, indexes) = (values_for(changes, moment), indexes_at(original, sources, moment))
+  claim values.size == indexes.size
+    and every i in 0..values.size { identical(values[i], original[indexes[i]].value) }
+
+  last = changes.size - 1
+  if last >= 0 {
+    values_follow_indexes(changes[..last], original, sources[..last], moment)
   }
 }
 
@@ -86,6 +189,7 @@ test "a value holds until the next change, whatever order they're reported in" {
     valve.add(Moment.from_seconds(second), value)
   }
 
+  valve.settle()
   expect valve.value_at(Moment.from_seconds(9)) is none
   expect valve.value_at(Moment.from_seconds(10)) == 1
   expect valve.value_at(Moment.from_seconds(19)) == 1
