@@ -1,24 +1,33 @@
-// A month on one reactor, with the valve's position logged every second and a sample every 15 s.
+// A month on one reactor, with a line every second and a sample every 15 s. Whatever that line
+// repeats, and whether or not the pipe is ever flushed, the built program soon shows it.
 import io
 import ./driver
 import ./month_log { start }
 
-fn main() {
-  io.make_folders("run")
-  io.save("run/setup.txt", driver.example_setup)
+fn load(first_flow: Int, repeated: Str, expected: Str) {
   io.save_with("run/rig.log", durable: false, add => {
-    add("{start} flow 1 in=50 out=40\n")
-    for second in 0..30 * 24 * 3600 {
+    add("{start} valve 1\n{start} flow 1 in=50 out={first_flow}\n")
+    for second in 300..30 * 24 * 3600 {
       now = start + 1s * second
-      add("{now} valve 1\n")
+      add("{now} {repeated}\n")
       if second % 15 == 0 {
         add("{now} sample {second}\n{now} result {second} CO2=4 CH4=16 CO=0\n")
       }
     }
   })
 
-  // The flush takes 135 s, which is nine samples.
   var monitor = driver.start()
-  monitor.wait_for("172791/172791")
+  monitor.wait_for(expected)
   monitor.quit()
+}
+
+fn main() {
+  io.make_folders("run")
+  io.save("run/setup.txt", driver.example_setup)
+
+  load(40, "flow 1 in=0 out=0", " 0/172780")
+  load(9, "flow 1 in=50 out=0", "░░░░░ 50%")
+  load(0, "valve 1", "░░░░░ 0%")
+  load(40, "flow 1 in=50 out=40", "172780/172780")
+  load(40, "valve 1", "172780/172780")
 }
