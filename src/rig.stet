@@ -89,6 +89,17 @@ proof fn earlier_start_passes_more(readings: [Change<Flows?>], early: Int, late:
   claim volume_between(readings, early, to) >= volume_between(readings, late, to)
 }
 
+proof fn volumes_add_up(readings: [Change<Flows?>], from: Int, middle: Int, to: Int) {
+  require from <= middle <= to
+  claim volume_between(readings, from, to)
+    == volume_between(readings, from, middle) + volume_between(readings, middle, to)
+
+  if readings.last() is some(last) {
+    start = min(max(last.at.micros(), from), to)
+    volumes_add_up(readings[..readings.size - 1], from, min(middle, start), start)
+  }
+}
+
 proof fn later_readings_are_ignored(readings: [Change<Flows?>], count: Int, from: Int, to: Int) {
   require 0 <= count <= readings.size
   require every i in count..readings.size { readings[i].at.micros() > to }
@@ -111,31 +122,104 @@ pub fn Rig.flows_at(self, reactor: Reactor, moment: Moment) -> Flows? {
   try @meters[reactor - 1].value_at(moment)
 }
 
-// Says whose gas was at the analyzer's end of the pipe. A reactor's gas is pure once `flush` of it
-// has gone through since the valve turned to it.
-pub fn Rig.gas_at(self, moment: Moment, flush: FlushVolume) -> Gas {
-  claim every reactor: Reactor {
-    (result == :pure(reactor)) == is_flushed_by(self, reactor, moment, flush)
+// A reactor's gas is pure once `flush` of it has gone through since the valve turned to it.
+pub spec fn is_gas_at(gas: Gas, rig: Rig, moment: Moment, flush: FlushVolume) -> Bool {
+  follows_rule = every reactor: Reactor {
+    (gas == :pure(reactor)) == is_flushed_by(rig, reactor, moment, flush)
   }
 
   // Nobody is credited with another reactor's gas, or with what was there as the valve turned.
-  claim if result is :pure(reactor) {
-    @valve.value_at(moment) == :connected(reactor)
-      and @valve.value_at(moment - 1us) == :connected(reactor)
+  follows_rule
+    and if gas is :pure(reactor) {
+      rig.valve.value_at(moment) == :connected(reactor)
+        and rig.valve.value_at(moment - 1us) == :connected(reactor)
+    }
+}
+
+// Says whose gas was at the analyzer's end of the pipe.
+pub fn Rig.gas_at(self, moment: Moment, flush: FlushVolume) -> Gas {
+  claim is_gas_at(result, self, moment, flush)
+
+  var pipe = Pipe {}
+  pipe.advance(self, moment, flush)
+}
+
+// The same for many moments, in one pass through the rig's history.
+pub fn Rig.gases_at(self, moments: [Moment], flush: FlushVolume) -> Map<Moment, Gas> {
+  claim every moment, gas in result { is_gas_at(gas, self, moment, flush) }
+
+  var pipe = Pipe {}, gases = Map<Moment, Gas>()
+  for moment in moments.sorted() {
+    invariant is_pipe_of(pipe, self, flush)
+
+    gases[moment] = pipe.advance(self, moment, flush)
   }
 
-  count = @valve.count_by(moment)
-  if count == 0 { return :valve_unknown }
+  gases
+}
 
-  match @valve.changes[count - 1].value {
+// The shared pipe, as it's followed forward in time.
+type Pipe {
+  // How many of the valve's changes have happened, and where they've left it.
+  turn_count: Size = 0,
+  position: Position = :unknown,
+  // The change that brought the valve there.
+  first_turn: ProofOnly<Int> = proof_only(0),
+  // The volume that had passed by `at`, which stops at the flush volume.
+  at: Moment = Moment.epoch(),
+  passed: i128 = 0,
+}
+
+spec fn is_pipe_of(pipe: Pipe, rig: Rig, flush: FlushVolume) -> Bool {
+  (turns, count, first) = (rig.valve.changes, pipe.turn_count, pipe.first_turn)
+  if count > turns.size { return false }
+  if pipe.position != (turns[..count].last()?.value else Position.unknown) { return false }
+  :connected(reactor) = pipe.position else return true
+
+  0 <= first < count
+    and (every i in first..count { turns[i].value == pipe.position })
+    and (first == 0 or turns[first - 1].value != pipe.position)
+    and turns[first].at <= pipe.at
+    and pipe.passed == min(
+      volume_between(rig.meters[reactor - 1].changes, turns[first].at.micros(), pipe.at.micros()),
+      flush.units * micros_per_minute,
+    )
+}
+
+// Returns the gas that's in the pipe at this moment.
+fn Pipe.advance(edit self, rig: Rig, moment: Moment, flush: FlushVolume) -> Gas {
+  proved require is_pipe_of(self, rig, flush)
+  proved require @turn_count == 0
+    or @at <= moment and rig.valve.changes[@turn_count - 1].at <= moment
+  claim is_pipe_of(self, rig, flush) and is_gas_at(result, rig, moment, flush)
+  claim @turn_count == 0 or @at <= moment and rig.valve.changes[@turn_count - 1].at <= moment
+
+  while rig.valve.changes.get(@turn_count) is some(turn) and turn.at <= moment {
+    invariant is_pipe_of(self, rig, flush)
+    invariant @turn_count == 0 or rig.valve.changes[@turn_count - 1].at <= moment
+    invariant @position is not :connected(_) or @at <= moment
+
+    // A report of the position that the valve is already in doesn't start the flush again.
+    if turn.value != @position {
+      (@position, @at, @passed) = (turn.value, turn.at, 0)
+      @first_turn = proof_only(@turn_count)
+    }
+
+    @turn_count += 1
+  }
+
+  from = replace(edit @at, moment)
+  match @position {
     :closed => :valve_closed
     :unknown => :valve_unknown
     :connected(reactor) => {
-      since = @valve.changes[visit_start(@valve.changes, count - 1)].at
       needed = i128(flush.units) * micros_per_minute
-      passed = volume_up_to(needed, @meters[reactor - 1], since, moment)
-      spec readings = @meters[reactor - 1].changes
-      prove every turn in @valve.changes {
+      @passed += volume_up_to(needed - @passed, rig.meters[reactor - 1], from, moment)
+
+      spec readings = rig.meters[reactor - 1].changes
+      spec since = rig.valve.changes[@first_turn].at
+      proof volumes_add_up(readings, since.micros(), from.micros(), moment.micros())
+      prove every turn in rig.valve.changes {
         if since <= turn.at {
           volume_between(readings, turn.at.micros(), moment.micros())
             <= volume_between(readings, since.micros(), moment.micros())
@@ -144,22 +228,9 @@ pub fn Rig.gas_at(self, moment: Moment, flush: FlushVolume) -> Gas {
         earlier_start_passes_more(readings, since.micros(), turn.at.micros(), moment.micros())
       }
 
-      if passed == needed { :pure(reactor) } else { :mixed(reactor, Int(passed * 100 / needed)) }
+      if @passed == needed { :pure(reactor) } else { :mixed(reactor, Int(@passed * 100 / needed)) }
     }
   }
-}
-
-// Returns the change that brought the valve to where `latest` has it. A report of the position
-// that it's already in doesn't start the flush again.
-fn visit_start(changes: [Change<Position>], latest: Size) -> Size {
-  require latest < changes.size
-  claim result <= latest
-    and every i in result..=latest { changes[i].value == changes[latest].value }
-  claim result == 0 or changes[result - 1].value != changes[latest].value
-
-  var first = latest
-  while first > 0 and changes[first - 1].value == changes[latest].value { first -= 1 }
-  first
 }
 
 // A flow that's unknown or backward flushes nothing.
@@ -167,8 +238,7 @@ fn flushing_rate(flows: Flows?) -> Int {
   if flows is some(known) and known.flow_out > 0 { known.flow_out.units } else { 0 }
 }
 
-// Returns the volume that left a reactor between two moments, or `limit` if that's less. Stopping
-// at the limit keeps this quick when the valve stays on one reactor for days.
+// Returns the volume that left a reactor between two moments, or `limit` if that's less.
 fn volume_up_to(limit: i128, meter: Timeline<Flows?>, from: Moment, to: Moment) -> i128 {
   require from <= to
   claim result == min(volume_between(meter.changes, from.micros(), to.micros()), limit)

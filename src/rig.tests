@@ -80,6 +80,7 @@ test "agrees with a pipe that's followed second by second" (reports: List<Report
     }
   }
 
+  gases = rig.gases_at(List.filled_by(25, i => second(i * 7 % 25)), Milliliters(flush * 2))
   var connected = 0, in_pipe = 0, rates = [0, 0, 0]
   for now in 0..25 {
     in_pipe += rates[connected]
@@ -100,5 +101,6 @@ test "agrees with a pipe that's followed second by second" (reports: List<Report
     }
 
     expect owner == if in_pipe >= flush * 2 { connected } else { 0 }
+    expect gases.get(second(now)) == rig.gas_at(second(now), Milliliters(flush * 2))
   }
 }

@@ -2,7 +2,7 @@
 import ./figures { Figures, calculate, figures_for }
 import ./log { Log, Record }
 import ./log_line { Stamp }
-import ./rig { Flows, FlushVolume, Gas, Reactor, Rig, flows_in_force, is_flushed_by }
+import ./rig { Flows, FlushVolume, Gas, Reactor, Rig, flows_in_force, is_flushed_by, is_gas_at }
 import ./setup { Setup, Tolerance }
 
 pub type Origin =
@@ -119,7 +119,10 @@ pub fn assess_all(log: Log, setup: Setup, rejected: Set<Text>) -> List<Sample> {
   claim is_assessment(result, log, setup, rejected)
   claim is_in_drawing_order(result)
 
-  var all = log.records.map((id, record) => assess(id, record, log.rig, setup, rejected.has(id)))
+  draws = log.records.filter_map((_, record) => record.drawn?.moment)
+  gases = log.rig.gases_at(draws, setup.flush)
+  var all =
+    log.records.map((id, record) => assess(id, record, log.rig, gases, setup, rejected.has(id)))
 
   // Sorting keeps these counts, but the prover needs them stated before it.
   spec entries = log.records.entry_list()
@@ -132,11 +135,19 @@ pub fn assess_all(log: Log, setup: Setup, rejected: Set<Text>) -> List<Sample> {
   all
 }
 
-fn assess(id: Str, record: Record, rig: Rig, setup: Setup, is_rejected: Bool) -> Sample {
+fn assess(
+  id: Str,
+  record: Record,
+  rig: Rig,
+  gases: Map<Moment, Gas>,
+  setup: Setup,
+  is_rejected: Bool,
+) -> Sample {
+  proved require every moment, gas in gases { is_gas_at(gas, rig, moment, setup.flush) }
   claim result.id == id and identical(result.record, record) and result.is_rejected == is_rejected
   claim follows_rules(result, rig, setup)
 
-  origin = trace_origin(record, rig, setup.flush)
+  origin = trace_origin(record, gases)
   if origin is :drawn_from(:pure(reactor)) and record.drawn is some(drawn) {
     flows = rig.flows_at(reactor, drawn.moment)
     Sample { id, record, origin, flows, outcome: judge(record, flows, setup), is_rejected }
@@ -145,14 +156,14 @@ fn assess(id: Str, record: Record, rig: Rig, setup: Setup, is_rejected: Bool) ->
   }
 }
 
-fn trace_origin(record: Record, rig: Rig, flush: FlushVolume) -> Origin {
+fn trace_origin(record: Record, gases: Map<Moment, Gas>) -> Origin {
   if record.is_contradicted { return :contradicted }
   drawn = record.drawn else return :never_drawn
   if record.analysis is some(analysis) and analysis.reported.moment < drawn.moment {
     return :analyzed_before_drawn
   }
 
-  :drawn_from(rig.gas_at(drawn.moment, flush))
+  :drawn_from(gases.get(drawn.moment) else panic("every draw's gas was worked out"))
 }
 
 fn judge(record: Record, flows: Flows?, setup: Setup) -> Outcome {
