@@ -146,6 +146,7 @@ pub fn Rig.gas_at(self, moment: Moment, flush: FlushVolume) -> Gas {
 
 // The same for many moments, in one pass through the rig's history.
 pub fn Rig.gases_at(self, moments: [Moment], flush: FlushVolume) -> Map<Moment, Gas> {
+  claim every moment in moments { result.has(moment) }
   claim every moment, gas in result { is_gas_at(gas, self, moment, flush) }
 
   var pipe = Pipe {}, gases = Map<Moment, Gas>()
