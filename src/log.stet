@@ -191,10 +191,6 @@ fn distrust(edit rig: Rig, damage: Damage, moments: Set<Moment>) {
 
   if damage.hides_valve { rig.valve.add_at_each(moments, :unknown) }
   for reactor in 1..=reactor_count {
-    invariant every i in reactor - 1..reactor_count {
-      identical(rig.meters[i], (old rig).meters[i])
-    }
-
     invariant every done: Reactor {
       every moment: Moment {
         added: [Flows?] = if done < reactor

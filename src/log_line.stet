@@ -295,8 +295,6 @@ fn times_in(words: [Str]) -> Set<Moment> {
 
   var times = Set<Moment>()
   for done, word in words {
-    invariant every moment: Moment { times.has(moment) == has_time(words[..done], moment) }
-
     for start in 0..word.size {
       invariant every moment: Moment {
         times.has(moment)

@@ -150,11 +150,7 @@ pub fn Rig.gases_at(self, moments: [Moment], flush: FlushVolume) -> Map<Moment, 
   claim every moment, gas in result { is_gas_at(gas, self, moment, flush) }
 
   var pipe = Pipe {}, gases = Map<Moment, Gas>()
-  for moment in moments.sorted() {
-    invariant is_pipe_of(pipe, self, flush)
-
-    gases[moment] = pipe.advance(self, moment, flush)
-  }
+  for moment in moments.sorted() { gases[moment] = pipe.advance(self, moment, flush) }
 
   gases
 }
@@ -197,8 +193,6 @@ fn Pipe.advance(edit self, rig: Rig, moment: Moment, flush: FlushVolume) -> Gas 
 
   while rig.valve.changes.get(@turn_count) is some(turn) and turn.at <= moment {
     invariant is_pipe_of(self, rig, flush)
-    invariant @turn_count == 0 or rig.valve.changes[@turn_count - 1].at <= moment
-    invariant @position is not :connected(_) or @at <= moment
 
     // A report of the position that the valve is already in doesn't start the flush again.
     if turn.value != @position {

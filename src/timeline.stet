@@ -132,9 +132,7 @@ proof fn stable_order_keeps_values<T: Plain>(
   values_follow_indexes(changes, original, sources, moment)
   values_follow_indexes(original, original, all, moment)
   (moved, unmoved) = (indexes_at(original, sources, moment), indexes_at(original, all, moment))
-  prove every index in 0..original.size { sources.has(index) } by {
-    prove sources.count_of(index) == 1
-  }
+  prove every index in 0..original.size { sources.has(index) }
 
   prove every index in unmoved { moved.has(index) }
   prove every index in moved { unmoved.has(index) }
