@@ -6,6 +6,12 @@
 - **Is "how much became the wanted product" a share of the feed, or of the feed that reacted?** The screen calls it yield, a share of the feed. The lab supplies the formula, so it can be either.
 - **Can a sample be analyzed again?** We can't tell a corrected result from a reused id, so two different results for one id count for nobody.
 - **Which law does a decline follow?** None is given, so a trend is a least-squares straight line, in percentage points an hour.
+- **Can a line's time be wrong?** We trust any time that's well formed. If a valve line has the wrong date, the samples after it count for the reactor before it, and nothing is reported. The monitor could question a line that's far from its neighbors, but that needs a limit on how late a line may come.
+- **How far back should a line with no readable time cast doubt?** We go by the lines above it. If it was itself logged late, or the line just above it is dated ahead, samples can still count for the wrong reactor, though the line is reported. Doubting the whole visit would be safer, and would leave out more good samples.
+- **May a comment end in a whole log line?** We take `# was TIME valve 2` for a comment. So if a note ends in a space and has no newline, the rig's next line is lost with no warning. Reporting all such comments would catch that, but a line could then be commented out only by a bare `#`.
+- **Does the rig ever start a new log during a run?** We assume not. If rig.log is rotated or emptied, its earlier samples leave the screen with no warning.
+- **Should deleting rejected.txt restore every sample?** It does, with no warning. A running monitor could keep them out and say so.
+- **Should a running monitor notice a new setup.txt?** It doesn't, so it keeps the old formulas and tolerance until it's started again, and two monitors can disagree.
 
 ## Rules that must always hold
 1. A result goes to the reactor that was connected when its sample was drawn, however late the result comes.

@@ -44,7 +44,7 @@ A line's time decides when it applies, so it can be logged late. If you correct 
 These start from the log's lines, and from the setup and the rejections as they were read. They say what comes out if the monitor doesn't panic, and not that it never does.
 
 **Reading the log**
-- Every line in the format above is accepted, and read as written. Any other, except a blank line or a comment, is listed as a problem by its number, and the valve position or flows that it may have hidden become unknown.
+- Every line in the format above is accepted, and read as written. Any other, except a blank line or a comment, is listed as a problem by its number, and the valve position or flows that it may have hidden become unknown from the times in it. If it has no time of its own, the lines above it stand in, which can be too late (see NOTES.md).
 - Each line's valve position, flow, draw or result is recorded, at its time and for its reactor or id, and nothing else is. An id is marked as reused exactly when it has two different draws or results.
 
 **Whose sample it is**
@@ -62,13 +62,14 @@ These start from the log's lines, and from the setup and the rejections as they 
 - The table on a catalyst's page has a row for each of its samples, including carbon misses and rejected ones, and the table at `s` has one for every sample.
 
 **Rejections and files**
-- A key can only reject or restore the selected sample. New or corrected lines in the log never undo a rejection.
-- Saving a rejection or a restoration is the only thing that changes a file, and it changes only the file that rejections are read from.
+- A table of samples asks to reject or restore only the selected one. New or corrected lines in the log never undo a rejection.
+- Saving a rejection or a restoration is the only thing that changes a file, and it changes only the file that rejections are read from, after checking that this isn't a link to the log or the setup.
 
 ## What's only tested
 - Reading setup.txt, including the order of operations in a formula.
 - Following rig.log as it grows, is corrected or goes missing.
+- Noticing that a line has run into a comment, and that a write which is cut short leaves no wrong valve position or flow.
 - The arithmetic of the fitted line and its ±.
 - What's drawn: the text of each row and rate, the graphs, the header and the counts on a tile.
-- Saving and reading rejections: that their file is rejected.txt, that other samples' and other monitors' decisions are kept, and that they survive crashes and power cuts.
-- Size: a month's log of two million lines is run through the built program.
+- Saving and reading rejections: that `x` and `u` save what they should, that their file is rejected.txt, that other samples' and other monitors' decisions are kept, and that they survive crashes, power cuts and a folder that goes missing.
+- Size: a month's log of two million lines is run through the built program, in order, out of order and with the valve left on one reactor.
