@@ -163,3 +163,63 @@ test "the demo runs by itself, and takes rejections" with scenarios {
     expect comes_to_show(monitor, "× rejected")
   })
 }
+
+const example_setup: Str = embed "../example/setup.txt"
+
+// With the example's setup, both samples count for reactor 1, and their carbon is 99.68%.
+const two_samples = """
+  2027-01-07T09:00:00Z flow 1 in=50 out=30.8
+  2027-01-07T09:00:00Z flow 2 in=50 out=30.8
+  2027-01-07T09:00:00Z valve 1
+  2027-01-07T09:08:00Z sample 1
+  2027-01-07T09:15:00Z result 1 CO2=6.49 CH4=18.70 CO=0.70
+  2027-01-07T09:18:00Z sample 2
+  2027-01-07T09:25:00Z result 2 CO2=6.49 CH4=18.70 CO=0.70
+
+  """
+
+const counted = "1 75.01 72.00 99.68 ● counted"
+
+// Starts a monitor with the example's setup, and opens its table of every sample.
+fn start_example(log: Str = two_samples) -> HostProcess {
+  write_file("run/setup.txt", example_setup)
+  write_file("run/rig.log", log)
+  monitor = start_command("run", has_terminal: true)
+  expect comes_to_show(monitor, "Ni/Al2O3")
+  monitor.type_text("s")
+  monitor
+}
+
+// Each of the table's rows, as its id and what follows its time.
+fn listed(monitor: HostProcess) -> List<Text> {
+  screen(monitor).lines().filter_map(line => {
+    words = line.words().list()
+    if words.get(1) != "01-07" { return none }
+    "{words[0]}: {words[3..].join(" ")}"
+  })
+}
+
+fn comes_to_list(monitor: HostProcess, rows: List<Text>) -> Bool {
+  becomes_true(1500ms, () => listed(monitor) == rows)
+}
+
+fn with_notes(notes: Str) -> Text { two_samples.replace("sample 1\n", "sample 1\n{notes}\n") }
+
+test "a note that ends in a space doesn't hide the valve change that runs into it" with scenarios {
+  scenarios.run(main, autostart: false, () => {
+    monitor = start_example(with_notes("# changed cylinder 2027-01-07T09:10:00Z valve 2"))
+    expect comes_to_list(monitor, ["2: - - no reactor", "1: {counted}"])
+    monitor.type_text("p")
+    expect comes_to_show(monitor, "Line 5: a line has run into this comment")
+  })
+}
+
+test "a line that's commented out, or is quoted within a note, changes nothing" with scenarios {
+  scenarios.run(main, autostart: false, () => {
+    line = "2027-01-07T09:10:00Z valve 2"
+    monitor = start_example(with_notes("# {line}\n# the line {line} was a slip"))
+    expect comes_to_list(monitor, ["2: {counted}", "1: {counted}"])
+    monitor.type_text("p")
+    expect comes_to_show(monitor, "Every line of the log can be used.")
+  })
+}
