@@ -100,16 +100,16 @@ test "a write that's cut within its time leaves nothing false, whatever is misda
   }
 }
 
-// After a space or a #, it would look just like a line that has been commented out.
+// After nothing but # marks and spaces, it would look just like a line that's commented out.
 test "a line that runs into a comment's text is reported, and leaves nothing false" (
   above: Writes,
   next: Write,
   below: Writes,
 ) {
-  comment = "#2: at {minute(1)} valve=3, 5 °C".bytes
+  marks = each("#", "## #\t")
+  comment = "{marks}2: at {minute(1)} valve 3 # 5\t°C  ".bytes
   whole = log_around(above, next.text(), below)
-  for end in 1..=comment.size {
-    if comment[end - 1] is ' ' | '#' { continue }
+  for end in marks.size + 1..=comment.size {
     joined = log_around(above, "{comment[..end].utf8_lossy()}{next.text()}", below)
     expect joined.problems.map(each => each.line_number) == [above.size + 1]
     joined.expect_nothing_false(whole)
@@ -120,7 +120,8 @@ test "a line that's commented out, or a comment that has a time, is only a comme
   comment = each(
     "#{minute(5)} valve 2",
     "##{minute(5)} valve 2",
-    "# was\t{minute(5)} valve 2",
+    " # #\t {minute(5)} valve 2",
+    "# was {minute(5)} valve 9",
     "# started={minute(5)}",
     "# at={minute(5)} valve 2 was cleaned",
     "# {minute(5)} result GC-{minute(4)} A=1",

@@ -191,9 +191,22 @@ fn parse_readings(words: [Str]) -> List<Reading> fails Unreadable {
   readings
 }
 
+// The comment ends in a whole line, before which there's more than # marks and spaces.
+spec fn has_run_in(comment: [u8], start: Int) -> Bool {
+  0 <= start < comment.size
+    and not comment[start].is_space()
+    and (any before in 0..start { comment[before] != '#' and not comment[before].is_space() })
+    and any entry: Entry { spells(comment[start..], entry) }
+}
+
 // Returns the line that has run into a comment with no newline, if there is one. Its time is joined
 // to the comment's text, whereas a line that's commented out follows a # or a space.
 fn swallowed_by(comment: [u8]) -> [u8]? {
+  claim match result {
+    some(lost) => has_run_in(comment, comment.size - lost.size) and comment.ends_with(lost)
+    none => every start in 0..comment.size { not has_run_in(comment, start) }
+  }
+
   var word_end = comment.size
   for start in reverse 1..comment.size {
     if comment[start].is_space() {
