@@ -8,7 +8,6 @@
 - **Which law does a decline follow?** None is given, so a trend is a least-squares straight line, in percentage points an hour.
 - **Can a line's time be wrong?** We trust any time that's well formed. If a valve line has the wrong date, the samples after it count for the reactor before it, and nothing is reported. The monitor could question a line that's far from its neighbors, but that needs a limit on how late a line may come.
 - **How far back should a line with no readable time cast doubt?** We go by the lines above it. If it was itself logged late, or the line just above it is dated ahead, samples can still count for the wrong reactor, though the line is reported. Doubting the whole visit would be safer, and would leave out more good samples.
-- **May a comment end in a whole log line?** We take `# was TIME valve 2` for a comment. So if a note ends in a space and has no newline, the rig's next line is lost with no warning. Reporting all such comments would catch that, but a line could then be commented out only by a bare `#`.
 - **Does the rig ever start a new log during a run?** We assume not. If rig.log is rotated or emptied, its earlier samples leave the screen with no warning.
 - **Should deleting rejected.txt restore every sample?** It does, with no warning. A running monitor could keep them out and say so.
 - **Should a running monitor notice a new setup.txt?** It doesn't, so it keeps the old formulas and tolerance until it's started again, and two monitors can disagree.
@@ -32,7 +31,7 @@
 - A trend takes good samples from at least two moments. Its ± is the standard error of the slope, which takes three samples.
 - After an unreadable line that may have been a valve change or a flow, that valve position or flow is unknown until it's next logged. If the line's time can't be read, this starts at the time of the nearest line above it, and again at the latest time above it.
 - A write that's cut short runs into the next line. If it was cut before it said what kind of line it was, it may have been the valve or any flow. What either line may have reported is unknown from both of their times.
-- A comment that ends in a whole line, whose time is joined to the comment's text, has lost its newline. That line is treated as unreadable. After a space or a `#`, it's just commented out.
+- A line is commented out only if nothing but `#` marks and spaces (or tabs) stands before it. Any other comment that ends in a whole line has lost its newline, so it's reported, and that line is treated as unreadable. A comment that doesn't end in a whole line is just a comment.
 - A draw or a result that's logged again unchanged is harmless, whatever the order of its readings, and a result goes by its earliest time. An id with two different draws or results counts for nobody until the log is corrected.
 - The log's times are trusted, and the screen is "as of" the latest of them. The computer's clock isn't used.
 - The log's last line isn't used until it ends in a newline.

@@ -38,6 +38,8 @@ Give each run a folder of its own.
 
 A line's time decides when it applies, so it can be logged late. If you correct a line, every sample is assessed again.
 
+A line that begins with `#` is a comment. To comment out a line, put only `#` marks and spaces before it. Any other comment that ends in a whole line, such as `# was TIME valve 2`, is reported as a note that has lost its newline.
+
 **rejected.txt** is written by the monitor, with the id of each rejected sample. Several monitors can share a folder.
 
 ## What's proved
@@ -45,6 +47,7 @@ These start from the log's lines, and from the setup and the rejections as they 
 
 **Reading the log**
 - Every line in the format above is accepted, and read as written. Any other, except a blank line or a comment, is listed as a problem by its number, and the valve position or flows that it may have hidden become unknown from the times in it. If it has no time of its own, the lines above it stand in, which can be too late (see NOTES.md).
+- A comment is listed and distrusted in the same way exactly when it ends in a whole line that has more than `#` marks and spaces before it.
 - Each line's valve position, flow, draw or result is recorded, at its time and for its reactor or id, and nothing else is. An id is marked as reused exactly when it has two different draws or results.
 
 **Whose sample it is**
@@ -68,7 +71,7 @@ These start from the log's lines, and from the setup and the rejections as they 
 ## What's only tested
 - Reading setup.txt, including the order of operations in a formula.
 - Following rig.log as it grows, is corrected or goes missing.
-- Noticing that a line has run into a comment, and that a write which is cut short leaves no wrong valve position or flow.
+- That a write which is cut short, or has run into a comment, leaves no wrong valve position or flow.
 - The arithmetic of the fitted line and its ±.
 - What's drawn: the text of each row and rate, the graphs, the header and the counts on a tile.
 - Saving and reading rejections: that `x` and `u` save what they should, that their file is rejected.txt, that other samples' and other monitors' decisions are kept, and that they survive crashes, power cuts and a folder that goes missing.
