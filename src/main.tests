@@ -223,3 +223,47 @@ test "a line that's commented out, or is quoted within a note, changes nothing" 
     expect comes_to_show(monitor, "Every line of the log can be used.")
   })
 }
+
+fn change_setup(from: Str, to: Str) { write_file("run/setup.txt", example_setup.replace(from, to)) }
+
+test "a changed tolerance is taken up for the whole run" with scenarios {
+  scenarios.run(main, autostart: false, () => {
+    monitor = start_example()
+    change_setup("tolerance: 3", "tolerance: 0.3")
+    missed = "1 75.01 72.00 99.68 ! carbon miss"
+    expect comes_to_list(monitor, ["2: {missed}", "1: {missed}"])
+    monitor.type_text("m1")
+    expect comes_to_show(monitor, "yield: too few good samples for a trend")
+
+    change_setup("tolerance: 3", "tolerance: 0.32")
+    expect comes_to_list(monitor, ["2: {counted}", "1: {counted}"])
+    expect screen(monitor).contains("yield 0.00 points/h")
+  })
+}
+
+const rejected = "1 75.01 72.00 99.68 × rejected"
+
+test "a changed flush volume is taken up, and the rejection and selection stay" with scenarios {
+  scenarios.run(main, autostart: false, () => {
+    monitor = start_example()
+    monitor.type_text("x")
+    expect comes_to_list(monitor, ["2: {rejected}", "1: {counted}"])
+
+    change_setup("volume: 90", "volume: 300")
+    expect comes_to_list(monitor, ["2: {rejected}", "1: - ~ not flushed"])
+    expect screen(monitor).contains("Sample 2. Rejected. Reactor 1")
+  })
+}
+
+test "a setup that can't be used leaves the last good one, and it says why" with scenarios {
+  scenarios.run(main, autostart: false, () => {
+    monitor = start_example()
+    change_setup("volume: 90", "volume: 0")
+    expect comes_to_show(monitor, "the last good setup is in use")
+    expect screen(monitor).contains("line 13: expected a number of mL above 0")
+    expect listed(monitor) == ["2: {counted}", "1: {counted}"]
+
+    write_file("run/setup.txt", example_setup)
+    expect becomes_true(3s, () => not screen(monitor).contains("setup"))
+  })
+}
