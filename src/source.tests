@@ -1,0 +1,112 @@
+// A monitor runs while its files change, and is compared with a plain account of what it should
+// know and say.
+import io
+import system { FakeDisk }
+import tasks
+import extra/term_ui as ui
+import ./fixtures { log_text, setup_text, short_run }
+import ./setup
+import ./view
+
+with Fs, Disk, FileInfo, FileControl = FakeDisk.new()
+
+type Monitor { feed: Source, app: App, session: ui.Session }
+
+fn Monitor.start() -> Monitor {
+  io.make_folders("run")
+  io.save("run/setup.txt", setup_text)
+  io.save("run/rig.log", log_text(short_run))
+  (feed, app) = open_folder("run")
+  Monitor { feed, app, session: ui.Session.new((80, 24)) }
+}
+
+// Returns the screen's text after these keys.
+fn Monitor.press(edit self, keys: Str) -> Text {
+  @session.send_keys(keys)
+  @session
+    .render((edit provider) => with ui.View = edit provider {
+      view.show(edit @app)
+      @feed.save_decision(edit @app)
+    })
+    .text()
+}
+
+// Returns the screen's text after the next poll.
+fn Monitor.wait(edit self) -> Text {
+  _ = tasks.sleep(@feed.poll_period())
+  @feed.poll(edit @app)
+  @press("")
+}
+
+// Each changes one part of the setup. Most keep the file's size.
+table SetupEdit | from: Str      | to: Str        | problem: Str? {
+  original      | ""             | ""             | none
+  name          | "Nickel"       | "Copper"       | none
+  flush         | "volume: 60"   | "volume: 900"  | none
+  tolerance     | "tolerance: 5" | "tolerance: 0" | none
+  formula       | "flow_out * B" | "flow_out * A" | none
+  bad_line      | "volume: 60"   | "volume: 00"   | "line 3: expected a number of mL above 0"
+  lost_formula  | "yield"        | "other"        | "there's no formula for yield"
+}
+
+type Key = overview | catalyst | samples | problems | help | measure | down
+
+fn Key.text(self) -> Str { ["b", "1", "s", "p", "?", "m", "\x1b[B"][Int(self)] }
+
+type Step = press(Key) | edit_setup(SetupEdit) | lose_setup | garble_setup
+type Steps = List<Step> where it.size <= 16
+
+type Model {
+  good_setup: Text = setup_text,
+  // Why the folder's setup isn't that one.
+  setup_problem: Text? = none,
+}
+
+// Takes the step on the disk or at the keyboard, and in the model.
+fn Model.take_step(edit self, edit monitor: Monitor, step: Step) {
+  match step {
+    :press(key) => _ = monitor.press(key.text())
+    :edit_setup(change) => {
+      text = setup_text.replace(change.from, change.to)
+      io.save("run/setup.txt", text)
+      @setup_problem = change.problem.map(problem => Text(problem))
+      if change.problem is none { @good_setup = text }
+    }
+    :lose_setup => {
+      io.remove("run/setup.txt")
+      @setup_problem = "no such file"
+    }
+    :garble_setup => {
+      io.save("run/setup.txt", [0xff])
+      @setup_problem = "UTF-8"
+    }
+  }
+}
+
+fn Model.expect_agrees(self, bench: Bench, shown: Str) {
+  var fresh = Bench.new(setup.parse(@good_setup))
+  fresh.add_lines(log_text(short_run))
+  expect bench.setup == fresh.setup and bench.samples == fresh.samples
+
+  expect shown.contains("last good setup") == (@setup_problem is not none)
+  if @setup_problem is some(problem) { expect shown.contains(problem) }
+}
+
+test "whatever happens to the files, the screen goes by them or says that it doesn't" (
+  steps: Steps,
+) {
+  run_as_written()
+  var monitor = Monitor.start(), model = Model {}
+  for step in steps {
+    model.take_step(edit monitor, step)
+    before = copy monitor.app
+    shown = monitor.wait()
+    model.expect_agrees(monitor.app.bench, shown)
+
+    app = monitor.app
+    expect app.page == before.page and app.measure == before.measure
+    if app.listed().any(row => before.selected == app.bench.samples[row].id) {
+      expect app.selected == before.selected
+    }
+  }
+}
