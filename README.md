@@ -22,7 +22,7 @@ It's laid out for 80 by 24 or larger.
 ## A run's folder
 Give each run a folder of its own.
 
-**setup.txt** has the catalysts' names, the flush volume, the carbon tolerance and your formulas, which can use `+ - * /` and parentheses. Start from [example/setup.txt](example/setup.txt), which explains each line. It's read when the monitor starts.
+**setup.txt** has the catalysts' names, the flush volume, the carbon tolerance and your formulas, which can use `+ - * /` and parentheses. Start from [example/setup.txt](example/setup.txt), which explains each line. It's checked every second, and a change applies to the whole run, as a restart would. If it goes missing or can't be used, the monitor keeps the last good one and says why. It won't start without a good one.
 
 **rig.log** is appended to by the rig's software, and checked every second. [example/rig.log](example/rig.log) is a short one. It has four kinds of line:
 
@@ -65,11 +65,11 @@ These start from the log's lines, and from the setup and the rejections as they 
 - The table on a catalyst's page has a row for each of its samples, including carbon misses and rejected ones, and the table at `s` has one for every sample.
 
 **Rejections and files**
-- A table of samples asks to reject or restore only the selected one. New or corrected lines in the log never undo a rejection.
+- A table of samples asks to reject or restore only the selected one. Changes to the log or the setup never undo a rejection.
 - Saving a rejection or a restoration is the only thing that changes a file, and it changes only the file that rejections are read from, after checking that this isn't a link to the log or the setup.
 
 ## What's only tested
-- Reading setup.txt, including the order of operations in a formula.
+- Reading setup.txt and following its changes, including the order of operations in a formula.
 - Following rig.log as it grows, is corrected or goes missing.
 - That a write which is cut short, or has run into a comment, leaves no wrong valve position or flow.
 - The arithmetic of the fitted line and its ±.

@@ -19,7 +19,7 @@ pub type Bench {
   claim is_assessment(@samples, @log, @setup, @rejected)
   claim is_in_drawing_order(@samples)
 
-  // Neither new lines nor a corrected log can undo a rejection.
+  // No change to the log or the setup can undo a rejection.
   claim every method except [set_rejected] { identical(@rejected, old @rejected) }
 
 pub fn Bench.new(take setup: Setup) -> Bench { Bench { setup } }
@@ -42,6 +42,13 @@ pub fn Bench.set_rejected(edit self, take ids: Set<Text>) {
   claim identical(@rejected, old ids) and identical(@log, old @log)
 
   @rejected = ids
+  @samples = assess_all(@log, @setup, @rejected)
+}
+
+pub fn Bench.set_setup(edit self, take setup: Setup) {
+  claim identical(@setup, old setup) and identical(@log, old @log)
+
+  @setup = setup
   @samples = assess_all(@log, @setup, @rejected)
 }
 

@@ -194,7 +194,7 @@ fn start_example(log: Str = two_samples) -> HostProcess {
 fn listed(monitor: HostProcess) -> List<Text> {
   screen(monitor).lines().filter_map(line => {
     words = line.words().list()
-    if words.get(1) != "01-07" { return none }
+    if words.get(1) != "01-07" or words[0] == "└" { return none }
     "{words[0]}: {words[3..].join(" ")}"
   })
 }

@@ -37,6 +37,14 @@ pub fn RunFolder.new(path: Path) -> RunFolder { RunFolder { path } }
 
 pub fn RunFolder.read_setup(self) -> Setup { setup.parse(io.read_text(@setup_path())) }
 
+// Picks up a changed setup. If it's missing or can't be used, the bench keeps the one that it has.
+pub fn RunFolder.follow_setup(self, edit bench: Bench) {
+  claim if fails { identical(bench, old bench) }
+
+  current = @read_setup()
+  if current != bench.setup { bench.set_setup(current) }
+}
+
 // Gives the bench whatever the rig has added. If earlier lines have changed, as when someone
 // corrects one, the bench is given the whole log afresh.
 pub fn RunFolder.follow_log(edit self, edit bench: Bench) {

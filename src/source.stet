@@ -1,8 +1,10 @@
 // Where the bench's news comes from, and where the user's decisions go.
+import io
 import ./app { App }
 import ./bench { Bench }
 import ./demo { DemoRig, demo_setup }
 import ./run_folder { RunFolder }
+import ./setup { BadSetup }
 
 pub type Source = folder(RunFolder) | demo(DemoRig)
 
@@ -41,6 +43,15 @@ pub fn Source.poll(edit self, edit app: App) {
 // A file that can't be read may come back, so the screen keeps what it has, and says so.
 fn poll_folder(edit folder: RunFolder, edit app: App) {
   app.file_troubles.clear()
+  folder.follow_setup(edit app.bench) catch e {
+    reason = match e {
+      io.Error(error) => error.unquoted()
+      BadSetup(bad) => bad.reason
+    }
+
+    app.file_troubles.push("setup.txt can't be used, so the last good setup is in use:\n{reason}")
+  }
+
   folder.follow_log(edit app.bench) catch e {
     app.file_troubles.push("Can't follow the log: {e.unquoted()}")
   }
