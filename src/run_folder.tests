@@ -172,6 +172,17 @@ test "a decision is refused if rejected.txt is a link to the log or the setup" {
   expect io.read_text("run/setup.txt") == setup_text and outcome == "refused"
 }
 
+test "no decision is saved through a link to a log or a setup that's missing" {
+  (folder, _) = new_run()
+  io.save("run/rig.log", log_text(start))
+  target: Path = each("rig.log", "setup.txt")
+  file_details.make_symlink(target, "run/rejected.txt")
+  io.remove("run/{target.display()}")
+
+  folder.save_decision("1", :reject) catch _ {}
+  expect not io.exists("run/{target.display()}")
+}
+
 test "a crash or a power cut loses no rejection that was saved, and invents none" {
   var (folder, bench) = new_run()
   folder.save_decision("old", :reject)
