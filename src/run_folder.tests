@@ -183,6 +183,27 @@ test "no decision is saved through a link to a log or a setup that's missing" {
   expect not io.exists("run/{target.display()}")
 }
 
+fn inputs() -> List<Text?> {
+  ["rig.log", "setup.txt"].map(name => some(io.read_text("run/{name}")) catch _ { none })
+}
+
+test "wherever links lead and whichever file is missing, a decision leaves the inputs alone" {
+  (folder, _) = new_run()
+  for name in ["rig.log", "other.txt", "spare.txt"] { io.save("run/{name}", "") }
+  target: Path = each("rig.log", "setup.txt", "other.txt")
+  file_details.make_symlink(target, "run/link")
+  file_details.make_symlink(if each(true, false) { target } else { "link" }, "run/rejected.txt")
+  missing = each("rig.log", "setup.txt", "other.txt", "spare.txt")
+  io.remove("run/{missing}")
+
+  before = inputs()
+  folder.save_decision("1", :reject) catch _ {}
+  expect inputs() == before
+  if target.display() == "other.txt" and missing != "setup.txt" {
+    expect io.read_text("run/other.txt") == "1\n"
+  }
+}
+
 test "a crash or a power cut loses no rejection that was saved, and invents none" {
   var (folder, bench) = new_run()
   folder.save_decision("old", :reject)
