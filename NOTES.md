@@ -37,5 +37,5 @@
 - The log's last line isn't used until it ends in a newline.
 - When the setup changes, the rejections, the page and the measure stay. So does the selection if the page still lists its sample, and otherwise the newest is selected.
 - If the log or the whole folder goes missing, the screen keeps what it has and says so. If rejected.txt is missing while setup.txt is there, nothing is rejected. If it can't be read, the monitor doesn't start.
-- A file in the run's folder can't be a link to a place outside it. No decision is saved while rejected.txt is a link to the log or the setup.
+- A file in the run's folder can't be a link to a place outside it. No decision is saved while rejected.txt is a link to the log or the setup, or a link to nothing while either is missing.
 - A rejection shows only once it's saved. A sample can be rejected before its result comes.

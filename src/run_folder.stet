@@ -84,7 +84,7 @@ pub fn RunFolder.save_decision(self, id: Str, decision: Decision) {
   }
 
   path = @rejections_path()
-  if io.is_same_file(path, @log_path()) or io.is_same_file(path, @setup_path()) {
+  if may_lead_to(path, @log_path()) or may_lead_to(path, @setup_path()) {
     fail io.error(path, :link)
   }
 
@@ -95,6 +95,12 @@ pub fn RunFolder.save_decision(self, id: Str, decision: Decision) {
     // Reading drops one byte-order mark, which mustn't be part of the first id.
     (if text.starts_with(byte_order_mark) { byte_order_mark + text } else { text }).into_bytes()
   })
+}
+
+// Saving through a link to nothing makes its target, which could be any file that's missing.
+fn may_lead_to(path: Path, other: Path) -> Bool fails io.Error {
+  io.is_same_file(path, other)
+    or io.exists(path) and io.stat(path) is none and io.stat(other) is none
 }
 
 // Stands in for a missing file of rejections. If the setup has gone too, the whole folder is away,
