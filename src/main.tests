@@ -267,3 +267,47 @@ test "a setup that can't be used leaves the last good one, and it says why" with
     expect becomes_true(3s, () => not screen(monitor).contains("setup"))
   })
 }
+
+fn delete_file(path: Str) {
+  main_host().edit_disk(disk => _ = disk.files.swap_remove(path))
+}
+
+const lost_rejections = "rejected.txt is missing"
+
+test "rejections outlast their file, and the next one saves them all again" with scenarios {
+  scenarios.run(main, autostart: false, () => {
+    first = start_example()
+    first.type_text("x")
+    expect comes_to_list(first, ["2: {rejected}", "1: {counted}"])
+
+    delete_file("run/rejected.txt")
+    expect comes_to_show(first, lost_rejections)
+    expect listed(first) == ["2: {rejected}", "1: {counted}"]
+    expect not becomes_true(5s, () => read_file("run/rejected.txt") is not none)
+
+    first.type_text("{down}x")
+    expect comes_to_list(first, ["2: {rejected}", "1: {rejected}"])
+    expect read_file("run/rejected.txt") == "2\n1\n" and not screen(first).contains("missing")
+
+    first.signal(:kill)
+    expect comes_to_list(start_example(), ["2: {rejected}", "1: {rejected}"])
+  })
+}
+
+test "a restoration saves the other rejections again, and an empty file restores all"
+    with scenarios {
+  scenarios.run(main, autostart: false, () => {
+    monitor = start_example()
+    monitor.type_text("x{down}x")
+    expect comes_to_list(monitor, ["2: {rejected}", "1: {rejected}"])
+
+    delete_file("run/rejected.txt")
+    monitor.type_text("u")
+    expect comes_to_list(monitor, ["2: {rejected}", "1: {counted}"])
+    expect read_file("run/rejected.txt") == "2\n"
+
+    write_file("run/rejected.txt", "")
+    expect comes_to_list(monitor, ["2: {counted}", "1: {counted}"])
+    expect not screen(monitor).contains("missing")
+  })
+}
