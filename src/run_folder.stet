@@ -66,6 +66,9 @@ pub fn RunFolder.follow_log(edit self, edit bench: Bench) {
 
 // Picks up rejections from an earlier session, or from another monitor on the same folder.
 pub fn RunFolder.follow_rejections(self, edit bench: Bench) {
+  // Losing their file, or failing to read it, restores no sample.
+  claim io.read returned _ or identical(bench, old bench)
+
   saved = io.read(@rejections_path()) catch io.Error { reason: :missing, .. } { @no_rejections() }
   ids = @parse_ids(saved)
   if ids != bench.rejected { bench.set_rejected(ids) }

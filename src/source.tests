@@ -5,6 +5,7 @@ import system { FakeDisk }
 import tasks
 import extra/term_ui as ui
 import ./fixtures { log_text, setup_text, short_run }
+import ./run_folder { Decision }
 import ./setup
 import ./view
 
@@ -53,32 +54,75 @@ type Key = overview | catalyst | samples | problems | help | measure | down
 
 fn Key.text(self) -> Str { ["b", "1", "s", "p", "?", "m", "\x1b[B"][Int(self)] }
 
-type Step = press(Key) | edit_setup(SetupEdit) | lose_setup | garble_setup
+type Step =
+  | press(Key)
+  | decide(on_next_row: Bool, Decision)
+  | edit_setup(SetupEdit)
+  | lose_setup
+  | garble_setup
+  | write_rejections(is_empty: Bool)
+  | lose_rejections
+  | write_log
+  | lose_log
+
 type Steps = List<Step> where it.size <= 16
 
 type Model {
   good_setup: Text = setup_text,
   // Why the folder's setup isn't that one.
   setup_problem: Text? = none,
+  has_setup: Bool = true,
+  has_log: Bool = true,
+  rejected: Set<Text> = Set(),
+  has_rejections: Bool = false,
 }
+
+// This is all that an unmounted drive leaves behind.
+fn Model.is_folder_empty(self) -> Bool { not (@has_setup or @has_log or @has_rejections) }
 
 // Takes the step on the disk or at the keyboard, and in the model.
 fn Model.take_step(edit self, edit monitor: Monitor, step: Step) {
   match step {
     :press(key) => _ = monitor.press(key.text())
+    :decide(on_next_row, decision) => {
+      _ = monitor.press(if on_next_row { "s{Key.down.text()}" } else { "s" })
+      id = monitor.app.selected else return
+      _ = monitor.press(if decision is :reject { "x" } else { "u" })
+      if @is_folder_empty() { return }
+      if decision is :reject { @rejected.add(id) } else { @rejected.swap_remove(id) }
+      @has_rejections = true
+    }
     :edit_setup(change) => {
       text = setup_text.replace(change.from, change.to)
       io.save("run/setup.txt", text)
       @setup_problem = change.problem.map(problem => Text(problem))
+      @has_setup = true
       if change.problem is none { @good_setup = text }
     }
     :lose_setup => {
       io.remove("run/setup.txt")
-      @setup_problem = "no such file"
+      (@setup_problem, @has_setup) = ("no such file", false)
     }
     :garble_setup => {
       io.save("run/setup.txt", [0xff])
-      @setup_problem = "UTF-8"
+      (@setup_problem, @has_setup) = ("UTF-8", true)
+    }
+    :write_rejections(is_empty) => {
+      io.save("run/rejected.txt", if is_empty { "" } else { "n1\nc1\n" })
+      @rejected = if is_empty { Set() } else { Set.of(["n1", "c1"]) }
+      @has_rejections = true
+    }
+    :lose_rejections => {
+      io.remove("run/rejected.txt")
+      @has_rejections = false
+    }
+    :write_log => {
+      io.save("run/rig.log", log_text(short_run))
+      @has_log = true
+    }
+    :lose_log => {
+      io.remove("run/rig.log")
+      @has_log = false
     }
   }
 }
@@ -86,10 +130,21 @@ fn Model.take_step(edit self, edit monitor: Monitor, step: Step) {
 fn Model.expect_agrees(self, bench: Bench, shown: Str) {
   var fresh = Bench.new(setup.parse(@good_setup))
   fresh.add_lines(log_text(short_run))
+  fresh.set_rejected(@rejected)
   expect bench.setup == fresh.setup and bench.samples == fresh.samples
 
   expect shown.contains("last good setup") == (@setup_problem is not none)
   if @setup_problem is some(problem) { expect shown.contains(problem) }
+  expect shown.contains("Can't follow the log") == not @has_log
+
+  expect io.exists("run/rejected.txt") == @has_rejections
+  if @has_rejections {
+    expect Set.of(io.read_text("run/rejected.txt").lines().map(id => Text(id))) == @rejected
+  }
+
+  expect shown.contains("Can't read the rejections") == @is_folder_empty()
+  expect shown.contains("rejected.txt is missing")
+    == not (@has_rejections or @rejected.is_empty() or @is_folder_empty())
 }
 
 test "whatever happens to the files, the screen goes by them or says that it doesn't" (
