@@ -40,7 +40,7 @@ A line's time decides when it applies, so it can be logged late. If you correct 
 
 A line that begins with `#` is a comment. To comment out a line, put only `#` marks and spaces before it. Any other comment that ends in a whole line, such as `# was TIME valve 2`, is reported as a note that has lost its newline.
 
-**rejected.txt** is written by the monitor, with the id of each rejected sample. Several monitors can share a folder.
+**rejected.txt** is written by the monitor, with the id of each rejected sample. Several monitors can share a folder. Whenever the file is there, it decides, so emptying it restores every sample. If it goes missing, a running monitor keeps the rejections and says so, and the next `x` or `u` saves them all again.
 
 ## What's proved
 These start from the log's lines, and from the setup and the rejections as they were read. They say what comes out if the monitor doesn't panic, and not that it never does.

@@ -294,6 +294,20 @@ test "rejections outlast their file, and the next one saves them all again" with
   })
 }
 
+test "monitors that decide at the same time after the file is lost keep every rejection"
+    with scenarios {
+  scenarios.run(main, autostart: false, () => {
+    write_short_run()
+    write_file("run/rejected.txt", "n1\n")
+    monitors = [start_monitor(), start_monitor(), start_monitor()]
+    delete_file("run/rejected.txt")
+    for i, monitor in monitors { monitor.type_text("1{down.repeat(i)}xb") }
+    for monitor in monitors { expect comes_to_show(monitor, "0/4") }
+    expect read_file("run/rejected.txt").map(text => text.lines().sorted().join(" "))
+      == "n1 n2 n3 n4"
+  })
+}
+
 test "a restoration saves the other rejections again, and an empty file restores all"
     with scenarios {
   scenarios.run(main, autostart: false, () => {

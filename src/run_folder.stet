@@ -64,18 +64,28 @@ pub fn RunFolder.follow_log(edit self, edit bench: Bench) {
   (@followed, @log_stat) = (contents, stat)
 }
 
-// Picks up rejections from an earlier session, or from another monitor on the same folder.
-pub fn RunFolder.follow_rejections(self, edit bench: Bench) {
+// Picks up rejections from an earlier session, or from another monitor on the same folder. Returns
+// false if their file is missing.
+pub fn RunFolder.follow_rejections(self, edit bench: Bench) -> ignorable Bool {
   // Losing their file, or failing to read it, restores no sample.
   claim io.read returned _ or identical(bench, old bench)
 
-  saved = io.read(@rejections_path()) catch io.Error { reason: :missing, .. } { @no_rejections() }
+  saved = io.read(@rejections_path()) catch io.Error { reason: :missing, .. } {
+    @check_folder()
+    return false
+  }
+
   ids = @parse_ids(saved)
   if ids != bench.rejected { bench.set_rejected(ids) }
+  true
 }
 
-// Changes just this sample's entry in the file, so that other monitors' decisions are kept.
-pub fn RunFolder.save_decision(self, id: Str, decision: Decision) {
+// Changes just this sample's entry in the file, so that other monitors' decisions are kept. If the
+// file is missing, the bench's rejections stand in for it.
+pub fn RunFolder.save_decision(self, edit bench: Bench, id: Str, decision: Decision) {
+  // The screen never shows a decision that isn't saved.
+  claim io.update returned _ or identical(bench, old bench)
+
   // It changes no file but the one that rejections are read from.
   claim never uses files except [files.read, io.update]
   claim before io.update(path: saved_to) { saved_to == @rejections_path() }
@@ -91,13 +101,19 @@ pub fn RunFolder.save_decision(self, id: Str, decision: Decision) {
     fail io.error(path, :link)
   }
 
+  var ids = Set<Text>()
   io.update(path, wait: turn_wait, saved => {
-    ids = decision.applied(@parse_ids(saved else @no_rejections()), id)
+    if saved is none { @check_folder() }
+    earlier = if saved is some(bytes) { @parse_ids(bytes) } else { bench.rejected }
+    ids = decision.applied(earlier, id)
     text = ids.map(each => "{each}\n").join("")
 
     // Reading drops one byte-order mark, which mustn't be part of the first id.
     (if text.starts_with(byte_order_mark) { byte_order_mark + text } else { text }).into_bytes()
   })
+
+  // The file could be lost again before it's next read.
+  bench.set_rejected(ids)
 }
 
 // Saving through a link to nothing makes its target, which could be any file that's missing.
@@ -106,11 +122,10 @@ fn may_lead_to(path: Path, other: Path) -> Bool fails io.Error {
     or io.exists(path) and io.stat(path) is none and io.stat(other) is none
 }
 
-// Stands in for a missing file of rejections. If the setup has gone too, the whole folder is away,
-// as when a drive is unmounted, and the rejections are unknown.
-fn RunFolder.no_rejections(self) -> List<u8> fails io.Error {
-  if not io.exists(@setup_path()) { fail io.error(@path, :missing) }
-  []
+// Given that the rejections are missing, this fails if the setup and the log are too. The whole
+// folder is then away, as when a drive is unmounted, which may leave an empty one behind.
+fn RunFolder.check_folder(self) fails io.Error {
+  if not (io.exists(@setup_path()) or io.exists(@log_path())) { fail io.error(@path, :missing) }
 }
 
 fn RunFolder.setup_path(self) -> Path { "{@path}/setup.txt" }

@@ -12,6 +12,12 @@ fn new_run() -> (RunFolder, Bench) {
   (RunFolder.new("run"), Bench.new(simple_setup()))
 }
 
+// As another monitor would, or an earlier session.
+fn decide_elsewhere(id: Str, decision: Decision) {
+  var other = Bench.new(simple_setup())
+  RunFolder.new("run").save_decision(edit other, id, decision)
+}
+
 fn Bench.owners(self) -> List<Int?> { @samples.map(sample => sample.owner()) }
 
 const start: [Str] = ["0 flow 1 in=60 out=60", "0 flow 2 in=60 out=60", "0 valve 1", "5 sample 1"]
@@ -100,7 +106,11 @@ test "whatever happens to the files, a monitor agrees with a fresh reading of th
 
         expect folder.follow_log(edit bench) fails io.Error { reason: :missing, .. }
         expect folder.follow_rejections(edit bench) fails io.Error { reason: :missing, .. }
-        expect folder.save_decision("1", decision) fails io.Error { reason: :missing, .. }
+        expect folder.save_decision(edit bench, "1", decision) fails io.Error {
+          reason: :missing,
+          ..,
+        }
+
         expect bench.samples == before
 
         io.remove_tree("run")
@@ -108,7 +118,7 @@ test "whatever happens to the files, a monitor agrees with a fresh reading of th
       }
       :decide(is_first, decision) => {
         id = if is_first { "1" } else { "2" }
-        RunFolder.new("run").save_decision(id, decision)
+        decide_elsewhere(id, decision)
         if decision is :reject { rejected.add(id) } else { _ = rejected.swap_remove(id) }
       }
     }
@@ -132,8 +142,8 @@ test "decisions are saved, and making one twice does no harm" {
   folder.follow_rejections(edit bench)
   expect bench.rejected.is_empty()
 
-  for id in ["1", "12", "#3", "12"] { folder.save_decision(id, :reject) }
-  for id in ["1", "1", "9"] { folder.save_decision(id, :restore) }
+  for id in ["1", "12", "#3", "12"] { decide_elsewhere(id, :reject) }
+  for id in ["1", "1", "9"] { decide_elsewhere(id, :restore) }
   folder.follow_rejections(edit bench)
   expect bench.rejected == Set.of(["12", "#3"])
   expect io.read_text("run/rejected.txt") == "12\n#3\n"
@@ -143,26 +153,34 @@ test "a rejection is read back for the very id that was rejected" {
   var (folder, bench) = new_run()
   id = each("GC-17/b", "#", "é\u{a0}1", "a\x0bb", "\u{feff}17")
   bench.add_lines(log_text(["5 sample {id}", "6 sample 17"]))
-  folder.save_decision(id, :reject)
+  decide_elsewhere(id, :reject)
   folder.follow_rejections(edit bench)
   expect bench.samples.map(sample => sample.is_rejected) == [true, false]
+}
+
+test "a decision is kept even if its file is lost before it's read back" {
+  var (folder, bench) = new_run()
+  decide_elsewhere("1", :reject)
+  folder.save_decision(edit bench, "2", :reject)
+  io.remove("run/rejected.txt")
+  expect not folder.follow_rejections(edit bench) and bench.rejected == Set.of(["1", "2"])
 }
 
 test "a damaged list of rejections is neither ignored nor overwritten" {
   var (folder, bench) = new_run()
   io.save("run/rejected.txt", [0xff])
   expect folder.follow_rejections(edit bench) fails io.Error { reason: :not_utf8, .. }
-  expect folder.save_decision("1", :reject) fails io.Error { reason: :not_utf8, .. }
+  expect folder.save_decision(edit bench, "1", :reject) fails io.Error { reason: :not_utf8, .. }
   expect io.read("run/rejected.txt") == [0xff]
 }
 
 test "a decision is refused if rejected.txt is a link to the log or the setup" {
-  (folder, _) = new_run()
+  var (folder, bench) = new_run()
   io.save("run/rig.log", log_text(start))
   file_details.make_symlink(each("rig.log", "setup.txt"), "run/rejected.txt")
 
   outcome = {
-    folder.save_decision("1", :reject)
+    folder.save_decision(edit bench, "1", :reject)
     "saved"
   } catch _ {
     "refused"
@@ -173,13 +191,13 @@ test "a decision is refused if rejected.txt is a link to the log or the setup" {
 }
 
 test "no decision is saved through a link to a log or a setup that's missing" {
-  (folder, _) = new_run()
+  var (folder, bench) = new_run()
   io.save("run/rig.log", log_text(start))
   target: Path = each("rig.log", "setup.txt")
   file_details.make_symlink(target, "run/rejected.txt")
   io.remove("run/{target.display()}")
 
-  folder.save_decision("1", :reject) catch _ {}
+  folder.save_decision(edit bench, "1", :reject) catch _ {}
   expect not io.exists("run/{target.display()}")
 }
 
@@ -188,7 +206,7 @@ fn inputs() -> List<Text?> {
 }
 
 test "wherever links lead and whichever file is missing, a decision leaves the inputs alone" {
-  (folder, _) = new_run()
+  var (folder, bench) = new_run()
   for name in ["rig.log", "other.txt", "spare.txt"] { io.save("run/{name}", "") }
   target: Path = each("rig.log", "setup.txt", "other.txt")
   file_details.make_symlink(target, "run/link")
@@ -197,19 +215,17 @@ test "wherever links lead and whichever file is missing, a decision leaves the i
   io.remove("run/{missing}")
 
   before = inputs()
-  folder.save_decision("1", :reject) catch _ {}
+  folder.save_decision(edit bench, "1", :reject) catch _ {}
   expect inputs() == before
-  if target.display() == "other.txt" and missing != "setup.txt" {
-    expect io.read_text("run/other.txt") == "1\n"
-  }
+  if target.display() == "other.txt" { expect io.read_text("run/other.txt") == "1\n" }
 }
 
 test "a crash or a power cut loses no rejection that was saved, and invents none" {
   var (folder, bench) = new_run()
-  folder.save_decision("old", :reject)
+  decide_elsewhere("old", :reject)
 
   is_saved = simulate(() => sim.with_crashes(() => {
-    folder.save_decision("17", :reject) catch _ { return false }
+    decide_elsewhere("17", :reject) catch _ { return false }
     true
   }))
 

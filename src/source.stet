@@ -56,7 +56,14 @@ fn poll_folder(edit folder: RunFolder, edit app: App) {
     app.file_troubles.push("Can't follow the log: {e.unquoted()}")
   }
 
-  folder.follow_rejections(edit app.bench) catch e {
+  {
+    has_file = folder.follow_rejections(edit app.bench)
+    if not has_file and not app.bench.rejected.is_empty() {
+      app.file_troubles.push(
+        "rejected.txt is missing. Its rejections are kept, and x or u saves them again."
+      )
+    }
+  } catch e {
     app.file_troubles.push("Can't read the rejections: {e.unquoted()}")
   }
 
@@ -71,11 +78,11 @@ pub fn Source.save_decision(edit self, edit app: App) {
   match edit self {
     :folder(folder) => {
       app.save_trouble = none
-      folder.save_decision(id, decision) catch e {
+      folder.save_decision(edit app.bench, id, decision) catch e {
         app.save_trouble = "Couldn't {decision} sample {id}: {e.unquoted()}"
       }
 
-      // The screen learns of a decision by reading it back, so it never shows one that isn't saved.
+      // A save may have ended a trouble with the files, or failed because of a new one.
       poll_folder(edit folder, edit app)
     }
     :demo(_) => app.bench.set_rejected(decision.applied(app.bench.rejected, id))
