@@ -325,3 +325,28 @@ test "a restoration saves the other rejections again, and an empty file restores
     expect not screen(monitor).contains("missing")
   })
 }
+
+test "samples that go from the log are counted until they're back" with scenarios {
+  scenarios.run(main, autostart: false, () => {
+    new_log = """
+      2027-01-07T09:30:00Z flow 2 in=50 out=30.8
+      2027-01-07T09:30:00Z valve 2
+      2027-01-07T09:38:00Z sample 3
+      2027-01-07T09:45:00Z result 3 CO2=6.49 CH4=18.70 CO=0.70
+
+      """
+    third: Text = "3: 2 75.01 72.00 99.68 ● counted"
+
+    monitor = start_example()
+    write_file("run/rig.log", new_log)
+    expect comes_to_list(monitor, [third])
+    expect screen(monitor).contains("2 samples have gone from the log.")
+
+    write_file("run/rig.log", two_samples.replace("2027-01-07T09:08:00Z sample 1\n", "") + new_log)
+    expect comes_to_show(monitor, "1 sample has gone from the log.")
+
+    write_file("run/rig.log", two_samples + new_log)
+    expect comes_to_list(monitor, [third, "2: {counted}", "1: {counted}"])
+    expect not screen(monitor).contains("gone from the log")
+  })
+}
