@@ -54,6 +54,39 @@ type Key = overview | catalyst | samples | problems | help | measure | down
 
 fn Key.text(self) -> Str { ["b", "1", "s", "p", "?", "m", "\x1b[B"][Int(self)] }
 
+type Place = Int where 0 <= it <= short_run.size
+
+type LogEdit =
+  | original
+  // An editor or a rotation leaves out the lines between these places.
+  | cut(Place, Place)
+  | comment_out(Place)
+  | add_draw(u8)
+  | correct_valve
+
+fn LogEdit.applied(self, take lines: List<Text>) -> List<Text> {
+  match self {
+    :original => return short_run.map(line => Text(line))
+    :cut(one, other) => {
+      lines.remove_range(min(min(one, other), lines.size), min(max(one, other), lines.size))
+    }
+    :comment_out(at) => if at < lines.size { lines[at] = "# {log_text([lines[at]]).trim()}" }
+    :add_draw(at) => lines.push("{at} sample n{at % 8}")
+    :correct_valve => return lines.map(line => line.replace("valve 1", "valve 3"))
+  }
+
+  lines
+}
+
+// The ids that lines such as "10 sample n1" draw.
+fn drawn_by(lines: [Text]) -> Set<Text> {
+  Set.of(lines.filter_map(line => if line.words().list() is [_, "sample", id] {
+    Text(id)
+  } else {
+    none
+  }))
+}
+
 type Step =
   | press(Key)
   | decide(on_next_row: Bool, Decision)
@@ -62,7 +95,7 @@ type Step =
   | garble_setup
   | write_rejections(is_empty: Bool)
   | lose_rejections
-  | write_log
+  | edit_log(LogEdit)
   | lose_log
 
 type Steps = List<Step> where it.size <= 16
@@ -72,10 +105,14 @@ type Model {
   // Why the folder's setup isn't that one.
   setup_problem: Text? = none,
   has_setup: Bool = true,
+  lines: List<Text> = short_run.map(line => Text(line)),
+  ever_drawn: Set<Text> = Set.of(["n1", "n2", "n3", "n4", "u1", "c1", "c2"]),
   has_log: Bool = true,
   rejected: Set<Text> = Set(),
   has_rejections: Bool = false,
 }
+
+fn Model.log(self) -> Text { log_text(@lines.map(line => line[..])) }
 
 // This is all that an unmounted drive leaves behind.
 fn Model.is_folder_empty(self) -> Bool { not (@has_setup or @has_log or @has_rejections) }
@@ -86,7 +123,8 @@ fn Model.take_step(edit self, edit monitor: Monitor, step: Step) {
     :press(key) => _ = monitor.press(key.text())
     :decide(on_next_row, decision) => {
       _ = monitor.press(if on_next_row { "s{Key.down.text()}" } else { "s" })
-      id = monitor.app.selected else return
+      if monitor.app.bench.samples.is_empty() { return }
+      id = monitor.app.selected else panic("a table with rows has a selection")
       _ = monitor.press(if decision is :reject { "x" } else { "u" })
       if @is_folder_empty() { return }
       if decision is :reject { @rejected.add(id) } else { @rejected.swap_remove(id) }
@@ -116,8 +154,10 @@ fn Model.take_step(edit self, edit monitor: Monitor, step: Step) {
       io.remove("run/rejected.txt")
       @has_rejections = false
     }
-    :write_log => {
-      io.save("run/rig.log", log_text(short_run))
+    :edit_log(change) => {
+      @lines = change.applied(@lines)
+      io.save("run/rig.log", @log())
+      @ever_drawn.add_all(drawn_by(@lines))
       @has_log = true
     }
     :lose_log => {
@@ -129,13 +169,18 @@ fn Model.take_step(edit self, edit monitor: Monitor, step: Step) {
 
 fn Model.expect_agrees(self, bench: Bench, shown: Str) {
   var fresh = Bench.new(setup.parse(@good_setup))
-  fresh.add_lines(log_text(short_run))
+  fresh.add_lines(@log())
   fresh.set_rejected(@rejected)
   expect bench.setup == fresh.setup and bench.samples == fresh.samples
 
   expect shown.contains("last good setup") == (@setup_problem is not none)
   if @setup_problem is some(problem) { expect shown.contains(problem) }
   expect shown.contains("Can't follow the log") == not @has_log
+  expect match @ever_drawn.difference(drawn_by(@lines)).size {
+    0 => not shown.contains("gone from")
+    1 => shown.contains("\n1 sample has gone from the log.")
+    count => shown.contains("\n{count} samples have gone from the log.")
+  }
 
   expect io.exists("run/rejected.txt") == @has_rejections
   if @has_rejections {
