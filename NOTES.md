@@ -8,7 +8,6 @@
 - **Which law does a decline follow?** None is given, so a trend is a least-squares straight line, in percentage points an hour.
 - **Can a line's time be wrong?** We trust any time that's well formed. If a valve line has the wrong date, the samples after it count for the reactor before it, and nothing is reported. The monitor could question a line that's far from its neighbors, but that needs a limit on how late a line may come.
 - **How far back should a line with no readable time cast doubt?** We go by the lines above it. If it was itself logged late, or the line just above it is dated ahead, samples can still count for the wrong reactor, though the line is reported. Doubting the whole visit would be safer, and would leave out more good samples.
-- **Does the rig ever start a new log during a run?** We assume not. If rig.log is rotated or emptied, its earlier samples leave the screen with no warning.
 
 ## Rules that must always hold
 1. A result goes to the reactor that was connected when its sample was drawn, however late the result comes.
@@ -20,6 +19,7 @@
 7. The monitor never changes the rig's log or my setup.
 8. The screen goes by the setup that's in the folder, or says that it doesn't.
 9. While the monitor runs, losing a file never restores a rejected sample.
+10. While the monitor runs, no drawn sample vanishes without a notice.
 
 ## Other rules that a user would notice
 - A sample drawn at the very moment of a valve change counts for nobody. Of two changes at one moment, the later line wins.
@@ -36,6 +36,7 @@
 - The log's times are trusted, and the screen is "as of" the latest of them. The computer's clock isn't used.
 - The log's last line isn't used until it ends in a newline.
 - When the setup changes, the rejections, the page and the measure stay. So does the selection if the page still lists its sample, and otherwise the newest is selected.
+- A sample has gone from the log once no usable `sample` line has its id, even if its result is still there.
 - If the log or the whole folder goes missing, the screen keeps what it has and says so. The folder is taken to be away when all three of its files are missing, and then no decision is saved.
 - A missing rejected.txt gives no notice if nothing is rejected. If it's there but can't be read, a running monitor keeps its rejections and says so, and a new one doesn't start.
 - A file in the run's folder can't be a link to a place outside it. No decision is saved while rejected.txt is a link to the log or the setup, or a link to nothing while either is missing.

@@ -36,7 +36,7 @@ Give each run a folder of its own.
 - `sample` says that the analyzer drew a sample, and gives it an id that's unique in the run.
 - `result` gives that sample's readings, however much later.
 
-A line's time decides when it applies, so it can be logged late. If you correct a line, every sample is assessed again.
+A line's time decides when it applies, so it can be logged late. If you correct a line, every sample is assessed again. The screen shows just what rig.log holds. If samples that it has seen drawn go from the log, as when that's rotated, it says how many, until they're back or the monitor is restarted.
 
 A line that begins with `#` is a comment. To comment out a line, put only `#` marks and spaces before it. Any other comment that ends in a whole line, such as `# was TIME valve 2`, is reported as a note that has lost its newline.
 

@@ -14,6 +14,8 @@ pub type Bench {
   pub readonly log: Log = Log.new(),
   pub readonly rejected: Set<Text> = Set(),
   pub readonly samples: List<Sample> = [],
+  // The ids that the log once drew, and no longer does.
+  pub readonly gone: Set<Text> = Set(),
 }
   claim is_settled(@log.rig)
   claim is_assessment(@samples, @log, @setup, @rejected)
@@ -22,18 +24,36 @@ pub type Bench {
   // No change to the log or the setup can undo a rejection.
   claim every method except [set_rejected] { identical(@rejected, old @rejected) }
 
-pub fn Bench.new(take setup: Setup) -> Bench { Bench { setup } }
+  // An id that has been drawn is either still drawn or counted as gone, and no other id is counted.
+  claim every id in @gone { not @log.draws(id) }
+  claim every method {
+    every id: Text {
+      was_seen = (old @log).draws(id) or (old @gone).has(id)
+      @gone.has(id) == (was_seen and not @log.draws(id))
+    }
+  }
+
+pub fn Bench.new(take setup: Setup) -> Bench {
+  claim result.gone.is_empty()
+
+  Bench { setup }
+}
 
 pub fn Bench.add_lines(edit self, lines: [u8]) {
   claim texts_of(@log.lines) == texts_of(old @log.lines) + split_lines(lines)
 
   @log.add_lines(lines)
+  @gone.retain(id => not @log.draws(id))
   @samples = assess_all(@log, @setup, @rejected)
 }
 
 // Forgets the log, so that it can be read again from the start.
 pub fn Bench.clear_log(edit self) {
   claim @log.lines.size == 0
+
+  for id, record in @log.records {
+    if record.drawn is not none { @gone.add(id) }
+  }
 
   (@log, @samples) = (Log.new(), [])
 }

@@ -5,8 +5,8 @@ import ./log_line { Damage, Entry, Stamp }
 import ./rig { Flows, Position, Reactor, Rig, is_settled, reactor_count }
 import ./timeline { reports_for }
 import ./transcript {
-  Line, are_records_of, flow_reports, is_understood, last_time, latest_time, split_lines, texts_of,
-  valve_reports,
+  Line, are_records_of, draws_of, flow_reports, is_understood, last_time, latest_time, split_lines,
+  texts_of, valve_reports,
 }
 
 pub data Analysis { reported: Stamp, readings: List<Reading> }
@@ -60,10 +60,19 @@ type Contradiction { reason: Text }
 
 pub fn Log.new() -> Log { Log {} }
 
+pub fn Log.draws(self, id: Text) -> Bool {
+  claim result == (draws_of(@lines, id).size > 0)
+
+  @records.get(id)?.drawn is not none
+}
+
 // Reads whole lines, which follow those that it has already read.
 pub fn Log.add_lines(edit self, lines: [u8]) {
   claim texts_of(@lines) == texts_of(old @lines) + split_lines(lines)
   claim is_settled(@rig) or lines.size == 0 and identical(@rig, old @rig)
+  claim every id: Text {
+    if (old self).draws(id) { @draws(id) }
+  }
 
   if lines.is_empty() { return }
   for line in (lines.strip_suffix("\n") else lines).split('\n') {

@@ -54,6 +54,11 @@ pub fn show(edit app: App) {
     ui.label("{lines} of the log can't be used. Press p to see why.", style: caution)
   }
 
+  if not app.bench.gone.is_empty() {
+    gone = app.bench.gone.size.with_noun("sample has", "samples have")
+    ui.label("{gone} gone from the log.", style: alarm)
+  }
+
   for message in app.file_troubles { ui.text(message, style: alarm) }
   if app.save_trouble is some(message) { ui.text(message, style: alarm) }
 
