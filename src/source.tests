@@ -210,3 +210,11 @@ test "whatever happens to the files, the screen goes by them or says that it doe
     }
   }
 }
+
+test "a bad setup doesn't hide that the log's last line is unfinished" {
+  var monitor = Monitor.start()
+  io.save("run/setup.txt", "")
+  io.save("run/rig.log", log_text(short_run) + "1970")
+  shown = monitor.wait()
+  expect shown.contains("last good setup") and shown.contains("no newline yet")
+}
