@@ -218,3 +218,31 @@ test "a bad setup doesn't hide that the log's last line is unfinished" {
   shown = monitor.wait()
   expect shown.contains("last good setup") and shown.contains("no newline yet")
 }
+
+test "every notice shows on every page, however long the others and the page are" {
+  var monitor = Monitor.start()
+  _ = monitor.press("sx")
+
+  readings = List.filled_by(each(1, 500), i => "gas{i}=1.5").join(" ")
+  id = "z".repeat(each(1, 2000))
+  lines = short_run[..4] + ["200 sample {id}", "205 result {id} {readings}", "210 oops"]
+  io.save("run/rig.log", log_text(lines) + "1970")
+  io.save("run/setup.txt", "x = 1 {"and so on ".repeat(each(1, 500))}")
+  io.remove("run/rejected.txt")
+  _ = monitor.wait()
+
+  has_log = each(true, false)
+  if not has_log { io.remove("run/rig.log") }
+  Disk.free_bytes = 0
+  _ = monitor.press("x")
+
+  for key in ["b", "1", "8", "s", "p", "?"] {
+    shown = monitor.press(key)
+    expect shown.contains("last good setup") and shown.contains("line 1: expected + - * or /")
+    expect shown.contains(if has_log { "no newline yet" } else { "Can't follow the log" })
+    expect shown.contains("rejected.txt is missing")
+    expect shown.contains("6 samples have gone from the log.")
+    expect shown.contains("1 line of the log can't be used") or key == "p"
+    expect shown.contains("Couldn't reject sample z")
+  }
+}
