@@ -40,4 +40,5 @@
 - If the log or the whole folder goes missing, the screen keeps what it has and says so. The folder is taken to be away when all three of its files are missing, and then no decision is saved.
 - A missing rejected.txt gives no notice if nothing is rejected. If it's there but can't be read, a running monitor keeps its rejections and says so, and a new one doesn't start.
 - A file in the run's folder can't be a link to a place outside it. No decision is saved while rejected.txt is a link to the log or the setup, or a link to nothing while either is missing.
+- Every notice shows on every page, below it. If there's no room for them all in full, long ones are cut short.
 - A rejection shows only once it's saved. A sample can be rejected before its result comes.

@@ -44,15 +44,20 @@ pub fn Source.poll(edit self, edit app: App) {
 fn poll_folder(edit folder: RunFolder, edit app: App) {
   app.file_troubles.clear()
   folder.follow_setup(edit app.bench) catch e {
-    reason = match e {
+    // The reason is a message of its own, since a crowded screen may give each just one row.
+    app.file_troubles.push("setup.txt can't be used, so the last good setup is in use:")
+    app.file_troubles.push(match e {
       io.Error(error) => error.unquoted()
       BadSetup(bad) => bad.reason
-    }
-
-    app.file_troubles.push("setup.txt can't be used, so the last good setup is in use:\n{reason}")
+    })
   }
 
-  folder.follow_log(edit app.bench) catch e {
+  {
+    folder.follow_log(edit app.bench)
+    if folder.has_unfinished_line {
+      app.file_troubles.push("The log's last line has no newline yet, so it isn't used.")
+    }
+  } catch e {
     app.file_troubles.push("Can't follow the log: {e.unquoted()}")
   }
 
@@ -65,10 +70,6 @@ fn poll_folder(edit folder: RunFolder, edit app: App) {
     }
   } catch e {
     app.file_troubles.push("Can't read the rejections: {e.unquoted()}")
-  }
-
-  if app.file_troubles.is_empty() and folder.has_unfinished_line {
-    app.file_troubles.push("The log's last line has no newline yet, so it isn't used.")
   }
 }
 
