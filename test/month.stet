@@ -24,5 +24,23 @@ fn main() {
   monitor.wait_for("Sample {visit_count - 1}. Rejected.")
   monitor.press("b")
   monitor.wait_for("1079/1080")
+
+  // No visit is long enough for this flush volume, which is then mistyped and put back.
+  io.save("run/setup.txt", driver.example_setup.replace("volume: 90", "volume: 900"))
+  monitor.wait_for(" 0/0")
+  io.save("run/setup.txt", driver.example_setup.replace("volume: 90", "volume: 0"))
+  monitor.wait_for("line 13: expected a number")
+  io.save("run/setup.txt", driver.example_setup)
+  monitor.wait_for("1079/1080")
+
+  // The rejections are deleted, and the log is rotated and then put back.
+  io.remove("run/rejected.txt")
+  io.rename("run/rig.log", "run/rig.log.1")
+  io.save("run/rig.log", visit_lines(visit_count))
+  monitor.wait_for("8,640 samples have gone from the log.")
+  monitor.wait_for("rejected.txt is missing")
+  io.rename("run/rig.log.1", "run/rig.log")
+  monitor.wait_for("1079/1080")
+  monitor.wait_for("1 sample has gone from the log.")
   monitor.quit()
 }
