@@ -6,8 +6,8 @@
 - **Is "how much became the wanted product" a share of the feed, or of the feed that reacted?** The screen calls it yield, a share of the feed. The lab supplies the formula, so it can be either.
 - **Can a sample be analyzed again?** We can't tell a corrected result from a reused id, so two different results for one id count for nobody.
 - **Which law does a decline follow?** None is given, so a trend is a least-squares straight line, in percentage points an hour.
-- **Can a line's time be wrong?** We trust any time that's well formed. If a valve line has the wrong date, the samples after it count for the reactor before it, and nothing is reported. The monitor could question a line that's far from its neighbors, but that needs a limit on how late a line may come.
-- **How far back should a line with no readable time cast doubt?** We go by the lines above it. If it was itself logged late, or the line just above it is dated ahead, samples can still count for the wrong reactor, though the line is reported. Doubting the whole visit would be safer, and would leave out more good samples.
+- **Can a new log use an old id again?** Samples that have gone are counted by id. If the rig numbers from 1 again after a rotation, each new sample passes for the old one with its id: it lowers the count, and inherits any rejection.
+- **Should a new rejected.txt always decide?** It does. So if the file is deleted, and a monitor that was started after that saves a decision, the monitors that were keeping the old rejections drop them, with no notice.
 
 ## Rules that must always hold
 1. A result goes to the reactor that was connected when its sample was drawn, however late the result comes.

@@ -42,13 +42,19 @@ A line that begins with `#` is a comment. To comment out a line, put only `#` ma
 
 **rejected.txt** is written by the monitor, with the id of each rejected sample. Several monitors can share a folder. Whenever the file is there, it decides, so emptying it restores every sample. If it goes missing, a running monitor keeps the rejections and says so, and the next `x` or `u` saves them all again.
 
+## Limits
+- A misdated valve line, or a late one with no readable time, can credit the wrong reactor.
+- A bare `#` with no newline hides the next line.
+- A monitor that's started after the log was rotated, or after rejected.txt was deleted, can't know what was lost.
+
 ## What's proved
 These start from the log's lines, and from the setup and the rejections as they were read. They say what comes out if the monitor doesn't panic, and not that it never does.
 
 **Reading the log**
-- Every line in the format above is accepted, and read as written. Any other, except a blank line or a comment, is listed as a problem by its number, and the valve position or flows that it may have hidden become unknown from the times in it. If it has no time of its own, the lines above it stand in, which can be too late (see NOTES.md).
-- A comment is listed and distrusted in the same way exactly when it ends in a whole line that has more than `#` marks and spaces before it.
+- Every line in the format above is accepted, and read as written. Any other, except a blank line or a comment, is listed as a problem by its number, and the valve position or flows that it may have hidden become unknown from the times in it. If it has no time of its own, the lines above it stand in, which can be too late (see Limits).
+- A comment is taken for such a line exactly when it ends in a whole line that has more than `#` marks and spaces before it.
 - Each line's valve position, flow, draw or result is recorded, at its time and for its reactor or id, and nothing else is. An id is marked as reused exactly when it has two different draws or results.
+- The samples that are counted as gone are exactly those whose ids the log has drawn, in the lines that the monitor has read, and no longer draws.
 
 **Whose sample it is**
 - A sample is a reactor's exactly when the valve had been on that reactor, without a break, for long enough to pass the flush volume by the time of the draw. The exceptions count for nobody: a result with no draw, one dated before its draw, and a reused id.
@@ -66,13 +72,14 @@ These start from the log's lines, and from the setup and the rejections as they 
 
 **Rejections and files**
 - A table of samples asks to reject or restore only the selected one. Changes to the log or the setup never undo a rejection.
-- Saving a rejection or a restoration is the only thing that changes a file, and it changes only the file that rejections are read from, after checking that this isn't a link to the log or the setup.
+- Finding rejected.txt missing restores no sample, and finding the setup missing or unusable changes no sample. A save that fails doesn't itself apply its decision.
+- Saving a rejection or a restoration is the only thing that changes a file, and it changes only the file that rejections are read from, after checking that this isn't a link to the log or the setup. A link to one that's missing is only tested.
 
 ## What's only tested
 - Reading setup.txt and following its changes, including the order of operations in a formula.
-- Following rig.log as it grows, is corrected or goes missing.
+- Following rig.log as it grows, is corrected, is rotated or goes missing.
 - That a write which is cut short, or has run into a comment, leaves no wrong valve position or flow.
 - The arithmetic of the fitted line and its ±.
-- What's drawn: the text of each row and rate, the graphs, the header and the counts on a tile.
-- Saving and reading rejections: that `x` and `u` save what they should, that their file is rejected.txt, that other samples' and other monitors' decisions are kept, and that they survive crashes, power cuts and a folder that goes missing.
-- Size: a month's log of two million lines is run through the built program, in order, out of order and with the valve left on one reactor.
+- What's drawn: the text of each row and rate, the graphs, the header, the counts on a tile, and that every notice shows on every page.
+- Saving and reading rejections: that `x` and `u` save what they should, that their file is rejected.txt, that other samples' and other monitors' decisions are kept, and that they survive crashes, power cuts and a file or a folder that goes missing.
+- Size: a month's log of two million lines is run through the built program, in order, out of order and with the valve left on one reactor. Its setup is changed and its log rotated as it runs.
