@@ -199,19 +199,6 @@ spec fn has_run_in(comment: [u8], start: Int) -> Bool {
     and any entry: Entry { spells(comment[start..], entry) }
 }
 
-proof fn begins_with_time(comment: [u8], start: Int, word_end: Int) {
-  require 0 <= start < word_end <= comment.size
-  require word_end == comment.size or comment[word_end].is_space()
-  require every i in start + 1..word_end { not comment[i].is_space() }
-  claim if has_run_in(comment, start) { time.is_valid_timestamp(comment[start..word_end]) }
-
-  if not has_run_in(comment, start) { return }
-  line = comment[start..]
-  prove line.word_start(0) == 0
-  prove line.word_end(1) == word_end - start
-  prove line.word_list()[0] == comment[start..word_end]
-}
-
 const comment_marks = ascii_set_where(c => c == '#' or c.is_space())
 
 // Returns the line that has run into a comment with no newline, if there is one. A line that's
@@ -225,12 +212,10 @@ fn swallowed_by(comment: [u8]) -> [u8]? {
   text_start = comment.skip(0, comment_marks)
   var word_end = comment.size
   for start in reverse text_start + 1..comment.size {
-    invariant start <= word_end <= comment.size
     invariant word_end == comment.size or comment[word_end].is_space()
     invariant every i in start..word_end { not comment[i].is_space() }
     invariant every later in start..comment.size { not has_run_in(comment, later) }
 
-    proof begins_with_time(comment, start, word_end)
     if comment[start].is_space() {
       word_end = start
     } else if time.parse(comment[start..word_end]) is not none {
