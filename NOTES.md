@@ -5,30 +5,40 @@
 - **When is the pipe flushed?** We take it to be once a set volume of the connected reactor's gas has gone through it, so that a slow flow takes longer. It isn't a fixed wait.
 - **Is "how much became the wanted product" a share of the feed, or of the feed that reacted?** The screen calls it yield, a share of the feed. The lab supplies the formula, so it can be either.
 - **Can a sample be analyzed again?** We can't tell a corrected result from a reused id, so two different results for one id count for nobody.
-- **Which law does a decline follow?** None is given, so a trend is a least-squares straight line, in percentage points an hour.
-- **Can a new log use an old id again?** Samples that have gone are counted by id. If the rig numbers from 1 again after a rotation, each new sample passes for the old one with its id: it lowers the count, and inherits any rejection.
-- **Should a new rejected.txt always decide?** It does. So if the file is deleted, and a monitor that was started after that saves a decision, the monitors that were keeping the old rejections drop them, with no notice.
+- **Should a first charge's start outlast a rotated log?** It begins at the earliest flow line that the log holds. So after a rotation it begins again, and so does its break-in, unless the setup has a charge line for it.
+- **Does every error have two significant digits, or just a small one?** Every one does, so 4.76 reads "± 4.8". A perfect fit has none, and still reads "± 0.00".
 
 ## Rules that must always hold
 1. A result goes to the reactor that was connected when its sample was drawn, however late the result comes.
-2. A sample drawn before the shared pipe was flushed counts for nobody.
+2. A sample drawn before the shared pipe was flushed counts for nobody. A charge line restarts its reactor's flush.
 3. A result whose carbon misses the tolerance stays on the screen, but never shapes a trend.
 4. A sample that I reject leaves its trend, and stays out after a restart, until somebody restores it.
-5. Every good sample counts, once, and only for its own catalyst.
+5. Every good sample counts, once, and only for the charge that was in its reactor at the draw. One that's drawn during that charge's break-in keeps its figures, but doesn't count.
 6. The monitor never guesses. If a line can't be read or a formula has no answer, it says so, and leaves out the samples that depend on it.
 7. The monitor never changes the rig's log or my setup.
 8. The screen goes by the setup that's in the folder, or says that it doesn't.
 9. While the monitor runs, losing a file never restores a rejected sample.
 10. While the monitor runs, no drawn sample vanishes without a notice.
+11. No trend or half-life ever mixes samples from two charges.
+12. Only counted samples shape a half-life or a rank.
+13. Without charge or break-in lines, every sample's reactor, figures and status are as they were before there were charges.
 
 ## Other rules that a user would notice
-- A sample drawn at the very moment of a valve change counts for nobody. Of two changes at one moment, the later line wins.
+- A sample drawn at the very moment of a valve change, or of its reactor's charge line, counts for nobody. Of two valve changes at one moment, the later line wins.
 - Logging the position that the valve is already in doesn't restart the flush.
 - An outlet flow that's unknown or negative flushes nothing. Flows are rounded to 0.001 mL/min.
 - A result is calculated with its reactor's flows at the draw. If any formula has no answer, or `carbon_in` isn't above zero, the sample has no figures. Readings that the setup doesn't name are shown, but not used.
 - The carbon balance is `carbon_out` as a percentage of `carbon_in`. It's judged as it's shown, to two decimals, and a miss of exactly the tolerance passes.
 - Conversion and yield aren't held to 0 to 100%.
-- A trend takes good samples from at least two moments. Its ± is the standard error of the slope, which takes three samples.
+- A rate is the slope of a least-squares straight line through the current charge's counted samples, including those below 2%, and takes two moments. Its ± is the standard error of the slope, which takes three samples.
+- Only a flow line that can be read begins a first charge. A reactor with no such line and no charge line has no charge, and no row in the ranking.
+- A charge line with no name takes that of the charge before it in time, or else the `reactor` line's. A charge's start is shown in the time zone that it was written in.
+- A carbon miss or a rejected sample keeps that status during a break-in. A tile counts a break-in sample as analyzed, but not as good.
+- Whether a value is at least 2, for a half-life, is judged to four decimals, so 1.999 reads 2.00 and isn't fitted.
+- A charge's curve runs from its first fitted sample to its last. One with too few has no curve.
+- If a reactor has had several charges, its page numbers them, and its table gives each sample's charge in place of its reactor.
+- If a tile has no room for two figures side by side, every tile puts them on two rows.
+- A value that's less than half a step below zero takes a graph's axis down only as far as itself.
 - After an unreadable line that may have been a valve change or a flow, that valve position or flow is unknown until it's next logged. If the line's time can't be read, this starts at the time of the nearest line above it, and again at the latest time above it.
 - A write that's cut short runs into the next line. If it was cut before it said what kind of line it was, it may have been the valve or any flow. What either line may have reported is unknown from both of their times.
 - A line is commented out only if nothing but `#` marks and spaces (or tabs) stands before it. Any other comment that ends in a whole line has lost its newline, so it's reported, and that line is treated as unreadable. A comment that doesn't end in a whole line is just a comment.

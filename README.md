@@ -46,6 +46,8 @@ A line that begins with `#` is a comment. To comment out a line, put only `#` ma
 - A misdated valve line, or a late one with no readable time, can credit the wrong reactor.
 - A bare `#` with no newline hides the next line.
 - A monitor that's started after the log was rotated, or after rejected.txt was deleted, can't know what was lost.
+- Samples are known by their ids. If the rig numbers from 1 again after a rotation, each new sample passes for the old one with its id: it lowers the count of those gone, and inherits any rejection.
+- A new rejected.txt always decides. If the file is deleted, and a monitor that was started after that saves a decision, the monitors that were keeping the old rejections drop them, with no notice.
 
 ## What's proved
 These start from the log's lines, and from the setup and the rejections as they were read. They say what comes out if the monitor doesn't panic, and not that it never does.
