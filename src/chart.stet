@@ -4,8 +4,9 @@ import extra/tui { Frame, Style }
 pub data Spot { at: Moment, value: F64 }
 pub data Mark { spot: Spot, symbol: Text, style: Style }
 
-// The values run from `low` to `low + step * steps`, with a label at each step.
-pub data Axes { start: Moment, end: Moment, low: F64, step: F64, steps: Int }
+// The values run from `low` to `low + step * steps`, with a label at each step. The graph goes on
+// for `dip` below the lowest label.
+pub data Axes { start: Moment, end: Moment, low: F64, step: F64, steps: Int, dip: F64 = 0.0 }
 
 // Returns axes with round labels that hold all of these values, in about `steps` steps.
 pub fn Axes.around(start: Moment, end: Moment, values: [F64], steps: Int) -> Axes {
@@ -16,6 +17,16 @@ pub fn Axes.around(start: Moment, end: Moment, values: [F64], steps: Int) -> Axe
     (lowest, highest) = (min(lowest, value), max(highest, value))
   }
 
+  // A dead catalyst's noise goes a little below zero, which isn't worth a whole step.
+  if lowest < 0.0 < highest {
+    from_zero = Axes.spanning(start, end, 0.0, highest, steps)
+    if -lowest < from_zero.step / 2.0 { return Axes { ..from_zero, dip: -lowest } }
+  }
+
+  Axes.spanning(start, end, lowest, highest, steps)
+}
+
+fn Axes.spanning(start: Moment, end: Moment, lowest: F64, highest: F64, steps: Int) -> Axes {
   // Without a least range, a steady catalyst's noise would fill the graph.
   range = max(highest - lowest, max(highest.abs() * 0.04, 0.04))
   step = round_step(range / F64(steps))
@@ -34,6 +45,8 @@ fn round_step(least: F64) -> F64 {
 
   power * 10.0
 }
+
+fn Axes.bottom(self) -> F64 { @low - @dip }
 
 fn Axes.high(self) -> F64 { @low + @step * F64(@steps) }
 
@@ -67,7 +80,7 @@ fn scaled(share: F64, dots: Int) -> Int {
 }
 
 fn Plot.dot_row(self, value: F64) -> Int {
-  scaled((@axes.high() - value) / (@axes.high() - @axes.low), @rows * 4)
+  scaled((@axes.high() - value) / (@axes.high() - @axes.bottom()), @rows * 4)
 }
 
 fn Plot.dot_column(self, at: Moment) -> Int {
@@ -77,7 +90,7 @@ fn Plot.dot_column(self, at: Moment) -> Int {
 
 fn Plot.holds(self, value: F64) -> Bool {
   rounding = @axes.step * 1e-9
-  @axes.low - rounding <= value <= @axes.high() + rounding
+  @axes.bottom() - rounding <= value <= @axes.high() + rounding
 }
 
 // By a dot's column and row within its cell.

@@ -23,6 +23,16 @@ test "the labels are round numbers" {
   expect labels([50.0], 2) == "50 51 52"
 }
 
+test "a value a little below zero gets no step of its own, and is still on the scale" {
+  expect labels([-0.6, 80.0], 4) == "0 20 40 60 80"
+  expect labels([-9.9, 80.0], 4) == "0 20 40 60 80"
+  expect labels([-30.0, 80.0], 4) == "-50 0 50 100"
+
+  axes = Axes.around(minute(0), minute(1), [-9.9, 80.0], 4)
+  plot = Plot { axes, left: 0, columns: 1, rows: 6 }
+  expect plot.holds(-9.9) and plot.dot_row(-9.9) == 23 and plot.dot_row(0.0) == 20
+}
+
 test "dots, lines and marks go where their values are" {
   expect drawn((plot, edit frame) => {
     plot.draw_dots(edit frame, [spot(0, 80.0), spot(10, 76.0), spot(90, 40.0)], Style {})

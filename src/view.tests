@@ -187,6 +187,12 @@ test "the first page graphs the good samples, and explains the latest result" {
   expect shown.contains("● Sample c1. Reactor 2, Cobalt #2: carbon is 99.00%, within 100 ± 5.")
 }
 
+test "one conversion just below zero doesn't take the tiles' axes far down" {
+  shown = screen_after(short_run + ["155 result c2 A=100.6 B=-0.6"], "")
+  expect shown.contains("│-0.60% ") and shown.count(" 0┤") == 2 and not shown.contains("-50┤")
+  expect shown.chars.filter(c => c is '\u{2801}'..='\u{28ff}').size == 5
+}
+
 test "any keys can be pressed on a screen of any size" (columns: u8, rows: u8, choices: List<u8>) {
   var screen = Screen(short_run, (Int(columns), Int(rows % 60)))
   _ = screen.frame_after("")
