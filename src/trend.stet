@@ -57,6 +57,10 @@ pub fn Line.value_at(self, moment: Moment) -> F64 {
   @level + @per_hour * hours_between(@start, moment)
 }
 
+// Misses that are less than this share of the values come from the arithmetic, and not from the
+// samples. Without it, a perfect fit would have an error such as 0.0000000000000012.
+const rounding_share = 1e-9
+
 // Fits by least squares. Returns none unless the points were drawn at two or more moments.
 pub fn fit(points: [Point], measure: Measure) -> Line? {
   start = (try points.first()).drawn
@@ -70,7 +74,13 @@ pub fn fit(points: [Point], measure: Measure) -> Line? {
   spread = total(pairs, (x, _) => (x - mean_x).powi(2))
   per_hour = total(pairs, (x, y) => (x - mean_x) * (y - mean_y)) / spread
   level = mean_y - per_hour * mean_x
-  scatter = total(pairs, (x, y) => (y - level - per_hour * x).powi(2))
+  misses = total(pairs, (x, y) => (y - level - per_hour * x).powi(2))
+  scatter = if misses < rounding_share.powi(2) * total(pairs, (_, y) => y * y) {
+    0.0
+  } else {
+    misses
+  }
+
   error: F64? = if pairs.size > 2 { (scatter / (count - 2.0) / spread).sqrt() } else { none }
   Line { start, level, per_hour, error }
 }

@@ -33,6 +33,7 @@ test "a steady decline is found at any date, from points in any order" (
   steady =
     (hours + [0, 1]).map(hour => point(Int(first) + Int(hour) * 60, Percent(90 - Int(hour) * loss)))
   expect is_near(fitted(steady).per_hour, -F64(loss))
+  expect (fitted(steady).error else 0.0) == 0.0
 }
 
 // A line is the least-squares one exactly if its misses add up to nothing, and show no slope.

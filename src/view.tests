@@ -168,6 +168,11 @@ test "the last six good samples have a rate of their own" {
     .contains("-1.96 ± 0.56 points/h, last 6: -1.00")
 }
 
+test "a small error doesn't read as none" {
+  nearly_straight = log_text(short_run).replace("A=22 B=78", "A=21.998 B=78.002")
+  expect screen_after(nearly_straight.lines(), "1").contains(" -2.00 ± 0.0012 points/h")
+}
+
 test "a slow decline doesn't read as none" {
   slow = [
     "0 flow 1 in=1 out=1",

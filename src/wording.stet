@@ -45,7 +45,25 @@ pub fn rate(line: Line) -> Text {
 
 pub fn rate_with_error(line: Line) -> Text {
   error = line.error else return rate(line)
-  "{rate(line)} ± {error.to_fixed(rate_places(line))}"
+  "{rate(line)} ± {if error > 0.0 { two_digits(error) } else { error.to_fixed(rate_places(line)) }}"
+}
+
+// Rounds to two significant digits.
+fn two_digits(value: F64) -> Text {
+  var power = (value.log10().floor().to_int() else panic("it's finite and above 0")) - 1
+  if (value / 10.0.powi(power)).round() >= 100.0 { power += 1 }
+  unit = 10.0.powi(power)
+  ((value / unit).round() * unit).to_fixed(max(-power, 0))
+}
+
+test two_digits {
+  0.1633   => "0.16"
+  0.001234 => "0.0012"
+  0.001    => "0.0010"
+  0.0996   => "0.10"
+  4.76     => "4.8"
+  9.96     => "10"
+  1234.0   => "1200"
 }
 
 // Each status has a mark as well as a color, for terminals and eyes that lack colors.
