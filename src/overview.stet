@@ -10,12 +10,27 @@ import ./wording { muted, strong }
 
 const tiles_across = 4
 const axis_steps = 4
+const border_width = 2
+
+// Two figures, which share a row if they fit.
+data Caption { left: Text, right: Text, style: Style }
+
+data Tile {
+  reactor: Reactor,
+  title: Text,
+  is_connected: Bool,
+  headline: Caption,
+  spots: List<Spot>,
+  footer: Caption,
+}
+
+data Layout { stacks_headline: Bool, stacks_footer: Bool }
 
 pub fn show(app: App) {
-  claim before tile(_, reactor, points, _) { points == app.bench.points(reactor) }
+  claim before tile(_, reactor, points) { points == app.bench.points(reactor) }
 
-  points = List.filled_by(reactor_count, i => app.bench.points(i + 1))
-  axes = shared_axes(points.flat_map(each => spots(each, app.measure)))
+  tiles = List.filled_by(reactor_count, i => tile(app, i + 1, app.bench.points(i + 1)))
+  axes = shared_axes(tiles.flat_map(each => each.spots))
   ui.row(gap: 2, () => {
     ui.label("Latest {app.measure}, and its trend in points an hour", style: muted, width: :fill)
     if axes is some(shared) {
@@ -24,14 +39,18 @@ pub fn show(app: App) {
     }
   })
 
-  for first in 1..=reactor_count by tiles_across {
-    ui.row(
-      height: :fill,
-      () => for reactor in first..first + tiles_across {
-        tile(app, reactor, points[reactor - 1], axes)
-      },
-    )
-  }
+  ui.with_size((columns, _) => {
+    // Every tile is laid out alike, so that their graphs have the same height.
+    room = columns / tiles_across - border_width
+    layout = Layout {
+      stacks_headline: tiles.any(each => each.headline.width() > room),
+      stacks_footer: tiles.any(each => each.footer.width() > room),
+    }
+
+    for row in tiles.chunks(tiles_across) {
+      ui.row(height: :fill, () => for each in row { draw_tile(each, axes, layout) })
+    }
+  })
 
   latest_result(app.bench)
 }
@@ -53,36 +72,51 @@ fn latest_result(bench: Bench) {
   ui.label("{status.mark} Sample {sample.id}. {explanation}", style: status.style)
 }
 
-fn tile(app: App, reactor: Reactor, points: [Point], axes: Axes?) {
+fn tile(app: App, reactor: Reactor, points: [Point]) -> Tile {
   claim before wording.rate(shown) { identical(some(shown), trend.fit(points, app.measure)) }
 
   bench = app.bench
-  is_connected = bench.log.latest is some(now)
-    and bench.log.rig.valve.value_at(now.moment) == :connected(reactor)
-  title = "{if is_connected { "▶ " } else { "" }}{wording.reactor_title(bench.setup, reactor)}"
-  border = if is_connected { Style { color: :cyan, bold: true } } else { Style {} }
+  headline = if points.last() is some(last) {
+    line = trend.fit(points, app.measure)
+    Caption {
+      left: "{wording.percent(app.measure.of_figures(last.figures))}%",
+      right: if line is some(fitted) { "{wording.rate(fitted)}/h" } else { "no trend" },
+      style: strong,
+    }
+  } else {
+    Caption { left: "no good result", right: "", style: muted }
+  }
+
+  analyzed =
+    bench.samples.count(sample => sample.owner() == reactor and sample.outcome is not :waiting)
+  Tile {
+    reactor,
+    title: wording.reactor_title(bench.setup, reactor),
+    is_connected: bench.log.latest is some(now)
+      and bench.log.rig.valve.value_at(now.moment) == :connected(reactor),
+    headline,
+    spots: spots(points, app.measure),
+    footer: Caption {
+      left: current_flow(app, reactor),
+      right: "{points.size}/{analyzed}",
+      style: muted,
+    },
+  }
+}
+
+fn draw_tile(shown: Tile, axes: Axes?, layout: Layout) {
+  title = "{if shown.is_connected { "▶ " } else { "" }}{shown.title}"
+  border = if shown.is_connected { Style { color: :cyan, bold: true } } else { Style {} }
 
   ui.panel(title, width: :fill, height: :fill, border_style: border, () => {
-    if points.last() is some(last) {
-      line = trend.fit(points, app.measure)
-      two_sided(
-        "{wording.percent(app.measure.of_figures(last.figures))}%",
-        if line is some(fitted) { "{wording.rate(fitted)}/h" } else { "no trend" },
-        strong,
-      )
-    } else {
-      ui.label("no good result", style: muted)
-    }
-
+    shown.headline.draw(layout.stacks_headline)
     ui.canvas((edit frame) => {
-      if points.is_empty() { return }
+      if shown.spots.is_empty() { return }
       plot = chart.begin(edit frame, axes else return) else return
-      plot.draw_dots(edit frame, spots(points, app.measure), wording.reactor_style(reactor))
+      plot.draw_dots(edit frame, shown.spots, wording.reactor_style(shown.reactor))
     })
 
-    analyzed =
-      bench.samples.count(sample => sample.owner() == reactor and sample.outcome is not :waiting)
-    two_sided(current_flow(app, reactor), "{points.size}/{analyzed}", muted)
+    shown.footer.draw(layout.stacks_footer)
   })
 }
 
@@ -95,9 +129,16 @@ fn current_flow(app: App, reactor: Reactor) -> Text {
   }
 }
 
-fn two_sided(left: Str, right: Str, style: Style) {
-  ui.row(gap: 1, () => {
-    ui.label(left, style: style, width: :fill)
-    ui.label(right, style: style)
-  })
+fn Caption.width(self) -> Int { tui.display_width("{@left} {@right}") }
+
+fn Caption.draw(self, is_stacked: Bool) {
+  if is_stacked {
+    ui.label(@left, style: @style)
+    ui.label(@right, style: @style, align: :right)
+  } else {
+    ui.row(gap: 1, () => {
+      ui.label(@left, style: @style, width: :fill)
+      ui.label(@right, style: @style)
+    })
+  }
 }

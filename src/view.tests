@@ -35,6 +35,17 @@ test "each tile has its catalyst's latest result, rate of decline, flow and good
   expect shown.contains("│60.0 mL/min 3/4││60.0 mL/min 1/1││flow unknown 0/0│")
 }
 
+test "a tile's flow and count are whole, however many samples it has" {
+  count = each(99, 100, 1000)
+  var lines: List<Text> = ["0 flow 1 in=60 out=60", "0 valve 1"]
+  for i in 1..=count { lines.extend(["{i} sample {i}", "{i} result {i} A=20 B=80"]) }
+
+  shown = screen_after(lines.map(line => line[..]), "")
+  expect shown.contains("│60.0 mL/min ") and shown.contains(" {count}/{count}│")
+  expect shown.contains("│60.0 mL/min {count}/{count}│") == (count < 100)
+  expect not shown.contains("…")
+}
+
 test "m switches between conversion and yield" {
   expect screen_after(short_run, "m").contains("39.00% no trend")
   expect screen_after(short_run, "mm").contains("39.39% no trend")
