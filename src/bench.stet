@@ -80,7 +80,7 @@ spec fn earns_point(
   record: Record,
   point: Point,
 ) -> Bool {
-  belongs_to(record, reactor, bench.log.rig, bench.setup.flush)
+  belongs_to(record, reactor, bench.log.rig, bench.setup)
     and record.drawn?.moment == point.drawn
     and own_figures(record, reactor, bench.log.rig, bench.setup) == point.figures
     and carbon_adds_up(point.figures, bench.setup.tolerance)

@@ -15,8 +15,10 @@ pub const setup_text = """
   conversion = 100 * B / (A + B)
   """
 
-pub fn simple_setup() -> Setup {
-  setup.parse(setup_text) catch e { panic("{e.reason}") }
+pub fn simple_setup() -> Setup { setup_with("") }
+
+pub fn setup_with(more_lines: Str) -> Setup {
+  setup.parse("{setup_text}\n{more_lines}") catch e { panic("{e.reason}") }
 }
 
 pub fn minute(n: Int) -> Moment { Moment.epoch() + 1m * n }

@@ -1,4 +1,5 @@
 // What the valve and the flow meters did, and so whose gas was in the shared pipe at any moment.
+import ./schedule { Schedule }
 import ./timeline { Change, Timeline, reports_for }
 
 pub const reactor_count = 8
@@ -15,6 +16,9 @@ pub type FlushVolume = Milliliters where it > 0
 
 // What's fed to a reactor, and what leaves it for the valve.
 pub data Flows { flow_in: Flow, flow_out: Flow }
+
+// The charge lines of each reactor.
+pub type Schedules = [Schedule; reactor_count]
 
 pub type Position = connected(Reactor) | closed | unknown
 
@@ -75,12 +79,24 @@ spec fn stayed_on(turns: [Change<Position>], first: Int, reactor: Int, moment: M
 }
 
 // The valve had been on this reactor, without a break, for long enough to pass `flush` of its gas.
-pub spec fn is_flushed_by(rig: Rig, reactor: Reactor, moment: Moment, flush: FlushVolume) -> Bool {
-  turns = rig.valve.changes
-  any first in 0..turns.size {
+// As much had passed since each of its charge lines so far.
+pub spec fn is_flushed_by(
+  rig: Rig,
+  reactor: Reactor,
+  moment: Moment,
+  flush: FlushVolume,
+  schedules: Schedules,
+) -> Bool {
+  (turns, readings) = (rig.valve.changes, rig.meters[reactor - 1].changes)
+  needed = flush.units * micros_per_minute
+  since_turn = any first in 0..turns.size {
     stayed_on(turns, first, reactor, moment)
-      and volume_between(rig.meters[reactor - 1].changes, turns[first].at.micros(), moment.micros())
-        >= flush.units * micros_per_minute
+      and volume_between(readings, turns[first].at.micros(), moment.micros()) >= needed
+  }
+
+  since_turn and every line in schedules[reactor - 1].lines {
+    line.start.moment > moment
+      or volume_between(readings, line.start.moment.micros(), moment.micros()) >= needed
   }
 }
 
@@ -122,35 +138,49 @@ pub fn Rig.flows_at(self, reactor: Reactor, moment: Moment) -> Flows? {
   try @meters[reactor - 1].value_at(moment)
 }
 
-// A reactor's gas is pure once `flush` of it has gone through since the valve turned to it.
-pub spec fn is_gas_at(gas: Gas, rig: Rig, moment: Moment, flush: FlushVolume) -> Bool {
+// A reactor's gas is pure once `flush` of it has gone through since the valve turned to it, and
+// since it was last charged.
+pub spec fn is_gas_at(
+  gas: Gas,
+  rig: Rig,
+  moment: Moment,
+  flush: FlushVolume,
+  schedules: Schedules,
+) -> Bool {
   follows_rule = every reactor: Reactor {
-    (gas == :pure(reactor)) == is_flushed_by(rig, reactor, moment, flush)
+    (gas == :pure(reactor)) == is_flushed_by(rig, reactor, moment, flush, schedules)
   }
 
-  // Nobody is credited with another reactor's gas, or with what was there as the valve turned.
+  // Nobody is credited with another reactor's gas, or with what was there as the valve turned or
+  // the reactor was charged.
   follows_rule
     and if gas is :pure(reactor) {
       rig.valve.value_at(moment) == :connected(reactor)
         and rig.valve.value_at(moment - 1us) == :connected(reactor)
+        and every line in schedules[reactor - 1].lines { line.start.moment != moment }
     }
 }
 
 // Says whose gas was at the analyzer's end of the pipe.
-pub fn Rig.gas_at(self, moment: Moment, flush: FlushVolume) -> Gas {
-  claim is_gas_at(result, self, moment, flush)
+pub fn Rig.gas_at(self, moment: Moment, flush: FlushVolume, schedules: Schedules) -> Gas {
+  claim is_gas_at(result, self, moment, flush, schedules)
 
   var pipe = Pipe {}
-  pipe.advance(self, moment, flush)
+  pipe.advance(self, moment, flush, schedules)
 }
 
 // The same for many moments, in one pass through the rig's history.
-pub fn Rig.gases_at(self, moments: [Moment], flush: FlushVolume) -> Map<Moment, Gas> {
+pub fn Rig.gases_at(
+  self,
+  moments: [Moment],
+  flush: FlushVolume,
+  schedules: Schedules,
+) -> Map<Moment, Gas> {
   claim every moment in moments { result.has(moment) }
-  claim every moment, gas in result { is_gas_at(gas, self, moment, flush) }
+  claim every moment, gas in result { is_gas_at(gas, self, moment, flush, schedules) }
 
   var pipe = Pipe {}, gases = Map<Moment, Gas>()
-  for moment in moments.sorted() { gases[moment] = pipe.advance(self, moment, flush) }
+  for moment in moments.sorted() { gases[moment] = pipe.advance(self, moment, flush, schedules) }
 
   gases
 }
@@ -167,7 +197,11 @@ type Pipe {
   passed: i128 = 0,
 }
 
-spec fn is_pipe_of(pipe: Pipe, rig: Rig, flush: FlushVolume) -> Bool {
+spec fn flush_start(turned: Moment, schedule: Schedule, moment: Moment) -> Moment {
+  max(turned, schedule.last_start(moment) else turned)
+}
+
+spec fn is_pipe_of(pipe: Pipe, rig: Rig, flush: FlushVolume, schedules: Schedules) -> Bool {
   (turns, count, first) = (rig.valve.changes, pipe.turn_count, pipe.first_turn)
   if count > turns.size { return false }
   if pipe.position != (turns[..count].last()?.value else Position.unknown) { return false }
@@ -178,21 +212,31 @@ spec fn is_pipe_of(pipe: Pipe, rig: Rig, flush: FlushVolume) -> Bool {
     and (first == 0 or turns[first - 1].value != pipe.position)
     and turns[first].at <= pipe.at
     and pipe.passed == min(
-      volume_between(rig.meters[reactor - 1].changes, turns[first].at.micros(), pipe.at.micros()),
+      volume_between(
+        rig.meters[reactor - 1].changes,
+        flush_start(turns[first].at, schedules[reactor - 1], pipe.at).micros(),
+        pipe.at.micros(),
+      ),
       flush.units * micros_per_minute,
     )
 }
 
 // Returns the gas that's in the pipe at this moment.
-fn Pipe.advance(edit self, rig: Rig, moment: Moment, flush: FlushVolume) -> Gas {
-  proved require is_pipe_of(self, rig, flush)
+fn Pipe.advance(
+  edit self,
+  rig: Rig,
+  moment: Moment,
+  flush: FlushVolume,
+  schedules: Schedules,
+) -> Gas {
+  proved require is_pipe_of(self, rig, flush, schedules)
   proved require @turn_count == 0
     or @at <= moment and rig.valve.changes[@turn_count - 1].at <= moment
-  claim is_pipe_of(self, rig, flush) and is_gas_at(result, rig, moment, flush)
+  claim is_pipe_of(self, rig, flush, schedules) and is_gas_at(result, rig, moment, flush, schedules)
   claim @turn_count == 0 or @at <= moment and rig.valve.changes[@turn_count - 1].at <= moment
 
   while rig.valve.changes.get(@turn_count) is some(turn) and turn.at <= moment {
-    invariant is_pipe_of(self, rig, flush)
+    invariant is_pipe_of(self, rig, flush, schedules)
 
     // A report of the position that the valve is already in doesn't start the flush again.
     if turn.value != @position {
@@ -203,24 +247,36 @@ fn Pipe.advance(edit self, rig: Rig, moment: Moment, flush: FlushVolume) -> Gas 
     @turn_count += 1
   }
 
-  from = replace(edit @at, moment)
+  var from = replace(edit @at, moment)
   match @position {
     :closed => :valve_closed
     :unknown => :valve_unknown
     :connected(reactor) => {
+      // After a charge, the pipe still holds the old catalyst's gas.
+      if schedules[reactor - 1].last_start(moment) is some(charged) and from < charged {
+        (from, @passed) = (charged, 0)
+      }
+
       needed = i128(flush.units) * micros_per_minute
       @passed += volume_up_to(needed - @passed, rig.meters[reactor - 1], from, moment)
 
       spec readings = rig.meters[reactor - 1].changes
-      spec since = rig.valve.changes[@first_turn].at
+      spec since = flush_start(rig.valve.changes[@first_turn].at, schedules[reactor - 1], moment)
       proof volumes_add_up(readings, since.micros(), from.micros(), moment.micros())
-      prove every turn in rig.valve.changes {
-        if since <= turn.at {
-          volume_between(readings, turn.at.micros(), moment.micros())
-            <= volume_between(readings, since.micros(), moment.micros())
-        }
+      prove every other: Moment {
+        (from_other, from_since) = (
+          volume_between(readings, other.micros(), moment.micros()),
+          volume_between(readings, since.micros(), moment.micros()),
+        )
+
+        if since <= other { from_other <= from_since } else { from_since <= from_other }
       } by {
-        earlier_start_passes_more(readings, since.micros(), turn.at.micros(), moment.micros())
+        earlier_start_passes_more(
+          readings,
+          min(since, other).micros(),
+          max(since, other).micros(),
+          moment.micros(),
+        )
       }
 
       if @passed == needed { :pure(reactor) } else { :mixed(reactor, Int(@passed * 100 / needed)) }

@@ -2,7 +2,7 @@
 import ./figures { Figures, calculate, figures_for }
 import ./log { Log, Record }
 import ./log_line { Stamp }
-import ./rig { Flows, FlushVolume, Gas, Reactor, Rig, flows_in_force, is_flushed_by, is_gas_at }
+import ./rig { Flows, Gas, Reactor, Rig, flows_in_force, is_flushed_by, is_gas_at }
 import ./setup { Setup, Tolerance }
 
 pub type Origin =
@@ -45,11 +45,11 @@ pub fn Sample.stamp(self) -> read Stamp {
 }
 
 // The sample's one draw came no later than its result, from a pipe flushed with this reactor's gas.
-pub spec fn belongs_to(record: Record, reactor: Reactor, rig: Rig, flush: FlushVolume) -> Bool {
+pub spec fn belongs_to(record: Record, reactor: Reactor, rig: Rig, setup: Setup) -> Bool {
   drawn = record.drawn else return false
   not record.is_contradicted
     and (record.analysis is not some(analysis) or drawn.moment <= analysis.reported.moment)
-    and is_flushed_by(rig, reactor, drawn.moment, flush)
+    and is_flushed_by(rig, reactor, drawn.moment, setup.flush, setup.schedules)
 }
 
 pub spec fn carbon_adds_up(found: Figures, tolerance: Tolerance) -> Bool {
@@ -76,8 +76,7 @@ spec fn is_judged_for(sample: Sample, reactor: Reactor, rig: Rig, setup: Setup) 
 
 spec fn follows_rules(sample: Sample, rig: Rig, setup: Setup) -> Bool {
   has_right_owner = every reactor: Reactor {
-    (sample.origin == :drawn_from(:pure(reactor)))
-      == belongs_to(sample.record, reactor, rig, setup.flush)
+    (sample.origin == :drawn_from(:pure(reactor))) == belongs_to(sample.record, reactor, rig, setup)
   }
 
   has_right_owner
@@ -120,7 +119,7 @@ pub fn assess_all(log: Log, setup: Setup, rejected: Set<Text>) -> List<Sample> {
   claim is_in_drawing_order(result)
 
   draws = log.records.filter_map((_, record) => record.drawn?.moment)
-  gases = log.rig.gases_at(draws, setup.flush)
+  gases = log.rig.gases_at(draws, setup.flush, setup.schedules)
   var all =
     log.records.map((id, record) => assess(id, record, log.rig, gases, setup, rejected.has(id)))
 
@@ -143,7 +142,10 @@ fn assess(
   setup: Setup,
   is_rejected: Bool,
 ) -> Sample {
-  proved require every moment, gas in gases { is_gas_at(gas, rig, moment, setup.flush) }
+  proved require every moment, gas in gases {
+    is_gas_at(gas, rig, moment, setup.flush, setup.schedules)
+  }
+
   claim result.id == id and identical(result.record, record) and result.is_rejected == is_rejected
   claim follows_rules(result, rig, setup)
 

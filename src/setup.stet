@@ -1,6 +1,9 @@
 // Reads setup.txt, in which the lab names its catalysts and supplies its limits and formulas.
+import time
 import ./formula { Formula }
-import ./rig { FlushVolume, Milliliters, Reactor, reactor_count }
+import ./log_line { Stamp }
+import ./rig { FlushVolume, Milliliters, Reactor, Schedules, reactor_count }
+import ./schedule { ChargeLine, Schedule }
 
 // Carbon is judged to the hundredth of a percent, as it's shown.
 pub type CarbonPercent = Decimal(2)
@@ -10,6 +13,7 @@ pub data Definition { name: Text, formula: Formula }
 
 pub type Setup {
   catalysts: Map<Int, Text>,
+  pub readonly schedules: Schedules,
   pub readonly flush: FlushVolume,
   // In percent of the carbon that went in.
   pub readonly tolerance: Tolerance,
@@ -20,13 +24,17 @@ pub type Setup {
 
 pub data BadSetup { reason: Text }
 
+const unnamed = "unnamed"
 const required_formulas = ["conversion", "yield", "carbon_in", "carbon_out"]
 
-pub fn Setup.catalyst(self, reactor: Reactor) -> Str { @catalysts.get(reactor) else "unnamed" }
+pub fn Setup.catalyst(self, reactor: Reactor) -> Str { @catalysts.get(reactor) else unnamed }
 
 // What the lines so far have given.
 type Draft {
   catalysts: Map<Int, Text> = Map(),
+  charges: [List<ChargeLine>; reactor_count] = [[]; reactor_count],
+  // The number of the line that charges a reactor at a moment.
+  charged_on: Map<(Int, Moment), Int> = Map(),
   flush: FlushVolume? = none,
   tolerance: Tolerance? = none,
   readings: List<Text> = [],
@@ -38,7 +46,7 @@ pub fn parse(text: Str) -> Setup fails BadSetup {
   var draft = Draft {}
   for index, line in text.trim_prefix("\u{feff}").lines() {
     if line.is_blank() or line.trim().starts_with("#") { continue }
-    draft.read_line(line) catch e { fail bad("line {index + 1}: {e.reason}") }
+    draft.read_line(line, index + 1) catch e { fail bad("line {index + 1}: {e.reason}") }
   }
 
   for name in required_formulas {
@@ -47,8 +55,14 @@ pub fn parse(text: Str) -> Setup fails BadSetup {
     }
   }
 
+  var schedules = [Schedule(unnamed, []); reactor_count]
+  for i, lines in draft.charges {
+    schedules[i] = Schedule(draft.catalysts.get(i + 1) else unnamed, lines)
+  }
+
   Setup {
     catalysts: draft.catalysts,
+    schedules,
     flush: draft.flush else fail bad("there's no flush volume"),
     tolerance: draft.tolerance else fail bad("there's no carbon tolerance"),
     readings: draft.readings,
@@ -58,8 +72,8 @@ pub fn parse(text: Str) -> Setup fails BadSetup {
 
 fn bad(reason: Str) -> BadSetup { BadSetup { reason } }
 
-fn Draft.read_line(edit self, line: Str) fails BadSetup {
-  if line.cut(':') is (key, some(value)) { return @set(key.trim(), value.trim()) }
+fn Draft.read_line(edit self, line: Str, line_number: Int) fails BadSetup {
+  if line.cut(':') is (key, some(value)) { return @set(key.trim(), value.trim(), line_number) }
 
   (name, some(text)) = line.cut('=') else fail bad("expected SETTING: VALUE or NAME = FORMULA")
   parsed = formula.parse(text, @names) catch e { fail bad(e.reason) }
@@ -67,13 +81,14 @@ fn Draft.read_line(edit self, line: Str) fails BadSetup {
   @definitions.push(Definition { name: name.trim(), formula: parsed })
 }
 
-fn Draft.set(edit self, key: Str, value: Str) fails BadSetup {
+fn Draft.set(edit self, key: Str, value: Str, line_number: Int) fails BadSetup {
   match key.words().list() {
     ["reactor", number] => {
-      reactor = rig.parse_reactor(number) else fail bad("reactors are 1 to {reactor_count}")
+      reactor = read_reactor(number)
       if @catalysts.has(reactor) { fail bad("{key} is given twice") }
       @catalysts[reactor] = value
     }
+    ["charge", number] => @add_charge(read_reactor(number), value, line_number)
     ["flush", "volume"] => {
       if @flush is not none { fail bad("{key} is given twice") }
       @flush =
@@ -90,6 +105,22 @@ fn Draft.set(edit self, key: Str, value: Str) fails BadSetup {
     }
     else => fail bad("there's no setting called {key}")
   }
+}
+
+fn read_reactor(number: Str) -> Reactor fails BadSetup {
+  rig.parse_reactor(number) else fail bad("reactors are 1 to {reactor_count}")
+}
+
+fn Draft.add_charge(edit self, reactor: Reactor, value: Str, line_number: Int) fails BadSetup {
+  written = value.words().first() else ""
+  moment = time.parse(written) else fail bad("expected a time such as 2027-01-09T14:00:00Z")
+  if @charged_on.get((reactor, moment)) is some(other) {
+    fail bad("line {other} already charges reactor {reactor} at that moment")
+  }
+
+  @charged_on[(reactor, moment)] = line_number
+  name = value[written.size..].trim()
+  @charges[reactor - 1].push(ChargeLine { start: Stamp { moment, written }, name })
 }
 
 fn Draft.declare(edit self, name: Str) fails BadSetup {

@@ -40,3 +40,27 @@ test "nothing can be given twice" {
   name = each("A", "flow_in", "yield")
   expect refusal("{setup_text}\n{name} = 1") == "line 10: the name {name} is already taken"
 }
+
+test "charge lines go by their times, and one with no name keeps the name before it" {
+  read = parse(
+    setup_text + """
+
+      charge 1: 2027-01-09T15:00:00Z
+      charge 3: 2027-01-09T14:00:00Z
+      charge 1: 2027-01-09T16:00:00+02:00 \t Ni/ZrO2, batch 2: dried
+      charge 1: 2027-01-08T09:00:00Z
+      """
+  )
+
+  names = read.schedules.map(schedule => schedule.lines.map(line => line.name).join("|"))
+  expect names[..3] == ["Nickel|Ni/ZrO2, batch 2: dried|Ni/ZrO2, batch 2: dried", "", "unnamed"]
+  expect read.schedules[0].lines[1].start.written == "2027-01-09T16:00:00+02:00"
+}
+
+test "a charge line needs a reactor, and a moment at which that reactor has no other" {
+  expect refusal("charge 9: 2027-01-09T14:00:00Z") == "line 1: reactors are 1 to 8"
+  expect refusal("charge 1: {each("", "Tin", "2027-01-09", "2027-01-09T14:00:00 Tin")}")
+    == "line 1: expected a time such as 2027-01-09T14:00:00Z"
+  expect refusal("charge 1: 2027-01-09T14:00:00Z\n\ncharge 1: 2027-01-09T15:00:00+01:00 Tin")
+    == "line 3: line 1 already charges reactor 1 at that moment"
+}

@@ -27,7 +27,7 @@ const help_text = """
   × rejected     a chemist has left it out
   ? no figures   a formula has no answer for it
   · in analyzer  its result hasn't come yet
-  ~ not flushed  it was drawn too soon after the valve turned
+  ~ not flushed  it was drawn too soon after the valve turned, or a charge
   - no reactor   the log doesn't show whose gas it was
   ↑ ↓            on a graph, a sample that's left out and is off the scale
   """
@@ -87,7 +87,7 @@ fn header(bench: Bench) {
 }
 
 fn valve_state(bench: Bench, now: Moment) -> List<Run> {
-  (position, state) = match bench.log.rig.gas_at(now, bench.setup.flush) {
+  (position, state) = match bench.log.rig.gas_at(now, bench.setup.flush, bench.setup.schedules) {
     :pure(reactor) => ("on {reactor}", Run { text: "flushed", style: good })
     :mixed(reactor, percent) => {
       bar = "█".repeat(percent / 10) + "░".repeat(10 - percent / 10)

@@ -1,6 +1,6 @@
 // A Session runs the view with no terminal.
 import extra/tui { Frame }
-import ./fixtures { log_text, short_run, simple_setup }
+import ./fixtures { log_text, minute, setup_with, short_run, simple_setup }
 import ./run_folder { Decision }
 
 type Screen { app: App, session: ui.Session }
@@ -59,6 +59,14 @@ test "the header follows the valve and the flush" {
     .starts_with("Valve on 3 flushing ████░░░░░░ 45%")
   expect screen_after(["0 valve off"], "").starts_with("Valve off")
   expect screen_after(["0 valve 1", "1 valve"], "").starts_with("Valve unknown")
+}
+
+test "the header shows the flush start again at a charge" {
+  var screen = Screen(["0 flow 3 in=9 out=9", "0 valve 3", "33 sample a"])
+  expect screen.press("").starts_with("Valve on 3 flushed")
+
+  screen.app.bench.set_setup(setup_with("charge 3: {minute(30)}"))
+  expect screen.press("").starts_with("Valve on 3 flushing ████░░░░░░ 45%")
 }
 
 const down = "\x1b[B"
