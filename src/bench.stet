@@ -1,4 +1,5 @@
 // Everything that's known about a run. The samples are assessed again after every change.
+import ./charges { began_at }
 import ./log { Log, Record }
 import ./rig { Reactor, is_settled }
 import ./samples {
@@ -7,7 +8,7 @@ import ./samples {
 import ./setup { Setup }
 import ./timeline { last_report_holds }
 import ./transcript { Line, draws_of, results_of, split_lines, texts_of, valve_reports }
-import ./trend { Point, is_good_for, is_point_of }
+import ./trend { Point, Series, is_good_for, is_point_of }
 
 pub type Bench {
   pub readonly setup: Setup,
@@ -87,7 +88,7 @@ spec fn earns_point(
     and not bench.rejected.has(id)
 }
 
-// Returns what this reactor's trends are fitted to.
+// Returns this reactor's points, from all of its charges.
 pub fn Bench.points(self, reactor: Reactor) -> List<Point> {
   // Every good sample counts, once.
   spec good = @samples.filter(sample => is_good_for(sample, reactor))
@@ -115,6 +116,29 @@ pub fn Bench.points(self, reactor: Reactor) -> List<Point> {
   }
 
   trend.points(@samples, reactor)
+}
+
+// Returns each of this reactor's charges that has begun, oldest first, with its own points.
+pub fn Bench.series(self, reactor: Reactor) -> List<Series> {
+  spec started = charges.begun(@setup, @log, reactor)
+  spec counted = @points(reactor)
+  claim result.size == started.size and every i, each in result {
+    each.charge == started[i]
+      and each.points == counted.filter(point => each.charge.holds(point.drawn))
+  }
+
+  // No new charge began between the draws of two points that are fitted together.
+  claim every each in result {
+    every moment: Moment {
+      if began_at(@setup, @log, reactor, moment) {
+        (every point in each.points { point.drawn < moment })
+          or every point in each.points { moment <= point.drawn }
+      }
+    }
+  }
+
+  all = @points(reactor)
+  charges.begun(@setup, @log, reactor).map(charge => trend.series_of(charge, all))
 }
 
 // The valve line for `turned` is the last one up to `moment`.

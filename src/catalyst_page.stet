@@ -14,8 +14,8 @@ import ./wording { muted, strong }
 const recent_count = 6
 
 pub fn show(edit app: App, reactor: Reactor) {
-  // The page's rates and its line come from this reactor's points, and from nothing else.
-  spec own = (old app).bench.points(reactor)
+  // The page's rates and its line come from the current charge's points, and from nothing else.
+  spec own = (old app).bench.series(reactor).last()?.points else []
   spec chosen = (old app).measure
   claim before summary(points, line, measure) {
     points == own and measure == chosen and identical(line, trend.fit(own, chosen))
@@ -27,12 +27,13 @@ pub fn show(edit app: App, reactor: Reactor) {
 
   claim sample_list.show called
 
-  points = app.bench.points(reactor)
+  all = app.bench.series(reactor)
+  points = all.last()?.points else []
   line = trend.fit(points, app.measure)
   color = wording.reactor_style(reactor)
 
   ui.row(gap: 2, () => {
-    title = wording.reactor_title(app.bench.setup, reactor)
+    title = wording.reactor_title(app.bench.setup, reactor, all.last()?.charge)
     ui.label(title, style: Style { ..color, bold: true }, width: :fill)
     ui.styled_text(summary(points, line, app.measure), wraps: false)
   })
@@ -100,7 +101,7 @@ fn draw_graph(edit frame: Frame, app: App, reactor: Reactor, line: Line?) {
   plot = chart.begin(edit graph, axes) else return
 
   if line is some(fitted) {
-    (from, to) = (counted[0].at, counted[counted.size - 1].at)
+    (from, to) = (fitted.start, counted[counted.size - 1].at)
     plot.draw_line(edit graph, on_line(fitted, from), on_line(fitted, to), muted)
   }
 

@@ -5,8 +5,8 @@ import ./log_line { Damage, Entry, Stamp }
 import ./rig { Flows, Position, Reactor, Rig, is_settled, reactor_count }
 import ./timeline { reports_for }
 import ./transcript {
-  Line, are_records_of, draws_of, flow_reports, is_understood, last_time, latest_time, split_lines,
-  texts_of, valve_reports,
+  Line, are_records_of, draws_of, first_flow_time, flow_reports, is_understood, last_time,
+  latest_time, split_lines, texts_of, valve_reports,
 }
 
 pub data Analysis { reported: Stamp, readings: List<Reading> }
@@ -26,6 +26,8 @@ pub type Log {
   pub readonly records: Map<Text, Record> = Map(),
   pub readonly problems: List<Problem> = [],
   pub readonly latest: Stamp? = none,
+  // The time of each reactor's earliest flow line.
+  pub readonly first_flows: [Stamp?; reactor_count] = [none; reactor_count],
   // The time of the last line that had one.
   previous: Moment? = none,
   line_count: Int = 0,
@@ -34,6 +36,9 @@ pub type Log {
 }
   claim every line in @lines { is_understood(line) }
   claim @latest?.moment == latest_time(@lines) and @previous == last_time(@lines)
+  claim every reactor: Reactor {
+    @first_flows[reactor - 1]?.moment == first_flow_time(@lines, reactor)
+  }
 
   // Each valve change and flow is recorded, at its line's time and for its line's reactor.
   claim every moment: Moment {
@@ -96,6 +101,10 @@ fn Log.add_line(edit self, text: [u8]) {
     :ignored => {}
     :entry(entry) => {
       note_time(edit @latest, edit @previous, entry.stamp)
+      if entry.event is :flow(reactor, _) {
+        keep_earlier(edit @first_flows[reactor - 1], entry.stamp)
+      }
+
       add_entry(edit @rig, edit @records, entry) catch contradiction {
         @problems.push(problem(@line_count, content, contradiction.reason))
       }
@@ -120,6 +129,10 @@ fn doubted_moments(damage: Damage, previous: Moment?, latest: Moment?) -> Set<Mo
 fn note_time(edit latest: Stamp?, edit previous: Moment?, stamp: Stamp) {
   previous = stamp.moment
   if latest is not some(known) or known.moment < stamp.moment { latest = stamp }
+}
+
+fn keep_earlier(edit earliest: Stamp?, stamp: Stamp) {
+  if earliest is not some(known) or stamp.moment < known.moment { earliest = stamp }
 }
 
 fn add_entry(edit rig: Rig, edit records: Map<Text, Record>, take entry: Entry)

@@ -1,11 +1,12 @@
-// The first page, which has a tile for each reactor.
+// The first page, which has a tile for each reactor's current charge.
 import extra/term_ui as ui
 import extra/tui { Style }
 import ./app { App }
 import ./bench { Bench }
+import ./charges { Charge }
 import ./chart { Axes, Spot }
 import ./rig { Reactor, reactor_count }
-import ./trend { Measure, Point }
+import ./trend { Measure, Point, Series }
 import ./wording { muted, strong }
 
 const tiles_across = 4
@@ -27,9 +28,9 @@ data Tile {
 data Layout { stacks_headline: Bool, stacks_footer: Bool }
 
 pub fn show(app: App) {
-  claim before tile(_, reactor, points) { points == app.bench.points(reactor) }
+  claim before tile(_, reactor, current) { current == app.bench.series(reactor).last() }
 
-  tiles = List.filled_by(reactor_count, i => tile(app, i + 1, app.bench.points(i + 1)))
+  tiles = List.filled_by(reactor_count, i => tile(app, i + 1, app.bench.series(i + 1).last()))
   axes = shared_axes(tiles.flat_map(each => each.spots))
   ui.row(gap: 2, () => {
     ui.label("Latest {app.measure}, and its trend in points an hour", style: muted, width: :fill)
@@ -72,10 +73,13 @@ fn latest_result(bench: Bench) {
   ui.label("{status.mark} Sample {sample.id}. {explanation}", style: status.style)
 }
 
-fn tile(app: App, reactor: Reactor, points: [Point]) -> Tile {
-  claim before wording.rate(shown) { identical(some(shown), trend.fit(points, app.measure)) }
+fn tile(app: App, reactor: Reactor, current: Series?) -> Tile {
+  claim before wording.rate(shown) {
+    current is some(own) and identical(some(shown), trend.fit(own.points, app.measure))
+  }
 
   bench = app.bench
+  points: [Point] = if current is some(series) { series.points } else { [] }
   headline = if points.last() is some(last) {
     line = trend.fit(points, app.measure)
     Caption {
@@ -87,11 +91,10 @@ fn tile(app: App, reactor: Reactor, points: [Point]) -> Tile {
     Caption { left: "no good result", right: "", style: muted }
   }
 
-  analyzed =
-    bench.samples.count(sample => sample.owner() == reactor and sample.outcome is not :waiting)
+  analyzed = if current is some(series) { analyzed_count(bench, series.charge) } else { 0 }
   Tile {
     reactor,
-    title: wording.reactor_title(bench.setup, reactor),
+    title: wording.reactor_title(bench.setup, reactor, current?.charge),
     is_connected: bench.log.latest is some(now)
       and bench.log.rig.valve.value_at(now.moment) == :connected(reactor),
     headline,
@@ -102,6 +105,14 @@ fn tile(app: App, reactor: Reactor, points: [Point]) -> Tile {
       style: muted,
     },
   }
+}
+
+fn analyzed_count(bench: Bench, charge: Charge) -> Int {
+  bench.samples.count(
+    sample => sample.owner() == charge.reactor
+      and sample.outcome is not :waiting
+      and charge.holds(sample.stamp().moment)
+  )
 }
 
 fn draw_tile(shown: Tile, axes: Axes?, layout: Layout) {

@@ -36,6 +36,17 @@ pub spec fn last_time(lines: [Line]) -> Moment? {
   time_of(last) else last_time(lines[..lines.size - 1])
 }
 
+// The earliest of the reactor's flow lines that can be read.
+pub spec fn first_flow_time(lines: [Line], reactor: Reactor) -> Moment? {
+  last = lines.last() else return none
+  above = first_flow_time(lines[..lines.size - 1], reactor)
+  match last.meaning {
+    :entry(Entry { stamp, event: :flow(named, _) }) if named == reactor =>
+      min(stamp.moment, above else stamp.moment)
+    else => above
+  }
+}
+
 // A damaged line applies at each time that it has. With no time of its own, it also applies at the
 // nearest time above it, and at the latest.
 spec fn applies_at(line: Line, above: [Line], moment: Moment) -> Bool {

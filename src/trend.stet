@@ -1,4 +1,5 @@
 // Which samples shape a catalyst's trend, and the straight line through them.
+import ./charges { Charge }
 import ./figures { Figures, Percent }
 import ./rig { Reactor }
 import ./samples { Sample }
@@ -39,6 +40,24 @@ fn point_for(sample: Sample, reactor: Reactor) -> Point? {
   if sample.owner() != reactor or sample.is_rejected { return none }
   :balanced(figures) = sample.outcome else return none
   Point { drawn: (try sample.record.drawn).moment, figures }
+}
+
+// What one charge's trends are fitted to.
+pub data Series { charge: Charge, points: List<Point> }
+
+// Picks a charge's points from all of its reactor's. It searches for them, since a reactor may have
+// had very many charges.
+pub fn series_of(take charge: Charge, all: [Point]) -> Series {
+  proved require every later in 0..all.size {
+    every earlier in 0..later { all[earlier].drawn <= all[later].drawn }
+  }
+
+  claim result.charge == old charge
+  claim result.points == all.filter(point => result.charge.holds(point.drawn))
+
+  rest = all[all.partition_point(point => point.drawn < charge.start.moment)..]
+  count = rest.partition_point(point => charge.holds(point.drawn))
+  Series { charge, points: rest[..count] }
 }
 
 pub data Line {

@@ -176,6 +176,20 @@ test "a rejected sample stays on the graph, and the selected one is highlighted 
   expect ui.highlighted_text(screen.frame_after("{down}{down}")).starts_with("×\nn2")
 }
 
+test "a tile and a page's rate go by the current charge, and each sample by its own" {
+  var screen = Screen(short_run)
+  screen.app.bench.set_setup(setup_with("charge 1: {minute(12)} Tin\ncharge 2: {minute(150)} Lead"))
+  shown = screen.press("")
+  expect shown.contains("1 Tin") and shown.contains("2 Lead") and not shown.contains("Nickel")
+  expect shown.contains("│76.00% -2.00/h││no good result │")
+  expect shown.contains("│60.0 mL/min 2/3││60.0 mL/min 0/0│")
+  expect shown.contains("Sample c1. Reactor 2, Cobalt #2:")
+
+  expect screen.press("1").contains("1 Tin conversion -2.00 points/h\n")
+  expect screen.press("").contains("Sample n4. Reactor 1, Tin:")
+  expect screen.press(down.repeat(3)).contains("Sample n1. Reactor 1, Nickel:")
+}
+
 test "the last six good samples have a rate of their own" {
   var lines: List<Text> = ["0 flow 1 in=60 out=60", "0 valve 1"]
   for hour, b in [90, 80, 79, 78, 77, 76, 75] {

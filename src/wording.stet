@@ -1,10 +1,11 @@
 // How the screen words and colors what the bench knows.
 import extra/tui { Style }
 import ./bench { Bench }
+import ./charges { Charge }
 import ./figures { Percent }
 import ./log_line { Stamp }
 import ./rig { Reactor, reactor_count }
-import ./samples { Origin, Sample }
+import ./samples { Sample }
 import ./setup { Setup }
 import ./trend { Line, is_good_for }
 
@@ -21,8 +22,13 @@ pub fn reactor_style(reactor: Reactor) -> Style {
   Style { color: :numbered(reactor_colors[reactor - 1]) }
 }
 
-pub fn reactor_title(setup: Setup, reactor: Reactor) -> Text {
-  "{reactor} {setup.catalyst(reactor)}"
+// `current` is none until the reactor's first charge begins.
+pub fn reactor_title(setup: Setup, reactor: Reactor, current: Charge?) -> Text {
+  if current is some(charge) {
+    "{reactor} {charge.name}"
+  } else {
+    "{reactor} {setup.catalyst(reactor)}"
+  }
 }
 
 // As in 2027-01-07 09:03:00. These parts have fixed places in RFC 3339.
@@ -99,7 +105,7 @@ pub proof fn counted_means_in_a_trend(bench: Bench, sample: Sample) {
 }
 
 pub fn explanation(sample: Sample, setup: Setup) -> Text {
-  origin = origin_text(sample.origin, setup)
+  origin = origin_text(sample, setup)
   reason = match sample.outcome {
     :nobodys => "Counts for nobody: {origin}."
     :waiting => "{origin}: its result hasn't come yet."
@@ -112,9 +118,10 @@ pub fn explanation(sample: Sample, setup: Setup) -> Text {
   if sample.is_rejected { "Rejected. {reason}" } else { reason }
 }
 
-fn origin_text(origin: Origin, setup: Setup) -> Text {
-  match origin {
-    :drawn_from(:pure(reactor)) => "Reactor {reactor}, {setup.catalyst(reactor)}"
+fn origin_text(sample: Sample, setup: Setup) -> Text {
+  match sample.origin {
+    :drawn_from(:pure(reactor)) =>
+      "Reactor {reactor}, {setup.catalyst_at(reactor, sample.stamp().moment)}"
     :drawn_from(:mixed(reactor, done)) => "the pipe was only {done}% flushed by reactor {reactor}"
     :drawn_from(:valve_closed) => "the valve was off"
     :drawn_from(:valve_unknown) => "the log doesn't say where the valve was"
