@@ -33,7 +33,7 @@ pub fn App.open(edit self, page: Page) {
   if page != @page { (@page, @selected) = (page, none) }
 }
 
-// Neither a carbon miss nor a rejection takes a sample off a page.
+// No carbon miss, break-in or rejection takes a sample off a page.
 pub spec fn is_on_page(sample: Sample, page: Page) -> Bool {
   page is :all_samples
     or page is :catalyst(reactor) and sample.origin == :drawn_from(:pure(reactor))

@@ -3,7 +3,8 @@ import ./charges { began_at }
 import ./log { Log, Record }
 import ./rig { Reactor, is_settled }
 import ./samples {
-  Sample, assess_all, belongs_to, carbon_adds_up, is_assessment, is_in_drawing_order, own_figures,
+  Sample, assess_all, belongs_to, carbon_adds_up, is_assessment, is_broken_in, is_in_drawing_order,
+  own_figures,
 }
 import ./setup { Setup }
 import ./timeline { last_report_holds }
@@ -85,6 +86,7 @@ spec fn earns_point(
     and record.drawn?.moment == point.drawn
     and own_figures(record, reactor, bench.log.rig, bench.setup) == point.figures
     and carbon_adds_up(point.figures, bench.setup.tolerance)
+    and is_broken_in(record, reactor, bench.log, bench.setup)
     and not bench.rejected.has(id)
 }
 
@@ -95,7 +97,7 @@ pub fn Bench.points(self, reactor: Reactor) -> List<Point> {
   claim result.size == good.size and every i in 0..good.size { is_point_of(result[i], good[i]) }
 
   // No trend is shaped by another reactor's gas or flows, another sample's result, an unflushed
-  // pipe, a carbon miss or a rejected sample.
+  // pipe, a carbon miss, a break-in or a rejected sample.
   claim every point in result {
     any id, record in @log.records { earns_point(self, reactor, id, record, point) }
   }

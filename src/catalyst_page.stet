@@ -69,11 +69,11 @@ fn summary(points: [Point], line: Line?, measure: Measure) -> List<Run> {
 data Graphed { drawn: Stamp, mark: Mark, is_counted: Bool, is_selected: Bool }
 
 fn graphed_sample(sample: Sample, app: App, reactor: Reactor) -> Graphed? {
-  // A carbon miss or a rejected sample is graphed too.
+  // A carbon miss, a break-in or a rejected sample is graphed too.
   claim (result is not none)
     == (sample.origin == :drawn_from(:pure(reactor))
       and sample.record.drawn is not none
-      and sample.outcome is :balanced(_) | :unbalanced(_))
+      and sample.outcome is :balanced(_) | :breaking_in(_) | :unbalanced(_))
 
   if sample.owner() != reactor { return none }
   drawn = try sample.record.drawn

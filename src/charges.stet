@@ -62,3 +62,21 @@ pub fn begun(setup: Setup, log: Log, reactor: Reactor) -> List<Charge> {
     end: starts.get(i + 1)?.start.moment,
   })
 }
+
+// Returns when the charge that was in the reactor at this moment began.
+pub fn start_at(setup: Setup, log: Log, reactor: Reactor, moment: Moment) -> Moment? {
+  claim if result is some(start) { start <= moment }
+  claim if log.latest is some(now) and moment <= now.moment and result is some(start) {
+    began_at(setup, log, reactor, start)
+  }
+
+  claim every other: Moment {
+    if began_at(setup, log, reactor, other) and other <= moment {
+      result is some(start) and other <= start
+    }
+  }
+
+  if setup.schedules[reactor - 1].last_start(moment) is some(start) { return start }
+  first = try log.first_flows[reactor - 1]
+  if first.moment <= moment { first.moment } else { none }
+}

@@ -1,4 +1,5 @@
 // Decides whose gas each sample was, and whether its result can be used.
+import ./charges
 import ./figures { Figures, calculate, figures_for }
 import ./log { Log, Record }
 import ./log_line { Stamp }
@@ -17,6 +18,8 @@ pub type Outcome =
   | waiting
   | incalculable(reason: Text)
   | unbalanced(Figures)
+  // Its carbon adds up, but its charge was too new for it to count.
+  | breaking_in(Figures)
   | balanced(Figures)
 
 pub data Sample {
@@ -34,7 +37,7 @@ pub fn Sample.owner(self) -> Reactor? {
 }
 
 pub fn Sample.figures(self) -> Figures? {
-  if @outcome is :balanced(found) | :unbalanced(found) { found } else { none }
+  if @outcome is :balanced(found) | :breaking_in(found) | :unbalanced(found) { found } else { none }
 }
 
 // When it was drawn or, if the log doesn't say, when its result came.
@@ -56,32 +59,45 @@ pub spec fn carbon_adds_up(found: Figures, tolerance: Tolerance) -> Bool {
   10_000 - tolerance.units <= found.carbon.units <= 10_000 + tolerance.units
 }
 
+// A hundredth of an hour is 36 seconds.
+pub spec fn is_broken_in(record: Record, reactor: Reactor, log: Log, setup: Setup) -> Bool {
+  drawn = record.drawn else return false
+  start = charges.start_at(setup, log, reactor, drawn.moment) else return false
+  drawn.moment.micros() - start.micros() >= setup.break_in.units * 36_000_000
+}
+
 // What a sample's own result comes to, with its reactor's flows at the draw.
 pub spec fn own_figures(record: Record, reactor: Reactor, rig: Rig, setup: Setup) -> Figures? {
   flows = flows_in_force(rig, reactor, (try record.drawn).moment)
   figures_for(setup, (try record.analysis).readings, flows)
 }
 
-spec fn is_judged_for(sample: Sample, reactor: Reactor, rig: Rig, setup: Setup) -> Bool {
+spec fn is_judged_for(sample: Sample, reactor: Reactor, log: Log, setup: Setup) -> Bool {
   drawn = sample.record.drawn else return false
-  own = own_figures(sample.record, reactor, rig, setup)
-  sample.flows == flows_in_force(rig, reactor, drawn.moment) and match sample.outcome {
+  own = own_figures(sample.record, reactor, log.rig, setup)
+  is_old_enough = is_broken_in(sample.record, reactor, log, setup)
+  sample.flows == flows_in_force(log.rig, reactor, drawn.moment) and match sample.outcome {
     :nobodys => false
     :waiting => sample.record.analysis is none
     :incalculable(_) => sample.record.analysis is not none and own is none
     :unbalanced(found) => own == found and not carbon_adds_up(found, setup.tolerance)
-    :balanced(found) => own == found and carbon_adds_up(found, setup.tolerance)
+    :breaking_in(found) => own == found
+      and carbon_adds_up(found, setup.tolerance)
+      and setup.break_in > 0
+      and not is_old_enough
+    :balanced(found) => own == found and carbon_adds_up(found, setup.tolerance) and is_old_enough
   }
 }
 
-spec fn follows_rules(sample: Sample, rig: Rig, setup: Setup) -> Bool {
+spec fn follows_rules(sample: Sample, log: Log, setup: Setup) -> Bool {
   has_right_owner = every reactor: Reactor {
-    (sample.origin == :drawn_from(:pure(reactor))) == belongs_to(sample.record, reactor, rig, setup)
+    (sample.origin == :drawn_from(:pure(reactor)))
+      == belongs_to(sample.record, reactor, log.rig, setup)
   }
 
   has_right_owner
     and if sample.origin is :drawn_from(:pure(reactor)) {
-      is_judged_for(sample, reactor, rig, setup)
+      is_judged_for(sample, reactor, log, setup)
     } else {
       sample.outcome is :nobodys and sample.flows is none
     }
@@ -94,7 +110,7 @@ pub spec fn is_assessment(all: [Sample], log: Log, setup: Setup, rejected: Set<T
     log.records.get(sample.id) is some(record)
       and identical(sample.record, record)
       and sample.is_rejected == rejected.has(sample.id)
-      and follows_rules(sample, log.rig, setup)
+      and follows_rules(sample, log, setup)
   }
 }
 
@@ -120,8 +136,7 @@ pub fn assess_all(log: Log, setup: Setup, rejected: Set<Text>) -> List<Sample> {
 
   draws = log.records.filter_map((_, record) => record.drawn?.moment)
   gases = log.rig.gases_at(draws, setup.flush, setup.schedules)
-  var all =
-    log.records.map((id, record) => assess(id, record, log.rig, gases, setup, rejected.has(id)))
+  var all = log.records.map((id, record) => assess(id, record, log, gases, setup, rejected.has(id)))
 
   // Sorting keeps these counts, but the prover needs them stated before it.
   spec entries = log.records.entry_list()
@@ -137,22 +152,25 @@ pub fn assess_all(log: Log, setup: Setup, rejected: Set<Text>) -> List<Sample> {
 fn assess(
   id: Str,
   record: Record,
-  rig: Rig,
+  log: Log,
   gases: Map<Moment, Gas>,
   setup: Setup,
   is_rejected: Bool,
 ) -> Sample {
   proved require every moment, gas in gases {
-    is_gas_at(gas, rig, moment, setup.flush, setup.schedules)
+    is_gas_at(gas, log.rig, moment, setup.flush, setup.schedules)
   }
 
   claim result.id == id and identical(result.record, record) and result.is_rejected == is_rejected
-  claim follows_rules(result, rig, setup)
+  claim follows_rules(result, log, setup)
 
   origin = trace_origin(record, gases)
   if origin is :drawn_from(:pure(reactor)) and record.drawn is some(drawn) {
-    flows = rig.flows_at(reactor, drawn.moment)
-    Sample { id, record, origin, flows, outcome: judge(record, flows, setup), is_rejected }
+    flows = log.rig.flows_at(reactor, drawn.moment)
+    start = charges.start_at(setup, log, reactor, drawn.moment)
+      else panic("a reactor's gas flows only once a charge has begun")
+    outcome = judge(record, flows, drawn.moment - start, setup)
+    Sample { id, record, origin, flows, outcome, is_rejected }
   } else {
     Sample { id, record, origin, flows: none, outcome: :nobodys, is_rejected }
   }
@@ -168,8 +186,10 @@ fn trace_origin(record: Record, gases: Map<Moment, Gas>) -> Origin {
   :drawn_from(gases.get(drawn.moment) else panic("every draw's gas was worked out"))
 }
 
-fn judge(record: Record, flows: Flows?, setup: Setup) -> Outcome {
+// `age` is how long its charge had run at the draw.
+fn judge(record: Record, flows: Flows?, age: Duration, setup: Setup) -> Outcome {
   analysis = record.analysis else return :waiting
   found = calculate(setup, analysis.readings, flows) catch e { return :incalculable(e.reason) }
-  if found.is_balanced(setup.tolerance) { :balanced(found) } else { :unbalanced(found) }
+  if not found.is_balanced(setup.tolerance) { return :unbalanced(found) }
+  if age / (1h / 100) < setup.break_in.units { :breaking_in(found) } else { :balanced(found) }
 }

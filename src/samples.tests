@@ -1,5 +1,5 @@
 import random
-import ./fixtures { log_of, minute, simple_setup }
+import ./fixtures { log_of, minute, setup_with, simple_setup }
 
 // The pipe takes a minute to flush. The valve is on reactor 1 from minute 0, and on 2 from 10.
 const bench: [Str] = ["0 flow 1 in=60 out=60", "0 flow 2 in=60 out=60", "0 valve 1", "10 valve 2"]
@@ -111,6 +111,30 @@ test "a sample that isn't usable keeps its reactor and its figures" {
   leaky = only_sample(["5 sample a", "6 result a A=40 B=40"])
   expect leaky.owner() == 1
   expect leaky.outcome == :unbalanced(Figures { conversion: 50, yield: 40, carbon: 80 })
+}
+
+fn outcome_at(drawn: Moment, readings: Str, more_setup: Str) -> Outcome {
+  log = log_of(bench + ["{drawn} sample a", "{drawn + 1h} result a {readings}"])
+  assess_all(log, setup_with(more_setup), Set())[0].outcome
+}
+
+test "a break-in runs from the start of the sample's own charge to its draw" {
+  figures = Figures { conversion: 40, yield: 40, carbon: 100 }
+  lines = "break-in: 0.5\ncharge 2: {minute(100)}\ncharge 1: {minute(200)}"
+  for end in [minute(30), minute(130)] {
+    expect outcome_at(end - 1us, "A=60 B=40", lines) == :breaking_in(figures)
+    expect outcome_at(end, "A=60 B=40", lines) == :balanced(figures)
+  }
+
+  expect outcome_at(minute(99), "A=60 B=40", lines) == :balanced(figures)
+  expect outcome_at(minute(210), "A=60 B=40", lines) == :balanced(figures)
+  expect outcome_at(minute(210), "A=60 B=40", "break-in: 90000000000000000") is :breaking_in(_)
+}
+
+test "only a sample that would count is a break-in" {
+  expect outcome_at(minute(20), "A=1 B=1", "break-in: 1") is :unbalanced(_)
+  expect outcome_at(minute(20), "A=1", "break-in: 1") is :incalculable(_)
+  expect outcome_at(minute(10), "A=60 B=40", "break-in: 1") is :nobodys
 }
 
 test "the order of the log's lines makes no difference" (seed: u64) {

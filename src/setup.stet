@@ -9,6 +9,9 @@ import ./schedule { ChargeLine, Schedule }
 pub type CarbonPercent = Decimal(2)
 pub type Tolerance = CarbonPercent where it >= 0
 
+pub type BreakInHours = Decimal(2)
+pub type BreakIn = BreakInHours where it >= 0
+
 pub data Definition { name: Text, formula: Formula }
 
 pub type Setup {
@@ -17,6 +20,8 @@ pub type Setup {
   pub readonly flush: FlushVolume,
   // In percent of the carbon that went in.
   pub readonly tolerance: Tolerance,
+  // How long a new charge runs before its samples count.
+  pub readonly break_in: BreakIn,
   pub readonly readings: List<Text>,
   // Each may use those before it. All of `required_formulas` are here.
   pub readonly definitions: List<Definition>,
@@ -43,6 +48,7 @@ type Draft {
   charged_on: Map<(Int, Moment), Int> = Map(),
   flush: FlushVolume? = none,
   tolerance: Tolerance? = none,
+  break_in: BreakIn? = none,
   readings: List<Text> = [],
   definitions: List<Definition> = [],
   names: List<Text> = ["flow_in", "flow_out"],
@@ -71,6 +77,7 @@ pub fn parse(text: Str) -> Setup fails BadSetup {
     schedules,
     flush: draft.flush else fail bad("there's no flush volume"),
     tolerance: draft.tolerance else fail bad("there's no carbon tolerance"),
+    break_in: draft.break_in else 0,
     readings: draft.readings,
     definitions: draft.definitions,
   }
@@ -104,6 +111,11 @@ fn Draft.set(edit self, key: Str, value: Str, line_number: Int) fails BadSetup {
       if @tolerance is not none { fail bad("{key} is given twice") }
       @tolerance =
         parse_tolerance(value) else fail bad("expected a number from 0 up, with up to 2 decimals")
+    }
+    ["break-in"] => {
+      if @break_in is not none { fail bad("{key} is given twice") }
+      @break_in =
+        parse_break_in(value) else fail bad("expected hours from 0 up, with up to 2 decimals")
     }
     ["readings"] => for name in value.words() {
       @declare(name)
@@ -141,3 +153,5 @@ fn Draft.declare(edit self, name: Str) fails BadSetup {
 fn parse_flush(text: Str) -> FlushVolume? { FlushVolume.of(try Milliliters.read(text)) }
 
 fn parse_tolerance(text: Str) -> Tolerance? { Tolerance.of(try CarbonPercent.read(text)) }
+
+fn parse_break_in(text: Str) -> BreakIn? { BreakIn.of(try BreakInHours.read(text)) }

@@ -64,3 +64,11 @@ test "a charge line needs a reactor, and a moment at which that reactor has no o
   expect refusal("charge 1: 2027-01-09T14:00:00Z\n\ncharge 1: 2027-01-09T15:00:00+01:00 Tin")
     == "line 3: line 1 already charges reactor 1 at that moment"
 }
+
+test "a break-in is a number of hours, and is 0 unless it's given" {
+  expect parse(setup_text).break_in == 0 and parse("{setup_text}\nbreak-in: 0").break_in == 0
+  expect parse("{setup_text}\nbreak-in: 1.25").break_in == 1.25
+  expect refusal("break-in: {each("", "-1", "1.005", "2 h")}")
+    == "line 1: expected hours from 0 up, with up to 2 decimals"
+  expect refusal("break-in: 1\nbreak-in: 1") == "line 2: break-in is given twice"
+}

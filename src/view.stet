@@ -23,6 +23,7 @@ const help_text = """
   the flow out, and good samples out of those analyzed. ▶ marks the valve.
 
   ● counted      shapes its catalyst's trend, as no other sample does
+  ○ break-in     it would count, but was drawn too soon after its charge began
   ! carbon miss  its carbon balance is outside the tolerance
   × rejected     a chemist has left it out
   ? no figures   a formula has no answer for it

@@ -190,6 +190,20 @@ test "a tile and a page's rate go by the current charge, and each sample by its 
   expect screen.press(down.repeat(3)).contains("Sample n1. Reactor 1, Nickel:")
 }
 
+test "a break-in sample keeps its figures and its place on the graph, and shapes no trend" {
+  var screen = Screen(short_run)
+  screen.app.bench.set_setup(setup_with("break-in: 0.5"))
+  expect screen.press("").contains("│60.0 mL/min 2/4│")
+
+  shown = screen.press("1{down.repeat(3)}")
+  expect shown.contains("n1 01-01 00:10:00 1 80.00 80.00 100.00 ○ break-in")
+  expect shown.contains("Reactor 1, Nickel: drawn during its break-in of 0.5 h.")
+  expect shown.contains(" -2.00 points/h\n") and graph_part(shown).count("○") == 1
+
+  screen.app.bench.set_rejected(Set.of(["n1"]))
+  expect screen.press("").contains("80.00 80.00 100.00 × rejected")
+}
+
 test "the last six good samples have a rate of their own" {
   var lines: List<Text> = ["0 flow 1 in=60 out=60", "0 valve 1"]
   for hour, b in [90, 80, 79, 78, 77, 76, 75] {

@@ -75,6 +75,7 @@ test two_digits {
 // Each status has a mark as well as a color, for terminals and eyes that lack colors.
 pub table Status | mark: Str | word: Str     | style: Style {
   counted        | "●"       | "counted"     | Style {}
+  break_in       | "○"       | "break-in"    | muted
   carbon_miss    | "!"       | "carbon miss" | caution
   rejected       | "×"       | "rejected"    | Style { color: :red }
   incalculable   | "?"       | "no figures"  | caution
@@ -85,12 +86,14 @@ pub table Status | mark: Str | word: Str     | style: Style {
 
 pub fn status(sample: Sample) -> Status {
   claim (result is :counted) == (sample.outcome is :balanced(_) and not sample.is_rejected)
+  claim (result is :break_in) == (sample.outcome is :breaking_in(_) and not sample.is_rejected)
   claim (result is :carbon_miss) == (sample.outcome is :unbalanced(_) and not sample.is_rejected)
   claim (result is :rejected) == sample.is_rejected
 
   if sample.is_rejected { return :rejected }
   match sample.outcome {
     :balanced(_) => :counted
+    :breaking_in(_) => :break_in
     :unbalanced(_) => :carbon_miss
     :incalculable(_) => :incalculable
     :waiting => :waiting
@@ -112,6 +115,7 @@ pub fn explanation(sample: Sample, setup: Setup) -> Text {
     :incalculable(why) => "{origin}: can't be calculated, as {why}."
     :unbalanced(found) =>
       "{origin}: carbon is {found.carbon}%, outside 100 ± {F64(setup.tolerance)}."
+    :breaking_in(_) => "{origin}: drawn during its break-in of {F64(setup.break_in)} h."
     :balanced(found) => "{origin}: carbon is {found.carbon}%, within 100 ± {F64(setup.tolerance)}."
   }
 
