@@ -62,9 +62,9 @@ pub fn series_of(take charge: Charge, all: [Point]) -> Series {
 
 pub data Line {
   start: Moment,
-  // In percent, at `start`.
+  // The value at `start`.
   level: F64,
-  // In percentage points. It's negative for a catalyst that's losing its effect.
+  // It's negative for a catalyst that's losing its effect.
   per_hour: F64,
   // The standard error of `per_hour`, which takes at least three points.
   error: F64?,
@@ -80,32 +80,40 @@ pub fn Line.value_at(self, moment: Moment) -> F64 {
 // samples. Without it, a perfect fit would have an error such as 0.0000000000000012.
 const rounding_share = 1e-9
 
-// Fits by least squares. Returns none unless the points were drawn at two or more moments.
+// Fits by least squares, in percentage points. Returns none unless the points were drawn at two or
+// more moments.
 pub fn fit(points: [Point], measure: Measure) -> Line? {
-  start = (try points.first()).drawn
-  if points.all(point => point.drawn == start) { return none }
+  fit_weighted(points.map(point => Observation {
+    at: point.drawn,
+    value: F64(measure.of_figures(point.figures)),
+    weight: 1.0,
+  }))
+}
 
-  pairs =
-    points.map(point => (hours_between(start, point.drawn), F64(measure.of_figures(point.figures))))
-  count = F64(pairs.size)
-  mean_x = total(pairs, (x, _) => x) / count
-  mean_y = total(pairs, (_, y) => y) / count
-  spread = total(pairs, (x, _) => (x - mean_x).powi(2))
-  per_hour = total(pairs, (x, y) => (x - mean_x) * (y - mean_y)) / spread
+pub data Observation { at: Moment, value: F64, weight: F64 }
+
+pub fn fit_weighted(all: [Observation]) -> Line? {
+  claim (result is none) == every each in all { each.at == all[0].at }
+
+  start = (try all.first()).at
+  if all.all(each => each.at == start) { return none }
+
+  terms = all.map(each => (hours_between(start, each.at), each.value, each.weight))
+  weight = total(terms, (_, _) => 1.0)
+  mean_x = total(terms, (x, _) => x) / weight
+  mean_y = total(terms, (_, y) => y) / weight
+  spread = total(terms, (x, _) => (x - mean_x).powi(2))
+  per_hour = total(terms, (x, y) => (x - mean_x) * (y - mean_y)) / spread
   level = mean_y - per_hour * mean_x
-  misses = total(pairs, (x, y) => (y - level - per_hour * x).powi(2))
-  scatter = if misses < rounding_share.powi(2) * total(pairs, (_, y) => y * y) {
-    0.0
-  } else {
-    misses
-  }
-
-  error: F64? = if pairs.size > 2 { (scatter / (count - 2.0) / spread).sqrt() } else { none }
+  misses = total(terms, (x, y) => (y - level - per_hour * x).powi(2))
+  is_perfect = misses < rounding_share.powi(2) * total(terms, (_, y) => y * y)
+  scatter = if is_perfect { 0.0 } else { misses }
+  error: F64? = if all.size > 2 { (scatter / F64(all.size - 2) / spread).sqrt() } else { none }
   Line { start, level, per_hour, error }
 }
 
-fn total(pairs: [(F64, F64)], term: fn(F64, F64) -> F64) -> F64 {
+fn total(terms: [(F64, F64, F64)], term: fn(F64, F64) -> F64) -> F64 {
   var sum = 0.0
-  for (x, y) in pairs { sum += term(x, y) }
+  for (x, y, weight) in terms { sum += weight * term(x, y) }
   sum
 }

@@ -1,0 +1,62 @@
+// How long a charge takes to lose half of its effect, if it declines exponentially.
+import ./figures { Percent }
+import ./trend { Line, Measure, Observation, Point }
+
+// A half-life is ranked as it's shown, so it's only kept to that precision.
+pub type Hours = Decimal(1)
+
+pub type HalfLife =
+  | about(estimate: Hours, low: Hours, high: Hours)
+  | over(low: Hours)
+  | no_decline
+  | too_few
+
+// Smaller values are mostly noise.
+const least_value: Percent = 2
+const least_count = 5
+const longest_hours = 100_000.0
+
+// The fitted values, from the first sample that was fitted to the last.
+pub data Curve { logarithm: Line, end: Moment }
+
+pub fn Curve.value_at(self, moment: Moment) -> F64 { @logarithm.value_at(moment).exp() }
+
+pub data Decay { fitted_count: Size, curve: Curve?, half_life: HalfLife }
+
+// The points are in the order of drawing.
+pub fn fit(points: [Point], measure: Measure) -> Decay {
+  spec large = points.filter(point => measure.of_figures(point.figures) >= 2)
+  claim result.fitted_count == large.size
+  claim (result.half_life is :too_few)
+    == (large.size < 5 or every point in large { point.drawn == large[0].drawn })
+
+  fitted = points.filter(point => measure.of_figures(point.figures) >= least_value)
+
+  // The logarithm of a small value is far less certain, which these weights make up for.
+  observations = fitted.map(point => {
+    value = F64(measure.of_figures(point.figures))
+    Observation { at: point.drawn, value: value.ln(), weight: value * value }
+  })
+
+  if fitted.size >= least_count and trend.fit_weighted(observations) is some(line) {
+    Decay {
+      fitted_count: fitted.size,
+      curve: Curve { logarithm: line, end: fitted[fitted.size - 1].drawn },
+      half_life: from_rate(-line.per_hour, line.error else panic("five samples have an error")),
+    }
+  } else {
+    Decay { fitted_count: fitted.size, curve: none, half_life: :too_few }
+  }
+}
+
+fn from_rate(rate: F64, error: F64) -> HalfLife {
+  low = hours_to_halve(rate + 2.0 * error) else return :no_decline
+  high = hours_to_halve(rate - 2.0 * error) else return :over(low)
+  :about(hours_to_halve(rate) else panic("it's between the two ends"), low, high)
+}
+
+// Returns none for an end that's open.
+fn hours_to_halve(rate: F64) -> Hours? {
+  hours = 2.0.ln() / rate
+  if 0.0 < hours <= longest_hours { Hours.from_float(hours, :half_even) } else { none }
+}
