@@ -10,6 +10,7 @@ import terminal
 import extra/term_ui as ui
 import ./app { App }
 import ./catalyst_page
+import ./half_life
 import ./overview
 import ./run_folder { RunFolder }
 import ./setup
@@ -30,9 +31,11 @@ Options is cli.Cli { folder as "FOLDER" }
 // Saving a decision is the only way in which the monitor changes a file.
 claim never uses files except [files.read, RunFolder.save_decision]
 
-// A rate reaches the screen only through these, which claim what it's fitted to.
-claim never uses trend.fit except [overview.tile, catalyst_page.show]
-claim never uses wording.rate except [overview.tile, catalyst_page.summary]
+// A rate or a half-life reaches the screen only through these, which claim what it's fitted to.
+claim never uses trend.fit except [catalyst_page.show]
+claim never uses wording.rate except [catalyst_page.summary]
+claim never uses half_life.fit except [overview.tile]
+claim never uses wording.half_life_text except [overview.tile]
 
 // How long the program has to finish after a signal such as SIGTERM.
 const time_to_stop = 5s

@@ -5,6 +5,7 @@ import ./app { App }
 import ./bench { Bench }
 import ./charges { Charge }
 import ./chart { Axes, Spot }
+import ./half_life
 import ./rig { Reactor, reactor_count }
 import ./trend { Measure, Point, Series }
 import ./wording { muted, strong }
@@ -33,7 +34,7 @@ pub fn show(app: App) {
   tiles = List.filled_by(reactor_count, i => tile(app, i + 1, app.bench.series(i + 1).last()))
   axes = shared_axes(tiles.flat_map(each => each.spots))
   ui.row(gap: 2, () => {
-    ui.label("Latest {app.measure}, and its trend in points an hour", style: muted, width: :fill)
+    ui.label("Latest {app.measure}, and the current charge's half-life", style: muted, width: :fill)
     if axes is some(shared) {
       hours = trend.hours_between(shared.start, shared.end)
       ui.label("graphs span {hours.to_fixed(1)} h", style: muted)
@@ -74,17 +75,16 @@ fn latest_result(bench: Bench) {
 }
 
 fn tile(app: App, reactor: Reactor, current: Series?) -> Tile {
-  claim before wording.rate(shown) {
-    current is some(own) and identical(some(shown), trend.fit(own.points, app.measure))
+  claim before wording.half_life_text(shown) {
+    current is some(own) and shown == half_life.fit(own.points, app.measure).half_life
   }
 
   bench = app.bench
   points: [Point] = if current is some(series) { series.points } else { [] }
   headline = if points.last() is some(last) {
-    line = trend.fit(points, app.measure)
     Caption {
       left: "{wording.percent(app.measure.of_figures(last.figures))}%",
-      right: if line is some(fitted) { "{wording.rate(fitted)}/h" } else { "no trend" },
+      right: wording.half_life_text(half_life.fit(points, app.measure).half_life),
       style: strong,
     }
   } else {

@@ -19,8 +19,8 @@ const help_text = """
   m       switch between conversion and yield
   x, u    reject the selected sample, or restore it
 
-  A tile has the latest good result, the trend in percentage points an hour,
-  the flow out, and good samples out of those analyzed. ▶ marks the valve.
+  A tile has the current charge's latest good result and half-life, the flow
+  out, and good samples out of those analyzed. ▶ marks the valve.
 
   ● counted      shapes its catalyst's trend, as no other sample does
   ○ break-in     it would count, but was drawn too soon after its charge began

@@ -26,12 +26,21 @@ fn screen_after(lines: [Str], keys: Str) -> Text {
   screen.press(keys)
 }
 
-test "each tile has its catalyst's latest result, rate of decline, flow and good samples" {
+// With these, Nickel has five good samples on its straight line, which is enough for a half-life.
+const two_more: [Str] = [
+  "25 sample n5",
+  "30 result n5 A=20.5 B=79.5",
+  "115 sample n6",
+  "120 result n6 A=23.5 B=76.5",
+]
+
+test "each tile has its catalyst's latest result, half-life, flow and good samples" {
   shown = screen_after(short_run, "")
   expect shown.contains("1 Nickel")
     and shown.contains("▶ 2 Cobalt #2")
     and shown.contains("8 unnamed")
-  expect shown.contains("│76.00% -2.00/h││39.39% no trend││no good result │")
+  expect shown.contains("│76.00% too few││39.39% too few││no good result │")
+  expect screen_after(short_run + two_more, "").contains("│76.00% 27.0 h│")
   expect shown.contains("│60.0 mL/min 3/4││60.0 mL/min 1/1││flow unknown 0/0│")
 }
 
@@ -46,9 +55,20 @@ test "a tile's flow and count are whole, however many samples it has" {
   expect not shown.contains("…")
 }
 
+test "a long half-life is whole on its tile, and so is the result beside it" {
+  var lines: List<Text> = ["0 flow 1 in=60 out=60", "0 valve 1"]
+  for i, b in [60, 66, 54, 66, 57] {
+    lines.extend(["{i * 6000 + 5} sample {i}", "{i * 6000 + 9} result {i} A={100 - b} B={b}"])
+  }
+
+  shown = screen_after(lines.map(line => line[..]), "")
+  expect shown.contains("│57.00% │") and shown.contains("│ over 953.2 h│")
+  expect not shown.contains("…")
+}
+
 test "m switches between conversion and yield" {
-  expect screen_after(short_run, "m").contains("39.00% no trend")
-  expect screen_after(short_run, "mm").contains("39.39% no trend")
+  expect screen_after(short_run, "m").contains("39.00% too few")
+  expect screen_after(short_run, "mm").contains("39.39% too few")
 }
 
 test "the header follows the valve and the flush" {
@@ -147,24 +167,25 @@ test "a carbon miss is on the graph, and leaves the rate alone" {
   expect graph_part(screen_after(within_scale.lines(), "1")).count("!") == 1
 }
 
-// Each of these spoils sample z, which is drawn from reactor 1 unless the lines say otherwise.
+// Each of these spoils sample z, which is drawn from reactor 1 unless the lines say otherwise. Its
+// values are large enough that a half-life would be fitted to them.
 const spoilers: [[Str]] = [
   ["50 sample z", "55 result z A=1 B=2"],
   ["50 sample z", "55 result z A=1"],
-  ["0 sample z", "55 result z A=99 B=1"],
-  ["50 sample z", "45 result z A=99 B=1"],
-  ["50 sample z", "51 sample z", "55 result z A=99 B=1"],
-  ["50 sample z", "55 result z A=99 B=1", "56 result z A=98 B=2"],
-  ["40 valve 3", "41 flow 3 in=60 out=60", "50 sample z", "55 result z A=99 B=1", "60 valve 1"],
-  ["40 valve ?", "50 sample z", "55 result z A=99 B=1", "60 valve 1"],
-  ["40 flow 1 in=?", "50 sample z", "55 result z A=99 B=1", "60 flow 1 in=60 out=60"],
+  ["0 sample z", "55 result z A=90 B=10"],
+  ["50 sample z", "45 result z A=90 B=10"],
+  ["50 sample z", "51 sample z", "55 result z A=90 B=10"],
+  ["50 sample z", "55 result z A=90 B=10", "56 result z A=98 B=2"],
+  ["40 valve 3", "41 flow 3 in=60 out=60", "50 sample z", "55 result z A=90 B=10", "60 valve 1"],
+  ["40 valve ?", "50 sample z", "55 result z A=90 B=10", "60 valve 1"],
+  ["40 flow 1 in=?", "50 sample z", "55 result z A=90 B=10", "60 flow 1 in=60 out=60"],
 ]
 
-test "a sample that's left out, for whatever reason, moves no rate on either page" {
-  var screen =
-    Screen(short_run + ["60 sample r", "65 result r A=99 B=1"] + spoilers[each(0..spoilers.size)])
+test "a sample that's left out, for whatever reason, moves no half-life or rate" {
+  rejected: [Str] = ["60 sample r", "65 result r A=90 B=10"]
+  var screen = Screen(short_run + two_more + rejected + spoilers[each(0..spoilers.size)])
   screen.app.bench.set_rejected(Set.of(["r"]))
-  expect screen.press(each("", "m")).contains("│76.00% -2.00/h│")
+  expect screen.press(each("", "m")).contains("│76.00% 27.0 h│")
   expect screen.press("1").contains(" -2.00 ± 0.00 points/h\n")
 }
 
@@ -181,7 +202,7 @@ test "a tile and a page's rate go by the current charge, and each sample by its 
   screen.app.bench.set_setup(setup_with("charge 1: {minute(12)} Tin\ncharge 2: {minute(150)} Lead"))
   shown = screen.press("")
   expect shown.contains("1 Tin") and shown.contains("2 Lead") and not shown.contains("Nickel")
-  expect shown.contains("│76.00% -2.00/h││no good result │")
+  expect shown.contains("│76.00% too few││no good result │")
   expect shown.contains("│60.0 mL/min 2/3││60.0 mL/min 0/0│")
   expect shown.contains("Sample c1. Reactor 2, Cobalt #2:")
 
@@ -229,7 +250,7 @@ test "a slow decline doesn't read as none" {
     "61 result a A=20 B=80",
     "6061 result b A=20.3 B=79.7",
   ]
-  expect screen_after(slow, "").contains("-0.0030/h")
+  expect screen_after(slow, "1").contains("-0.0030 points/h")
 }
 
 test "the first page graphs the good samples, and explains the latest result" {

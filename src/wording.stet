@@ -3,6 +3,7 @@ import extra/tui { Style }
 import ./bench { Bench }
 import ./charges { Charge }
 import ./figures { Percent }
+import ./half_life { HalfLife }
 import ./log_line { Stamp }
 import ./rig { Reactor, reactor_count }
 import ./samples { Sample }
@@ -70,6 +71,15 @@ test two_digits {
   4.76     => "4.8"
   9.96     => "10"
   1234.0   => "1200"
+}
+
+pub fn half_life_text(found: HalfLife) -> Text {
+  match found {
+    :about(estimate, _, _) => "{estimate} h"
+    :over(low) => "over {low} h"
+    :no_decline => "no decline"
+    :too_few => "too few"
+  }
 }
 
 // Each status has a mark as well as a color, for terminals and eyes that lack colors.

@@ -8,7 +8,7 @@ fn load(lines: [Str]) {
   io.save_with("run/rig.log", durable: false, add => for line in lines { add("{line}\n") })
 
   var monitor = driver.start()
-  for reactor in 1..=8 { monitor.wait_for("-0.0{reactor}00/h") }
+  monitor.wait_for_month_trends()
   monitor.wait_for("1079/1079")
   monitor.quit()
 }

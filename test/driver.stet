@@ -3,6 +3,7 @@ import exec
 import settings
 import tasks
 import extra/tui
+import ./month_log { half_lives }
 
 pub const example_setup: Str = embed "../example/setup.txt"
 
@@ -41,6 +42,17 @@ pub fn Monitor.wait_for(edit self, text: Str) {
 pub fn Monitor.press(self, keys: Str) {
   terminal = Exec.stream(@child, :input) else panic("it has no terminal")
   terminal.add(keys.bytes)
+}
+
+// Starts and ends on the first page.
+pub fn Monitor.wait_for_month_trends(edit self) {
+  for hours in half_lives { @wait_for(" {hours} h│") }
+  for reactor in 1..=8 {
+    @press("{reactor}")
+    @wait_for("conversion -0.0{reactor}00 ± ")
+  }
+
+  @press("b")
 }
 
 pub fn Monitor.quit(self) {

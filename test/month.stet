@@ -13,8 +13,9 @@ fn main() {
   )
 
   var monitor = driver.start()
-  for reactor in 1..=8 { monitor.wait_for("-0.0{reactor}00/h") }
+  monitor.wait_for_month_trends()
   monitor.wait_for("1079/1079")
+  monitor.wait_for("40.0 mL/min")
 
   // The rig sends its first week again, and then the last result.
   io.append_lines("run/rig.log", List.filled_by(7 * 24 * 12, visit => visit_lines(visit)).join(""))
