@@ -5,7 +5,7 @@ import ./run_folder { Decision }
 import ./samples { Sample }
 import ./trend { Measure }
 
-pub type Page = overview | catalyst(Reactor) | all_samples | problems | help
+pub type Page = overview | catalyst(Reactor) | ranking | all_samples | problems | help
 
 pub data App {
   bench: Bench,
@@ -52,7 +52,7 @@ pub fn App.listed(self) -> List<Size> {
   var positions = List<Size>()
   for position, sample in reverse @bench.samples {
     is_listed = match @page {
-      :overview | :problems | :help => false
+      :overview | :ranking | :problems | :help => false
       :catalyst(reactor) => sample.owner() == reactor
       :all_samples => true
     }

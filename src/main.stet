@@ -12,6 +12,8 @@ import ./app { App }
 import ./catalyst_page
 import ./half_life
 import ./overview
+import ./ranking
+import ./ranking_page
 import ./run_folder { RunFolder }
 import ./setup
 import ./source { Source }
@@ -34,8 +36,8 @@ claim never uses files except [files.read, RunFolder.save_decision]
 // A rate or a half-life reaches the screen only through these, which claim what it's fitted to.
 claim never uses trend.fit except [catalyst_page.show]
 claim never uses wording.rate except [catalyst_page.summary]
-claim never uses half_life.fit except [overview.tile]
-claim never uses wording.half_life_text except [overview.tile]
+claim never uses half_life.fit except [overview.tile, ranking.standing]
+claim never uses wording.half_life_text except [overview.tile, ranking_page.cells]
 
 // How long the program has to finish after a signal such as SIGTERM.
 const time_to_stop = 5s

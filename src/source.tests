@@ -50,9 +50,9 @@ table SetupEdit | from: Str      | to: Str        | problem: Str? {
   lost_formula  | "yield"        | "other"        | "there's no formula for yield"
 }
 
-type Key = overview | catalyst | samples | problems | help | measure | down
+type Key = overview | catalyst | ranking | samples | problems | help | measure | down
 
-fn Key.text(self) -> Str { ["b", "1", "s", "p", "?", "m", "\x1b[B"][Int(self)] }
+fn Key.text(self) -> Str { ["b", "1", "r", "s", "p", "?", "m", "\x1b[B"][Int(self)] }
 
 type Place = Int where 0 <= it <= short_run.size
 
@@ -236,7 +236,7 @@ test "every notice shows on every page, however long the others and the page are
   Disk.free_bytes = 0
   _ = monitor.press("x")
 
-  for key in ["b", "1", "8", "s", "p", "?"] {
+  for key in ["b", "1", "8", "r", "s", "p", "?"] {
     shown = monitor.press(key)
     expect shown.contains("last good setup") and shown.contains("line 1: expected + - * or /")
     expect shown.contains(if has_log { "no newline yet" } else { "Can't follow the log" })

@@ -6,6 +6,7 @@ import ./bench { Bench }
 import ./catalyst_page
 import ./log { Problem }
 import ./overview
+import ./ranking_page
 import ./rig { reactor_count }
 import ./sample_list
 import ./wording { alarm, caution, good, muted, strong }
@@ -14,6 +15,7 @@ const help_text = """
 
   b, Esc  the bench: all eight catalysts, graphed on the same axes
   1 to 8  one catalyst's graph, rate of decline and samples
+  r       the ranking: every charge, by its half-life
   s       every sample, including those that count for nobody
   p       lines of the log that can't be used
   m       switch between conversion and yield
@@ -44,6 +46,7 @@ pub fn show(edit app: App) {
   match app.page {
     :overview => overview.show(app)
     :catalyst(reactor) => catalyst_page.show(edit app, reactor)
+    :ranking => ranking_page.show(app)
     :all_samples => sample_list.show(edit app, :fill)
     :problems => problem_list(app.bench.log.problems)
     :help => ui.scroll("help", () => ui.text(help_text))
@@ -67,6 +70,7 @@ pub fn show(edit app: App) {
     if ui.is_pressed(:char(Char('0' + u8(reactor)))) { app.open(:catalyst(reactor)) }
   }
 
+  if ui.is_pressed(:char('r')) { app.open(:ranking) }
   if ui.is_pressed(:char('s')) { app.open(:all_samples) }
   if ui.is_pressed(:char('p')) { app.open(:problems) }
   if ui.is_pressed(:char('?')) { app.open(:help) }
@@ -119,7 +123,12 @@ fn problem_list(problems: [Problem]) {
 
 fn key_hints(app: App) {
   hints: List<(Str, Str)> = match app.page {
-    :overview => [("1-8", "catalyst"), ("s", "samples"), ("m", "conversion/yield")]
+    :overview => [
+      ("1-8", "catalyst"),
+      ("r", "ranking"),
+      ("s", "samples"),
+      ("m", "conversion/yield"),
+    ]
     :catalyst(_) => [
       ("↑↓", "select"),
       ("x", "reject"),
@@ -127,6 +136,7 @@ fn key_hints(app: App) {
       ("m", "measure"),
       ("b", "bench"),
     ]
+    :ranking => [("↑↓", "scroll"), ("m", "conversion/yield"), ("1-8", "catalyst"), ("b", "bench")]
     :all_samples => [("↑↓", "select"), ("x", "reject"), ("u", "restore"), ("b", "bench")]
     :problems | :help => [("↑↓", "scroll"), ("b", "bench")]
   }

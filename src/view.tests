@@ -253,6 +253,40 @@ test "a slow decline doesn't read as none" {
   expect screen_after(slow, "1").contains("-0.0030 points/h")
 }
 
+test "the ranking scrolls, and its ties go by reactor and then by start" {
+  expect screen_after([], "r").contains("No charge has begun yet.")
+
+  var screen = Screen(short_run)
+  lines = List.filled_by(30, i => "charge {3 + i % 2}: {minute(30 - i)} Tin {30 - i}")
+  screen.app.bench.set_setup(setup_with(lines.join("\n")))
+  expect screen.press("r").replace(" ┃", "").contains("""
+    Rank Catalyst Start Fitted Latest Half-life
+    - 1 Nickel 01-01 00:00 3 76.00 too few
+    - 2 Cobalt #2 01-01 00:00 1 39.39 too few
+    - 3 Tin 2 01-01 00:02 0 - too few ended
+    - 3 Tin 4 01-01 00:04 0 - too few ended
+    """)
+  expect not screen.press("").contains("Tin 29")
+  expect screen.press(down.repeat(12)).contains("- 4 Tin 29 01-01 00:29 0 - too few")
+}
+
+test "a long name and a long half-life are both whole in the ranking" {
+  var lines: List<Text> = ["0 flow 1 in=60 out=60", "0 valve 1"]
+  for i, b in [80, 78, 77, 74, 73] {
+    lines.extend(["{i * 60_000 + 5} sample {i}", "{i * 60_000 + 9} result {i} A={100 - b} B={b}"])
+  }
+
+  var screen = Screen(lines.map(line => line[..]))
+  screen.app.bench.set_setup(
+    setup_with("charge 1: {minute(0)} Ni/ZrO2 dried at 500C\ncharge 1: {minute(240_009)}")
+  )
+  expect screen.press("r").contains("""
+    1 1 Ni/ZrO2 01-01 00:00 5 73.00 29438.8 h (24892.5 to 36017.1) ended
+    dried at
+    500C
+    """)
+}
+
 test "the first page graphs the good samples, and explains the latest result" {
   shown = screen_after(short_run, "")
   expect shown.chars.filter(c => c is '\u{2801}'..='\u{28ff}').size == 4
@@ -284,7 +318,7 @@ test "far-out values and dates can be drawn" {
     "155 result c2 A=-5 B=-1e11",
   ]
 
-  expect screen_after(odd, each("", "2", "s")).contains("quit")
+  expect screen_after(odd, each("", "2", "r", "s")).contains("quit")
 }
 
 test "a line that can't be used is announced, and p shows it" {

@@ -38,6 +38,9 @@ pub fn full_time(stamp: Stamp) -> Text { "{stamp.written[..10]} {stamp.written[1
 // Without the year.
 pub fn short_time(stamp: Stamp) -> Text { full_time(stamp)[5..] }
 
+// Without the year or the seconds.
+pub fn time_to_minute(stamp: Stamp) -> Text { full_time(stamp)[5..16] }
+
 pub fn percent(value: Percent) -> Text { F64(value).round_to(2).to_fixed(2) }
 
 // A slow decline gets more decimals, so that it doesn't read as no decline at all.
@@ -80,6 +83,11 @@ pub fn half_life_text(found: HalfLife) -> Text {
     :no_decline => "no decline"
     :too_few => "too few"
   }
+}
+
+pub fn half_life_with_range(found: HalfLife) -> Text {
+  range = if found is :about(_, low, high) { " ({low} to {high})" } else { "" }
+  half_life_text(found) + range
 }
 
 // Each status has a mark as well as a color, for terminals and eyes that lack colors.
