@@ -111,19 +111,33 @@ pub fn Plot.draw_dots(self, edit frame: Frame, spots: [Spot], style: Style) {
   }
 }
 
-pub fn Plot.draw_line(self, edit frame: Frame, from: Spot, to: Spot, style: Style) {
+pub fn Plot.draw_curve(
+  self,
+  edit frame: Frame,
+  from: Moment,
+  to: Moment,
+  style: Style,
+  value_at: fn(Moment) -> F64,
+) {
   pieces = max(@columns * 2, @rows * 4)
-  spots = List.filled_by(pieces + 1, piece => Spot {
-    at: from.at + (to.at - from.at) / pieces * piece,
-    value: from.value + (to.value - from.value) * F64(piece) / F64(pieces),
+  spots = List.filled_by(pieces + 1, piece => {
+    at = from + (to - from) / pieces * piece
+    Spot { at, value: value_at(at) }
   })
 
   @draw_dots(edit frame, spots, style)
+}
+
+// Returns the frame's column for this moment.
+pub fn Plot.column(self, at: Moment) -> Int { @left + @dot_column(at) / 2 }
+
+pub fn Plot.draw_divider(self, edit frame: Frame, at: Moment, style: Style) {
+  for row in 0..@rows { frame.put(@column(at), row, "┊", style) }
 }
 
 // A mark that's off the scale becomes an arrow at the edge, so that it stays visible.
 pub fn Plot.draw_mark(self, edit frame: Frame, mark: Mark) {
   value = mark.spot.value
   symbol: Str = if @holds(value) { mark.symbol } else if value < @axes.low { "↓" } else { "↑" }
-  frame.put(@left + @dot_column(mark.spot.at) / 2, @dot_row(value) / 4, symbol, mark.style)
+  frame.put(@column(mark.spot.at), @dot_row(value) / 4, symbol, mark.style)
 }

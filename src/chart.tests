@@ -39,7 +39,7 @@ test "dots, lines and marks go where their values are" {
   }) == "80┤⠑\n60┤\n40┤    ⢀"
 
   expect drawn((plot, edit frame) => {
-    plot.draw_line(edit frame, spot(0, 80.0), spot(90, 80.0), Style {})
+    plot.draw_curve(edit frame, minute(0), minute(90), Style {}, _ => 80.0)
     for (minutes, value) in [(0, 60.0), (40, 999.0), (90, -5.0)] {
       plot.draw_mark(edit frame, Mark { spot: spot(minutes, value), symbol: "!", style: Style {} })
     }

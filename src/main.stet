@@ -36,8 +36,19 @@ claim never uses files except [files.read, RunFolder.save_decision]
 // A rate or a half-life reaches the screen only through these, which claim what it's fitted to.
 claim never uses trend.fit except [catalyst_page.show]
 claim never uses wording.rate except [catalyst_page.summary]
-claim never uses half_life.fit except [overview.tile, ranking.standing]
-claim never uses wording.half_life_text except [overview.tile, ranking_page.cells]
+
+claim never uses half_life.fit except [
+  overview.tile,
+  ranking.standing,
+  catalyst_page.charge_summary,
+  catalyst_page.draw_graph,
+]
+
+claim never uses wording.half_life_text except [
+  overview.tile,
+  ranking_page.cells,
+  catalyst_page.charge_summary,
+]
 
 // How long the program has to finish after a signal such as SIGTERM.
 const time_to_stop = 5s

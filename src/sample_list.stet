@@ -8,13 +8,15 @@ table Column | title: Str | width: ui.Length | align: ui.Align {
   id         | "Sample"   | :at_most(12)     | :left
   drawn      | "Drawn"    | :fixed(14)       | :left
   reactor    | "Reactor"  | :fixed(7)        | :right
+  charge     | "Charge"   | :fixed(7)        | :right
   conversion | "Conv. %"  | :fixed(8)        | :right
   yield      | "Yield %"  | :fixed(8)        | :right
   carbon     | "Carbon %" | :fixed(9)        | :right
   status     | "  Status" | :fill            | :left
 }
 
-pub fn show(edit app: App, height: ui.Length) {
+// On one reactor's page, `charge_starts` has when each of its charges began.
+pub fn show(edit app: App, height: ui.Length, charge_starts: [Moment] = []) {
   // The table has a row for each sample that belongs on this page.
   spec listed = (old app).listed()
   claim listed.size == 0 or ui.table_list called
@@ -28,7 +30,10 @@ pub fn show(edit app: App, height: ui.Length) {
     return ui.column(height: height, () => ui.label("There are no samples here yet.", style: muted))
   }
 
-  columns = Column.all.map(column => ui.TableColumn {
+  // There's no room for both, and a reactor's own page needn't say whose each sample is.
+  left_out: Column = if charge_starts.size > 1 { :reactor } else { :charge }
+  shown = Column.all.filter(column => column != left_out)
+  columns = shown.map(column => ui.TableColumn {
     title: column.title,
     width: column.width,
     align: column.align,
@@ -41,7 +46,9 @@ pub fn show(edit app: App, height: ui.Length) {
     rows.size,
     current,
     height: height,
-    (row, column) => { cell(app.bench.samples[rows[row]], Column.all[column]) },
+    (row, column) => {
+      cell(app.bench.samples[rows[row]], shown[column], charge_starts)
+    },
   )
 
   sample = app.bench.samples[rows[chosen]]
@@ -51,13 +58,14 @@ pub fn show(edit app: App, height: ui.Length) {
   if ui.is_pressed(:char('u')) { app.decided = (sample.id, :restore) }
 }
 
-fn cell(sample: Sample, column: Column) {
+fn cell(sample: Sample, column: Column, charge_starts: [Moment]) {
   status = wording.status(sample)
   found = sample.figures()
   text: Text = match column {
     :id => sample.id
     :drawn => if sample.record.drawn is some(drawn) { wording.short_time(drawn) } else { "unknown" }
     :reactor => if sample.owner() is some(reactor) { "{reactor}" } else { "-" }
+    :charge => "#{charge_starts.partition_point(start => start <= sample.stamp().moment)}"
     :conversion => found.map(each => wording.percent(each.conversion)) else ""
     :yield => found.map(each => wording.percent(each.yield)) else ""
     :carbon => found.map(each => "{each.carbon}") else ""

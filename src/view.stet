@@ -14,7 +14,7 @@ import ./wording { alarm, caution, good, muted, strong }
 const help_text = """
 
   b, Esc  the bench: all eight catalysts, graphed on the same axes
-  1 to 8  one catalyst's graph, rate of decline and samples
+  1 to 8  one reactor's half-life and rates, and all of its charges' samples
   r       the ranking: every charge, by its half-life
   s       every sample, including those that count for nobody
   p       lines of the log that can't be used

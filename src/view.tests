@@ -211,6 +211,57 @@ test "a tile and a page's rate go by the current charge, and each sample by its 
   expect screen.press(down.repeat(3)).contains("Sample n1. Reactor 1, Nickel:")
 }
 
+// Reactor 1 has the ticket's fast values and then, with its second charge, the slow ones.
+fn two_charges(more_setup: Str = "") -> Screen {
+  var lines: List<Text> = ["0 flow 1 in=60 out=60", "0 valve 1"]
+  for i, b in [80, 40, 20, 10, 5, 80, 78, 77, 74, 73] {
+    lines.extend(["{i * 60 + 10} sample {i}", "{i * 60 + 17} result {i} A={100 - b} B={b}"])
+  }
+
+  var screen = Screen(lines.map(line => line[..]))
+  screen.app.bench.set_setup(setup_with("charge 1: {minute(280)} Tin\n{more_setup}"))
+  screen
+}
+
+test "a page marks where each charge began, and draws a curve for each" {
+  var screen = two_charges()
+  expect screen.frame_after("1").text().contains("""
+    1 Tin                                           conversion -1.80 ± 0.16 points/h
+    Charge #2, from 01-01 04:40:00                   half-life 29.4 h (24.9 to 36.0)
+       ┌#1 Nickel                             ┌#2 Tin
+    80┤┊●⢦                                    ┊   ●⠉⠉⠉⠉⠉⠓⠒●⠒⠒⠒⠒⠒⠒⠒⠒●⠤⠤⠤⠤⠤⠤⠤●⠤⠤⠤⠤⣄⣀⣀●
+      │┊  ⠑⢄                                  ┊
+    60┤┊    ⠑⢄⡀                               ┊
+      │┊      ⠙⠢⣄                             ┊
+    40┤┊        ●⠙⠲⢄⣀                         ┊
+    20┤┊            ⠈⠙⠲⠤⣄●                    ┊
+      │┊                 ⠈⠉⠓⠒⠢⠤⠤⣀●⣀           ┊
+     0┤┊                           ⠉⠉⠉⠙⠒⠒⠒●   ┊
+      └ 01-01 00:00:00 ─────────────────── 9.2 h ──────────────────── 01-01 09:10:00
+    """)
+
+  shown = screen.press("")
+  expect shown.contains("5 01-01 05:10:00 #2 80.00") and shown.contains("4 01-01 04:10:00 #1 5.00")
+}
+
+test "a charge that has no samples yet is marked, and takes nothing from the one before" {
+  var screen = two_charges("charge 1: {minute(557)} Lead")
+  shown = screen.press("1")
+  expect shown.contains("""
+    1 Lead conversion: too few good samples for a trend
+    Charge #3, from 01-01 09:17:00 half-life too few
+    ┌#1 Nickel ┌#2 Tin ┌
+
+    """)
+  expect shown.contains("●┊\n") and graph_part(shown).count("●") == 10
+}
+
+test "crowded charges lose their names before their numbers" {
+  var screen =
+    two_charges("charge 1: {minute(30)} Platinum\ncharge 1: {minute(100)}\ncharge 1: {minute(115)}")
+  expect screen.press("1").contains("\n┌#1 ┌#2 Plati…┌ ┌#4 Platinum ┌#5 Tin\n")
+}
+
 test "a break-in sample keeps its figures and its place on the graph, and shapes no trend" {
   var screen = Screen(short_run)
   screen.app.bench.set_setup(setup_with("break-in: 0.5"))
