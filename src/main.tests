@@ -350,3 +350,210 @@ test "samples that go from the log are counted until they're back" with scenario
     expect not screen(monitor).contains("gone from the log")
   })
 }
+
+// The log of one reactor, which is sampled hourly from 10 minutes times its number after 09:00.
+fn hourly_results(reactor: Int, results: [Text]) -> Text {
+  nine = Moment.from_seconds(1_799_312_400)  // 2027-01-07T09:00:00Z
+  var log = "{nine} flow {reactor} in=50 out=32\n"
+  for hour, readings in results {
+    (drawn, id) = (nine + 10m * reactor + 1h * hour, "{reactor}-{hour}")
+    log.add("{drawn - 5m} valve {reactor}\n{drawn} sample {id}\n")
+    log.add("{drawn + 7m} result {id} {readings}\n")
+  }
+
+  log
+}
+
+fn gas(conversion: F64, yield: F64) -> Text {
+  "CO2={(100.0 - conversion) / 4.0} CH4={yield / 4.0} CO={(conversion - yield) / 4.0}"
+}
+
+fn hourly(reactor: Int, conversions: [F64], yields: [F64]? = none) -> Text {
+  hourly_results(
+    reactor,
+    List.filled_by(conversions.size, i => gas(conversions[i], (yields else conversions)[i])),
+  )
+}
+
+const fast: [F64] = [80.0, 40.0, 20.0, 10.0, 5.0]
+const slow: [F64] = [80.0, 78.0, 77.0, 74.0, 73.0]
+const fast_half_life = "1.0 h (1.0 to 1.0)"
+const slow_half_life = "29.4 h (24.9 to 36.0)"
+
+fn add_to_setup(lines: Str) { write_file("run/setup.txt", "{example_setup}{lines}\n") }
+
+// Opens the ranking, and waits for it to have just these rows.
+fn comes_to_rank(monitor: HostProcess, rows: List<Text>) -> Bool {
+  monitor.type_text("r")
+  becomes_true(1500ms, () => {
+    lines = screen(monitor).lines().map(line => line.words().list().join(" "))
+    lines.filter(line => line.contains(" 01-07 ")) == rows
+  })
+}
+
+// Opens the first page, and waits for a tile in its top row to have this name and these captions.
+fn comes_to_tile(monitor: HostProcess, reactor: Int, name: Str, captions: List<Text>) -> Bool {
+  monitor.type_text("b")
+  becomes_true(1500ms, () => {
+    rows = screen(monitor).lines()
+    parts = [rows[3], rows[10]].map(row => {
+      (row.split_text("││").get(reactor - 1) else "").replace("│", "").words().list().join(" ")
+    })
+
+    rows[2].contains("{reactor} {name} ") and parts[..] == captions
+  })
+}
+
+test "the ranking has no decline first, then the longest low end, and too few last" with scenarios {
+  scenarios.run(main, autostart: false, () => {
+    monitor = start_example(
+      hourly(1, fast)
+        + hourly(2, slow)
+        + hourly(3, [60.0, 66.0, 54.0, 66.0, 57.0])
+        + hourly(4, [50.0; 5])
+        + hourly(5, [70.0, 60.0, 50.0, 40.0])
+    )
+
+    expect comes_to_rank(monitor, [
+      "1 4 Ni-Fe/MgO 01-07 09:00 5 50.00 no decline",
+      "2 2 Ni/CeO2 01-07 09:00 5 73.00 {slow_half_life}",
+      "3 3 Ni/SiO2 01-07 09:00 5 57.00 over 9.5 h",
+      "4 1 Ni/Al2O3 01-07 09:00 5 5.00 {fast_half_life}",
+      "- 5 Ru/TiO2 01-07 09:00 4 40.00 too few",
+    ])
+    expect comes_to_tile(monitor, 2, "Ni/CeO2", ["73.00% 29.4 h", "32.0 mL/min 5/5"])
+  })
+}
+
+test "values below 2 are counted, but aren't fitted" with scenarios {
+  scenarios.run(main, autostart: false, () => {
+    monitor = start_example(hourly(1, [32.0, 16.0, 8.0, 4.0, 2.0, 1.96, 0.0, -0.6]))
+    expect becomes_true(1s, () => listed(monitor).count(row => row.ends_with("● counted")) == 8)
+    expect comes_to_rank(monitor, ["1 1 Ni/Al2O3 01-07 09:00 5 -0.60 {fast_half_life}"])
+
+    monitor.type_text("s{down.repeat(7)}x")
+    expect comes_to_rank(monitor, ["- 1 Ni/Al2O3 01-07 09:00 4 -0.60 too few"])
+  })
+}
+
+test "a charge line that's added while it runs divides the samples by their draws" with scenarios {
+  scenarios.run(main, autostart: false, () => {
+    monitor = start_example(hourly(1, fast + slow))
+    expect comes_to_rank(monitor, ["1 1 Ni/Al2O3 01-07 09:00 10 73.00 over 17.0 h"])
+
+    add_to_setup("charge 1: 2027-01-07T13:12:00Z Ni/ZrO2")
+    expect comes_to_rank(monitor, [
+      "1 1 Ni/ZrO2 01-07 13:12 5 73.00 {slow_half_life}",
+      "2 1 Ni/Al2O3 01-07 09:00 5 5.00 {fast_half_life} ended",
+    ])
+    expect comes_to_tile(monitor, 1, "Ni/ZrO2", ["73.00% 29.4 h", "32.0 mL/min 5/5"])
+
+    monitor.type_text("1")
+    expect comes_to_show(monitor, "-1.80 ± 0.16 points/h")
+    for hour in reverse 0..10 {
+      name = if hour < 5 { "Ni/Al2O3" } else { "Ni/ZrO2" }
+      expect comes_to_show(monitor, "Sample 1-{hour}. Reactor 1, {name}:")
+      monitor.type_text(down)
+    }
+  })
+}
+
+test "a charge line restarts the flush, and without a name keeps the old one" with scenarios {
+  scenarios.run(main, autostart: false, () => {
+    monitor = start_example(hourly(1, fast + slow))
+    add_to_setup("charge 1: 2027-01-07T14:08:00Z")
+    expect becomes_true(1500ms, () => listed(monitor).has("1-5: - ~ not flushed"))
+    monitor.type_text(down.repeat(4))
+    expect comes_to_show(monitor, "only 71% flushed by reactor 1")
+    expect comes_to_rank(monitor, [
+      "1 1 Ni/Al2O3 01-07 09:00 5 5.00 {fast_half_life} ended",
+      "- 1 Ni/Al2O3 01-07 14:08 4 73.00 too few",
+    ])
+
+    add_to_setup("charge 1: 2027-01-07T14:07:00Z")
+    expect comes_to_rank(monitor, [
+      "1 1 Ni/Al2O3 01-07 14:07 5 73.00 {slow_half_life}",
+      "2 1 Ni/Al2O3 01-07 09:00 5 5.00 {fast_half_life} ended",
+    ])
+  })
+}
+
+test "a break-in leaves out the samples that are drawn before it's over" with scenarios {
+  scenarios.run(main, autostart: false, () => {
+    monitor = start_example(hourly(3, [30.0, 60.0] + slow))
+    expect comes_to_rank(monitor, ["1 3 Ni/SiO2 01-07 09:00 7 73.00 over 16.3 h"])
+
+    add_to_setup("break-in: 2.5")
+    expect comes_to_rank(monitor, ["1 3 Ni/SiO2 01-07 09:00 5 73.00 {slow_half_life}"])
+    monitor.type_text("s")
+    expect becomes_true(
+      1s,
+      () => listed(monitor).last_items(3) == [
+        "3-2: 3 80.00 80.00 100.00 ● counted",
+        "3-1: 3 60.00 60.00 100.00 ○ break-in",
+        "3-0: 3 30.00 30.00 100.00 ○ break-in",
+      ],
+    )
+
+    add_to_setup("break-in: 2.51")
+    expect becomes_true(1500ms, () => listed(monitor).has("3-2: 3 80.00 80.00 100.00 ○ break-in"))
+    expect comes_to_rank(monitor, ["- 3 Ni/SiO2 01-07 09:00 4 73.00 too few"])
+  })
+}
+
+test "m ranks by yield" with scenarios {
+  scenarios.run(main, autostart: false, () => {
+    monitor = start_example(
+      hourly(1, slow, fast)
+        + hourly(2, [80.0, 70.0, 60.0, 50.0, 40.0], [40.0, 39.0, 38.5, 37.0, 36.5])
+    )
+
+    expect comes_to_rank(monitor, [
+      "1 1 Ni/Al2O3 01-07 09:00 5 73.00 {slow_half_life}",
+      "2 2 Ni/CeO2 01-07 09:00 5 40.00 4.2 h (3.8 to 4.8)",
+    ])
+
+    monitor.type_text("m")
+    expect comes_to_rank(monitor, [
+      "1 2 Ni/CeO2 01-07 09:00 5 36.50 {slow_half_life}",
+      "2 1 Ni/Al2O3 01-07 09:00 5 5.00 {fast_half_life}",
+    ])
+  })
+}
+
+test "a carbon miss or a rejected sample shapes no half-life, even after a restart" with scenarios {
+  scenarios.run(main, autostart: false, () => {
+    results = slow.map(value => gas(value, value)) + ["CO2=22.5 CH4=2.5 CO=5", gas(20.0, 20.0)]
+    first = start_example(hourly_results(1, results))
+    expect comes_to_rank(first, ["1 1 Ni/Al2O3 01-07 09:00 6 20.00 over 4.7 h"])
+
+    without = "1 1 Ni/Al2O3 01-07 09:00 5 73.00 {slow_half_life}"
+    first.type_text("sx")
+    expect comes_to_rank(first, [without])
+    first.signal(:kill)
+    expect comes_to_rank(start_example(hourly_results(1, results)), [without])
+  })
+}
+
+test "a charge begins when the log reaches it, and two can't begin at once" with scenarios {
+  scenarios.run(main, autostart: false, () => {
+    lines = "charge 1: 2027-01-07T19:00:00Z Ru/C\ncharge 1: 2027-01-07T14:00:00Z"
+    second = "1 1 Ni/Al2O3 01-07 14:00 5 73.00 {slow_half_life}"
+    first = "2 1 Ni/Al2O3 01-07 09:00 5 5.00 {fast_half_life} ended"
+
+    monitor = start_example(hourly(1, fast + slow))
+    add_to_setup(lines)
+    expect comes_to_rank(monitor, [second, first])
+    expect comes_to_tile(monitor, 1, "Ni/Al2O3", ["73.00% 29.4 h", "32.0 mL/min 5/5"])
+
+    write_file("run/rig.log", hourly(1, fast + slow) + "2027-01-07T19:00:00Z valve off\n")
+    all_three: List<Text> = ["{second} ended", first, "- 1 Ru/C 01-07 19:00 0 - too few"]
+    expect comes_to_rank(monitor, all_three)
+    expect comes_to_tile(monitor, 1, "Ru/C", ["no good result", "32.0 mL/min 0/0"])
+
+    add_to_setup("{lines}\ncharge 1: 2027-01-07T15:00:00+01:00")
+    added = example_setup.count("\n") + 3
+    expect comes_to_show(monitor, "line {added}: line {added - 1} already charges reactor 1")
+    expect screen(monitor).contains("last good setup") and comes_to_rank(monitor, all_three)
+  })
+}
