@@ -24,3 +24,11 @@ carbon_in = flow_in * 0.16
 carbon_out = flow_out * (CO2 + CH4 + CO) / 100
 conversion = 100 - flow_out * CO2 / carbon_in
 yield = flow_out * CH4 / carbon_in
+
+# When you refill or regenerate a reactor, add a charge line with the time, and a name if it has
+# changed. Each charge has a half-life of its own, and the pipe has to be flushed again. There can
+# be any number, in any order. The first charge needs none, as it begins at its first flow line.
+# charge 3: 2027-01-09T14:00:00Z Ni/ZrO2
+
+# How many hours a new charge runs before its samples count. Without this line, it's 0.
+# break-in: 1.5

@@ -1,4 +1,5 @@
-// A simulated rig, which writes the log that a real one would for example/setup.txt.
+// A simulated rig, which writes the log that a real one would for example/setup.txt, with a
+// break-in and a second charge.
 import random
 import ./rig { Reactor, reactor_count }
 import ./setup { Setup }
@@ -11,6 +12,11 @@ const visit_length = 8
 const usual_draw = 6
 const early_draw = 1
 const analysis_time = 7
+
+// A new charge takes a while to reach its full effect. One reactor gets a second, at this minute.
+const break_in_hours = 1.0
+const recharged: Reactor = 3
+const recharge_minute = 7 * 60 + 30
 
 // In mL/min.
 const feed = 50.0
@@ -30,12 +36,24 @@ table catalyst(reactor: Reactor) -> Catalyst {
   8 => Catalyst { fresh: 0.55, decay: 0.016, selectivity: 0.95 }
 }
 
+const second_catalyst = Catalyst { fresh: 0.80, decay: 0.028, selectivity: 0.94 }
+
+// Returns what's in a reactor at this minute, and for how many hours it has been there.
+fn charge_at(reactor: Reactor, minute: Int) -> (Catalyst, F64) {
+  if reactor == recharged and minute >= recharge_minute {
+    (second_catalyst, F64(minute - recharge_minute) / 60.0)
+  } else {
+    (catalyst(reactor), F64(minute) / 60.0)
+  }
+}
+
 // What leaves a reactor, in mL/min.
 data Outlet { co2: F64, methane: F64, co: F64, total: F64 }
 
 fn outlet(reactor: Reactor, minute: Int, activity: F64 = 1.0) -> Outlet {
-  Catalyst { fresh, decay, selectivity } = catalyst(reactor)
-  reacted = feed_co2 * activity * fresh * (-decay * F64(minute) / 60.0).exp()
+  (Catalyst { fresh, decay, selectivity }, hours) = charge_at(reactor, minute)
+  readiness = 0.7 + 0.3 * min(hours / break_in_hours, 1.0)
+  reacted = feed_co2 * activity * readiness * fresh * (-decay * hours).exp()
   (methane, co) = (reacted * selectivity, reacted * (1.0 - selectivity))
 
   // Hydrogen is used up, and the water that it makes is trapped.
@@ -51,7 +69,10 @@ pub type DemoRig {
 }
 
 pub fn demo_setup() -> Setup {
-  setup.parse(setup_text) catch _ { panic("the example is valid") }
+  charge = "charge {recharged}: {start + 1m * recharge_minute} Ni/ZrO2"
+  setup.parse("{setup_text}break-in: {break_in_hours}\n{charge}\n") catch _ {
+    panic("the example is valid")
+  }
 }
 
 pub fn DemoRig.new() -> DemoRig { DemoRig {} }

@@ -1,5 +1,7 @@
 import ./fixtures { setup_text }
 
+const example: Str = embed "../example/setup.txt"
+
 fn refusal(text: Str) -> Text {
   _ = parse(text) catch e { return e.reason }
   "accepted"
@@ -71,4 +73,12 @@ test "a break-in is a number of hours, and is 0 unless it's given" {
   expect refusal("break-in: {each("", "-1", "1.005", "2 h")}")
     == "line 1: expected hours from 0 up, with up to 2 decimals"
   expect refusal("break-in: 1\nbreak-in: 1") == "line 2: break-in is given twice"
+}
+
+test "the example's charge and break-in lines can be used as they're written" {
+  plain = parse(example)
+  expect plain.break_in == 0 and plain.schedules.all(schedule => schedule.lines.is_empty())
+
+  read = parse(example.replace("# charge 3:", "charge 3:").replace("# break-in:", "break-in:"))
+  expect read.break_in == 1.5 and read.schedules[2].lines[0].name == "Ni/ZrO2"
 }

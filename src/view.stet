@@ -12,7 +12,6 @@ import ./sample_list
 import ./wording { alarm, caution, good, muted, strong }
 
 const help_text = """
-
   b, Esc  the bench: all eight catalysts, graphed on the same axes
   1 to 8  one reactor's half-life and rates, and all of its charges' samples
   r       the ranking: every charge, by its half-life
@@ -20,9 +19,6 @@ const help_text = """
   p       lines of the log that can't be used
   m       switch between conversion and yield
   x, u    reject the selected sample, or restore it
-
-  A tile has the current charge's latest good result and half-life, the flow
-  out, and good samples out of those analyzed. ▶ marks the valve.
 
   ● counted      shapes its catalyst's trend, as no other sample does
   ○ break-in     it would count, but was drawn too soon after its charge began
@@ -33,6 +29,25 @@ const help_text = """
   ~ not flushed  it was drawn too soon after the valve turned, or a charge
   - no reactor   the log doesn't show whose gas it was
   ↑ ↓            on a graph, a sample that's left out and is off the scale
+
+  A tile has the current charge's latest good result and half-life, the flow
+  out, and good samples out of those analyzed. ▶ marks the valve.
+
+  A charge is one filling of a reactor. The first begins at its first flow line.
+  When you refill or regenerate one, add a line like this to setup.txt:
+      charge 3: 2027-01-09T14:00:00Z Ni/ZrO2
+  With no name, it keeps the last one. It begins once the log reaches its time,
+  and ┊ marks that on the reactor's graph. No trend mixes two charges.
+  To leave out the first hours of every charge, add a line like this:
+      break-in: 1.5
+
+  A half-life is how long a charge takes to lose half its conversion or yield.
+  It's fitted to the counted samples whose value is at least 2%.
+  29.4 h (24.9 to 36.0)  the estimate, and its range of two standard errors
+  over 9.5 h             the range's low end: it may not be declining at all
+  no decline             it's steady or rising, or lasts over 100,000 hours
+  too few                it takes five samples, from at least two moments
+  The ranking has no decline first, and then goes by the range's low end.
   """
 
 // This runs again after every key or timer, so it changes the state only inside a handler.

@@ -386,6 +386,12 @@ test "the help explains every status" {
   for status in wording.Status.all { expect shown.contains("{status.mark} {status.word}") }
 }
 
+test "the help goes on to explain charges, the break-in and half-lives" {
+  shown = screen_after([], "?{down.repeat(30)}")
+  expect shown.contains("charge 3: ") and shown.contains("break-in: 1.5")
+  expect shown.contains("A half-life is") and shown.contains("The ranking has")
+}
+
 test "a long id and many readings can be read in full" {
   readings = List.filled_by(20, i => "gas{i}=1.5").join(" ")
   shown = screen_after(["5 result GC2-2027-01-07-0001 {readings}"], "s")
