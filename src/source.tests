@@ -40,14 +40,16 @@ fn Monitor.wait(edit self) -> Text {
 }
 
 // Each changes one part of the setup. Most keep the file's size.
-table SetupEdit | from: Str      | to: Str        | problem: Str? {
-  original      | ""             | ""             | none
-  name          | "Nickel"       | "Copper"       | none
-  flush         | "volume: 60"   | "volume: 900"  | none
-  tolerance     | "tolerance: 5" | "tolerance: 0" | none
-  formula       | "flow_out * B" | "flow_out * A" | none
-  bad_line      | "volume: 60"   | "volume: 00"   | "line 3: expected a number of mL above 0"
-  lost_formula  | "yield"        | "other"        | "there's no formula for yield"
+table SetupEdit | from: Str              | to: Str                          | problem: Str? {
+  original      | ""                     | ""                               | none
+  name          | "Nickel"               | "Copper"                         | none
+  flush         | "volume: 60"           | "volume: 900"                    | none
+  tolerance     | "tolerance: 5"         | "tolerance: 0"                   | none
+  formula       | "flow_out * B"         | "flow_out * A"                   | none
+  charge        | "reactor 2: Cobalt #2" | "charge 1: 1970-01-01T01:00:00Z" | none
+  break_in      | "reactor 2: Cobalt #2" | "break-in: 1"                    | none
+  bad_line      | "volume: 60"           | "volume: 00"                     | "line 3: expected a number of mL above 0"
+  lost_formula  | "yield"                | "other"                          | "there's no formula for yield"
 }
 
 type Key = overview | catalyst | ranking | samples | problems | help | measure | down
