@@ -34,6 +34,19 @@ fn main() {
   io.save("run/setup.txt", driver.example_setup)
   monitor.wait_for("1079/1080")
 
+  // Every reactor is charged every day. Reactor 1's first day loses the least.
+  days =
+    List.filled_by(8 * 30, i => "charge {i % 8 + 1}: {start + 24h * (i / 8)} Day {i / 8 + 1}\n")
+  io.save("run/setup.txt", "{driver.example_setup}break-in: 1\n{days.join("")}")
+  monitor.wait_for("8 Day 30")
+  monitor.press("r")
+  monitor.wait_for("1    1 Day 1    01-01 00:00     34  94.77  6576.3 h (6575.1 to 6577.5) ended")
+  monitor.press("8")
+  monitor.wait_for("Charge #30, from 01-30 00:00:00")
+  monitor.press("b")
+  io.save("run/setup.txt", driver.example_setup)
+  monitor.wait_for("1079/1080")
+
   // The rejections are deleted, and the log is rotated and then put back.
   io.remove("run/rejected.txt")
   io.rename("run/rig.log", "run/rig.log.1")

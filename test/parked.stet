@@ -30,4 +30,10 @@ fn main() {
   load(0, "valve 1", "░░░░░ 0%")
   load(40, "flow 1 in=50 out=40", "172780/172780")
   load(40, "valve 1", "172780/172780")
+
+  // Nor is it slowed by ten thousand charges, whether or not the pipe is flushed after them.
+  charges = List.filled_by(10_000, i => "charge 1: {start + 4m * i} Batch {i + 1}\n")
+  io.save("run/setup.txt", "{driver.example_setup}{charges.join("")}")
+  load(40, "flow 1 in=50 out=0", "░░░░░ 0%")
+  load(40, "flow 1 in=50 out=40", "1 Batch 10000")
 }
