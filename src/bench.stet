@@ -139,8 +139,40 @@ pub fn Bench.series(self, reactor: Reactor) -> List<Series> {
     }
   }
 
+  // No point is from its own charge's break-in.
+  claim every each in result {
+    every point in each.points {
+      point.drawn.micros() - each.charge.start.moment.micros() >= @setup.break_in.units * 36_000_000
+    }
+  }
+
   all = @points(reactor)
-  charges.begun(@setup, @log, reactor).map(charge => trend.series_of(charge, all))
+  begun = charges.begun(@setup, @log, reactor)
+  List.filled_by(begun.size, i => trend.series_of(begun[i], all))
+}
+
+// No counted sample falls between two charges, or into both.
+pub proof fn each_point_has_one_charge(bench: Bench, reactor: Reactor, point: Point) {
+  spec begun = charges.begun(bench.setup, bench.log, reactor)
+
+  require bench.points(reactor).has(point)
+
+  claim any charge in begun { charge.holds(point.drawn) }
+  claim every later in 0..begun.size {
+    every earlier in 0..later {
+      not (begun[earlier].holds(point.drawn) and begun[later].holds(point.drawn))
+    }
+  }
+
+  prove every id, record in bench.log.records {
+    if record.drawn is some(drawn) { bench.log.latest is some(now) and drawn.moment <= now.moment }
+  } by {
+    transcript.no_draw_is_past_the_latest_time(bench.log.lines, id)
+  }
+
+  prove any charge in begun { charge.start.moment <= point.drawn }
+  last = begun.find_last_where(charge => charge.start.moment <= point.drawn) else 0
+  prove begun[last].holds(point.drawn)
 }
 
 // The valve line for `turned` is the last one up to `moment`.

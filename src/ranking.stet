@@ -11,6 +11,7 @@ pub data Standing { charge: Charge, fitted_count: Size, latest: Percent?, half_l
 fn standing(series: Series, measure: Measure) -> Standing {
   claim result.charge == series.charge
   claim result.half_life == half_life.fit(series.points, measure).half_life
+  claim result.fitted_count == half_life.fit(series.points, measure).fitted_count
 
   decay = half_life.fit(series.points, measure)
   Standing {
@@ -56,7 +57,11 @@ pub fn standings(bench: Bench, measure: Measure) -> List<Standing> {
   }
 
   var rows = List<Standing>()
-  for reactor in 1..=reactor_count {
+  for reactor in 1..reactor_count + 1 {
+    invariant every done: Reactor {
+      done >= reactor or every series in bench.series(done) { rows.has(standing(series, measure)) }
+    }
+
     rows.append(bench.series(reactor).map(series => standing(series, measure)))
   }
 

@@ -89,6 +89,14 @@ pub spec fn draws_of(lines: [Line], id: Text) -> [Stamp] {
   }
 }
 
+pub proof fn no_draw_is_past_the_latest_time(lines: [Line], id: Text) {
+  claim every draw in draws_of(lines, id) {
+    latest_time(lines) is some(latest) and draw.moment <= latest
+  }
+
+  if lines.size > 0 { no_draw_is_past_the_latest_time(lines[..lines.size - 1], id) }
+}
+
 pub spec fn results_of(lines: [Line], id: Text) -> [Analysis] {
   last = lines.last() else return []
   results_of(lines[..lines.size - 1], id) + match last.meaning {
