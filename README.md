@@ -1,6 +1,6 @@
 # Catalyst Bench Monitor
 
-A full-screen terminal program for a bench on which eight reactors share one gas analyzer. It follows the rig's log, decides whose gas each delayed result describes, works out conversion, yield and the carbon balance from your formulas, and graphs each catalyst's decline.
+A full-screen terminal program for a bench on which eight reactors share one gas analyzer. It follows the rig's log, decides whose gas each delayed result describes, works out conversion, yield and the carbon balance from your formulas, graphs each catalyst's decline, and ranks the catalysts by half-life.
 
     stet build -o tmp/benchmon
     tmp/benchmon --demo     # a simulated rig, which saves nothing
@@ -8,8 +8,9 @@ A full-screen terminal program for a bench on which eight reactors share one gas
 
 | Key | Action |
 |-|-|
-| `b`, Esc | The bench: all eight catalysts, on the same axes |
-| `1` to `8` | One catalyst's graph, rate of decline and samples |
+| `b`, Esc | The bench: each reactor's current charge and its half-life, on the same axes |
+| `1` to `8` | One reactor's current half-life and rates, and the graph and samples of all its charges |
+| `r` | The ranking: every charge that has begun, longest lasting first |
 | `s` | Every sample, including those that count for nobody |
 | Up, Down | Select a sample, and read why it counts or doesn't |
 | `x`, `u` | Reject the selected sample, or restore it |
@@ -23,6 +24,14 @@ It's laid out for 80 by 24 or larger.
 Give each run a folder of its own.
 
 **setup.txt** has the catalysts' names, the flush volume, the carbon tolerance and your formulas, which can use `+ - * /` and parentheses. Start from [example/setup.txt](example/setup.txt), which explains each line. It's checked every second, and a change applies to the whole run, as a restart would. If it goes missing or can't be used, the monitor keeps the last good one and says why. It won't start without a good one.
+
+It can also have these lines:
+
+    charge 3: 2027-01-09T14:00:00Z Ni/ZrO2
+    break-in: 1.5
+
+- `charge` says that from then on a reactor holds a new or regenerated catalyst. Without a name, it keeps the previous one. There can be any number, in any order, but not two for one reactor at one moment. A charge begins once the log reaches its time, and restarts its reactor's flush. A reactor's first charge begins at its earliest flow line, unless a charge line is as early.
+- `break-in` is how many hours each charge runs before its samples count, and is 0 unless it's given. Earlier ones keep their figures, and shape no trend.
 
 **rig.log** is appended to by the rig's software, and checked every second. [example/rig.log](example/rig.log) is a short one. It has four kinds of line:
 
@@ -42,6 +51,18 @@ A line that begins with `#` is a comment. To comment out a line, put only `#` ma
 
 **rejected.txt** is written by the monitor, with the id of each rejected sample. Several monitors can share a folder. Whenever the file is there, it decides, so emptying it restores every sample. If it goes missing, a running monitor keeps the rejections and says so, and the next `x` or `u` saves them all again.
 
+## Half-lives
+A charge's half-life is how long it takes to lose half of its conversion or yield. It's fitted to the counted samples whose value is at least 2, by least squares on ln(value), with each weighted by its value squared. Its range is two standard errors of the slope each way, and an end is open unless it's between 0 and 100,000 hours.
+
+| It reads | When |
+|-|-|
+| 29.4 h (24.9 to 36.0) | Neither end is open. A tile leaves out the range |
+| over 9.5 h | Only the high end is open. This is the low end |
+| no decline | Both ends are open |
+| too few | There aren't five such samples, from at least two moments |
+
+The ranking has "no decline" first, then goes by the low end as it's shown, and has "too few" last, with no rank. Ties go by reactor, and then by start.
+
 ## Limits
 - A misdated valve line, or a late one with no readable time, can credit the wrong reactor.
 - A bare `#` with no newline hides the next line.
@@ -59,16 +80,23 @@ These start from the log's lines, and from the setup and the rejections as they 
 - The samples that are counted as gone are exactly those whose ids the log has drawn, in the lines that the monitor has read, and no longer draws.
 
 **Whose sample it is**
-- A sample is a reactor's exactly when the valve had been on that reactor, without a break, for long enough to pass the flush volume by the time of the draw. The exceptions count for nobody: a result with no draw, one dated before its draw, and a reused id.
+- A sample is a reactor's exactly when the valve had been on that reactor, without a break, for long enough to pass the flush volume by the time of the draw, and as much had passed since each of that reactor's charge lines up to then. The exceptions count for nobody: a result with no draw, one dated before its draw, and a reused id.
 - Each sample is in the bench's list just once, in the order of drawing. One that counts for nobody has no figures.
 
 **Its figures**
 - They're the answers of the setup's formulas, for the sample's own result and its own reactor's flows at the draw.
 - A reactor's result goes without figures only if a formula lacks a value, divides by zero or overflows, if no carbon went in, or if a figure is too large to hold.
 
-**Trends**
-- A catalyst's points never include another reactor's sample, an unflushed or rejected one, or one whose carbon balance misses the tolerance. Each of its other samples that has figures gives one point, in the order of drawing.
-- The rates on a catalyst's tile and page are fitted to its points alone: all of them, or the last six.
+**Charges**
+- A charge begins at each charge line that the log has reached, at a reactor's earliest readable flow line unless a charge line is as early, and at no other time. It lasts until the next one.
+- A sample is a break-in only if the setup has a break-in, its carbon adds up, and its charge hadn't run that long at the draw. That a reactor's sample has a charge at all is checked on every call.
+
+**Trends, half-lives and the ranking**
+- A reactor's points never include another reactor's sample, an unflushed, break-in or rejected one, or one whose carbon balance misses the tolerance. Each of its other samples that has figures gives one point, in the order of drawing.
+- Each point goes to just one charge, the one in place at its draw. No charge began between the draws of two points that go to the same one.
+- Every half-life, curve and rate is fitted to one charge's points alone. A tile's half-life, and the half-life and rates at the top of a page, are the current charge's. A rate takes all of its points, or the last six.
+- A half-life is "too few" exactly when the charge lacks five points of at least 2 from two moments.
+- The ranking has a row for every charge that has begun and for nothing else, each with that charge's half-life, in the order given above.
 - A sample's status is "counted" exactly when it gives a catalyst a point.
 - The table on a catalyst's page has a row for each of its samples, including carbon misses and rejected ones, and the table at `s` has one for every sample.
 
@@ -78,10 +106,10 @@ These start from the log's lines, and from the setup and the rejections as they 
 - Saving a rejection or a restoration is the only thing that changes a file, and it changes only the file that rejections are read from, after checking that this isn't a link to the log or the setup. A link to one that's missing is only tested.
 
 ## What's only tested
-- Reading setup.txt and following its changes, including the order of operations in a formula.
+- Reading setup.txt and following its changes, including the order of operations in a formula, the charge and break-in lines, and each charge's name.
 - Following rig.log as it grows, is corrected, is rotated or goes missing.
 - That a write which is cut short, or has run into a comment, leaves no wrong valve position or flow.
-- The arithmetic of the fitted line and its ±.
-- What's drawn: the text of each row and rate, the graphs, the header, the counts on a tile, and that every notice shows on every page.
+- The arithmetic of the fitted line and its ±, and of a half-life, its range and its curve, including that values below 2 are left out of it.
+- What's drawn: the text of each row, rate and half-life, the ranks and the latest values, that no charge is ranked twice, the graphs, the header, the counts on a tile, and that every notice shows on every page.
 - Saving and reading rejections: that `x` and `u` save what they should, that their file is rejected.txt, that other samples' and other monitors' decisions are kept, and that they survive crashes, power cuts and a file or a folder that goes missing.
-- Size: a month's log of two million lines is run through the built program, in order, out of order and with the valve left on one reactor. Its setup is changed and its log rotated as it runs.
+- Size: a month's log of two million lines is run through the built program, in order, out of order and with the valve left on one reactor. Its setup is changed, it's given up to ten thousand charges, and its log is rotated.
