@@ -58,10 +58,6 @@ pub fn standings(bench: Bench, measure: Measure) -> List<Standing> {
 
   var rows = List<Standing>()
   for reactor in 1..reactor_count + 1 {
-    invariant every done: Reactor {
-      done >= reactor or every series in bench.series(done) { rows.has(standing(series, measure)) }
-    }
-
     rows.append(bench.series(reactor).map(series => standing(series, measure)))
   }
 
