@@ -5,8 +5,8 @@
 - **When is the pipe flushed?** We take it to be once a set volume of the connected reactor's gas has gone through it, so that a slow flow takes longer. It isn't a fixed wait.
 - **Is "how much became the wanted product" a share of the feed, or of the feed that reacted?** The screen calls it yield, a share of the feed. The lab supplies the formula, so it can be either.
 - **Can a sample be analyzed again?** We can't tell a corrected result from a reused id, so two different results for one id count for nobody.
-- **Should a first charge's start outlast a rotated log?** It begins at the earliest flow line that the log holds. So after a rotation it begins again, and so does its break-in, unless the setup has a charge line for it.
-- **Does every error have two significant digits, or just a small one?** Every one does, so 4.76 reads "± 4.8". A perfect fit has none, and still reads "± 0.00".
+- **Should an export replace the log, the setup or the rejections, if the setup gives it that name?** The ticket says to replace whatever file has the name, but that would break rules 4 and 7. So the setup is good, but `e` saves nothing, and says why.
+- **Should the export guard a spreadsheet against an id or a name that begins with `=`, `+`, `-` or `@`?** The ticket gives each field exactly, so it's written unchanged, and a spreadsheet may take it for a formula.
 
 ## Rules that must always hold
 1. A result goes to the reactor that was connected when its sample was drawn, however late the result comes.
@@ -22,6 +22,8 @@
 11. No trend or half-life ever mixes samples from two charges.
 12. Only counted samples shape a half-life or a rank.
 13. Without charge or break-in lines, every sample's reactor, figures and status are as they were before there were charges.
+14. An export agrees with what the screen knows when I press `e`.
+15. An export that fails leaves the earlier file whole.
 
 ## Other rules that a user would notice
 - A sample drawn at the very moment of a valve change, or of its reactor's charge line, counts for nobody. Of two valve changes at one moment, the later line wins.
@@ -30,7 +32,7 @@
 - A result is calculated with its reactor's flows at the draw. If any formula has no answer, or `carbon_in` isn't above zero, the sample has no figures. Readings that the setup doesn't name are shown, but not used.
 - The carbon balance is `carbon_out` as a percentage of `carbon_in`. It's judged as it's shown, to two decimals, and a miss of exactly the tolerance passes.
 - Conversion and yield aren't held to 0 to 100%.
-- A rate is the slope of a least-squares straight line through the current charge's counted samples, including those below 2%, and takes two moments. Its ± is the standard error of the slope, which takes three samples.
+- A rate is the slope of a least-squares straight line through the current charge's counted samples, including those below 2%, and takes two moments. Its ± is the standard error of the slope, which takes three samples. Every error has two significant digits, so 4.76 reads "± 4.8". A perfect fit has none, and reads "± 0.00".
 - Only a flow line that can be read begins a first charge. A reactor with no such line and no charge line has no charge, and no row in the ranking.
 - A charge line with no name takes that of the charge before it in time, or else the `reactor` line's. A charge's start is shown in the time zone that it was written in.
 - A carbon miss or a rejected sample keeps that status during a break-in. A tile counts a break-in sample as analyzed, but not as good.
@@ -47,8 +49,12 @@
 - The log's last line isn't used until it ends in a newline.
 - When the setup changes, the rejections, the page and the measure stay. So does the selection if the page still lists its sample, and otherwise the newest is selected.
 - A sample has gone from the log once no usable `sample` line has its id, even if its result is still there.
-- If the log or the whole folder goes missing, the screen keeps what it has and says so. The folder is taken to be away when all three of its files are missing, and then no decision is saved.
+- If the log or the whole folder goes missing, the screen keeps what it has and says so. The folder is taken to be away when all three of its files are missing, and then no decision or export is saved.
 - A missing rejected.txt gives no notice if nothing is rejected. If it's there but can't be read, a running monitor keeps its rejections and says so, and a new one doesn't start.
 - A file in the run's folder can't be a link to a place outside it. No decision is saved while rejected.txt is a link to the log or the setup, or a link to nothing while either is missing.
 - Every notice shows on every page, below it. If there's no room for them all in full, long ones are cut short.
 - A rejection shows only once it's saved. A sample can be rejected before its result comes.
+- `e` doesn't read the folder again first. It goes by the setup that's in use, and the log and the rejections as they were last read.
+- In an export, a catalyst with no name is "unnamed", as on the screen. A field is also quoted if it has a carriage return, or begins with a byte-order mark.
+- No export is saved if its name is a link, or if the log, the setup or rejected.txt is the same file, or could become it. That's so of one that's missing and whose name differs only in case, and, while the export's file is missing, of one that's a link to nothing.
+- Whatever `e` says stays until the next key, including why it couldn't save.

@@ -67,6 +67,7 @@ The ranking has "no decline" first, then goes by the low end as it's shown, and 
 - A misdated valve line, or a late one with no readable time, can credit the wrong reactor.
 - A bare `#` with no newline hides the next line.
 - A monitor that's started after the log was rotated, or after rejected.txt was deleted, can't know what was lost.
+- A first charge begins at the earliest flow line that the log holds. So after a rotation it begins again, and so does its break-in, unless the setup has a charge line for it.
 - Samples are known by their ids. If the rig numbers from 1 again after a rotation, each new sample passes for the old one with its id: it lowers the count of those gone, and inherits any rejection.
 - A new rejected.txt always decides. If the file is deleted, and a monitor that was started after that saves a decision, the monitors that were keeping the old rejections drop them, with no notice.
 
