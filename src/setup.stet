@@ -12,6 +12,9 @@ pub type Tolerance = CarbonPercent where it >= 0
 pub type BreakInHours = Decimal(2)
 pub type BreakIn = BreakInHours where it >= 0
 
+// The name of a file in the run's folder.
+pub type FileName = Text where not it.is_empty() and not it.has('/')
+
 pub data Definition { name: Text, formula: Formula }
 
 pub type Setup {
@@ -22,6 +25,7 @@ pub type Setup {
   pub readonly tolerance: Tolerance,
   // How long a new charge runs before its samples count.
   pub readonly break_in: BreakIn,
+  pub readonly export_name: FileName,
   pub readonly readings: List<Text>,
   // Each may use those before it. All of `required_formulas` are here.
   pub readonly definitions: List<Definition>,
@@ -30,6 +34,7 @@ pub type Setup {
 pub data BadSetup { reason: Text }
 
 const unnamed = "unnamed"
+const usual_export_name = "samples.csv"
 const required_formulas = ["conversion", "yield", "carbon_in", "carbon_out"]
 
 // What the reactor holds before any charge line.
@@ -49,6 +54,7 @@ type Draft {
   flush: FlushVolume? = none,
   tolerance: Tolerance? = none,
   break_in: BreakIn? = none,
+  export_name: FileName? = none,
   readings: List<Text> = [],
   definitions: List<Definition> = [],
   names: List<Text> = ["flow_in", "flow_out"],
@@ -78,6 +84,7 @@ pub fn parse(text: Str) -> Setup fails BadSetup {
     flush: draft.flush else fail bad("there's no flush volume"),
     tolerance: draft.tolerance else fail bad("there's no carbon tolerance"),
     break_in: draft.break_in else 0,
+    export_name: draft.export_name else usual_export_name,
     readings: draft.readings,
     definitions: draft.definitions,
   }
@@ -116,6 +123,10 @@ fn Draft.set(edit self, key: Str, value: Str, line_number: Int) fails BadSetup {
       if @break_in is not none { fail bad("{key} is given twice") }
       @break_in =
         parse_break_in(value) else fail bad("expected hours from 0 up, with up to 2 decimals")
+    }
+    ["export"] => {
+      if @export_name is not none { fail bad("{key} is given twice") }
+      @export_name = FileName.of(value) else fail bad("expected a file's name, with no /")
     }
     ["readings"] => for name in value.words() {
       @declare(name)

@@ -75,6 +75,16 @@ test "a break-in is a number of hours, and is 0 unless it's given" {
   expect refusal("break-in: 1\nbreak-in: 1") == "line 2: break-in is given twice"
 }
 
+test "the export's name is that of one file, and is samples.csv unless it's given" {
+  expect parse(setup_text).export_name == "samples.csv"
+
+  name = each("week 2.csv", "Ni: #2 = 5%", "Übersicht")
+  expect parse("{setup_text}\nexport:  {name} ").export_name == name
+  expect refusal("export:{each("", "  ", " out/week 2.csv", " ../a.csv", " /")}")
+    == "line 1: expected a file's name, with no /"
+  expect refusal("export: a.csv\nexport: a.csv") == "line 2: export is given twice"
+}
+
 test "the example's charge and break-in lines can be used as they're written" {
   plain = parse(example)
   expect plain.break_in == 0 and plain.schedules.all(schedule => schedule.lines.is_empty())
