@@ -1,7 +1,9 @@
-// The files of one run: the lab's setup, the log that the rig appends to, and the rejections.
+// The files of one run: the lab's setup, the log that the rig appends to, the rejections, and the
+// export of its samples.
 import io
 import ./bench { Bench }
 import ./setup { Setup }
+import ./spreadsheet
 
 pub type RunFolder {
   path: Path,
@@ -27,6 +29,9 @@ pub fn Decision.applied(self, take rejected: Set<Text>, id: Str) -> Set<Text> {
 
   rejected
 }
+
+// Saving the export could change this file, which is the log, the setup or the rejections.
+pub data NameInUse { own_name: Text }
 
 // How long to wait for another monitor that's saving a rejection.
 const turn_wait = 2s
@@ -116,6 +121,33 @@ pub fn RunFolder.save_decision(self, edit bench: Bench, id: Str, decision: Decis
   bench.set_rejected(ids)
 }
 
+// Replaces the export's file in one step, so that a failure leaves the earlier one whole.
+pub fn RunFolder.save_export(self, bench: Bench) {
+  path = @export_path(bench.setup)
+  if not io.exists(@rejections_path()) { @check_folder() }
+  if io.stat_no_follow(path)?.kind == :link { fail io.error(path, :link) }
+
+  spare(@log_path(), path)
+  spare(@setup_path(), path)
+  spare(@rejections_path(), path)
+  io.save(path, spreadsheet.text(bench))
+}
+
+// Fails if saving to `path` could replace or create `own`. While that's missing, nothing shows
+// whether the disk tells capitals from small letters.
+fn spare(own: Path, path: Path) {
+  (own_name, name) = (file_name(own), file_name(path))
+  is_in_use = name == own_name
+    or may_lead_to(own, path)
+    or name.equals_no_case_ascii(own_name) and not io.exists(own)
+  if is_in_use { fail NameInUse { own_name } }
+}
+
+fn file_name(path: Path) -> Text {
+  shown = path.display()
+  shown.cut_last('/').1 else shown
+}
+
 // Saving through a link to nothing makes its target, which could be any file that's missing.
 fn may_lead_to(path: Path, other: Path) -> Bool fails io.Error {
   io.is_same_file(path, other)
@@ -133,6 +165,8 @@ fn RunFolder.setup_path(self) -> Path { "{@path}/setup.txt" }
 fn RunFolder.log_path(self) -> Path { "{@path}/rig.log" }
 
 fn RunFolder.rejections_path(self) -> Path { "{@path}/rejected.txt" }
+
+fn RunFolder.export_path(self, current: Setup) -> Path { "{@path}/{current.export_name}" }
 
 fn RunFolder.parse_ids(self, saved: [u8]) -> Set<Text> fails io.Error {
   text = saved.utf8() else fail io.error(@rejections_path(), :not_utf8)

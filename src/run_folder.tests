@@ -2,7 +2,7 @@ import file_details
 import sim
 import system { FakeDisk }
 import tasks
-import ./fixtures { log_text, setup_text, simple_setup }
+import ./fixtures { log_text, setup_text, setup_with, simple_setup }
 
 with Fs, Disk, FileInfo, FileControl = FakeDisk.new()
 
@@ -233,4 +233,98 @@ test "a crash or a power cut loses no rejection that was saved, and invents none
   folder.follow_rejections(edit bench)
   expect bench.rejected == Set.of(["old", "17"])
     or not is_saved and bench.rejected == Set.of(["old"])
+}
+
+fn bench_exporting_to(name: Str) -> Bench {
+  var bench = Bench.new(setup_with("export: {name}"))
+  bench.add_lines(log_text(start))
+  bench
+}
+
+const own_names: [Str] = ["rig.log", "setup.txt", "rejected.txt"]
+
+// A run that has all three of its own files.
+fn full_run() -> RunFolder {
+  (folder, _) = new_run()
+  io.save("run/rig.log", log_text(start))
+  io.save("run/rejected.txt", "1\n")
+  folder
+}
+
+fn own_files() -> List<Text?> {
+  own_names.map(name => some(io.read_text("run/{name}")) catch _ { none })
+}
+
+test "an export replaces the file that has its name, and leaves no other behind" {
+  folder = full_run()
+  name = each("week 2.csv", "rig.log.csv", "Rig.log")
+  if each(true, false) { io.save("run/{name}", "other text\n".repeat(100)) }
+
+  (before, bench) = (own_files(), bench_exporting_to(name))
+  folder.save_export(bench)
+  expect io.read_text("run/{name}") == spreadsheet.text(bench)
+  expect own_files() == before and io.list_names("run").size == 4
+}
+
+test "an export never replaces or creates the log, the setup or the rejections" {
+  folder = full_run()
+  own = each(own_names)
+  Fs.ignores_case = each(true, false)
+  if each(true, false) { io.remove("run/{own}") }
+
+  before = own_files()
+  name = if Fs.ignores_case { own.upper_ascii() } else { Text(own) }
+  expect folder.save_export(bench_exporting_to(name)) fails NameInUse { .. }
+  expect own_files() == before
+}
+
+test "no link lets an export reach the log, the setup or the rejections" {
+  folder = full_run()
+  own: Path = each("rig.log", "setup.txt", "rejected.txt")
+  (link, target): (Path, Path) = if each(true, false) { ("a.csv", own) } else { (own, "a.csv") }
+  io.rename("run/{own.display()}", "kept")
+  if each(true, false) { io.rename("kept", "run/{target.display()}") }
+  file_details.make_symlink(target, "run/link")
+  file_details.make_symlink(if each(true, false) { target } else { "link" }, "run/{link.display()}")
+
+  before = own_files()
+  expect folder.save_export(bench_exporting_to("a.csv")) fails _
+  expect own_files() == before
+}
+
+test "an export to a name that can't be a file's is refused" {
+  folder = full_run()
+  expect folder.save_export(
+    bench_exporting_to(each(".", "..", "a\x00b", "z".repeat(300)))
+  ) fails io.Error { reason: :invalid, .. }
+}
+
+test "no export is saved while the folder is away" {
+  folder = full_run()
+  io.rename("run", "away")
+  if each(true, false) { io.make_folders("run") }
+  expect folder.save_export(bench_exporting_to("a.csv")) fails io.Error { reason: :missing, .. }
+  expect not io.exists("run/a.csv")
+}
+
+test "a disk that fills up during an export leaves the earlier file, and no other" {
+  folder = full_run()
+  io.save("run/a.csv", "earlier")
+  Fs.free_bytes = each(0, 50)
+  expect folder.save_export(bench_exporting_to("a.csv")) fails io.Error { reason: :full, .. }
+  expect io.read_text("run/a.csv") == "earlier" and io.list_names("run").size == 4
+}
+
+test "a crash, a failing disk or a power cut leaves the earlier export or the new one, whole" {
+  (folder, bench) = (full_run(), bench_exporting_to("a.csv"))
+  io.save("run/a.csv", "earlier")
+
+  is_saved = simulate(() => sim.with_crashes(() => {
+    folder.save_export(bench) catch _ { return false }
+    true
+  }))
+
+  Disk.restart(Sim.below(9))
+  found = io.read_text("run/a.csv")
+  expect found == spreadsheet.text(bench) or not is_saved and found == "earlier"
 }
