@@ -7,6 +7,8 @@ import ./trend { Measure }
 
 pub type Page = overview | catalyst(Reactor) | ranking | all_samples | problems | help
 
+pub type ExportReport = saved(count: Size, name: Text) | not_saved(reason: Text)
+
 pub data App {
   bench: Bench,
   page: Page = :overview,
@@ -18,6 +20,10 @@ pub data App {
   decided: (Text, Decision)? = none,
   // Why the last decision couldn't be saved.
   save_trouble: Text? = none,
+  // The user has just asked for an export, which is still to be saved.
+  wants_export: Bool = false,
+  // What came of it, until the next key.
+  export_report: ExportReport? = none,
   // What's wrong with the run's files at the moment.
   file_troubles: List<Text> = [],
 }

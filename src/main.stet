@@ -30,8 +30,8 @@ data Options {
 
 Options is cli.Cli { folder as "FOLDER" }
 
-// Saving a decision is the only way in which the monitor changes a file.
-claim never uses files except [files.read, RunFolder.save_decision]
+// Saving a decision or an export is the only way in which the monitor changes a file.
+claim never uses files except [files.read, RunFolder.save_decision, RunFolder.save_export]
 
 // A rate or a half-life reaches the screen only through these, which claim what it's fitted to.
 claim never uses trend.fit except [catalyst_page.show]
@@ -60,6 +60,7 @@ fn run_on_screen(edit feed: Source, edit app: App) -> ui.Ending {
     ui.run_without_undo((edit provider) => with ui.View = edit provider {
       if ui.every("poll", feed.poll_period()) { feed.poll(edit app) }
       view.show(edit app)
+      feed.save_export(edit app)
       feed.save_decision(edit app)
     })
   })

@@ -1,9 +1,9 @@
-// Where the bench's news comes from, and where the user's decisions go.
+// Where the bench's news comes from, and where the user's decisions and exports go.
 import io
 import ./app { App }
 import ./bench { Bench }
 import ./demo { DemoRig, demo_setup }
-import ./run_folder { RunFolder }
+import ./run_folder { NameInUse, RunFolder }
 import ./setup { BadSetup }
 
 pub type Source = folder(RunFolder) | demo(DemoRig)
@@ -87,5 +87,25 @@ pub fn Source.save_decision(edit self, edit app: App) {
       poll_folder(edit folder, edit app)
     }
     :demo(_) => app.bench.set_rejected(decision.applied(app.bench.rejected, id))
+  }
+}
+
+// Saves the samples if the user has just asked to. The folder isn't read again first, so that the
+// file agrees with the screen.
+pub fn Source.save_export(self, edit app: App) {
+  if not replace(edit app.wants_export, false) { return }
+  :folder(folder) = self else {
+    app.export_report = :not_saved("the demo saves nothing.")
+    return
+  }
+
+  app.export_report = {
+    folder.save_export(app.bench)
+    :saved(app.bench.samples.size, app.bench.setup.export_name)
+  } catch e {
+    :not_saved(match e {
+      io.Error(error) => error.unquoted()
+      NameInUse(used) => "that could overwrite {used.own_name}. Give the export another name."
+    })
   }
 }

@@ -7,6 +7,7 @@ import extra/term_ui as ui
 import ./fixtures { log_text, setup_text, short_run }
 import ./run_folder { Decision }
 import ./setup
+import ./spreadsheet
 import ./view
 
 with Fs, Disk, FileInfo, FileControl = FakeDisk.new()
@@ -27,6 +28,7 @@ fn Monitor.press(edit self, keys: Str) -> Text {
   @session
     .render((edit provider) => with ui.View = edit provider {
       view.show(edit @app)
+      @feed.save_export(edit @app)
       @feed.save_decision(edit @app)
     })
     .text()
@@ -239,12 +241,48 @@ test "every notice shows on every page, however long the others and the page are
   _ = monitor.press("x")
 
   for key in ["b", "1", "8", "r", "s", "p", "?"] {
-    shown = monitor.press(key)
+    shown = monitor.press("{key}e")
     expect shown.contains("last good setup") and shown.contains("line 1: expected + - * or /")
     expect shown.contains(if has_log { "no newline yet" } else { "Can't follow the log" })
     expect shown.contains("rejected.txt is missing")
     expect shown.contains("6 samples have gone from the log.")
     expect shown.contains("1 line of the log can't be used") or key == "p"
     expect shown.contains("Couldn't reject sample z")
+    expect shown.contains("Couldn't save the samples")
   }
+}
+
+const saved = "Saved 7 samples to samples.csv."
+
+test "e exports on every page, and says so until the next key, whichever that is" {
+  var monitor = Monitor.start()
+  page = each("b", "1", "8", "r", "s", "p", "?")
+  shown = monitor.press("{page}e")
+  expect shown.contains(saved) and shown.contains("e export  ? help  q quit")
+  expect io.read_text("run/samples.csv") == spreadsheet.text(monitor.app.bench)
+
+  io.remove("run/samples.csv")
+  expect monitor.wait().contains(saved) and not io.exists("run/samples.csv")
+  expect not monitor.press(each(page, Key.down.text(), "x", "z", "\t")).contains("Saved")
+}
+
+test "an export has what the screen knows, and not what the folder has gained since" {
+  var monitor = Monitor.start()
+  known = spreadsheet.text(monitor.app.bench)
+  io.save("run/rig.log", log_text(short_run + ["160 sample c3"]))
+  io.save("run/setup.txt", "{setup_text}\nexport: new.csv")
+  io.save("run/rejected.txt", "n1\n")
+  expect monitor.press("e").contains(saved) and io.read_text("run/samples.csv") == known
+
+  _ = monitor.wait()
+  expect monitor.press("e").contains("Saved 8 samples to new.csv.")
+}
+
+test "an export that's named after one of the run's own files is refused, and it says why" {
+  var monitor = Monitor.start()
+  name = each("rig.log", "setup.txt", "rejected.txt")
+  io.save("run/setup.txt", "{setup_text}\nexport: {name}")
+  _ = monitor.wait()
+  expect monitor.press("e").contains("Couldn't save the samples: that could overwrite {name}.")
+  expect not monitor.press("b").contains("Couldn't")
 }

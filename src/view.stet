@@ -1,7 +1,7 @@
 // What's around every page, and the keys that work on all of them.
 import extra/term_ui as ui
 import extra/tui { Run }
-import ./app { App }
+import ./app { App, ExportReport }
 import ./bench { Bench }
 import ./catalyst_page
 import ./log { Problem }
@@ -57,6 +57,12 @@ pub fn show(edit app: App) {
   // No key changes what's known of the run. A decision has to be saved first.
   claim identical(app.bench, (old app).bench)
 
+  // This sees even the keys that a page takes for itself.
+  ui.intercept_keys(event => {
+    if event is :key(_, _) { app.export_report = none }
+    false
+  })
+
   header(app.bench)
   match app.page {
     :overview => overview.show(app)
@@ -80,6 +86,7 @@ pub fn show(edit app: App) {
 
   for message in app.file_troubles { ui.text(message, style: alarm) }
   if app.save_trouble is some(message) { ui.text(message, style: alarm) }
+  if app.export_report is some(report) { export_notice(report) }
 
   for reactor in 1..=reactor_count {
     if ui.is_pressed(:char(Char('0' + u8(reactor)))) { app.open(:catalyst(reactor)) }
@@ -91,6 +98,7 @@ pub fn show(edit app: App) {
   if ui.is_pressed(:char('?')) { app.open(:help) }
   if ui.is_pressed(:char('b')) or ui.is_pressed(:escape) { app.open(:overview) }
   if ui.is_pressed(:char('m')) { app.switch_measure() }
+  if ui.is_pressed(:char('e')) { app.wants_export = true }
   if ui.is_pressed(:char('q')) { ui.quit() }
   key_hints(app)
 }
@@ -118,6 +126,13 @@ fn valve_state(bench: Bench, now: Moment) -> List<Run> {
   }
 
   [Run { text: "Valve {position}  ", style: strong }, state]
+}
+
+fn export_notice(report: ExportReport) {
+  match report {
+    :saved(count, name) => ui.text("Saved {count.with_noun("sample")} to {name}.", style: good)
+    :not_saved(reason) => ui.text("Couldn't save the samples: {reason}", style: alarm)
+  }
 }
 
 fn problem_list(problems: [Problem]) {
@@ -157,7 +172,7 @@ fn key_hints(app: App) {
   }
 
   var runs = List<Run>()
-  for (key, action) in hints + [("?", "help"), ("q", "quit")] {
+  for (key, action) in hints + [("e", "export"), ("?", "help"), ("q", "quit")] {
     runs.push(Run { text: key, style: strong })
     runs.push(Run { text: " {action}  ", style: muted })
   }
