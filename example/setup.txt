@@ -32,3 +32,8 @@ yield = flow_out * CH4 / carbon_in
 
 # How many hours a new charge runs before its samples count. Without this line, it's 0.
 # break-in: 1.5
+
+# Pressing e saves every sample to a CSV file in this folder, for a spreadsheet. It replaces any
+# file of that name without asking, except rig.log, setup.txt or rejected.txt. Without this line,
+# the name is samples.csv. There can be only one such line, and the name can't be empty or have a /.
+# export: week 2.csv

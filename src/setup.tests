@@ -92,3 +92,8 @@ test "the example's charge and break-in lines can be used as they're written" {
   read = parse(example.replace("# charge 3:", "charge 3:").replace("# break-in:", "break-in:"))
   expect read.break_in == 1.5 and read.schedules[2].lines[0].name == "Ni/ZrO2"
 }
+
+test "the example's export line can be used as it's written" {
+  expect parse(example).export_name == "samples.csv"
+  expect parse(example.replace("# export:", "export:")).export_name == "week 2.csv"
+}

@@ -19,6 +19,7 @@ const help_text = """
   p       lines of the log that can't be used
   m       switch between conversion and yield
   x, u    reject the selected sample, or restore it
+  e       export: save every sample to samples.csv, for a spreadsheet
 
   ● counted      shapes its catalyst's trend, as no other sample does
   ○ break-in     it would count, but was drawn too soon after its charge began
@@ -32,6 +33,13 @@ const help_text = """
 
   A tile has the current charge's latest good result and half-life, the flow
   out, and good samples out of those analyzed. ▶ marks the valve.
+
+  An export has the samples at s, oldest first, with each one's charge and how
+  many hours that had run. It's saved in the run's folder, and replaces any
+  file of its name without asking, except the log, the setup or the rejections.
+  The demo saves nothing. For another name, with no /, add one line like this
+  to setup.txt:
+      export: week 2.csv
 
   A charge is one filling of a reactor. The first begins at its first flow line.
   When you refill or regenerate one, add a line like this to setup.txt:

@@ -392,6 +392,12 @@ test "the help goes on to explain charges, the break-in and half-lives" {
   expect shown.contains("A half-life is") and shown.contains("The ranking has")
 }
 
+test "the help explains the export" {
+  expect screen_after([], "?").contains("e export: save every sample to samples.csv")
+  shown = screen_after([], "?{down.repeat(10)}")
+  expect shown.contains("without asking") and shown.contains("export: week 2.csv")
+}
+
 test "a long id and many readings can be read in full" {
   readings = List.filled_by(20, i => "gas{i}=1.5").join(" ")
   shown = screen_after(["5 result GC2-2027-01-07-0001 {readings}"], "s")
