@@ -1,5 +1,6 @@
 // Runs the built program, PROGRAM, on a terminal of its own, for the scripts in this folder.
 import exec
+import io
 import settings
 import tasks
 import extra/tui
@@ -53,6 +54,17 @@ pub fn Monitor.wait_for_month_trends(edit self) {
   }
 
   @press("b")
+}
+
+// Exports the samples, and checks how many there are and the last one's row.
+pub fn Monitor.check_export(edit self, count: Int, last_row: Str) {
+  @press("e")
+  @wait_for("Saved {count.with_commas()} samples to samples.csv.")
+  saved = io.read_text("run/samples.csv")
+  rows = saved.lines()[1..]
+  if rows.size != count or rows.last() != last_row {
+    panic("it saved {rows.size} rows, ending in {rows.last() else "the heading"}")
+  }
 }
 
 pub fn Monitor.quit(self) {

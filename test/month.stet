@@ -43,6 +43,10 @@ fn main() {
   monitor.wait_for("1    1 Day 1    01-01 00:00     34  94.77  6576.3 h (6575.1 to 6577.5) ended")
   monitor.press("8")
   monitor.wait_for("Charge #30, from 01-30 00:00:00")
+  monitor.check_export(
+    8640,
+    "8639,2027-01-30T23:59:00.000Z,8,Day 30,30,23.98,37.41,37.41,100.00,rejected",
+  )
   monitor.press("b")
   io.save("run/setup.txt", driver.example_setup)
   monitor.wait_for("1079/1080")

@@ -4,7 +4,7 @@ import io
 import ./driver
 import ./month_log { start }
 
-fn load(first_flow: Int, repeated: Str, expected: Str) {
+fn load(first_flow: Int, repeated: Str, expected: Str, last_row: Str? = none) {
   io.save_with("run/rig.log", durable: false, add => {
     add("{start} valve 1\n{start} flow 1 in=50 out={first_flow}\n")
     for second in 300..30 * 24 * 3600 {
@@ -18,6 +18,7 @@ fn load(first_flow: Int, repeated: Str, expected: Str) {
 
   var monitor = driver.start()
   monitor.wait_for(expected)
+  if last_row is some(row) { monitor.check_export(172_780, row) }
   monitor.quit()
 }
 
@@ -35,5 +36,10 @@ fn main() {
   charges = List.filled_by(10_000, i => "charge 1: {start + 4m * i} Batch {i + 1}\n")
   io.save("run/setup.txt", "{driver.example_setup}{charges.join("")}")
   load(40, "flow 1 in=50 out=0", "░░░░░ 0%")
-  load(40, "flow 1 in=50 out=40", "1 Batch 10000")
+  load(
+    40,
+    "flow 1 in=50 out=40",
+    "1 Batch 10000",
+    "2591985,2027-01-30T23:59:45.000Z,1,Batch 10000,10000,53.40,80.00,80.00,100.00,counted",
+  )
 }
