@@ -32,6 +32,7 @@ Options is cli.Cli { folder as "FOLDER" }
 
 // Saving a decision or an export is the only way in which the monitor changes a file.
 claim never uses files except [files.read, RunFolder.save_decision, RunFolder.save_export]
+claim never uses RunFolder.save_export except [Source.save_export]
 
 // A rate or a half-life reaches the screen only through these, which claim what it's fitted to.
 claim never uses trend.fit except [catalyst_page.show]

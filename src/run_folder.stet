@@ -123,6 +123,21 @@ pub fn RunFolder.save_decision(self, edit bench: Bench, id: Str, decision: Decis
 
 // Replaces the export's file in one step, so that a failure leaves the earlier one whole.
 pub fn RunFolder.save_export(self, bench: Bench) {
+  // It changes just the file that the setup names, in one save of the bench's own samples.
+  claim never uses files except [files.read, io.save]
+  claim io.save.calls.size <= 1
+  claim if succeeds { io.save returned _ }
+  claim before io.save(saved_to, saved, _) {
+    saved_to == @export_path(bench.setup) and saved == spreadsheet.text(bench).bytes
+  }
+
+  // That file isn't the log, the setup or the rejections, under any name.
+  claim before io.save(path: saved_to) {
+    io.is_same_file(@log_path(), saved_to) returned false
+      and io.is_same_file(@setup_path(), saved_to) returned false
+      and io.is_same_file(@rejections_path(), saved_to) returned false
+  }
+
   path = @export_path(bench.setup)
   if not io.exists(@rejections_path()) { @check_folder() }
   if io.stat_no_follow(path)?.kind == :link { fail io.error(path, :link) }

@@ -93,6 +93,16 @@ pub fn Source.save_decision(edit self, edit app: App) {
 // Saves the samples if the user has just asked to. The folder isn't read again first, so that the
 // file agrees with the screen.
 pub fn Source.save_export(self, edit app: App) {
+  // Nothing is saved unasked, and what's saved is the bench that's on the screen.
+  claim before RunFolder.save_export(_, saved) {
+    (old app).wants_export and identical(saved, (old app).bench)
+  }
+
+  // It reports a save only if there was one.
+  claim if (old app).wants_export and app.export_report is some(:saved(_, _)) {
+    RunFolder.save_export returned _
+  }
+
   if not replace(edit app.wants_export, false) { return }
   :folder(folder) = self else {
     app.export_report = :not_saved("the demo saves nothing.")

@@ -20,8 +20,33 @@ pub fn text(bench: Bench) -> Text {
   lines
 }
 
+// Each charge is this reactor's, and lasts until the next begins.
+spec fn is_succession(begun: [Charge], reactor: Int) -> Bool {
+  (every i, charge in begun {
+    charge.reactor == reactor and charge.end == begun.get(i + 1)?.start.moment
+  })
+    and every later in 0..begun.size {
+      every earlier in 0..later { begun[earlier].start.moment <= begun[later].start.moment }
+    }
+}
+
 // `begun` has each reactor's charges.
 fn fields(sample: Sample, begun: [List<Charge>]) -> List<Text> {
+  proved require every i, each in begun { is_succession(each, i + 1) }
+
+  // A sample's row has the charge that was in its reactor at the draw, and no other.
+  claim if sample.owner() is some(reactor) {
+    any i, charge in begun[reactor - 1] {
+      charge.reactor == reactor
+        and charge.holds(sample.stamp().moment)
+        and result[3] == charge.name
+        and result[4] == "{i + 1}"
+        and result[5] == "{hours(sample.stamp().moment - charge.start.moment)}"
+    }
+  } else {
+    every i in 2..6 { result[i] == "" }
+  }
+
   source: List<Text> = if sample.owner() is some(reactor) {
     drawn = sample.stamp().moment
     number = charge_number(begun[reactor - 1], drawn)
@@ -50,5 +75,10 @@ fn charge_number(begun: [Charge], drawn: Moment) -> Size {
 }
 
 fn hours(age: Duration) -> Hours {
+  // A hundredth of an hour is 36 seconds, and a half is rounded up.
+  claim if age >= 0s {
+    -18_000_000 <= age.micros() - result.units * 36_000_000 < 18_000_000
+  }
+
   Hours.from_ratio(age.micros(), 1h.micros(), :half_up) else panic("any age fits, in hours")
 }
