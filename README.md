@@ -15,6 +15,7 @@ A full-screen terminal program for a bench on which eight reactors share one gas
 | Up, Down | Select a sample, and read why it counts or doesn't |
 | `x`, `u` | Reject the selected sample, or restore it |
 | `m` | Switch between conversion and yield |
+| `e` | Export every sample to a CSV file, for a spreadsheet |
 | `p` | Lines of the log that can't be used |
 | `?`, `q` | Help, quit |
 
@@ -29,9 +30,11 @@ It can also have these lines:
 
     charge 3: 2027-01-09T14:00:00Z Ni/ZrO2
     break-in: 1.5
+    export: week 2.csv
 
 - `charge` says that from then on a reactor holds a new or regenerated catalyst. Without a name, it keeps the previous one. There can be any number, in any order, but not two for one reactor at one moment. A charge begins once the log reaches its time, and restarts its reactor's flush. A reactor's first charge begins at its earliest flow line, unless a charge line is as early.
 - `break-in` is how many hours each charge runs before its samples count, and is 0 unless it's given. Earlier ones keep their figures, and shape no trend.
+- `export` names the file that `e` saves, which is samples.csv unless it's given. There can be only one such line, and the name can't be empty or have a `/`.
 
 **rig.log** is appended to by the rig's software, and checked every second. [example/rig.log](example/rig.log) is a short one. It has four kinds of line:
 
@@ -50,6 +53,15 @@ A line's time decides when it applies, so it can be logged late. If you correct 
 A line that begins with `#` is a comment. To comment out a line, put only `#` marks and spaces before it. Any other comment that ends in a whole line, such as `# was TIME valve 2`, is reported as a note that has lost its newline.
 
 **rejected.txt** is written by the monitor, with the id of each rejected sample. Several monitors can share a folder. Whenever the file is there, it decides, so emptying it restores every sample. If it goes missing, a running monitor keeps the rejections and says so, and the next `x` or `u` saves them all again.
+
+## Exports
+On any page, `e` saves the samples of the table at `s`, oldest first, as the screen knows them. The file goes in the run's folder, and replaces any that has its name, without asking. The screen says how many it saved, or why it couldn't, until the next key. A save that fails leaves the earlier file whole. It never replaces the log, the setup, rejected.txt or a link, and the demo saves nothing.
+
+    sample,drawn,reactor,catalyst,charge,hours,conversion,yield,carbon,status
+    a,2027-01-07T09:01:00Z,,,,,,,,not flushed
+    b,2027-01-07T09:30:00Z,1,Ni/Al2O3,1,0.50,80.00,78.00,100.00,counted
+
+`drawn` is the time as the log wrote it. `catalyst` and `charge` are the name and number of the sample's charge, and `hours` is how long that had run at the draw, with halves rounded up. The figures and the status read as in the table, and whatever a sample lacks is empty. The file is UTF-8, and a field with a comma or a double quote goes in double quotes, with its own doubled.
 
 ## Half-lives
 A charge's half-life is how long it takes to lose half of its conversion or yield. It's fitted to the counted samples whose value is at least 2, by least squares on ln(value), with each weighted by its value squared. Its range is two standard errors of the slope each way, and an end is open unless it's between 0 and 100,000 hours.
@@ -70,6 +82,7 @@ The ranking has "no decline" first, then goes by the low end as it's shown, and 
 - A first charge begins at the earliest flow line that the log holds. So after a rotation it begins again, and so does its break-in, unless the setup has a charge line for it.
 - Samples are known by their ids. If the rig numbers from 1 again after a rotation, each new sample passes for the old one with its id: it lowers the count of those gone, and inherits any rejection.
 - A new rejected.txt always decides. If the file is deleted, and a monitor that was started after that saves a decision, the monitors that were keeping the old rejections drop them, with no notice.
+- If the disk fails just after an export has taken the earlier file's place, the screen says that it couldn't save, and the file is the new one or the earlier one, whole.
 
 ## What's proved
 These start from the log's lines, and from the setup and the rejections as they were read. They say what comes out if the monitor doesn't panic, and not that it never does.
@@ -104,13 +117,19 @@ These start from the log's lines, and from the setup and the rejections as they 
 **Rejections and files**
 - A table of samples asks to reject or restore only the selected one. Changes to the log or the setup never undo a rejection.
 - Finding rejected.txt missing restores no sample, and finding the setup missing or unusable changes no sample. A save that fails doesn't itself apply its decision.
-- Saving a rejection or a restoration is the only thing that changes a file, and it changes only the file that rejections are read from, after checking that this isn't a link to the log or the setup. A link to one that's missing is only tested.
+- Only a rejection, a restoration or an export changes a file. A rejection or a restoration changes only the file that rejections are read from, after checking that this isn't a link to the log or the setup. A link to one that's missing is only tested.
+
+**Exports**
+- An export is saved only when one has been asked for, from the samples that the screen has then, and is reported as saved only if it was.
+- It's one save, to the file that the setup names, after checking that this isn't the log, the setup or the rejections under any name. Sparing one of those that's missing is only tested.
+- The catalyst, charge and hours that are worked out for a sample's row are those of the charge that was in its reactor at the draw, with halves rounded up. A sample that's no reactor's has none.
 
 ## What's only tested
-- Reading setup.txt and following its changes, including the order of operations in a formula, the charge and break-in lines, and each charge's name.
+- Reading setup.txt and following its changes, including the order of operations in a formula, the charge, break-in and export lines, and each charge's name.
 - Following rig.log as it grows, is corrected, is rotated or goes missing.
 - That a write which is cut short, or has run into a comment, leaves no wrong valve position or flow.
 - The arithmetic of the fitted line and its ±, and of a half-life, its range and its curve, including that values below 2 are left out of it.
 - What's drawn: the text of each row, rate and half-life, the ranks and the latest values, that no charge is ranked twice, the graphs, the header, the counts on a tile, and that every notice shows on every page.
 - Saving and reading rejections: that `x` and `u` save what they should, that their file is rejected.txt, that other samples' and other monitors' decisions are kept, and that they survive crashes, power cuts and a file or a folder that goes missing.
-- Size: a month's log of two million lines is run through the built program, in order, out of order and with the valve left on one reactor. Its setup is changed, it's given up to ten thousand charges, and its log is rotated.
+- Exporting: that `e` asks for it on every page, that the file has each sample's row once, in order and correctly quoted, that its other fields agree with the table, that the message lasts until the next key, and that a full or failing disk, a crash or a power cut leaves a whole file.
+- Size: a month's log of two million lines is run through the built program, in order, out of order and with the valve left on one reactor. Its setup is changed, it's given up to ten thousand charges, its samples are exported, and its log is rotated.
