@@ -85,11 +85,12 @@ The ranking has "no decline" first, then goes by the low end as it's shown, and 
 - If the disk fails just after an export has taken the earlier file's place, the screen says that it couldn't save, and the file is the new one or the earlier one, whole.
 
 ## What's proved
-These start from the log's lines, and from the setup and the rejections as they were read. They say what comes out if the monitor doesn't panic, and not that it never does.
+These start from the log's lines, and from the setup and the rejections as they were read. They say what's worked out if the monitor doesn't panic, and not that it never does. How that's then drawn on the screen, or written in an export, is only tested.
 
 **Reading the log**
-- Every line in the format above is accepted, and read as written. Any other, except a blank line or a comment, is listed as a problem by its number, and the valve position or flows that it may have hidden become unknown from the times in it. If it has no time of its own, the lines above it stand in, which can be too late (see Limits).
-- A comment is taken for such a line exactly when it ends in a whole line that has more than `#` marks and spaces before it.
+- Every line in the format above is accepted and read as written, with flows rounded to 0.001 mL/min. The exceptions are a result whose id has an `=`, and a time in a leap second.
+- Any line that isn't accepted, except a blank one or a comment, is listed as a problem by its number. The valve position or flows that it may have hidden become unknown from the times in it. If it has no time of its own, the lines above it stand in, which can be too late (see Limits).
+- A comment is such a problem exactly when it ends in a whole log line, with more than `#` marks and spaces before that. Only that last line is put in doubt, so a valve change or a flow earlier in the comment is missed.
 - Each line's valve position, flow, draw or result is recorded, at its time and for its reactor or id, and nothing else is. An id is marked as reused exactly when it has two different draws or results.
 - The samples that are counted as gone are exactly those whose ids the log has drawn, in the lines that the monitor has read, and no longer draws.
 
@@ -98,7 +99,7 @@ These start from the log's lines, and from the setup and the rejections as they 
 - Each sample is in the bench's list just once, in the order of drawing. One that counts for nobody has no figures.
 
 **Its figures**
-- They're the answers of the setup's formulas, for the sample's own result and its own reactor's flows at the draw.
+- They're the answers of the setup's formulas, for the sample's own result and its own reactor's flows at the draw. Conversion and yield are kept to four decimals, and carbon to two. Rounding the first two again for the screen and the export isn't proved, and can be 0.01 out.
 - A reactor's result goes without figures only if a formula lacks a value, divides by zero or overflows, if no carbon went in, or if a figure is too large to hold.
 
 **Charges**
@@ -112,24 +113,27 @@ These start from the log's lines, and from the setup and the rejections as they 
 - A half-life is "too few" exactly when the charge lacks five points of at least 2 from two moments.
 - The ranking has a row for every charge that has begun and for nothing else, each with that charge's half-life, in the order given above.
 - A sample's status is "counted" exactly when it gives a catalyst a point.
-- The table on a catalyst's page has a row for each of its samples, including carbon misses and rejected ones, and the table at `s` has one for every sample.
+- A reactor's table has as many rows as it has samples, including carbon misses and rejected ones, and the table at `s` has as many as there are samples in all.
 
 **Rejections and files**
-- A table of samples asks to reject or restore only the selected one. Changes to the log or the setup never undo a rejection.
-- Finding rejected.txt missing restores no sample, and finding the setup missing or unusable changes no sample. A save that fails doesn't itself apply its decision.
-- Only a rejection, a restoration or an export changes a file. A rejection or a restoration changes only the file that rejections are read from, after checking that this isn't a link to the log or the setup. A link to one that's missing is only tested.
+- A table asks to reject or restore only the selected sample. That this is the highlighted row is only tested.
+- Assessing the samples again, for a changed log or setup, leaves every rejected id rejected.
+- Finding rejected.txt missing restores no sample. That the next `x` or `u` then keeps the other rejections is only tested.
+- Finding the setup missing or unusable changes no sample. Nor does a failed attempt to save a rejection or a restoration.
+- Only a rejection, a restoration or an export changes a file. A rejection or a restoration changes only the file that rejections are read from, after checking that this isn't the log or the setup under another name. An export changes just one file, after checking that it's none of those three.
+- Both checks are proved only for files that are there. Protecting one that's missing is only tested, and so is each file's name, including that an export gets the one in the setup.
 
 **Exports**
-- An export is saved only when one has been asked for, from the samples that the screen has then, and is reported as saved only if it was.
-- It's one save, to the file that the setup names, after checking that this isn't the log, the setup or the rejections under any name. Sparing one of those that's missing is only tested.
-- The catalyst, charge and hours that are worked out for a sample's row are those of the charge that was in its reactor at the draw, with halves rounded up. A sample that's no reactor's has none.
+- An export is saved only after one has been asked for. That only `e` asks, and that one press saves just once, is only tested.
+- It's made from the samples that the screen has then, is saved in one step, and is reported as saved only if it was.
+- Given a reactor's list of charges, a sample's row gets the catalyst, number and hours of the one in place at its draw, with halves rounded up. A sample that's no reactor's gets none. That the list is the one that the screen uses is only tested.
 
 ## What's only tested
 - Reading setup.txt and following its changes, including the order of operations in a formula, the charge, break-in and export lines, and each charge's name.
 - Following rig.log as it grows, is corrected, is rotated or goes missing.
-- That a write which is cut short, or has run into a comment, leaves no wrong valve position or flow.
+- That a write which is cut short, or has run into a comment, leaves no wrong valve position or flow. One that has suffered both can (see REVIEWS.md).
 - The arithmetic of the fitted line and its ±, and of a half-life, its range and its curve, including that values below 2 are left out of it.
-- What's drawn: the text of each row, rate and half-life, the ranks and the latest values, that no charge is ranked twice, the graphs, the header, the counts on a tile, and that every notice shows on every page.
+- What's drawn: which sample each row shows, the text of each row, rate and half-life, the ranks and the latest values, that no charge is ranked twice, the graphs, the header, the counts on a tile, and that every notice shows on every page.
 - Saving and reading rejections: that `x` and `u` save what they should, that their file is rejected.txt, that other samples' and other monitors' decisions are kept, and that they survive crashes, power cuts and a file or a folder that goes missing.
 - Exporting: that `e` asks for it on every page, that the file has each sample's row once, in order and correctly quoted, that its other fields agree with the table, that the message lasts until the next key, and that a full or failing disk, a crash or a power cut leaves a whole file.
 - Size: a month's log of two million lines is run through the built program, in order, out of order and with the valve left on one reactor. Its setup is changed, it's given up to ten thousand charges, its samples are exported, and its log is rotated.
