@@ -46,3 +46,40 @@ All of it was through the built program, on a terminal.
 - Two monitors that each rejected and exported 30 times at once, and keys typed in one burst up to `q`.
 - Years 0 and 9999, huge figures, control characters in an id, many notices at once on every page, and screens from 1 by 1 to 400 by 120.
 - A month's log of two million lines: good, all unreadable, all commented out, and with no newlines. Each opened within a second.
+
+## 2027-01-07, second review, at edf8294
+Two more bugs, and both take a damaged or unusual log. The code hasn't changed since the review above, so its four still stand. The cases use the same setup and four-line log, unless they say otherwise.
+
+### Bugs, worst first
+1. **When two writes in a row are cut short, the second can hide a valve change.** A disk that's filling up could do this.
+   - Input: add this as the third line: `2027-01-07T09:09:00Z sample a2027-01-07T09:10:00Z val2027-01-07T09:11:00Z sample c`
+   - Right answer: b is "no reactor". NOTES.md says of a write that "was cut before it said what kind of line it was" that "it may have been the valve or any flow" (and see rule 6). With a newline after `sample a`, b is "no reactor".
+   - What it did: it reported one unusable line, but counted b for reactor 1, at 80.00.
+   - It's the same with `fl` for `val`, where b keeps the old flows, and when the first write is a flow line, once reactor 1's flow is logged again. No comment is involved, so mending the first review's bug 1 needn't mend this.
+2. **One day's log can freeze the monitor for a minute, and then be ignored in silence, if its lines end in a bare carriage return.**
+   - Input: `# run 5`, CR, then a day of good lines that each end in CR (eight flows every 10 s, so 70,000 lines and 2.9 MB), then `# end`, CR and LF.
+   - Right answer: an answer within a second, and a notice that the log can't be used (rule 6). Without the words `# end`, it takes 0.1 s and reports line 1.
+   - What it did: it took 60 s to answer a key, or as long to start. A quarter of a day took 4 s and half a day 16 s, so a week would take about 50 minutes. Then it said "nothing is logged yet" and "Every line of the log can be used."
+
+### For the owner to decide
+Each of these was seen. They follow the written rules or look deliberate, but could hurt.
+- **A catalyst that dies suddenly can rank first, with "no decline".** Give reactor 1 hourly conversions of 80, 80.2, 80.4, 80.6, 80.8, 1.5, 0.4 and 0, all counted, and reactor 2 those of 80, 78, 77, 74 and 73. Reactor 1 ranks first as "longest lasting", and its tile reads "0.00%   no decline", since values below 2 aren't fitted. This is the one that ordinary data can meet, as when a catalyst is poisoned. Should a charge whose latest value is below 2 be marked, or ranked lower?
+- **A break-in can run out before any gas flows.** With `break-in: 1.5`, b is "break-in". Put `2027-01-07T06:00:00Z flow 1 in=0 out=0` first, as a rig that logs idle meters would, and b counts, at 3.50 hours.
+- **A flow never goes stale.** Move b and its result to 20 January, and it's counted with the flows of the 7th, with no notice. So a meter that stops reporting isn't noticed, unless the carbon misses.
+- **Zero bytes in the middle of a line cast no doubt on the valve,** though after a power cut they may stand for many lost lines. Put `2027-01-07T09:09:00Z sample a`, 4,096 zero bytes and a newline third. They're taken as part of the id, there's no notice, and b counts. Within a flow line they're reported, but b still counts once reactor 1's flow is logged again.
+- **A note about the future moves the screen's clock.** Add `# planned: 2027-01-09T14:00:00Z valve off`. It's reported, as it should be, but the screen is then "as of" the 9th. A charge line for that time begins two days early, and the running charge reads "ended".
+- **A setup line that runs into a comment is lost with no notice,** unlike a log line. With `# refilledcharge 1: 2027-01-07T13:30:00Z Ni/ZrO2`, two catalysts share one half-life. And a note at the end of a line becomes part of a name: `export: w.csv # this week` saves to "w.csv # this week".
+- **Every word in rejected.txt is an id.** Adding `# 1-3 is fine, keep it` by hand rejects sample 1-3. If the file is filled with zero bytes, every sample is restored, with no notice.
+- **rig.log can't be a link to the rig's own folder,** as NOTES.md says, but README.md doesn't. The screen says only "access is denied", and `e` then fails too.
+- **A named pipe in place of setup.txt or rejected.txt hangs a running monitor,** and neither `q` nor Ctrl-C ends it. One in place of rig.log reads as an empty log.
+
+### What else was tried, and held
+All of it was through the built program, on a terminal.
+- Twenty random runs against a separate model, by conversion and by yield: 320 pages' rates, errors and "last 6", 320 tiles, and 530 rows of the ranking, in order. All agreed, but for one exact tie (-5.745 read -5.74).
+- Those logs were shuffled and fed to a running monitor in pieces that ended in mid-line, with the setup and the rejections changed on the way. All 480 screens matched those of a fresh start.
+- A month's log that grew while keys were pressed, with some late lines. With flows every second (811 MB), it opened in 3 s, answered each key within half a second, and peaked at 2.2 GB.
+- The selection as samples arrived and as the log was emptied and put back, clicks, the wheel, pasted text, Alt and Ctrl with `x`, and moves and rejections in one burst.
+- Long and wide names, 41 charges, and flat, dead and far-out values, at 80 by 24.
+- Folders named `.`, `..` and with spaces, braces, `*` or bytes that aren't UTF-8, and a log that's a link within its folder.
+- Setups in CR LF, Latin-1 and UTF-16, given twice over, with huge numbers, and with deeply nested formulas.
+- An export that hit a limit on file size, which left the earlier file whole. Four signals, and a terminal that was closed.
