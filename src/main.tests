@@ -723,3 +723,58 @@ test "monitors that export at the same time leave one whole file" with scenarios
     expect read_file("run/samples.csv") == sheet(four_rows)
   })
 }
+
+const steady: [F64] = [80.0, 80.2, 80.4, 80.6, 80.8]
+const poisoned: [F64] = [80.0, 80.2, 80.4, 80.6, 80.8, 1.5, 0.4, 0.0]
+
+test "a poisoned catalyst ranks by the time that it took to halve" with scenarios {
+  scenarios.run(main, autostart: false, () => {
+    monitor = start_example(hourly(1, poisoned) + hourly(2, slow) + hourly(3, fast))
+    last: Text = "3 3 Ni/SiO2 01-07 09:00 5 5.00 {fast_half_life}"
+    expect comes_to_rank(monitor, [
+      "1 2 Ni/CeO2 01-07 09:00 5 73.00 {slow_half_life}",
+      "2 1 Ni/Al2O3 01-07 09:00 5 0.00 under 5.0 h",
+      last,
+    ])
+    expect comes_to_tile(monitor, 1, "Ni/Al2O3", ["0.00% under 5.0 h", "32.0 mL/min 8/8"])
+
+    monitor.type_text("1")
+    expect comes_to_show(monitor, "half-life under 5.0 h")
+
+    monitor.type_text("x{down}x{down}x")
+    expect comes_to_rank(monitor, [
+      "1 1 Ni/Al2O3 01-07 09:00 5 80.80 no decline",
+      "2 2 Ni/CeO2 01-07 09:00 5 73.00 {slow_half_life}",
+      last,
+    ])
+  })
+}
+
+test "a charge reads under only if it has halved, and its fit says far longer" with scenarios {
+  scenarios.run(main, autostart: false, () => {
+    cases: List<(List<F64>, Str)> = [
+      (steady + [3.0, 2.5, 2.1], "under 5.0 h"),
+      (steady + [10.0, 10.0, 10.0], "over 4.9 h"),
+      (slow + [0.0], "under 5.0 h"),
+      ([80.0, 80.0, 80.0, 80.0, 80.0, 0.0, 80.0], "no decline"),
+      ([80.0, 80.0, 80.0, 80.0, 80.0, 0.0, 80.0, 0.0], "under 7.0 h"),
+      ([4.0, 4.0, 4.0, 4.0, 4.0, 1.0], "under 5.0 h"),
+      ([3.96, 3.96, 3.96, 3.96, 3.96, 1.0], "no decline"),
+      ([80.0, 80.0, 0.0, 0.0, 0.0], "too few"),
+    ]
+
+    (conversions, reading) = cases[each(0..cases.size)]
+    monitor = start_example(hourly(1, conversions))
+    monitor.type_text("1")
+    expect comes_to_show(monitor, "half-life {reading}\n")
+  })
+}
+
+test "whether a charge has halved follows m" with scenarios {
+  scenarios.run(main, autostart: false, () => {
+    monitor = start_example(hourly(1, [90.0; 8], poisoned))
+    expect comes_to_rank(monitor, ["1 1 Ni/Al2O3 01-07 09:00 8 90.00 no decline"])
+    monitor.type_text("m")
+    expect comes_to_rank(monitor, ["1 1 Ni/Al2O3 01-07 09:00 5 0.00 under 5.0 h"])
+  })
+}
