@@ -23,12 +23,38 @@ pub fn Curve.value_at(self, moment: Moment) -> F64 { @logarithm.value_at(moment)
 
 pub data Decay { fitted_count: Size, curve: Curve?, half_life: HalfLife }
 
+pub spec fn low_end(found: HalfLife) -> Hours? {
+  if found is :about(_, low, _) | :over(low) { low } else { none }
+}
+
+// The first value is at least 4, and from this one on, every value is below half of that.
+spec fn is_halved_from(points: [Point], measure: Measure, from: Int) -> Bool {
+  if not 0 <= from < points.size { return false }
+  first = measure.of_figures(points[0].figures)
+  first >= 4 and every i in from..points.size {
+    2 * measure.of_figures(points[i].figures).units < first.units
+  }
+}
+
+// A tenth of an hour is 360 seconds.
+spec fn overstates(found: HalfLife, micros_to_halve: Int) -> Bool {
+  found is :no_decline
+    or low_end(found) is some(low) and low.units * 360_000_000 > 2 * micros_to_halve
+}
+
 // The points are in the order of drawing.
 pub fn fit(points: [Point], measure: Measure) -> Decay {
   spec large = points.filter(point => measure.of_figures(point.figures) >= 2)
   claim result.fitted_count == large.size
   claim (result.half_life is :too_few)
     == (large.size < 5 or every point in large { point.drawn == large[0].drawn })
+
+  // A charge that has halved never reads as steady, or as lasting over twice as long as it did.
+  claim every from in 1..points.size {
+    if is_halved_from(points, measure, from) and not is_halved_from(points, measure, from - 1) {
+      not overstates(result.half_life, points[from].drawn.micros() - points[0].drawn.micros())
+    }
+  }
 
   fitted = points.filter(point => measure.of_figures(point.figures) >= least_value)
 

@@ -74,3 +74,19 @@ test "agrees with the textbook's sums" (scattered: List<(u8, u8)>) {
   expect F64(decay.fitted_count) == n and (line.per_hour - slope).abs() < 1e-9
   expect line.error is some(found) and (found - error).abs() < 1e-9
 }
+
+type Level = Int where 4 <= it <= 100
+type Remnant = Int where -5 <= it < 50
+
+test "however a charge falls to below half, it reads at most twice as long as that took" (
+  level: Level,
+  more_hours: u8,
+  last: Remnant,
+  remnants: List<Remnant>,
+) {
+  held = List.filled(5 + Int(more_hours), Percent(level))
+  fallen = (remnants + [last]).map(share => Percent.units(level * share * 100))
+  found = hourly(held + fallen).half_life
+  expect found is not (:no_decline | :too_few)
+  if found is :about(_, low, _) | :over(low) { expect low <= Hours(2 * held.size) }
+}

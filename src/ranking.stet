@@ -2,7 +2,7 @@
 import ./bench { Bench }
 import ./charges { Charge }
 import ./figures { Percent }
-import ./half_life { HalfLife, Hours }
+import ./half_life { HalfLife, low_end }
 import ./rig { Reactor, reactor_count }
 import ./trend { Measure, Series }
 
@@ -20,10 +20,6 @@ fn standing(series: Series, measure: Measure) -> Standing {
     latest: series.points.last().map(point => measure.of_figures(point.figures)),
     half_life: decay.half_life,
   }
-}
-
-spec fn low_end(found: HalfLife) -> Hours? {
-  if found is :about(_, low, _) | :over(low) { low } else { none }
 }
 
 spec fn outlasts(one: HalfLife, other: HalfLife) -> Bool {
