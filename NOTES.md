@@ -24,6 +24,7 @@
 13. Without charge or break-in lines, every sample's reactor, figures and status are as they were before there were charges.
 14. An export agrees with what the screen knows when I press `e`.
 15. An export that fails leaves the earlier file whole.
+16. A charge that has halved never reads "no decline".
 
 ## Other rules that a user would notice
 - A sample drawn at the very moment of a valve change, or of its reactor's charge line, counts for nobody. Of two valve changes at one moment, the later line wins.
@@ -36,7 +37,8 @@
 - Only a flow line that can be read begins a first charge. A reactor with no such line and no charge line has no charge, and no row in the ranking.
 - A charge line with no name takes that of the charge before it in time, or else the `reactor` line's. A charge's start is shown in the time zone that it was written in.
 - A carbon miss or a rejected sample keeps that status during a break-in. A tile counts a break-in sample as analyzed, but not as good.
-- Whether a value is at least 2, for a half-life, is judged to four decimals, so 1.999 reads 2.00 and isn't fitted.
+- Whether a value is at least 2, for a half-life, is judged to four decimals, so 1.999 reads 2.00 and isn't fitted. So is whether a charge has halved.
+- For "under", the low end as it's shown is compared with twice the exact time to halve. That time is shown with halves rounded up.
 - A charge's curve runs from its first fitted sample to its last. One with too few has no curve.
 - If a reactor has had several charges, its page numbers them, and its table gives each sample's charge in place of its reactor.
 - If a tile has no room for two figures side by side, every tile puts them on two rows.

@@ -70,12 +70,16 @@ A charge's half-life is how long it takes to lose half of its conversion or yiel
 |-|-|
 | 29.4 h (24.9 to 36.0) | Neither end is open. A tile leaves out the range |
 | over 9.5 h | Only the high end is open. This is the low end |
-| no decline | Both ends are open |
+| under 5.0 h | The charge halved in this time, and both ends are open or the low end is more than twice as long |
+| no decline | Both ends are open, and the charge hasn't halved |
 | too few | There aren't five such samples, from at least two moments |
 
-The ranking has "no decline" first, then goes by the low end as it's shown, and has "too few" last, with no rank. Ties go by reactor, and then by start.
+A charge has halved if its first counted value is at least 4, and from some counted sample on, all its counted values are below half of that, including those below 2. The time runs from its first counted sample to the earliest such sample. "Under" takes the place of the first two readings, and leaves the curve as it is.
+
+The ranking has "no decline" first, then goes by the low end as it's shown, or by the time in "under", and has "too few" last, with no rank. Ties go by reactor, and then by start.
 
 ## Limits
+- A sudden fall that the rule for "under" misses can still read too long, or as "no decline". That's so if the first counted value is below 4, or the fall doesn't stay below half of that value, or the low end is at most twice the time that it took.
 - A misdated valve line, or a late one with no readable time, can credit the wrong reactor.
 - A bare `#` with no newline hides the next line.
 - A monitor that's started after the log was rotated, or after rejected.txt was deleted, can't know what was lost.

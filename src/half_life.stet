@@ -8,12 +8,15 @@ pub type Hours = Decimal(1)
 pub type HalfLife =
   | about(estimate: Hours, low: Hours, high: Hours)
   | over(low: Hours)
+  // It fell to below half within this time, which the fit doesn't show.
+  | under(Hours)
   | no_decline
   | too_few
 
 // Smaller values are mostly noise.
 const least_value: Percent = 2
 const least_count = 5
+const least_to_halve: Percent = 4
 const longest_hours = 100_000.0
 
 // The fitted values, from the first sample that was fitted to the last.
@@ -23,8 +26,9 @@ pub fn Curve.value_at(self, moment: Moment) -> F64 { @logarithm.value_at(moment)
 
 pub data Decay { fitted_count: Size, curve: Curve?, half_life: HalfLife }
 
+// What it's ranked by.
 pub spec fn low_end(found: HalfLife) -> Hours? {
-  if found is :about(_, low, _) | :over(low) { low } else { none }
+  if found is :about(_, low, _) | :over(low) | :under(low) { low } else { none }
 }
 
 // The first value is at least 4, and from this one on, every value is below half of that.
@@ -36,10 +40,18 @@ spec fn is_halved_from(points: [Point], measure: Measure, from: Int) -> Bool {
   }
 }
 
+spec fn halves_at(points: [Point], measure: Measure, from: Int) -> Bool {
+  is_halved_from(points, measure, from) and not is_halved_from(points, measure, from - 1)
+}
+
 // A tenth of an hour is 360 seconds.
-spec fn overstates(found: HalfLife, micros_to_halve: Int) -> Bool {
-  found is :no_decline
-    or low_end(found) is some(low) and low.units * 360_000_000 > 2 * micros_to_halve
+spec fn squares_with(found: HalfLife, micros_to_halve: Int) -> Bool {
+  match found {
+    :no_decline => false
+    :about(_, low, _) | :over(low) => low.units * 360_000_000 <= 2 * micros_to_halve
+    :under(hours) => (hours.units * 360_000_000 - micros_to_halve).abs() <= 180_000_000
+    :too_few => true
+  }
 }
 
 // The points are in the order of drawing.
@@ -51,9 +63,13 @@ pub fn fit(points: [Point], measure: Measure) -> Decay {
 
   // A charge that has halved never reads as steady, or as lasting over twice as long as it did.
   claim every from in 1..points.size {
-    if is_halved_from(points, measure, from) and not is_halved_from(points, measure, from - 1) {
-      not overstates(result.half_life, points[from].drawn.micros() - points[0].drawn.micros())
+    if halves_at(points, measure, from) {
+      squares_with(result.half_life, points[from].drawn.micros() - points[0].drawn.micros())
     }
+  }
+
+  claim if result.half_life is :under(_) {
+    any from in 1..points.size { halves_at(points, measure, from) }
   }
 
   fitted = points.filter(point => measure.of_figures(point.figures) >= least_value)
@@ -65,14 +81,49 @@ pub fn fit(points: [Point], measure: Measure) -> Decay {
   })
 
   if fitted.size >= least_count and trend.fit_weighted(observations) is some(line) {
+    found = from_rate(-line.per_hour, line.error else panic("five samples have an error"))
     Decay {
       fitted_count: fitted.size,
       curve: Curve { logarithm: line, end: fitted[fitted.size - 1].drawn },
-      half_life: from_rate(-line.per_hour, line.error else panic("five samples have an error")),
+      half_life: if time_to_halve(points, measure) is some(taken) {
+        found.held_to(taken)
+      } else {
+        found
+      },
     }
   } else {
     Decay { fitted_count: fitted.size, curve: none, half_life: :too_few }
   }
+}
+
+// Returns how long the values took to fall below half of the first for good, if they have.
+fn time_to_halve(points: [Point], measure: Measure) -> Duration? {
+  claim every from in 1..points.size {
+    if halves_at(points, measure, from) { result == points[from].drawn - points[0].drawn }
+  }
+
+  claim result is none or any from in 1..points.size { halves_at(points, measure, from) }
+
+  first = measure.of_figures((try points.first()).figures)
+  if first < least_to_halve { return none }
+
+  half = first.div(2, :up)
+  last_high = points.find_last_where(point => measure.of_figures(point.figures) >= half)
+    else panic("the first value is one")
+  prove last_high + 1 == points.size or halves_at(points, measure, last_high + 1)
+  (try points.get(last_high + 1)).drawn - points[0].drawn
+}
+
+// The fit hardly sees a sudden fall, as it gives small values little weight or none.
+fn HalfLife.held_to(self, taken: Duration) -> HalfLife {
+  claim squares_with(result, taken.micros()) and result is not :too_few
+
+  twice_in_tenths = taken.micros().floor_div(1h.micros() / 20)
+  if self is :about(_, low, _) | :over(low) and low.units <= twice_in_tenths { return self }
+
+  :under(
+    Hours.from_ratio(taken.micros(), 1h.micros(), :half_up) else panic("any time fits, in hours")
+  )
 }
 
 fn from_rate(rate: F64, error: F64) -> HalfLife {

@@ -48,7 +48,10 @@ test "a steady value never reads as a decline" (value: u32, gaps: [u32; 4]) {
 test "any figures at any times have an answer, whose range holds it" (
   all: List<(Moment, Percent)>,
 ) {
-  points = all.map(((drawn, value)) => point(drawn, value)).sorted_by(each => each.drawn)
+  // Drawn values alone seldom give a range.
+  declining = List.filled_by(each(0, 5), i => (minute(60 * i), Percent(80 - 2 * i)))
+  points =
+    (all + declining).map(((drawn, value)) => point(drawn, value)).sorted_by(each => each.drawn)
   if fit(points, :conversion).half_life is :about(estimate, low, high) {
     expect 0 <= low <= estimate <= high <= 100_000
   }
@@ -89,4 +92,25 @@ test "however a charge falls to below half, it reads at most twice as long as th
   found = hourly(held + fallen).half_life
   expect found is not (:no_decline | :too_few)
   if found is :about(_, low, _) | :over(low) { expect low <= Hours(2 * held.size) }
+  if found is :under(hours) { expect hours == Hours(held.size) }
+}
+
+test "exactly half isn't below half" {
+  (first, last) = (point(minute(0), 4), point(minute(9), 2))
+  expect time_to_halve([first, last], :conversion) is none
+  expect time_to_halve([first, point(minute(9), 1.9999)], :conversion) == 9m
+  expect time_to_halve([point(minute(0), 4.0001), last], :conversion) == 9m
+}
+
+test "a low end of exactly twice the time to halve stays, and the time is rounded to a tenth" {
+  found = each(HalfLife.over(10.1), HalfLife.about(20, 10.1, 30))
+  expect found.held_to(5h + 3m) == found
+  expect found.held_to(5h + 3m - 1us) == :under(5.0)
+  expect HalfLife.no_decline.held_to(5h + 3m) == :under(5.1)
+}
+
+test "the time to halve runs from the first sample, and leaves the curve alone" {
+  held: [Percent] = [80, 80.2, 80.4, 80.6, 80.8]
+  expect hourly(held + [1.5, 0.4, 0]) == Decay { ..hourly(held), half_life: :under(5.0) }
+  expect hourly([1] + held + [0]).half_life == :no_decline
 }

@@ -64,7 +64,7 @@ pub fn standings(bench: Bench, measure: Measure) -> List<Standing> {
 fn sort_key(row: Standing) -> (Int, Int, Int, Moment) {
   (group, length) = match row.half_life {
     :no_decline => (0, 0)
-    :about(_, low, _) | :over(low) => (1, low.units)
+    :about(_, low, _) | :over(low) | :under(low) => (1, low.units)
     :too_few => (2, 0)
   }
 

@@ -53,6 +53,9 @@ const help_text = """
   It's fitted to the counted samples whose value is at least 2%.
   29.4 h (24.9 to 36.0)  the estimate, and its range of two standard errors
   over 9.5 h             the range's low end: it may not be declining at all
+  under 5.0 h            from at least 4%, it fell below half in that time and
+                         stayed there, but the fit gave no decline or a low
+                         end of more than twice that. It ranks by this time
   no decline             it's steady or rising, or lasts over 100,000 hours
   too few                it takes five samples, from at least two moments
   The ranking has no decline first, and then goes by the range's low end.

@@ -390,6 +390,7 @@ test "the help goes on to explain charges, the break-in and half-lives" {
   shown = screen_after([], "?{down.repeat(30)}")
   expect shown.contains("charge 3: ") and shown.contains("break-in: 1.5")
   expect shown.contains("A half-life is") and shown.contains("The ranking has")
+  expect shown.contains("under 5.0 h from at least 4%, it fell below half in that time")
 }
 
 test "the help explains the export" {

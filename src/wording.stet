@@ -80,6 +80,7 @@ pub fn half_life_text(found: HalfLife) -> Text {
   match found {
     :about(estimate, _, _) => "{estimate} h"
     :over(low) => "over {low} h"
+    :under(hours) => "under {hours} h"
     :no_decline => "no decline"
     :too_few => "too few"
   }
