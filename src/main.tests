@@ -778,3 +778,52 @@ test "whether a charge has halved follows m" with scenarios {
     expect comes_to_rank(monitor, ["1 1 Ni/Al2O3 01-07 09:00 5 0.00 under 5.0 h"])
   })
 }
+
+// Sample b counts for reactor 1.
+const one_sample = """
+  2027-01-07T09:00:00Z flow 1 in=50 out=32
+  2027-01-07T09:00:00Z valve 1
+  2027-01-07T09:30:00Z sample b
+  2027-01-07T09:37:00Z result b CO2=5 CH4=20 CO=0
+
+  """
+
+const b_counted = "b: 1 80.00 80.00 100.00 ● counted"
+const b_unassigned = "b: - - no reactor"
+const one_problem = "1 line of the log can't be used."
+
+fn with_third_line(line: Str) -> Text { one_sample.replace("valve 1\n", "valve 1\n{line}\n") }
+
+test "a valve change or a flow isn't hidden between other writes" with scenarios {
+  scenarios.run(main, autostart: false, () => {
+    log = with_third_line(
+      each(
+        "2027-01-07T09:09:00Z sample a2027-01-07T09:10:00Z val2027-01-07T09:11:00Z sample c",
+        "2027-01-07T09:09:00Z sample a2027-01-07T09:10:00Z fl2027-01-07T09:11:00Z sample c",
+        "# note2027-01-07T09:10:00Z valve2027-01-07T09:11:00Z flow 2 in=50 out=32",
+        "# note2027-01-07T09:10:00Z valve 22027-01-07T09:11:00Z sample c",
+      )
+    )
+
+    monitor = start_example(log)
+    expect comes_to_list(monitor, [b_unassigned]) and screen(monitor).contains(one_problem)
+
+    again = "2027-01-07T09:20:00Z valve 1\n2027-01-07T09:20:00Z flow 1 in=50 out=32\n"
+    write_file("run/rig.log", log + again)
+    expect comes_to_list(monitor, [b_counted])
+  })
+}
+
+test "draws that have run together, and a mere comment, hide nothing" with scenarios {
+  scenarios.run(main, autostart: false, () => {
+    line = each(
+      "2027-01-07T09:09:00Z sample a2027-01-07T09:10:00Z sample e2027-01-07T09:11:00Z sample c",
+      "2027-01-07T09:09:00Z sample b2027-01-07T09:11:00Z sample c",
+      "# refilled at 2027-01-07T09:10:00Z by hand",
+    )
+
+    monitor = start_example(with_third_line(line))
+    expect comes_to_list(monitor, [b_counted])
+    expect screen(monitor).contains(one_problem) == not line.starts_with("#")
+  })
+}
