@@ -130,3 +130,67 @@ test "a line that's commented out, or a comment that has a time, is only a comme
   read = log_of(["0 valve 1", comment])
   expect read.problems.is_empty() and read.rig.valve.value_at(minute(9)) == :connected(1)
 }
+
+// A write keeps at least its year, since less would pass for the end of the write before it.
+type Cut { write: Write, lost: u8 }
+type Cuts = List<Cut> where it.size <= 4
+
+fn Cut.text(self) -> Text {
+  whole = @write.text()
+  whole[..whole.size - Int(@lost) % (whole.size - "1970".size + 1)]
+}
+
+// Whatever the other log has in doubt, this one has too.
+fn Log.expect_doubts_of(self, other: Log) {
+  for at in 0..6 {
+    expect @rig.valve.value_at(minute(at)) == :unknown
+      or other.rig.valve.value_at(minute(at)) != :unknown
+    for reactor in 1..=2 {
+      expect @rig.flows_at(reactor, minute(at)) is none
+        or other.rig.flows_at(reactor, minute(at)) is not none
+    }
+  }
+}
+
+test "each of any number of writes that have run together casts the doubt that it would alone" (
+  cuts: Cuts,
+  last: Write,
+  has_comment: Bool,
+  late: Tick,
+) {
+  above: Writes = [:flow(0, 1, 5), :flow(0, 2, 5), :turn(0, 1), :draw(late)]
+  comment = if has_comment { "# note" } else { "" }
+  joined = log_around(above, "{comment}{cuts.map(cut => cut.text()).join("")}{last.text()}", [])
+  for i, cut in cuts {
+    // The writes before it are whole, and it runs into the next. Draws stand in for them, since a
+    // valve change or a flow would add to its doubt or end it.
+    times = cuts[..i].filter_map(each => if each.text().contains("Z ") {
+      each.write.as_draw()
+    } else {
+      none
+    })
+
+    next = cuts.get(i + 1).map(each => each.text()) else last.text()
+    joined.expect_doubts_of(log_around(above + times, "{cut.text()}{next}", []))
+  }
+}
+
+fn Write.as_draw(self) -> Write {
+  match self {
+    :turn(at, _) | :flow(at, _, _) | :draw(at) => :draw(at)
+  }
+}
+
+test "writes that have run together leave nothing false, wherever each is cut after its time" (
+  above: Writes,
+  cuts: Cuts,
+  last: Write,
+  below: Writes,
+  has_comment: Bool,
+) {
+  timed = cuts.filter(cut => cut.text().contains("Z "))
+  whole = timed.map(cut => "{cut.write.text()}\n").join("") + last.text()
+  joined = timed.map(cut => cut.text()).join("") + last.text()
+  log_around(above, if has_comment { "# note{joined}" } else { joined }, below)
+    .expect_nothing_false(log_around(above, whole, below))
+}
