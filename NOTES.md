@@ -7,6 +7,7 @@
 - **Can a sample be analyzed again?** We can't tell a corrected result from a reused id, so two different results for one id count for nobody.
 - **Should an export replace the log, the setup or the rejections, if the setup gives it that name?** The ticket says to replace whatever file has the name, but that would break rules 4 and 7. So the setup is good, but `e` saves nothing, and says why.
 - **Should the export guard a spreadsheet against an id or a name that begins with `=`, `+`, `-` or `@`?** The ticket gives each field exactly, so it's written unchanged, and a spreadsheet may take it for a formula.
+- **Should a write that's cut within its year cast doubt, behind another cut write or a comment?** `out=32` and a time could be `out=3`, a write cut to `2`, and a time. Doubting that would take samples away after most ordinary cuts, so we don't, and README.md gives the limit.
 
 ## Rules that must always hold
 1. A result goes to the reactor that was connected when its sample was drawn, however late the result comes.
@@ -25,6 +26,7 @@
 14. An export agrees with what the screen knows when I press `e`.
 15. An export that fails leaves the earlier file whole.
 16. A charge that has halved never reads "no decline".
+17. No sample counts if a reported line may have changed its reactor or its figures, except within README.md's limits.
 
 ## Other rules that a user would notice
 - A sample drawn at the very moment of a valve change, or of its reactor's charge line, counts for nobody. Of two valve changes at one moment, the later line wins.
@@ -45,6 +47,8 @@
 - A value that's less than half a step below zero takes a graph's axis down only as far as itself.
 - After an unreadable line that may have been a valve change or a flow, that valve position or flow is unknown until it's next logged. If the line's time can't be read, this starts at the time of the nearest line above it, and again at the latest time above it.
 - A write that's cut short runs into the next line. If it was cut before it said what kind of line it was, it may have been the valve or any flow. What either line may have reported is unknown from both of their times.
+- However many writes have run together on a reported line, each casts at least the doubt that it would if it were the only damaged one. For one whose time can't be read, the writes before it count as lines above it.
+- On a reported line, any time is taken to begin a write, even within a comment's text, unless a reading follows it or it's in the id of a draw that ends the line. So is the start of a time, from its year on, if another write follows directly.
 - A line is commented out only if nothing but `#` marks and spaces (or tabs) stands before it. Any other comment that ends in a whole line has lost its newline, so it's reported, and that line is treated as unreadable. A comment that doesn't end in a whole line is just a comment.
 - A draw or a result that's logged again unchanged is harmless, whatever the order of its readings, and a result goes by its earliest time. An id with two different draws or results counts for nobody until the log is corrected.
 - The log's times are trusted, and the screen is "as of" the latest of them. The computer's clock isn't used.

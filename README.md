@@ -81,6 +81,7 @@ The ranking has "no decline" first, then goes by the low end as it's shown, or b
 ## Limits
 - A sudden fall that the rule for "under" misses can still read too long, or as "no decline". That's so if the first counted value is below 4, or the fall doesn't stay below half of that value, or the low end is at most twice the time that it took.
 - A misdated valve line, or a late one with no readable time, can credit the wrong reactor.
+- A write that's cut within its year, behind a comment or another cut write, passes for the end of that one, and casts no doubt. One that was cut before its minutes can be missed too, if such a write follows it, or if neither the next write nor the start of the line has its year.
 - A bare `#` with no newline hides the next line.
 - A monitor that's started after the log was rotated, or after rejected.txt was deleted, can't know what was lost.
 - A first charge begins at the earliest flow line that the log holds. So after a rotation it begins again, and so does its break-in, unless the setup has a charge line for it.
@@ -94,7 +95,8 @@ These start from the log's lines, and from the setup and the rejections as they 
 **Reading the log**
 - Every line in the format above is accepted and read as written, with flows rounded to 0.001 mL/min. The exceptions are a result whose id has an `=`, and a time in a leap second.
 - Any line that isn't accepted, except a blank one or a comment, is listed as a problem by its number. The valve position or flows that it may have hidden become unknown from the times in it. If it has no time of its own, the lines above it stand in, which can be too late (see Limits).
-- A comment is such a problem exactly when it ends in a whole log line, with more than `#` marks and spaces before that. Only that last line is put in doubt, so a valve change or a flow earlier in the comment is missed.
+- A comment is such a problem exactly when it ends in a whole log line, with more than `#` marks and spaces before that. That last line is put in doubt.
+- Each of several writes that are found on a reported line casts the doubt that it would as the only damaged one. Finding them, and which times stand in for one that has none, is only tested.
 - Each line's valve position, flow, draw or result is recorded, at its time and for its reactor or id, and nothing else is. An id is marked as reused exactly when it has two different draws or results.
 - The samples that are counted as gone are exactly those whose ids the log has drawn, in the lines that the monitor has read, and no longer draws.
 
@@ -135,7 +137,7 @@ These start from the log's lines, and from the setup and the rejections as they 
 ## What's only tested
 - Reading setup.txt and following its changes, including the order of operations in a formula, the charge, break-in and export lines, and each charge's name.
 - Following rig.log as it grows, is corrected, is rotated or goes missing.
-- That a write which is cut short, or has run into a comment, leaves no wrong valve position or flow. One that has suffered both can (see REVIEWS.md).
+- That writes which are cut short, or have run into a comment or each other, leave no wrong valve position or flow.
 - The arithmetic of the fitted line and its ±, and of a half-life, its range and its curve, including that values below 2 are left out of it.
 - What's drawn: which sample each row shows, the text of each row, rate and half-life, the ranks and the latest values, that no charge is ranked twice, the graphs, the header, the counts on a tile, and that every notice shows on every page.
 - Saving and reading rejections: that `x` and `u` save what they should, that their file is rejected.txt, that other samples' and other monitors' decisions are kept, and that they survive crashes, power cuts and a file or a folder that goes missing.

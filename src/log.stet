@@ -1,12 +1,12 @@
 // All that the rig's log has said so far. Nothing is judged here, since a later line may report
 // something that happened earlier.
 import ./figures { Reading }
-import ./log_line { Damage, Entry, Stamp }
+import ./log_line { Doubt, Entry, Stamp, Subject }
 import ./rig { Flows, Position, Reactor, Rig, is_settled, reactor_count }
 import ./timeline { reports_for }
 import ./transcript {
-  Line, are_records_of, draws_of, first_flow_time, flow_reports, is_understood, last_time,
-  latest_time, split_lines, texts_of, valve_reports,
+  Line, are_records_of, draws_of, first_flow_time, flow_reports, is_doubted, is_understood,
+  last_time, latest_time, split_lines, texts_of, valve_reports,
 }
 
 pub data Analysis { reported: Stamp, readings: List<Reading> }
@@ -111,19 +111,47 @@ fn Log.add_line(edit self, text: [u8]) {
     }
     :damaged(damage, unreadable) => {
       @problems.push(problem(@line_count, content, unreadable.reason))
-      distrust(edit @rig, damage, doubted_moments(damage, @previous, @latest?.moment))
+      distrust(edit @rig, damage.doubts, @previous, @latest?.moment)
       if damage.stamp is some(stamp) { note_time(edit @latest, edit @previous, stamp) }
     }
   }
 }
 
-// A line with no time of its own goes by two of the times above it. Neither will do alone, since
-// the nearest line may be late, and the latest time may be mistyped.
-fn doubted_moments(damage: Damage, previous: Moment?, latest: Moment?) -> Set<Moment> {
-  var moments = copy damage.times
-  if (damage.stamp?.moment else previous) is some(moment) { moments.add(moment) }
-  if (damage.stamp?.moment else latest) is some(moment) { moments.add(moment) }
+// A write with no time of its own goes by two of the times before it. Neither will do alone, since
+// the nearest may be late, and the latest may be mistyped.
+fn doubted_moments(
+  doubts: [Doubt],
+  subject: Subject,
+  previous: Moment?,
+  latest: Moment?,
+) -> Set<Moment> {
+  claim every moment: Moment {
+    result.has(moment) == is_doubted(doubts, subject, previous, latest, moment)
+  }
+
+  var moments = Set<Moment>()
+  for done, doubt in doubts {
+    invariant every moment: Moment {
+      moments.has(moment) == is_doubted(doubts[..done], subject, previous, latest, moment)
+    }
+
+    if not doubt.hides(subject) { continue }
+    moments.add_all(doubt.times)
+    if (doubt.own_time else doubt.earlier.nearest else previous) is some(moment) {
+      moments.add(moment)
+    }
+
+    if (doubt.own_time else later(doubt.earlier.latest, latest)) is some(moment) {
+      moments.add(moment)
+    }
+  }
+
   moments
+}
+
+fn later(one: Moment?, other: Moment?) -> Moment? {
+  known = one else return other
+  max(known, other else known)
 }
 
 fn note_time(edit latest: Stamp?, edit previous: Moment?, stamp: Stamp) {
@@ -189,18 +217,18 @@ fn problem(line_number: Int, line: [u8], reason: Str) -> Problem {
 }
 
 // Just skipping an unreadable valve change would credit the next samples to the wrong reactor. So
-// whatever the line may have changed is unknown from each of these moments until it's next
+// whatever the line may have changed is unknown from each of its times until it's next
 // reported.
-fn distrust(edit rig: Rig, damage: Damage, moments: Set<Moment>) {
+fn distrust(edit rig: Rig, doubts: [Doubt], previous: Moment?, latest: Moment?) {
   claim every moment: Moment {
     reports_for(rig.valve, moment)
       == reports_for((old rig).valve, moment)
-        + if moments.has(moment) and damage.hides_valve { [Position.unknown] } else { [] }
+        + if is_doubted(doubts, :valve, previous, latest, moment) { [Position.unknown] } else { [] }
   }
 
   claim every reactor: Reactor {
     every moment: Moment {
-      added: [Flows?] = if moments.has(moment) and damage.hidden_flows.has(reactor) {
+      added: [Flows?] = if is_doubted(doubts, :flows(reactor), previous, latest, moment) {
         [none]
       } else {
         []
@@ -211,13 +239,12 @@ fn distrust(edit rig: Rig, damage: Damage, moments: Set<Moment>) {
     }
   }
 
-  if damage.hides_valve { rig.valve.add_at_each(moments, :unknown) }
+  rig.valve.add_at_each(doubted_moments(doubts, :valve, previous, latest), :unknown)
   for reactor in 1..=reactor_count {
     invariant every done: Reactor {
       every moment: Moment {
         added: [Flows?] = if done < reactor
-            and moments.has(moment)
-            and damage.hidden_flows.has(done) {
+            and is_doubted(doubts, :flows(done), previous, latest, moment) {
           [none]
         } else {
           []
@@ -228,6 +255,7 @@ fn distrust(edit rig: Rig, damage: Damage, moments: Set<Moment>) {
       }
     }
 
-    if damage.hidden_flows.has(reactor) { rig.meters[reactor - 1].add_at_each(moments, none) }
+    moments = doubted_moments(doubts, :flows(reactor), previous, latest)
+    rig.meters[reactor - 1].add_at_each(moments, none)
   }
 }

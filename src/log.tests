@@ -55,7 +55,7 @@ fn Write.text(self, start: Int = 0) -> Text {
   }
 }
 
-fn log_around(above: Writes, middle: Str, below: Writes) -> Log {
+fn log_around(above: [Write], middle: Str, below: [Write]) -> Log {
   lines = above.map(write => write.text()) + [Text(middle)] + below.map(write => write.text())
   log_of(lines.map(line => line[..]))
 }
@@ -173,6 +173,19 @@ test "each of any number of writes that have run together casts the doubt that i
     next = cuts.get(i + 1).map(each => each.text()) else last.text()
     joined.expect_doubts_of(log_around(above + times, "{cut.text()}{next}", []))
   }
+}
+
+test "a write's doubt reaches no further back than it would alone" {
+  middle = each("{minute(20)} val", "1970-01-01T00:2")
+  first: Text = if middle.contains("Z") { "{minute(10)}" } else { "{minute(20)}" }
+  read = log_of(["0 valve 1", "5 sample a", "{first} sample b{middle}{minute(30)} sample c"])
+  expect read.rig.valve.value_at(minute(19)) == :connected(1)
+  expect read.rig.valve.value_at(minute(20)) == :unknown
+}
+
+test "a late write that's cut just after its time casts its doubt from then" {
+  read = log_of(["0 valve 1", "20 sample a{minute(10)}{minute(30)} sample b"])
+  expect read.rig.valve.value_at(minute(10)) == :unknown
 }
 
 fn Write.as_draw(self) -> Write {

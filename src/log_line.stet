@@ -7,6 +7,7 @@
 import time
 import ./figures { Reading }
 import ./rig { Flow, Flows, Position, Reactor, parse_reactor, reactor_count }
+import ./writes
 
 // The screen shows a time as it was written, which is in the lab's own time zone.
 pub data Stamp { moment: Moment, written: Text }
@@ -40,13 +41,13 @@ pub spec fn means(line: [u8], meaning: Meaning) -> Bool {
   if line.size == 0 { return meaning is :ignored }
   if line[0] == '#' {
     lost = swallowed_by(line) else return meaning is :ignored
-    return meaning is :damaged(found, _) and is_damage_of(lost, found)
+    return meaning is :damaged(found, _) and is_damage_of(line, lost, found)
   }
 
   match meaning {
     :ignored => false
     :entry(entry) => spells(line, entry)
-    :damaged(found, _) => is_damage_of(line, found)
+    :damaged(found, _) => is_damage_of(line, line, found)
       and every entry: Entry { not spells(line, entry) }
   }
 }
@@ -58,10 +59,10 @@ pub fn meaning_of(line: [u8]) -> Meaning {
   if line.is_empty() { return :ignored }
   if line.starts_with("#") {
     lost = swallowed_by(line) else return :ignored
-    return :damaged(damage(lost), :ran_into_comment)
+    return :damaged(damage(line, lost), :ran_into_comment)
   }
 
-  entry = parse(line) catch unreadable { return :damaged(damage(line), unreadable) }
+  entry = parse(line) catch unreadable { return :damaged(damage(line, line), unreadable) }
   :entry(entry)
 }
 
@@ -227,13 +228,58 @@ fn swallowed_by(comment: [u8]) -> [u8]? {
   none
 }
 
-// What an unreadable line may have been reporting, and when, if that much can be read.
-pub data Damage {
-  stamp: Stamp?,
+// An unreadable line's time, if that can be read, and the doubts that it and its writes cast.
+pub data Damage { stamp: Stamp?, doubts: List<Doubt> }
+
+// What a line, or a part of one, may have been reporting, and when.
+pub data Doubt {
+  own_time: Moment?,
   // Its own time, and those of any lines that have run into it.
   times: Set<Moment>,
+  // Those of the writes before it on its line.
+  earlier: PastTimes,
   hides_valve: Bool,
   hidden_flows: List<Reactor>,
+}
+
+pub type Subject = valve | flows(Reactor)
+
+pub fn Doubt.hides(self, subject: Subject) -> Bool {
+  match subject {
+    :valve => @hides_valve
+    :flows(reactor) => @hidden_flows.has(reactor)
+  }
+}
+
+pub data PastTimes { nearest: Moment? = none, latest: Moment? = none }
+
+// `lost` is the whole line, or else the line that has run into a comment. Each of several writes
+// also casts the doubt that it would if it were the only damaged one.
+spec fn is_damage_of(line: [u8], lost: [u8], found: Damage) -> Bool {
+  opaque
+
+  parts = writes.each_alone(line)
+  found.doubts.size == parts.size + 1
+    and is_doubt_of(lost, found.doubts[0])
+    and found.doubts[0].earlier == PastTimes {}
+    and found.stamp?.moment == found.doubts[0].own_time
+    and every i, part in parts { is_doubt_of(part, found.doubts[i + 1]) }
+}
+
+fn damage(line: [u8], lost: [u8]) -> Damage {
+  claim is_damage_of(line, lost, result)
+
+  var earlier = PastTimes {}, doubts: List<Doubt> = [doubt(lost, earlier)]
+  for part in writes.each_alone(line) {
+    cast = doubt(part, earlier)
+    if cast.own_time is some(own) {
+      earlier = PastTimes { nearest: own, latest: max(own, earlier.latest else own) }
+    }
+
+    doubts.push(cast)
+  }
+
+  Damage { stamp: parse_stamp(lost.utf8_lossy().words().list()), doubts }
 }
 
 // A line that runs into another leaves its time at the end of a word.
@@ -255,7 +301,7 @@ spec fn is_mention(word: [u8], kind: [u8]) -> Bool {
 
 // A line is cleared of doubt only by naming another kind, or another reactor, and not mentioning
 // this one anywhere.
-spec fn is_damage_of(line: [u8], found: Damage) -> Bool {
+spec fn is_doubt_of(line: [u8], found: Doubt) -> Bool {
   opaque
 
   text = line.utf8_lossy()
@@ -270,7 +316,7 @@ spec fn is_damage_of(line: [u8], found: Damage) -> Bool {
   spares_flows = is_kind_known and flow_mentions == 0
   hides_one_flow = is_kind_known and flow_mentions == 1 and 1 <= named <= reactor_count
 
-  found.stamp?.moment == (if words.size > 0 { time.parse(words[0]) } else { none })
+  found.own_time == (if words.size > 0 { time.parse(words[0]) } else { none })
     and (every moment: Moment { found.times.has(moment) == has_time(words, moment) })
     and found.hides_valve
       == (not is_kind_known or words.count(word => is_mention(word, "valve")) > 0)
@@ -280,8 +326,8 @@ spec fn is_damage_of(line: [u8], found: Damage) -> Bool {
     }
 }
 
-fn damage(line: [u8]) -> Damage {
-  claim is_damage_of(line, result)
+fn doubt(line: [u8], earlier: PastTimes) -> Doubt {
+  claim is_doubt_of(line, result) and result.earlier == earlier
 
   text = line.utf8_lossy()
   words = text.words().list()
@@ -296,9 +342,10 @@ fn damage(line: [u8]) -> Damage {
     else => List.filled_by(reactor_count, i => Reactor(i + 1))
   }
 
-  Damage {
-    stamp: parse_stamp(words),
+  Doubt {
+    own_time: words.first().map(first => time.parse(first)) else none,
     times: times_in(words),
+    earlier,
     hides_valve: not has_kind or count_mentions(words, "valve") > 0,
     hidden_flows,
   }

@@ -1,7 +1,7 @@
 // What a log's lines say, worked out afresh from the lines themselves. Only claims use this: a Log
 // is proved to agree with it.
 import ./log { Analysis, Record }
-import ./log_line { Entry, Meaning, Stamp, means }
+import ./log_line { Doubt, Entry, Meaning, Stamp, Subject, means }
 import ./rig { Flows, Position, Reactor }
 
 pub data Line { text: List<u8>, meaning: Meaning }
@@ -47,23 +47,43 @@ pub spec fn first_flow_time(lines: [Line], reactor: Reactor) -> Moment? {
   }
 }
 
-// A damaged line applies at each time that it has. With no time of its own, it also applies at the
-// nearest time above it, and at the latest.
-spec fn applies_at(line: Line, above: [Line], moment: Moment) -> Bool {
-  (time_of(line) else last_time(above)) == moment
-    or (time_of(line) else latest_time(above)) == moment
-    or line.meaning is :damaged(damage, _) and damage.times.has(moment)
+// A doubt applies at each time that it has. With no time of its own, it also applies at the nearest
+// time before it, and at the latest, whether they're on its own line or above.
+spec fn applies_at(doubt: Doubt, previous: Moment?, latest: Moment?, moment: Moment) -> Bool {
+  if doubt.times.has(moment) { return true }
+  if doubt.own_time is some(own) { return own == moment }
+
+  is_latest = (doubt.earlier.latest == moment or latest == moment)
+    and (doubt.earlier.latest else moment) <= moment
+    and (latest else moment) <= moment
+  is_latest or (doubt.earlier.nearest else previous) == moment
+}
+
+pub spec fn is_doubted(
+  doubts: [Doubt],
+  subject: Subject,
+  previous: Moment?,
+  latest: Moment?,
+  moment: Moment,
+) -> Bool {
+  any doubt in doubts {
+    applies_at(doubt, previous, latest, moment) and match subject {
+      :valve => doubt.hides_valve
+      :flows(reactor) => doubt.hidden_flows.has(reactor)
+    }
+  }
 }
 
 // What the lines reported of the valve for exactly this moment, from the top down.
 pub spec fn valve_reports(lines: [Line], moment: Moment) -> [Position] {
   last = lines.last() else return []
   above = lines[..lines.size - 1]
-  if not applies_at(last, above, moment) { return valve_reports(above, moment) }
-
   valve_reports(above, moment) + match last.meaning {
-    :entry(Entry { event: :valve(position), .. }) => [position]
-    :damaged(damage, _) if damage.hides_valve => [Position.unknown]
+    :entry(Entry { stamp, event: :valve(position) }) if stamp.moment == moment => [position]
+    :damaged(damage, _)
+      if is_doubted(damage.doubts, :valve, last_time(above), latest_time(above), moment) => [
+        Position.unknown,
+      ]
     else => []
   }
 }
@@ -72,11 +92,17 @@ pub spec fn valve_reports(lines: [Line], moment: Moment) -> [Position] {
 pub spec fn flow_reports(lines: [Line], reactor: Reactor, moment: Moment) -> [Flows?] {
   last = lines.last() else return []
   above = lines[..lines.size - 1]
-  if not applies_at(last, above, moment) { return flow_reports(above, reactor, moment) }
-
   flow_reports(above, reactor, moment) + match last.meaning {
-    :entry(Entry { event: :flow(named, flows), .. }) if named == reactor => [some(flows)]
-    :damaged(damage, _) if damage.hidden_flows.has(reactor) => [none]
+    :entry(Entry { stamp, event: :flow(named, flows) })
+      if named == reactor and stamp.moment == moment => [some(flows)]
+    :damaged(damage, _)
+      if is_doubted(
+        damage.doubts,
+        :flows(reactor),
+        last_time(above),
+        latest_time(above),
+        moment,
+      ) => [none]
     else => []
   }
 }
