@@ -827,3 +827,42 @@ test "draws that have run together, and a mere comment, hide nothing" with scena
     expect screen(monitor).contains(one_problem) == not line.starts_with("#")
   })
 }
+
+test "a sample has no figures while it has a result that can't be read" with scenarios {
+  scenarios.run(main, autostart: false, () => {
+    no_figures: Text = "b: 1 ? no figures"
+    monitor = start_example(one_sample.replace("CO=0", "CO=n.d."))
+    expect comes_to_list(monitor, [no_figures])
+    expect screen(monitor).contains("line 4") and screen(monitor).contains("0 in analyzer")
+
+    write_file("run/rig.log", one_sample)
+    expect comes_to_list(monitor, [b_counted])
+
+    write_file("run/rig.log", one_sample + "2027-01-07T09:45:00Z result b CO2=9 CH4=16 CO=n.d.\n")
+    expect comes_to_list(monitor, [no_figures]) and screen(monitor).contains("line 5")
+    monitor.type_text("e")
+    row = "b,2027-01-07T09:30:00Z,1,Ni/Al2O3,1,0.50,,,,no figures"
+    expect becomes_true(1s, () => read_file("run/samples.csv") == sheet([row]))
+
+    monitor.type_text("x")
+    expect comes_to_list(monitor, ["b: 1 × rejected"]) and screen(monitor).contains("line 5")
+  })
+}
+
+test "a sample has no reactor while it has a draw that can't be read" with scenarios {
+  scenarios.run(main, autostart: false, () => {
+    monitor = start_example(
+      one_sample.cut_text("2027-01-07T09:37").0 + """
+        2027-01-07T09:31:00Z flow 2 in=50 out=32
+        2027-01-07T09:31:00Z valve 2
+        2027-01-07T09:50:00Z sample b x
+        2027-01-07T09:57:00Z result b CO2=5 CH4=20 CO=0
+
+        """
+    )
+    expect comes_to_list(monitor, [b_unassigned]) and screen(monitor).contains("line 6")
+
+    monitor.type_text("x")
+    expect comes_to_list(monitor, ["b: - × rejected"]) and screen(monitor).contains("line 6")
+  })
+}
