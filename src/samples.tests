@@ -1,5 +1,6 @@
 import random
 import ./fixtures { log_of, minute, setup_with, simple_setup }
+import ./wording
 
 // The pipe takes a minute to flush. The valve is on reactor 1 from minute 0, and on 2 from 10.
 const bench: [Str] = ["0 flow 1 in=60 out=60", "0 flow 2 in=60 out=60", "0 valve 1", "10 valve 2"]
@@ -153,4 +154,77 @@ test "the order of the log's lines makes no difference" (seed: u64) {
   var shuffled = copy lines, rng = random.new(seed)
   rng.shuffle(edit shuffled)
   expect assessed(shuffled) == assessed(lines)
+}
+
+// Sample a counts, b is in the analyzer, c wasn't flushed, and there's no d.
+const three_samples: [Str] = [
+  "5 sample a",
+  "6 sample b",
+  "10 sample c",
+  "20 result a A=60 B=40",
+  "21 result c A=60 B=40",
+]
+
+type Id = a | b | c | d
+type Lead = nothing | comment | cut_flow | cut_kind | cut_time
+type Start = good_time | mistyped_time | no_zone | spaced_time | no_time
+type Ending = whole | extra_word | next_write | cut_reading
+
+test "however a draw or a result is damaged, the sample that it names doesn't count, and no other changes" (
+  id: Id,
+  is_draw: Bool,
+  lead: Lead,
+  start: Start,
+  ending: Ending,
+) {
+  (time, next) = ("{minute(30)}", "{minute(31)} valve 1")
+  before: Text = match lead {
+    :nothing => ""
+    :comment => "# sample a was odd"
+    :cut_flow => "{time} flow 1 in=6"
+    :cut_kind => "{time} sam"
+    :cut_time => time[..9]
+  }
+
+  written: Text = match start {
+    :good_time => time
+    :mistyped_time => time.replace(":30", ":3O")
+    :no_zone => time.replace("Z", "")
+    :spaced_time => time.replace("T", " ")
+    :no_time => ""
+  }
+
+  after: Text = match ending {
+    :whole => ""
+    :extra_word => " x"
+    :next_write => " {next}"
+    :cut_reading => " C={next}"
+  }
+
+  // Only a time shows where a later write begins.
+  if lead is not :nothing and start is :spaced_time | :no_time { return }
+  event = if is_draw { "sample {id}" } else { "result {id} A=60 B=40" }
+  log = log_of(bench + three_samples + ["{before}{written} {event}{after}"])
+  is_readable = lead is :nothing and start is :good_time and ending is :whole
+  if is_readable or lead is :comment and log.problems.is_empty() { return }
+
+  (all, undamaged) = (assess_all(log, simple_setup(), Set()), assessed(bench + three_samples))
+  expect all.map(sample => sample.id) == ["a", "b", "c"]
+  for i, sample in all {
+    if sample.id != id.name or not is_draw and undamaged[i].owner() is none {
+      expect (sample.origin, sample.outcome) == (undamaged[i].origin, undamaged[i].outcome)
+    } else {
+      status = wording.status(sample)
+      expect status == if is_draw { :unassigned } else { :incalculable }
+      expect sample.owner() == if is_draw { none } else { 1 }
+      expect wording.explanation(sample, simple_setup()).contains("line 10 ")
+    }
+  }
+}
+
+test "an id that runs straight into the next write names no sample" {
+  cut = "{minute(30)} {each("sample", "result")} 1970"
+  next = each("{minute(31)} sample x", "1970-01{minute(31)} sample x", "# note")
+  lines = ["5 sample 1970", "20 result 1970 A=60 B=40", "{cut}{next}"]
+  expect only_sample(lines.map(line => line[..])).outcome is :balanced(_)
 }
