@@ -51,6 +51,8 @@
 - On a reported line, any time is taken to begin a write, even within a comment's text, unless a reading follows it or it's in the id of a draw that ends the line. So is the start of a time, from its year on, if another write follows directly.
 - A line is commented out only if nothing but `#` marks and spaces (or tabs) stands before it. Any other comment that ends in a whole line has lost its newline, so it's reported, and that line is treated as unreadable. A comment that doesn't end in a whole line is just a comment.
 - A draw or a result that's logged again unchanged is harmless, whatever the order of its readings, and a result goes by its earliest time. An id with two different draws or results counts for nobody until the log is corrected.
+- Every draw or result on a reported line is unreadable, even a whole one. Its id is the word after its kind, whatever became of its time. A sample's account gives the first such line, and a draw's before a result's.
+- A sample that's no reactor's keeps its status if an unreadable result names it, but the header doesn't count it as in the analyzer.
 - The log's times are trusted, and the screen is "as of" the latest of them. The computer's clock isn't used.
 - The log's last line isn't used until it ends in a newline.
 - When the setup changes, the rejections, the page and the measure stay. So does the selection if the page still lists its sample, and otherwise the newest is selected.

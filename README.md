@@ -50,6 +50,8 @@ It can also have these lines:
 
 A line's time decides when it applies, so it can be logged late. If you correct a line, every sample is assessed again. The screen shows just what rig.log holds. If samples that it has seen drawn go from the log, as when that's rotated, it says how many, until they're back or the monitor is restarted.
 
+Until the log is corrected, a sample that's named by an unreadable draw has "no reactor", and a reactor's sample that's named by an unreadable result has "no figures". Its account gives the line's number. Such a line adds no sample of its own.
+
 A line that begins with `#` is a comment. To comment out a line, put only `#` marks and spaces before it. Any other comment that ends in a whole line, such as `# was TIME valve 2`, is reported as a note that has lost its newline.
 
 **rejected.txt** is written by the monitor, with the id of each rejected sample. Several monitors can share a folder. Whenever the file is there, it decides, so emptying it restores every sample. If it goes missing, a running monitor keeps the rejections and says so, and the next `x` or `u` saves them all again.
@@ -82,6 +84,7 @@ The ranking has "no decline" first, then goes by the low end as it's shown, or b
 - A sudden fall that the rule for "under" misses can still read too long, or as "no decline". That's so if the first counted value is below 4, or the fall doesn't stay below half of that value, or the low end is at most twice the time that it took.
 - A misdated valve line, or a late one with no readable time, can credit the wrong reactor.
 - A write that's cut within its year, behind a comment or another cut write, passes for the end of that one, and casts no doubt. One that was cut before its minutes can be missed too, if such a write follows it, or if neither the next write nor the start of the line has its year.
+- An id that runs straight into the next write may have been cut short, so it names no sample. Nor does a line whose kind or id is missing or mistyped. The sample that was meant then goes by its other lines.
 - A bare `#` with no newline hides the next line.
 - A monitor that's started after the log was rotated, or after rejected.txt was deleted, can't know what was lost.
 - A first charge begins at the earliest flow line that the log holds. So after a rotation it begins again, and so does its break-in, unless the setup has a charge line for it.
@@ -101,12 +104,12 @@ These start from the log's lines, and from the setup and the rejections as they 
 - The samples that are counted as gone are exactly those whose ids the log has drawn, in the lines that the monitor has read, and no longer draws.
 
 **Whose sample it is**
-- A sample is a reactor's exactly when the valve had been on that reactor, without a break, for long enough to pass the flush volume by the time of the draw, and as much had passed since each of that reactor's charge lines up to then. The exceptions count for nobody: a result with no draw, one dated before its draw, and a reused id.
+- A sample is a reactor's exactly when the valve had been on that reactor, without a break, for long enough to pass the flush volume by the time of the draw, and as much had passed since each of that reactor's charge lines up to then. The exceptions count for nobody: a result with no draw, one dated before its draw, a reused id, and one that an unreadable draw was found to name.
 - Each sample is in the bench's list just once, in the order of drawing. One that counts for nobody has no figures.
 
 **Its figures**
 - They're the answers of the setup's formulas, for the sample's own result and its own reactor's flows at the draw. Conversion and yield are kept to four decimals, and carbon to two. Rounding the first two again for the screen and the export isn't proved, and can be 0.01 out.
-- A reactor's result goes without figures only if a formula lacks a value, divides by zero or overflows, if no carbon went in, or if a figure is too large to hold.
+- A reactor's result goes without figures only if an unreadable result was found to name its sample, if a formula lacks a value, divides by zero or overflows, if no carbon went in, or if a figure is too large to hold. In the first case it never has any. Finding which samples a damaged line names, and the line's number in their accounts, is only tested.
 
 **Charges**
 - A charge begins at each charge line that the log has reached, at a reactor's earliest readable flow line unless a charge line is as early, and at no other time. It lasts until the next one.

@@ -8,7 +8,9 @@ import ./samples {
 }
 import ./setup { Setup }
 import ./timeline { last_report_holds }
-import ./transcript { Line, draws_of, results_of, split_lines, texts_of, valve_reports }
+import ./transcript {
+  Line, draws_of, first_mention, results_of, split_lines, texts_of, valve_reports,
+}
 import ./trend { Point, Series, is_good_for, is_point_of }
 
 pub type Bench {
@@ -82,9 +84,9 @@ spec fn earns_point(
   record: Record,
   point: Point,
 ) -> Bool {
-  belongs_to(record, reactor, bench.log.rig, bench.setup)
+  belongs_to(id, record, reactor, bench.log, bench.setup)
     and record.drawn?.moment == point.drawn
-    and own_figures(record, reactor, bench.log.rig, bench.setup) == point.figures
+    and own_figures(id, record, reactor, bench.log, bench.setup) == point.figures
     and carbon_adds_up(point.figures, bench.setup.tolerance)
     and is_broken_in(record, reactor, bench.log, bench.setup)
     and not bench.rejected.has(id)
@@ -184,7 +186,8 @@ spec fn is_last_turn(lines: [Line], turned: Moment, moment: Moment) -> Bool {
 
 // This goes straight from the log's lines to a sample's owner. Whatever else is logged, a sample is
 // only a reactor's if its lines agree on when it was drawn, none of its results is dated earlier,
-// and the last valve line up to then can be read and names that reactor.
+// and the last valve line up to then can be read and names that reactor. No damaged line has its
+// draw, and if one has its result, it has no figures.
 pub proof fn owner_follows_the_lines(bench: Bench, index: Size, reactor: Reactor, turned: Moment) {
   require index < bench.samples.size and bench.samples[index].owner() == reactor
 
@@ -193,6 +196,9 @@ pub proof fn owner_follows_the_lines(bench: Bench, index: Size, reactor: Reactor
 
   claim draws_of(lines, id).size > 0 and every draw in draws_of(lines, id) { draw.moment == drawn }
   claim every each in results_of(lines, id) { drawn <= each.reported.moment }
+  claim first_mention(lines, :draw(id)) is none
+  claim first_mention(lines, :result(id)) is none
+    or bench.samples[index].outcome is :incalculable(_)
   claim if is_last_turn(lines, turned, drawn) {
     valve_reports(lines, turned).last() == :connected(reactor)
   } by {

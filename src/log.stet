@@ -5,9 +5,10 @@ import ./log_line { Doubt, Entry, Stamp, Subject }
 import ./rig { Flows, Position, Reactor, Rig, is_settled, reactor_count }
 import ./timeline { reports_for }
 import ./transcript {
-  Line, are_records_of, draws_of, first_flow_time, flow_reports, is_doubted, is_understood,
-  last_time, latest_time, split_lines, texts_of, valve_reports,
+  Line, are_records_of, draws_of, first_flow_time, first_mention, flow_reports, is_doubted,
+  is_understood, last_time, latest_time, split_lines, texts_of, valve_reports,
 }
+import ./writes { Mention }
 
 pub data Analysis { reported: Stamp, readings: List<Reading> }
 
@@ -24,6 +25,9 @@ pub data Problem { line_number: Int, line: Text, reason: Text }
 pub type Log {
   pub readonly rig: Rig = Rig {},
   pub readonly records: Map<Text, Record> = Map(),
+  // The number of the first line with each draw or result that can't be read. These have no
+  // records, since such a line adds no sample.
+  pub readonly unreadable: Map<Mention, Int> = Map(),
   pub readonly problems: List<Problem> = [],
   pub readonly latest: Stamp? = none,
   // The time of each reactor's earliest flow line.
@@ -52,6 +56,7 @@ pub type Log {
 
   // So is each draw and result, for its line's id.
   claim are_records_of(@records, @lines)
+  claim every mention: Mention { @unreadable.get(mention) == first_mention(@lines, mention) }
 
   // Each line that can't be read is reported, by its number.
   claim @line_count == @lines.size
@@ -111,6 +116,7 @@ fn Log.add_line(edit self, text: [u8]) {
     }
     :damaged(damage, unreadable) => {
       @problems.push(problem(@line_count, content, unreadable.reason))
+      note_mentions(edit @unreadable, damage.mentions, @line_count)
       distrust(edit @rig, damage.doubts, @previous, @latest?.moment)
       if damage.stamp is some(stamp) { note_time(edit @latest, edit @previous, stamp) }
     }
@@ -157,6 +163,21 @@ fn later(one: Moment?, other: Moment?) -> Moment? {
 fn note_time(edit latest: Stamp?, edit previous: Moment?, stamp: Stamp) {
   previous = stamp.moment
   if latest is not some(known) or known.moment < stamp.moment { latest = stamp }
+}
+
+fn note_mentions(edit first_lines: Map<Mention, Int>, mentions: [Mention], line_number: Int) {
+  claim every mention: Mention {
+    first_lines.get(mention)
+      == if not (old first_lines).has(mention) and mentions.has(mention) {
+        some(line_number)
+      } else {
+        (old first_lines).get(mention)
+      }
+  }
+
+  for mention in mentions {
+    if not first_lines.has(mention) { first_lines[mention] = line_number }
+  }
 }
 
 fn keep_earlier(edit earliest: Stamp?, stamp: Stamp) {

@@ -7,7 +7,7 @@
 import time
 import ./figures { Reading }
 import ./rig { Flow, Flows, Position, Reactor, parse_reactor, reactor_count }
-import ./writes
+import ./writes { Mention }
 
 // The screen shows a time as it was written, which is in the lab's own time zone.
 pub data Stamp { moment: Moment, written: Text }
@@ -228,8 +228,9 @@ fn swallowed_by(comment: [u8]) -> [u8]? {
   none
 }
 
-// An unreadable line's time, if that can be read, and the doubts that it and its writes cast.
-pub data Damage { stamp: Stamp?, doubts: List<Doubt> }
+// An unreadable line's time, if that can be read, the doubts that it and its writes cast, and the
+// samples that they name.
+pub data Damage { stamp: Stamp?, doubts: List<Doubt>, mentions: List<Mention> }
 
 // What a line, or a part of one, may have been reporting, and when.
 pub data Doubt {
@@ -263,6 +264,7 @@ spec fn is_damage_of(line: [u8], lost: [u8], found: Damage) -> Bool {
     and is_doubt_of(lost, found.doubts[0])
     and found.doubts[0].earlier == PastTimes {}
     and found.stamp?.moment == found.doubts[0].own_time
+    and found.mentions == writes.mentions(line)
     and every i, part in parts { is_doubt_of(part, found.doubts[i + 1]) }
 }
 
@@ -279,7 +281,11 @@ fn damage(line: [u8], lost: [u8]) -> Damage {
     doubts.push(cast)
   }
 
-  Damage { stamp: parse_stamp(lost.utf8_lossy().words().list()), doubts }
+  Damage {
+    stamp: parse_stamp(lost.utf8_lossy().words().list()),
+    doubts,
+    mentions: writes.mentions(line),
+  }
 }
 
 // A line that runs into another leaves its time at the end of a word.

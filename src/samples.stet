@@ -3,7 +3,7 @@ import ./charges
 import ./figures { Figures, calculate, figures_for }
 import ./log { Log, Record }
 import ./log_line { Stamp }
-import ./rig { Flows, Gas, Reactor, Rig, flows_in_force, is_flushed_by, is_gas_at }
+import ./rig { Flows, Gas, Reactor, flows_in_force, is_flushed_by, is_gas_at }
 import ./setup { Setup, Tolerance }
 
 pub type Origin =
@@ -12,6 +12,7 @@ pub type Origin =
   | never_drawn
   | analyzed_before_drawn
   | contradicted
+  | unreadable_draw(line_number: Int)
 
 pub type Outcome =
   | nobodys
@@ -25,6 +26,8 @@ pub type Outcome =
 pub data Sample {
   id: Text,
   record: Record,
+  // The number of a line that has a result for it, and can't be read.
+  unreadable_result: Int?,
   origin: Origin,
   // Its reactor's flows when it was drawn.
   flows: Flows?,
@@ -34,6 +37,10 @@ pub data Sample {
 
 pub fn Sample.owner(self) -> Reactor? {
   if @origin is :drawn_from(:pure(reactor)) { reactor } else { none }
+}
+
+pub fn Sample.is_analyzed(self) -> Bool {
+  @record.analysis is not none or @unreadable_result is not none
 }
 
 pub fn Sample.figures(self) -> Figures? {
@@ -48,11 +55,13 @@ pub fn Sample.stamp(self) -> read Stamp {
 }
 
 // The sample's one draw came no later than its result, from a pipe flushed with this reactor's gas.
-pub spec fn belongs_to(record: Record, reactor: Reactor, rig: Rig, setup: Setup) -> Bool {
+// No unreadable line has another.
+pub spec fn belongs_to(id: Text, record: Record, reactor: Reactor, log: Log, setup: Setup) -> Bool {
   drawn = record.drawn else return false
   not record.is_contradicted
+    and not log.unreadable.has(:draw(id))
     and (record.analysis is not some(analysis) or drawn.moment <= analysis.reported.moment)
-    and is_flushed_by(rig, reactor, drawn.moment, setup.flush, setup.schedules)
+    and is_flushed_by(log.rig, reactor, drawn.moment, setup.flush, setup.schedules)
 }
 
 pub spec fn carbon_adds_up(found: Figures, tolerance: Tolerance) -> Bool {
@@ -67,19 +76,27 @@ pub spec fn is_broken_in(record: Record, reactor: Reactor, log: Log, setup: Setu
 }
 
 // What a sample's own result comes to, with its reactor's flows at the draw.
-pub spec fn own_figures(record: Record, reactor: Reactor, rig: Rig, setup: Setup) -> Figures? {
-  flows = flows_in_force(rig, reactor, (try record.drawn).moment)
+pub spec fn own_figures(
+  id: Text,
+  record: Record,
+  reactor: Reactor,
+  log: Log,
+  setup: Setup,
+) -> Figures? {
+  if log.unreadable.has(:result(id)) { return none }
+  flows = flows_in_force(log.rig, reactor, (try record.drawn).moment)
   figures_for(setup, (try record.analysis).readings, flows)
 }
 
 spec fn is_judged_for(sample: Sample, reactor: Reactor, log: Log, setup: Setup) -> Bool {
   drawn = sample.record.drawn else return false
-  own = own_figures(sample.record, reactor, log.rig, setup)
+  own = own_figures(sample.id, sample.record, reactor, log, setup)
+  has_result = sample.record.analysis is not none or log.unreadable.has(:result(sample.id))
   is_old_enough = is_broken_in(sample.record, reactor, log, setup)
   sample.flows == flows_in_force(log.rig, reactor, drawn.moment) and match sample.outcome {
     :nobodys => false
-    :waiting => sample.record.analysis is none
-    :incalculable(_) => sample.record.analysis is not none and own is none
+    :waiting => not has_result
+    :incalculable(_) => has_result and own is none
     :unbalanced(found) => own == found and not carbon_adds_up(found, setup.tolerance)
     :breaking_in(found) => own == found
       and carbon_adds_up(found, setup.tolerance)
@@ -92,7 +109,7 @@ spec fn is_judged_for(sample: Sample, reactor: Reactor, log: Log, setup: Setup) 
 spec fn follows_rules(sample: Sample, log: Log, setup: Setup) -> Bool {
   has_right_owner = every reactor: Reactor {
     (sample.origin == :drawn_from(:pure(reactor)))
-      == belongs_to(sample.record, reactor, log.rig, setup)
+      == belongs_to(sample.id, sample.record, reactor, log, setup)
   }
 
   has_right_owner
@@ -164,19 +181,21 @@ fn assess(
   claim result.id == id and identical(result.record, record) and result.is_rejected == is_rejected
   claim follows_rules(result, log, setup)
 
-  origin = trace_origin(record, gases)
+  unreadable_result = log.unreadable.get(:result(id))
+  origin = trace_origin(record, log.unreadable.get(:draw(id)), gases)
   if origin is :drawn_from(:pure(reactor)) and record.drawn is some(drawn) {
     flows = log.rig.flows_at(reactor, drawn.moment)
     start = charges.start_at(setup, log, reactor, drawn.moment)
       else panic("a reactor's gas flows only once a charge has begun")
-    outcome = judge(record, flows, drawn.moment - start, setup)
-    Sample { id, record, origin, flows, outcome, is_rejected }
+    outcome = judge(record, unreadable_result, flows, drawn.moment - start, setup)
+    Sample { id, record, unreadable_result, origin, flows, outcome, is_rejected }
   } else {
-    Sample { id, record, origin, flows: none, outcome: :nobodys, is_rejected }
+    Sample { id, record, unreadable_result, origin, flows: none, outcome: :nobodys, is_rejected }
   }
 }
 
-fn trace_origin(record: Record, gases: Map<Moment, Gas>) -> Origin {
+fn trace_origin(record: Record, unreadable_draw: Int?, gases: Map<Moment, Gas>) -> Origin {
+  if unreadable_draw is some(line_number) { return :unreadable_draw(line_number) }
   if record.is_contradicted { return :contradicted }
   drawn = record.drawn else return :never_drawn
   if record.analysis is some(analysis) and analysis.reported.moment < drawn.moment {
@@ -187,7 +206,17 @@ fn trace_origin(record: Record, gases: Map<Moment, Gas>) -> Origin {
 }
 
 // `age` is how long its charge had run at the draw.
-fn judge(record: Record, flows: Flows?, age: Duration, setup: Setup) -> Outcome {
+fn judge(
+  record: Record,
+  unreadable_result: Int?,
+  flows: Flows?,
+  age: Duration,
+  setup: Setup,
+) -> Outcome {
+  if unreadable_result is some(line_number) {
+    return :incalculable("its result on line {line_number} of the log can't be read")
+  }
+
   analysis = record.analysis else return :waiting
   found = calculate(setup, analysis.readings, flows) catch e { return :incalculable(e.reason) }
   if not found.is_balanced(setup.tolerance) { return :unbalanced(found) }

@@ -3,6 +3,7 @@
 import ./log { Analysis, Record }
 import ./log_line { Doubt, Entry, Meaning, Stamp, Subject, means }
 import ./rig { Flows, Position, Reactor }
+import ./writes { Mention }
 
 pub data Line { text: List<u8>, meaning: Meaning }
 
@@ -104,6 +105,17 @@ pub spec fn flow_reports(lines: [Line], reactor: Reactor, moment: Moment) -> [Fl
         moment,
       ) => [none]
     else => []
+  }
+}
+
+// The number of the first damaged line that has this draw or result.
+pub spec fn first_mention(lines: [Line], mention: Mention) -> Int? {
+  last = lines.last() else return none
+  if first_mention(lines[..lines.size - 1], mention) is some(above) { return above }
+  if last.meaning is :damaged(damage, _) and damage.mentions.has(mention) {
+    lines.size
+  } else {
+    none
   }
 }
 

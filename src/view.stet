@@ -25,7 +25,7 @@ const help_text = """
   ○ break-in     it would count, but was drawn too soon after its charge began
   ! carbon miss  its carbon balance is outside the tolerance
   × rejected     a chemist has left it out
-  ? no figures   a formula has no answer for it
+  ? no figures   a formula has no answer for it, or its result can't be read
   · in analyzer  its result hasn't come yet
   ~ not flushed  it was drawn too soon after the valve turned, or a charge
   - no reactor   the log doesn't show whose gas it was
@@ -117,7 +117,7 @@ pub fn show(edit app: App) {
 fn header(bench: Bench) {
   now = bench.log.latest
     else return ui.label("Catalyst Bench Monitor: nothing is logged yet", style: strong)
-  waiting = bench.samples.count(sample => sample.record.analysis is none)
+  waiting = bench.samples.count(sample => not sample.is_analyzed())
   ui.row(gap: 2, () => {
     ui.styled_text(valve_state(bench, now.moment), wraps: false, width: :fill)
     ui.label("{waiting} in analyzer")

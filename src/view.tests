@@ -135,6 +135,12 @@ test "a sample that counts for nobody has no figures, however good its result, a
   expect shown.contains(":00 - - no reactor\n") and shown.contains("Counts for nobody: {reason}.")
 }
 
+test "a sample whose result can't be read isn't in the analyzer, whoever's it is" {
+  shown = screen_after(short_run + ["132 sample u2", "155 result c2 A=?", "156 result u2 A=?"], "")
+  expect shown.contains(" 0 in analyzer ") and shown.contains("│60.0 mL/min 1/2│")
+  expect shown.contains("? Sample c2. Reactor 2, Cobalt #2: can't be calculated")
+}
+
 test "the selection stays on its sample as others arrive" {
   var screen = Screen(short_run)
   _ = screen.press("2")

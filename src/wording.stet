@@ -151,5 +151,6 @@ fn origin_text(sample: Sample, setup: Setup) -> Text {
     :never_drawn => "the log doesn't say when it was drawn"
     :analyzed_before_drawn => "its result is dated before it was drawn"
     :contradicted => "the log has two draws or two results with this id"
+    :unreadable_draw(line_number) => "its draw on line {line_number} of the log can't be read"
   }
 }

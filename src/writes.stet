@@ -73,3 +73,23 @@ fn is_within_write(line: [u8], start: Size, next: Size) -> Bool {
   before_id = line[..line[..start].find_last_where(byte => byte.is_space()) else 0]
   before_id.trim_end().ends_with("sample")
 }
+
+// What a damaged line may have said of a sample, by its id.
+pub type Mention = draw(Text) | result(Text)
+
+pub fn mentions(line: [u8]) -> List<Mention> {
+  split(line).filter_map(write => mention(line[write.start..write.end], write.end == line.size))
+}
+
+// The kind needn't be the second word, since the time may be missing or have a space in it.
+fn mention(write: [u8], is_last: Bool) -> Mention? {
+  words = write.words().list()
+  kind = try words.find_where(word => word is "valve" | "flow" | "sample" | "result")
+  id = try words.get(kind + 1)
+  may_be_cut = not is_last and kind + 2 == words.size and write.ends_with(id)
+  match words[kind] {
+    "sample" if not may_be_cut => :draw(id.utf8_lossy())
+    "result" if not may_be_cut => :result(id.utf8_lossy())
+    else => none
+  }
+}
