@@ -866,3 +866,27 @@ test "a sample has no reactor while it has a draw that can't be read" with scena
     expect comes_to_list(monitor, ["b: - × rejected"]) and screen(monitor).contains("line 6")
   })
 }
+
+test "conversion and yield read to the nearest hundredth everywhere" with scenarios {
+  scenarios.run(main, autostart: false, () => {
+    (flow, readings, conversion, yield, carbon) = each(
+      ("32.3", "CO2=5.148 CH4=19.652 CO=0", "79.21", "79.34", "100.13"),
+      ("30.0", "CO2=5.124 CH4=20.996 CO=0.5", "80.79", "78.74", "99.82"),
+    )
+
+    log = one_sample.replace("out=32", "out={flow}").replace("CO2=5 CH4=20 CO=0", readings)
+    monitor = start_example(log)
+    row: Text = "b: 1 {conversion} {yield} {carbon} ● counted"
+    expect comes_to_list(monitor, [row])
+    monitor.type_text("1e")
+    expect comes_to_show(monitor, "Saved 1 sample") and listed(monitor).has(row)
+    expect read_file("run/samples.csv")
+      == sheet(["b,2027-01-07T09:30:00Z,1,Ni/Al2O3,1,0.50,{conversion},{yield},{carbon},counted"])
+
+    for shown in [conversion, yield] {
+      expect comes_to_tile(monitor, 1, "Ni/Al2O3", ["{shown}% too few", "{flow} mL/min 1/1"])
+      expect comes_to_rank(monitor, ["- 1 Ni/Al2O3 01-07 09:00 1 {shown} too few"])
+      monitor.type_text("m")
+    }
+  })
+}
