@@ -1,6 +1,7 @@
 import extra/term_ui as ui
 import ./app { App }
 import ./fixtures { log_text, minute, setup_with, short_run }
+import ./setup
 import ./view
 
 fn bench_of(lines: [Str], more_setup: Str = "") -> Bench {
@@ -122,4 +123,36 @@ test "every row agrees with the table at s, and with a plain count of the charge
 
     expect row[3..6] == [name, "{later_starts.size + 1}", (F64(drawn - start) / 60.0).to_fixed(2)]
   }
+}
+
+const example_setup: Str = embed "../example/setup.txt"
+
+type Exact = Decimal(12)
+type Rounded = Decimal(2)
+type Hundredths = Int where -10_000 <= it <= 20_000
+type Distance = Int where -9 <= it <= 9
+type Power = Int where 0 <= it <= 6
+
+// These flows leave readings that can be written exactly, with 8 mL/min of carbon going in.
+test "a figure on or near a half is exported as exact arithmetic rounds it" (
+  below: Hundredths,
+  distance: Distance,
+  power: Power,
+) {
+  (flow, thousandths) = each(("12.5", 640), ("25", 320), ("31.25", 256), ("32", 250), ("40", 200))
+  billionths = below * 10_000_000 + 5_000_000 + distance * 10.pow(power)
+  (left, made) = (
+    Exact.units((100_000_000_000 - billionths) * thousandths),
+    Exact.units(billionths * thousandths),
+  )
+
+  var bench = Bench.new(setup.parse(example_setup))
+  bench.add_lines(log_text([
+    "0 flow 1 in=50 out={flow}",
+    "0 valve 1",
+    "20 sample a",
+    "25 result a CO2={left} CH4={made} CO=0",
+  ]))
+  nearest = Rounded.units(billionths.sign() * ((billionths.abs() + 5_000_000) / 10_000_000))
+  expect text(bench).ends_with(",{nearest},{nearest},100.00,counted\n")
 }
