@@ -34,7 +34,7 @@
 - An outlet flow that's unknown or negative flushes nothing. Flows are rounded to 0.001 mL/min.
 - A result is calculated with its reactor's flows at the draw. If any formula has no answer, or `carbon_in` isn't above zero, the sample has no figures. Readings that the setup doesn't name are shown, but not used.
 - The carbon balance is `carbon_out` as a percentage of `carbon_in`. It's judged as it's shown, to two decimals, and a miss of exactly the tolerance passes.
-- Conversion and yield aren't held to 0 to 100%.
+- Conversion and yield aren't held to 0 to 100%. They read to the nearest hundredth, with a half rounded away from zero, and trends take them to four decimals.
 - A rate is the slope of a least-squares straight line through the current charge's counted samples, including those below 2%, and takes two moments. Its ± is the standard error of the slope, which takes three samples. Every error has two significant digits, so 4.76 reads "± 4.8". A perfect fit has none, and reads "± 0.00".
 - Only a flow line that can be read begins a first charge. A reactor with no such line and no charge line has no charge, and no row in the ranking.
 - A charge line with no name takes that of the charge before it in time, or else the `reactor` line's. A charge's start is shown in the time zone that it was written in.

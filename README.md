@@ -82,6 +82,7 @@ The ranking has "no decline" first, then goes by the low end as it's shown, or b
 
 ## Limits
 - A sudden fall that the rule for "under" misses can still read too long, or as "no decline". That's so if the first counted value is below 4, or the fall doesn't stay below half of that value, or the low end is at most twice the time that it took.
+- Formulas are worked out to about 16 digits. So a conversion or yield that's within 0.00000000001 of a half, or proportionally more above 100%, is rounded as one.
 - A misdated valve line, or a late one with no readable time, can credit the wrong reactor.
 - A write that's cut within its year, behind a comment or another cut write, passes for the end of that one, and casts no doubt. One that was cut before its minutes can be missed too, if such a write follows it, or if neither the next write nor the start of the line has its year.
 - An id that runs straight into the next write may have been cut short, so it names no sample. Nor does a line whose kind or id is missing or mistyped. The sample that was meant then goes by its other lines.
@@ -108,7 +109,7 @@ These start from the log's lines, and from the setup and the rejections as they 
 - Each sample is in the bench's list just once, in the order of drawing. One that counts for nobody has no figures.
 
 **Its figures**
-- They're the answers of the setup's formulas, for the sample's own result and its own reactor's flows at the draw. Conversion and yield are kept to four decimals, and carbon to two. Rounding the first two again for the screen and the export isn't proved, and can be 0.01 out.
+- They're the answers of the setup's formulas, for the sample's own result and its own reactor's flows at the draw. Conversion and yield are kept to four decimals for trends, and carbon to two.
 - A reactor's result goes without figures only if an unreadable result was found to name its sample, if a formula lacks a value, divides by zero or overflows, if no carbon went in, or if a figure is too large to hold. In the first case it never has any. Finding which samples a damaged line names, and the line's number in their accounts, is only tested.
 
 **Charges**
@@ -141,6 +142,7 @@ These start from the log's lines, and from the setup and the rejections as they 
 - Reading setup.txt and following its changes, including the order of operations in a formula, the charge, break-in and export lines, and each charge's name.
 - Following rig.log as it grows, is corrected, is rotated or goes missing.
 - That writes which are cut short, or have run into a comment or each other, leave no wrong valve position or flow.
+- That each conversion and yield reads to the nearest hundredth, with a half rounded away from zero.
 - The arithmetic of the fitted line and its ±, and of a half-life, its range and its curve, including that values below 2 are left out of it.
 - What's drawn: which sample each row shows, the text of each row, rate and half-life, the ranks and the latest values, that no charge is ranked twice, the graphs, the header, the counts on a tile, and that every notice shows on every page.
 - Saving and reading rejections: that `x` and `u` save what they should, that their file is rejected.txt, that other samples' and other monitors' decisions are kept, and that they survive crashes, power cuts and a file or a folder that goes missing.

@@ -1,7 +1,7 @@
 import ./fixtures { log_text, minute, setup_with, simple_setup }
 
 fn Bench.yields(self, reactor: Reactor) -> List<Int> {
-  @points(reactor).map(point => point.figures.yield.to_int(:down))
+  @points(reactor).map(point => point.figures.yield.value.to_int(:down))
 }
 
 test "the points follow the log and the rejections" {

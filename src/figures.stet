@@ -4,9 +4,31 @@ import ./rig { Flows }
 import ./setup { CarbonPercent, Definition, Setup, Tolerance }
 
 pub type Percent = Decimal(4)
+pub type ShownPercent = Decimal(2)
+
+// Trends go by `value`. Both are rounded from the formula's answer, since rounding `value` again
+// could be a hundredth out.
+pub data Figure { value: Percent, shown: ShownPercent }
+
+// A formula's arithmetic can leave an exact half short by this share of the answer, or of the 100
+// that it may have been taken from.
+const rounding_share = 1e-13
+
+// Returns none if it's too large to hold.
+pub fn Figure.from_answer(answer: F64) -> Figure? {
+  claim result?.value == Percent.from_float(answer, :half_even)
+
+  value = try Percent.from_float(answer, :half_even)
+
+  // For a huge answer, that share would reach the digits that are shown.
+  slack = answer.abs().clamp(100.0, 1e8) * rounding_share
+  shown =
+    ShownPercent.from_float(if answer < 0.0 { answer - slack } else { answer + slack }, :half_up)
+  Figure { value, shown: shown else panic("it fits with more decimals") }
+}
 
 // `carbon` is what came out as a share of what went in, so it should be 100.
-pub data Figures { conversion: Percent, yield: Percent, carbon: CarbonPercent }
+pub data Figures { conversion: Figure, yield: Figure, carbon: CarbonPercent }
 
 pub data Reading { name: Text, value: F64 }
 
@@ -41,8 +63,8 @@ pub spec fn figures_for(setup: Setup, readings: [Reading], flows: Flows?) -> Fig
   if carbon_in <= 0.0 { return none }
 
   Figures {
-    conversion: try Percent.from_float(try values.get("conversion"), :half_even),
-    yield: try Percent.from_float(try values.get("yield"), :half_even),
+    conversion: try Figure.from_answer(try values.get("conversion")),
+    yield: try Figure.from_answer(try values.get("yield")),
     carbon: try CarbonPercent.from_float(carbon_out / carbon_in * 100.0, :half_even),
   }
 }
@@ -109,12 +131,11 @@ pub fn calculate(setup: Setup, readings: [Reading], flows: Flows?) -> Figures fa
   if carbon_in <= 0.0 { fail NoFigures { reason: "no carbon went in" } }
 
   Figures {
-    conversion: rounded<Percent>("conversion", required(values, "conversion")),
-    yield: rounded<Percent>("yield", required(values, "yield")),
-    carbon: rounded<CarbonPercent>(
-      "carbon_out",
-      required(values, "carbon_out") / carbon_in * 100.0,
-    ),
+    conversion: Figure.from_answer(required(values, "conversion"))
+      else fail too_large("conversion"),
+    yield: Figure.from_answer(required(values, "yield")) else fail too_large("yield"),
+    carbon: CarbonPercent.from_float(required(values, "carbon_out") / carbon_in * 100.0, :half_even)
+      else fail too_large("carbon_out"),
   }
 }
 
@@ -122,9 +143,7 @@ fn required(values: Map<Text, F64>, name: Str) -> F64 {
   values.get(name) else panic("a Setup has every required formula")
 }
 
-fn rounded<D: Decimal>(name: Str, value: F64) -> D fails NoFigures {
-  D.from_float(value, :half_even) else fail NoFigures { reason: "{name} is too large" }
-}
+fn too_large(name: Str) -> NoFigures { NoFigures { reason: "{name} is too large" } }
 
 // A miss of exactly the tolerance passes, whether carbon was lost or gained.
 pub fn Figures.is_balanced(self, tolerance: Tolerance) -> Bool {

@@ -1,4 +1,4 @@
-import ./fixtures { setup_text, simple_setup }
+import ./fixtures { figures_of, setup_text, simple_setup }
 
 const example_setup: Str = embed "../example/setup.txt"
 const equal_flows = Flows { flow_in: 50, flow_out: 50 }
@@ -12,7 +12,7 @@ test "the example's formulas agree with a sum done by hand" {
   readings =
     [("CO2", 5.0), ("CH4", 13.0), ("CO", 1.5)].map(((name, value)) => Reading { name, value })
   expect calculate(setup.parse(example_setup), readings, Flows { flow_in: 50, flow_out: 40 })
-    == Figures { conversion: 75, yield: 65, carbon: 97.5 }
+    == figures_of(75, 65, 97.5)
 }
 
 test "the tolerance is the same on both sides, and includes its ends" {
@@ -49,11 +49,22 @@ test "readings that the setup doesn't name change nothing, however many there ar
   extra: List<F64>,
 ) {
   others = List.filled_by(extra.size, i => Reading { name: "gas{i}", value: extra[i] })
-  expect calculate(simple_setup(), others + gas(70.0, 30.0), equal_flows)
-    == Figures { conversion: 30, yield: 30, carbon: 100 }
+  expect calculate(simple_setup(), others + gas(70.0, 30.0), equal_flows) == figures_of(30, 30, 100)
 }
 
 test "formulas that use no flows don't need any" {
   without_flows = setup.parse(setup_text.replace("flow_in", "1").replace("flow_out", "1"))
-  expect calculate(without_flows, gas(70.0, 30.0), none).conversion == 30
+  expect calculate(without_flows, gas(70.0, 30.0), none).conversion.value == 30
+}
+
+fn shown(answer: F64) -> Text { "{(Figure.from_answer(answer) else panic("it fits")).shown}" }
+
+test shown {
+  0.005             => "0.01"
+  -0.005            => "-0.01"
+  -0.004            => "0.00"
+  80.78499999999997 => "80.79"
+  80.7849999999     => "80.78"
+  98765.43499999997 => "98765.44"
+  900000000000000.0 => "900000000000000.00"
 }

@@ -1,6 +1,7 @@
 // What the tests of several modules share.
+import ./figures { Figure, Figures, Percent }
 import ./log { Log }
-import ./setup { Setup }
+import ./setup { CarbonPercent, Setup }
 
 // A feed of pure A turns into B. With equal flows, the yield is B, and the carbon balance is A + B.
 pub const setup_text = """
@@ -19,6 +20,14 @@ pub fn simple_setup() -> Setup { setup_with("") }
 
 pub fn setup_with(more_lines: Str) -> Setup {
   setup.parse("{setup_text}\n{more_lines}") catch e { panic("{e.reason}") }
+}
+
+pub fn figures_of(conversion: Percent, yield: Percent, carbon: CarbonPercent) -> Figures {
+  Figures { conversion: exactly(conversion), yield: exactly(yield), carbon }
+}
+
+fn exactly(value: Percent) -> Figure {
+  Figure { value, shown: figures.ShownPercent.from_decimal(value, :half_up) else panic("it fits") }
 }
 
 pub fn minute(n: Int) -> Moment { Moment.epoch() + 1m * n }

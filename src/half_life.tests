@@ -1,8 +1,7 @@
-import ./figures { Figures }
-import ./fixtures { minute }
+import ./fixtures { figures_of, minute }
 
 fn point(drawn: Moment, conversion: Percent) -> Point {
-  Point { drawn, figures: Figures { conversion, yield: 10, carbon: 100 } }
+  Point { drawn, figures: figures_of(conversion, 10, 100) }
 }
 
 fn hourly(values: [Percent]) -> Decay {

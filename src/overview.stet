@@ -83,7 +83,7 @@ fn tile(app: App, reactor: Reactor, current: Series?) -> Tile {
   points: [Point] = if current is some(series) { series.points } else { [] }
   headline = if points.last() is some(last) {
     Caption {
-      left: "{wording.percent(app.measure.of_figures(last.figures))}%",
+      left: "{wording.percent(app.measure.figure(last.figures))}%",
       right: wording.half_life_text(half_life.fit(points, app.measure).half_life),
       style: strong,
     }

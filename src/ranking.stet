@@ -1,12 +1,12 @@
 // Puts every charge that has begun in order of how long it lasts.
 import ./bench { Bench }
 import ./charges { Charge }
-import ./figures { Percent }
+import ./figures { Figure }
 import ./half_life { HalfLife, low_end }
 import ./rig { Reactor, reactor_count }
 import ./trend { Measure, Series }
 
-pub data Standing { charge: Charge, fitted_count: Size, latest: Percent?, half_life: HalfLife }
+pub data Standing { charge: Charge, fitted_count: Size, latest: Figure?, half_life: HalfLife }
 
 fn standing(series: Series, measure: Measure) -> Standing {
   claim result.charge == series.charge
@@ -17,7 +17,7 @@ fn standing(series: Series, measure: Measure) -> Standing {
   Standing {
     charge: series.charge,
     fitted_count: decay.fitted_count,
-    latest: series.points.last().map(point => measure.of_figures(point.figures)),
+    latest: series.points.last().map(point => measure.figure(point.figures)),
     half_life: decay.half_life,
   }
 }

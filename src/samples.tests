@@ -1,5 +1,5 @@
 import random
-import ./fixtures { log_of, minute, setup_with, simple_setup }
+import ./fixtures { figures_of, log_of, minute, setup_with, simple_setup }
 import ./wording
 
 // The pipe takes a minute to flush. The valve is on reactor 1 from minute 0, and on 2 from 10.
@@ -15,7 +15,7 @@ fn only_sample(lines: [Str]) -> Sample {
 test "a late result belongs to the reactor that its sample was drawn from" {
   sample = only_sample(["9 sample a", "15 result a A=60 B=40"])
   expect sample.owner() == 1
-  expect sample.outcome == :balanced(Figures { conversion: 40, yield: 40, carbon: 100 })
+  expect sample.outcome == :balanced(figures_of(40, 40, 100))
 }
 
 test "it's calculated with that reactor's flows at the draw" {
@@ -25,20 +25,20 @@ test "it's calculated with that reactor's flows at the draw" {
     "10 flow 1 in=60 out=1",
     "15 result a A=120 B=80",
   ])
-  expect sample.outcome == :balanced(Figures { conversion: 40, yield: 40, carbon: 100 })
+  expect sample.outcome == :balanced(figures_of(40, 40, 100))
 }
 
 test "another reactor's flows are never used" {
   sample = only_sample(["11 flow 2 in=30 out=15", "20 sample a", "25 result a A=120 B=80"])
   expect sample.flows == Flows { flow_in: 30, flow_out: 15 }
-  expect sample.outcome == :balanced(Figures { conversion: 40, yield: 40, carbon: 100 })
+  expect sample.outcome == :balanced(figures_of(40, 40, 100))
 }
 
 test "results that overtake each other keep their reactors" {
   all = assessed(
     bench + ["12 sample b", "9 sample a", "13 result b A=9 B=91", "30 result a A=60 B=40"]
   )
-  expect all.map(sample => (sample.id, sample.owner(), sample.figures()?.yield))
+  expect all.map(sample => (sample.id, sample.owner(), sample.figures()?.yield.value))
     == [("a", 1, 40), ("b", 2, 91)]
 }
 
@@ -101,7 +101,7 @@ test "a result that's sent twice goes by its earlier time, whichever line comes 
 
 test "a result that's sent again with its readings in another order still counts" {
   expect only_sample(["5 sample a", "9 result a A=60 B=40", "12 result a B=40 A=60"]).outcome
-    == :balanced(Figures { conversion: 40, yield: 40, carbon: 100 })
+    == :balanced(figures_of(40, 40, 100))
 }
 
 test "a sample that isn't usable keeps its reactor and its figures" {
@@ -111,7 +111,7 @@ test "a sample that isn't usable keeps its reactor and its figures" {
 
   leaky = only_sample(["5 sample a", "6 result a A=40 B=40"])
   expect leaky.owner() == 1
-  expect leaky.outcome == :unbalanced(Figures { conversion: 50, yield: 40, carbon: 80 })
+  expect leaky.outcome == :unbalanced(figures_of(50, 40, 80))
 }
 
 fn outcome_at(drawn: Moment, readings: Str, more_setup: Str) -> Outcome {
@@ -120,7 +120,7 @@ fn outcome_at(drawn: Moment, readings: Str, more_setup: Str) -> Outcome {
 }
 
 test "a break-in runs from the start of the sample's own charge to its draw" {
-  figures = Figures { conversion: 40, yield: 40, carbon: 100 }
+  figures = figures_of(40, 40, 100)
   lines = "break-in: 0.5\ncharge 2: {minute(100)}\ncharge 1: {minute(200)}"
   for end in [minute(30), minute(130)] {
     expect outcome_at(end - 1us, "A=60 B=40", lines) == :breaking_in(figures)

@@ -1,12 +1,14 @@
 // Which samples shape a catalyst's trend, and the straight line through them.
 import ./charges { Charge }
-import ./figures { Figures, Percent }
+import ./figures { Figure, Figures, Percent }
 import ./rig { Reactor }
 import ./samples { Sample }
 
 pub type Measure = conversion | yield
 
-pub fn Measure.of_figures(self, figures: Figures) -> Percent {
+pub fn Measure.of_figures(self, figures: Figures) -> Percent { @figure(figures).value }
+
+pub fn Measure.figure(self, figures: Figures) -> Figure {
   match self {
     :conversion => figures.conversion
     :yield => figures.yield

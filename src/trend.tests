@@ -1,7 +1,7 @@
-import ./fixtures { log_of, minute, simple_setup }
+import ./fixtures { figures_of, log_of, minute, simple_setup }
 
 fn point(minutes: Int, conversion: Percent) -> Point {
-  Point { drawn: minute(minutes), figures: Figures { conversion, yield: 10, carbon: 100 } }
+  Point { drawn: minute(minutes), figures: figures_of(conversion, 10, 100) }
 }
 
 fn fitted(points: [Point], measure: Measure = :conversion) -> Line {
@@ -44,7 +44,7 @@ test "no straight line is closer to scattered points" (scattered: List<(u8, u8)>
   line = fitted(all)
   var sum = 0.0, tilt = 0.0
   for each in all {
-    miss = F64(each.figures.conversion) - line.value_at(each.drawn)
+    miss = F64(each.figures.conversion.value) - line.value_at(each.drawn)
     sum += miss
     tilt += miss * (each.drawn - minute(0)).float_seconds() / 3600.0
   }
@@ -72,7 +72,7 @@ test "only a reactor's own good samples are its points" {
   ])
 
   all = samples.assess_all(log, simple_setup(), Set.of(["doubtful"]))
-  expect points(all, 1).map(each => (each.drawn, each.figures.yield)) == [(minute(2), 40)]
-  expect points(all, 2).map(each => (each.drawn, each.figures.yield)) == [(minute(12), 4)]
+  expect points(all, 1).map(each => (each.drawn, each.figures.yield.value)) == [(minute(2), 40)]
+  expect points(all, 2).map(each => (each.drawn, each.figures.yield.value)) == [(minute(12), 4)]
   expect points(all, 3).is_empty()
 }

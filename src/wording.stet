@@ -2,7 +2,7 @@
 import extra/tui { Style }
 import ./bench { Bench }
 import ./charges { Charge }
-import ./figures { Percent }
+import ./figures { Figure }
 import ./half_life { HalfLife }
 import ./log_line { Stamp }
 import ./rig { Reactor, reactor_count }
@@ -41,7 +41,7 @@ pub fn short_time(stamp: Stamp) -> Text { full_time(stamp)[5..] }
 // Without the year or the seconds.
 pub fn time_to_minute(stamp: Stamp) -> Text { full_time(stamp)[5..16] }
 
-pub fn percent(value: Percent) -> Text { F64(value).round_to(2).to_fixed(2) }
+pub fn percent(figure: Figure) -> Text { "{figure.shown}" }
 
 // A slow decline gets more decimals, so that it doesn't read as no decline at all.
 fn rate_places(line: Line) -> Int {
