@@ -890,3 +890,12 @@ test "conversion and yield read to the nearest hundredth everywhere" with scenar
     }
   })
 }
+
+test "a comment with a whole line after a carriage return is reported" with scenarios {
+  scenarios.run(main, autostart: false, () => {
+    monitor = start_example(with_third_line("# run 5\r2027-01-07T09:10:00Z valve 2\r# end"))
+    expect comes_to_list(monitor, [b_unassigned])
+    monitor.type_text("p")
+    expect comes_to_show(monitor, "Line 3: a line has run into this comment")
+  })
+}
