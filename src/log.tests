@@ -207,3 +207,32 @@ test "writes that have run together leave nothing false, wherever each is cut af
   log_around(above, if has_comment { "# note{joined}" } else { joined }, below)
     .expect_nothing_false(log_around(above, whole, below))
 }
+
+type Stray = note | blank | commented_out(Write)
+
+fn Stray.text(self) -> Text {
+  match self {
+    :note => "# at {minute(0)} by hand"
+    :blank => " "
+    :commented_out(write) => "# {write.text()}"
+  }
+}
+
+test "a comment is reported wherever a whole line follows a carriage return in it" (
+  before: List<Stray>,
+  line: Write,
+  after: List<Stray>,
+) {
+  (first, lead) = (each("#", "# run 5"), each("", " ", "# note"))
+  parts =
+    before.map(stray => stray.text()) + ["{lead}{line.text()}"] + after.map(stray => stray.text())
+  above: Writes = [:flow(0, 1, 5), :flow(0, 2, 5), :turn(0, 1)]
+  joined = log_around(above, "{first}\r{parts.join("\r")}", [])
+  expect joined.problems.map(problem => problem.line_number) == [4]
+  joined.expect_nothing_false(log_around(above, line.text(), []))
+}
+
+test "a comment with no whole line after a carriage return is still just a comment" {
+  rest = each("", "more", "{minute(5)} valve 9", "# {minute(5)} valve 2")
+  expect log_of(["# note\r{rest}\r# end\r"]).problems.is_empty()
+}

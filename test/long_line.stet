@@ -35,4 +35,35 @@ fn main() {
   io.save("run/setup.txt", driver.example_setup)
 
   load("# run 5\r{day_of_flows("\r")}# end\r\n", "Line 1: ")
+
+  all_usable = "Every line of the log can be used."
+  for ending in ["\r", " ", "", "=", "\r# "] {
+    load("{day_of_flows(ending)}end\n", "Line 1: ")
+    load(
+      "# run 5 {day_of_flows(ending)}end\n",
+      if ending == "\r" { "Line 1: " } else { all_usable },
+    )
+  }
+
+  for piece in [
+    "{start}",
+    "at={start} ",
+    "{start} result a A=1 ",
+    "{start} sample a ",
+    "2027",
+    "\0",
+  ] {
+    repeated = piece.repeat(3_000_000 / piece.size)
+    load("{start} result a {repeated} x\n", "Line 1: ")
+    load("# note {repeated} x y\n", all_usable)
+  }
+
+  // A rotation that copies and truncates can leave a month's worth of zero bytes.
+  load("{"\0".repeat(90_000_000)}\n", "Line 1: ")
+
+  readings = List.filled_by(200_000, i => "gas{i}=1")
+  load(
+    "{start} result a {readings.join(" ")}\n{start} result a {readings.reversed().join(" ")}\n",
+    all_usable,
+  )
 }
