@@ -49,7 +49,7 @@
 - A write that's cut short runs into the next line. If it was cut before it said what kind of line it was, it may have been the valve or any flow. What either line may have reported is unknown from both of their times.
 - However many writes have run together on a reported line, each casts at least the doubt that it would if it were the only damaged one. For one whose time can't be read, the writes before it count as lines above it.
 - On a reported line, any time is taken to begin a write, even within a comment's text, unless a reading follows it or it's in the id of a draw that ends the line. So is the start of a time, from its year on, if another write follows directly.
-- A line is commented out only if nothing but `#` marks and spaces (or tabs) stands before it. Any other comment that ends in a whole line has lost its newline, so it's reported, and that line is treated as unreadable. A comment that doesn't end in a whole line is just a comment.
+- A line is commented out only if nothing but `#` marks and spaces (or tabs) stands before it. Any other comment that ends in a whole line has lost its newline, so it's reported, and that line is treated as unreadable. So it is if what follows a carriage return in a comment, up to the next, is a whole line, or ends in one that isn't commented out there. Any other comment is just a comment.
 - A draw or a result that's logged again unchanged is harmless, whatever the order of its readings, and a result goes by its earliest time. An id with two different draws or results counts for nobody until the log is corrected.
 - Every draw or result on a reported line is unreadable, even a whole one. Its id is the word after its kind, whatever became of its time. A sample's account gives the first such line, and a draw's before a result's.
 - A sample that's no reactor's keeps its status if an unreadable result names it, but the header doesn't count it as in the analyzer.

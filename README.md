@@ -52,7 +52,7 @@ A line's time decides when it applies, so it can be logged late. If you correct 
 
 Until the log is corrected, a sample that's named by an unreadable draw has "no reactor", and a reactor's sample that's named by an unreadable result has "no figures". Its account gives the line's number. Such a line adds no sample of its own.
 
-A line that begins with `#` is a comment. To comment out a line, put only `#` marks and spaces before it. Any other comment that ends in a whole line, such as `# was TIME valve 2`, is reported as a note that has lost its newline.
+A line that begins with `#` is a comment. To comment out a line, put only `#` marks and spaces before it. Any other comment that ends in a whole line, such as `# was TIME valve 2`, is reported as a note that has lost its newline. A carriage return alone doesn't end a line, so a comment with a whole line after one is reported too.
 
 **rejected.txt** is written by the monitor, with the id of each rejected sample. Several monitors can share a folder. Whenever the file is there, it decides, so emptying it restores every sample. If it goes missing, a running monitor keeps the rejections and says so, and the next `x` or `u` saves them all again.
 
@@ -99,7 +99,7 @@ These start from the log's lines, and from the setup and the rejections as they 
 **Reading the log**
 - Every line in the format above is accepted and read as written, with flows rounded to 0.001 mL/min. The exceptions are a result whose id has an `=`, and a time in a leap second.
 - Any line that isn't accepted, except a blank one or a comment, is listed as a problem by its number. The valve position or flows that it may have hidden become unknown from the times in it. If it has no time of its own, the lines above it stand in, which can be too late (see Limits).
-- A comment is such a problem exactly when it ends in a whole log line, with more than `#` marks and spaces before that. That last line is put in doubt.
+- A comment is such a problem exactly when it ends in a whole log line, with more than `#` marks and spaces before that, or when what follows one of its carriage returns, up to the next, is a whole line or ends in that way. One such line is put in doubt, and any others count as its writes.
 - Each of several writes that are found on a reported line casts the doubt that it would as the only damaged one. Finding them, and which times stand in for one that has none, is only tested.
 - Each line's valve position, flow, draw or result is recorded, at its time and for its reactor or id, and nothing else is. An id is marked as reused exactly when it has two different draws or results.
 - The samples that are counted as gone are exactly those whose ids the log has drawn, in the lines that the monitor has read, and no longer draws.

@@ -202,9 +202,36 @@ spec fn has_run_in(comment: [u8], start: Int) -> Bool {
 
 const comment_marks = ascii_set_where(c => c == '#' or c.is_space())
 
-// Returns the line that has run into a comment with no newline, if there is one. A line that's
-// commented out follows the marks directly.
+// What follows a carriage return is a whole line, or has had one run into it.
+spec fn holds_line(part: [u8]) -> Bool {
+  (any entry: Entry { spells(part, entry) })
+    or any start in 0..part.size { has_run_in(part, start) }
+}
+
+// Returns the last line that has run into a comment with no newline, if there is one.
 fn swallowed_by(comment: [u8]) -> [u8]? {
+  spec parts = comment.parts('\r')
+  claim (result is not none)
+    == ((any start in 0..comment.size { has_run_in(comment, start) })
+      or any i in 1..parts.size { holds_line(parts[i]) })
+  claim if result is some(lost) {
+    (any entry: Entry { spells(lost, entry) })
+      and (comment.ends_with(lost) or any i in 1..parts.size { parts[i].ends_with(lost) })
+  }
+
+  if line_at_end(comment) is some(lost) { return lost }
+
+  all = comment.split('\r').list()
+  for i in reverse 1..all.size {
+    if is_whole_line(all[i]) { return all[i] }
+    if line_at_end(all[i]) is some(lost) { return lost }
+  }
+
+  none
+}
+
+// A line that's commented out follows the marks directly, and isn't returned.
+fn line_at_end(comment: [u8]) -> [u8]? {
   claim match result {
     some(lost) => has_run_in(comment, comment.size - lost.size) and comment.ends_with(lost)
     none => every start in 0..comment.size { not has_run_in(comment, start) }
@@ -219,13 +246,19 @@ fn swallowed_by(comment: [u8]) -> [u8]? {
 
     if comment[start].is_space() {
       word_end = start
-    } else if time.parse(comment[start..word_end]) is not none {
-      _ = parse(comment[start..]) catch _ { continue }
+    } else if time.parse(comment[start..word_end]) is not none and is_whole_line(comment[start..]) {
       return comment[start..]
     }
   }
 
   none
+}
+
+fn is_whole_line(text: [u8]) -> Bool {
+  claim result == any entry: Entry { spells(text, entry) }
+
+  _ = parse(text) catch _ { return false }
+  true
 }
 
 // An unreadable line's time, if that can be read, the doubts that it and its writes cast, and the
