@@ -147,4 +147,4 @@ These start from the log's lines, and from the setup and the rejections as they 
 - What's drawn: which sample each row shows, the text of each row, rate and half-life, the ranks and the latest values, that no charge is ranked twice, the graphs, the header, the counts on a tile, and that every notice shows on every page.
 - Saving and reading rejections: that `x` and `u` save what they should, that their file is rejected.txt, that other samples' and other monitors' decisions are kept, and that they survive crashes, power cuts and a file or a folder that goes missing.
 - Exporting: that `e` asks for it on every page, that the file has each sample's row once, in order and correctly quoted, that its other fields agree with the table, that the message lasts until the next key, and that a full or failing disk, a crash or a power cut leaves a whole file.
-- Size: a month's log of two million lines is run through the built program, in order, out of order and with the valve left on one reactor. Its setup is changed, it's given up to ten thousand charges, its samples are exported, and its log is rotated.
+- Size: a month's log of two million lines is run through the built program, in order, out of order and with the valve left on one reactor. Its setup is changed, it's given up to ten thousand charges, its samples are exported, and its log is rotated. It also has to open promptly on single lines of several megabytes, such as a day's log with bare carriage returns.

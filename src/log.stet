@@ -20,7 +20,10 @@ pub data Record {
   is_contradicted: Bool = false,
 }
 
+// The screen gives `line` one row, so it's kept only to more bytes than a row can show.
 pub data Problem { line_number: Int, line: Text, reason: Text }
+
+const kept_line_bytes = 4096
 
 pub type Log {
   pub readonly rig: Rig = Rig {},
@@ -230,11 +233,17 @@ fn Record.add_analysis(edit self, take analysis: Analysis) fails Contradiction {
 }
 
 fn Analysis.has_readings_of(self, other: Analysis) -> Bool {
-  other.readings.all(reading => @readings.has(reading))
+  claim result == every reading in other.readings { @readings.has(reading) }
+
+  // A search for each would stall on a long result. This way, only one that's missing gets one.
+  by_name = Map.of(@readings, reading => (reading.name, reading.value))
+  other.readings.all(
+    reading => by_name.get(reading.name) == reading.value or @readings.has(reading)
+  )
 }
 
 fn problem(line_number: Int, line: [u8], reason: Str) -> Problem {
-  Problem { line_number, line: line.utf8_lossy(), reason }
+  Problem { line_number, line: line.first_items(kept_line_bytes).utf8_lossy(), reason }
 }
 
 // Just skipping an unreadable valve change would credit the next samples to the wrong reactor. So

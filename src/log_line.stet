@@ -246,7 +246,7 @@ fn line_at_end(comment: [u8]) -> [u8]? {
 
     if comment[start].is_space() {
       word_end = start
-    } else if time.parse(comment[start..word_end]) is not none and is_whole_line(comment[start..]) {
+    } else if as_time(comment[start..word_end]) is not none and is_whole_line(comment[start..]) {
       return comment[start..]
     }
   }
@@ -257,7 +257,31 @@ fn line_at_end(comment: [u8]) -> [u8]? {
 fn is_whole_line(text: [u8]) -> Bool {
   claim result == any entry: Entry { spells(text, entry) }
 
+  if not has_shape_of_line(text) { return false }
   _ = parse(text) catch _ { return false }
+  true
+}
+
+// A kind has no =, and each word after the third has one. Unlike `parse`, this stops at the first
+// that's wrong, so the rest of a long comment isn't read again for each time in it.
+fn has_shape_of_line(text: [u8]) -> Bool {
+  spec words = text.word_list()
+  claim every entry: Entry {
+    if spells(text, entry) { result }
+  } by {
+    prove spell_event(words[1..], entry.event)
+    prove not words[1].has('=')
+    prove every i in 3..words.size { words[i].has('=') } by { cases entry.event }
+  }
+
+  var count = 0
+  for word in text.words() {
+    invariant 0 <= count <= words.size and _rest.remaining() == words[count..]
+
+    count += 1
+    if count == 2 and word.has('=') or count > 3 and not word.has('=') { return false }
+  }
+
   true
 }
 
@@ -406,7 +430,7 @@ fn times_in(words: [Str]) -> Set<Moment> {
             or any earlier in 0..start { time.parse(word.bytes[earlier..]) == moment })
       }
 
-      if time.parse(word.bytes[start..]) is some(moment) { times.add(moment) }
+      if as_time(word.bytes[start..]) is some(moment) { times.add(moment) }
     }
   }
 
@@ -417,8 +441,15 @@ fn runs_into_time(word: [u8]) -> Bool {
   claim result == ends_in_time(word)
 
   for start in 1..word.size {
-    if time.parse(word[start..]) is not none { return true }
+    if as_time(word[start..]) is not none { return true }
   }
 
   false
+}
+
+// A search tries this at every byte of a line, so most are turned away by one look.
+fn as_time(text: [u8]) -> Moment? {
+  claim result == time.parse(text)
+
+  if text.get("YYYY".size) == '-' { time.parse(text) } else { none }
 }
