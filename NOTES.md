@@ -5,8 +5,6 @@
 - **When is the pipe flushed?** We take it to be once a set volume of the connected reactor's gas has gone through it, so that a slow flow takes longer. It isn't a fixed wait.
 - **Is "how much became the wanted product" a share of the feed, or of the feed that reacted?** The screen calls it yield, a share of the feed. The lab supplies the formula, so it can be either.
 - **Can a sample be analyzed again?** We can't tell a corrected result from a reused id, so two different results for one id count for nobody.
-- **Should an export replace the log, the setup or the rejections, if the setup gives it that name?** The ticket says to replace whatever file has the name, but that would break rules 4 and 7. So the setup is good, but `e` saves nothing, and says why.
-- **Should the export guard a spreadsheet against an id or a name that begins with `=`, `+`, `-` or `@`?** The ticket gives each field exactly, so it's written unchanged, and a spreadsheet may take it for a formula.
 - **Should a write that's cut within its year cast doubt, behind another cut write or a comment?** `out=32` and a time could be `out=3`, a write cut to `2`, and a time. Doubting that would take samples away after most ordinary cuts, so we don't, and README.md gives the limit.
 
 ## Rules that must always hold
@@ -64,5 +62,6 @@
 - A rejection shows only once it's saved. A sample can be rejected before its result comes.
 - `e` doesn't read the folder again first. It goes by the setup that's in use, and the log and the rejections as they were last read.
 - In an export, a catalyst with no name is "unnamed", as on the screen. A field is also quoted if it has a carriage return, or begins with a byte-order mark.
+- A setup that gives the export the name of the log, the setup or rejected.txt is good, but `e` saves nothing, and says why.
 - No export is saved if its name is a link, or if the log, the setup or rejected.txt is the same file, or could become it. That's so of one that's missing and whose name differs only in case, and, while the export's file is missing, of one that's a link to nothing.
 - Whatever `e` says stays until the next key, including why it couldn't save.

@@ -91,6 +91,7 @@ The ranking has "no decline" first, then goes by the low end as it's shown, or b
 - A first charge begins at the earliest flow line that the log holds. So after a rotation it begins again, and so does its break-in, unless the setup has a charge line for it.
 - Samples are known by their ids. If the rig numbers from 1 again after a rotation, each new sample passes for the old one with its id: it lowers the count of those gone, and inherits any rejection.
 - A new rejected.txt always decides. If the file is deleted, and a monitor that was started after that saves a decision, the monitors that were keeping the old rejections drop them, with no notice.
+- An export has each id and name unchanged, so a spreadsheet may take a field that begins with `=`, `+`, `-` or `@` for a formula.
 - If the disk fails just after an export has taken the earlier file's place, the screen says that it couldn't save, and the file is the new one or the earlier one, whole.
 
 ## What's proved
