@@ -100,7 +100,7 @@ These start from the log's lines, and from the setup and the rejections as they 
 **Reading the log**
 - Every line in the format above is accepted and read as written, with flows rounded to 0.001 mL/min. The exceptions are a result whose id has an `=`, and a time in a leap second.
 - Any line that isn't accepted, except a blank one or a comment, is listed as a problem by its number. The valve position or flows that it may have hidden become unknown from the times in it. If it has no time of its own, the lines above it stand in, which can be too late (see Limits).
-- A comment is such a problem exactly when it ends in a whole log line, with more than `#` marks and spaces before that, or when what follows one of its carriage returns, up to the next, is a whole line or ends in that way. One such line is put in doubt, and any others count as its writes.
+- A comment is such a problem exactly when it ends in a whole log line, with more than `#` marks and spaces before that, or when what follows one of its carriage returns, up to the next, is a whole line or ends in that way. The line at its end is put in doubt, or else one of those.
 - Each of several writes that are found on a reported line casts the doubt that it would as the only damaged one. Finding them, and which times stand in for one that has none, is only tested.
 - Each line's valve position, flow, draw or result is recorded, at its time and for its reactor or id, and nothing else is. An id is marked as reused exactly when it has two different draws or results.
 - The samples that are counted as gone are exactly those whose ids the log has drawn, in the lines that the monitor has read, and no longer draws.
@@ -122,6 +122,7 @@ These start from the log's lines, and from the setup and the rejections as they 
 - Each point goes to just one charge, the one in place at its draw. No charge began between the draws of two points that go to the same one.
 - Every half-life, curve and rate is fitted to one charge's points alone. A tile's half-life, and the half-life and rates at the top of a page, are the current charge's. A rate takes all of its points, or the last six.
 - A half-life is "too few" exactly when the charge lacks five points of at least 2 from two moments.
+- A charge that has halved never reads "no decline", or a low end of more than twice the time that it took. Only such a charge reads "under", and with that time to the nearest tenth. That it keeps its fit's reading if the low end is at most twice the time is only tested.
 - The ranking has a row for every charge that has begun and for nothing else, each with that charge's half-life, in the order given above.
 - A sample's status is "counted" exactly when it gives a catalyst a point.
 - A reactor's table has as many rows as it has samples, including carbon misses and rejected ones, and the table at `s` has as many as there are samples in all.

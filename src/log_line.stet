@@ -214,6 +214,7 @@ fn swallowed_by(comment: [u8]) -> [u8]? {
   claim (result is not none)
     == ((any start in 0..comment.size { has_run_in(comment, start) })
       or any i in 1..parts.size { holds_line(parts[i]) })
+  claim if line_at_end(comment) is some(last) { result == last }
   claim if result is some(lost) {
     (any entry: Entry { spells(lost, entry) })
       and (comment.ends_with(lost) or any i in 1..parts.size { parts[i].ends_with(lost) })
