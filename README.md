@@ -1,6 +1,6 @@
 # Catalyst Bench Monitor
 
-A full-screen terminal program for a bench on which eight reactors share one gas analyzer. It follows the rig's log, decides whose gas each delayed result describes, works out conversion, yield and the carbon balance from your formulas, graphs each catalyst's decline, and ranks the catalysts by half-life.
+A full-screen terminal program for a bench on which eight reactors share one gas analyzer. It never drives the valve. It follows the rig's log, decides whose gas each delayed result describes, works out conversion, yield and the carbon balance from your formulas, graphs each catalyst's decline, and ranks the catalysts by half-life.
 
     stet build -o tmp/benchmon
     tmp/benchmon --demo     # a simulated rig, which saves nothing
@@ -24,7 +24,7 @@ It's laid out for 80 by 24 or larger.
 ## A run's folder
 Give each run a folder of its own.
 
-**setup.txt** has the catalysts' names, the flush volume, the carbon tolerance and your formulas, which can use `+ - * /` and parentheses. Start from [example/setup.txt](example/setup.txt), which explains each line. It's checked every second, and a change applies to the whole run, as a restart would. If it goes missing or can't be used, the monitor keeps the last good one and says why. It won't start without a good one.
+**setup.txt** has the catalysts' names, the flush volume, the carbon tolerance and your formulas, which can use `+ - * /` and parentheses. Start from [example/setup.txt](example/setup.txt), which explains each line. The example's yield is a share of the feed, and your formula can make it a share of the feed that reacted. A reactor with no `reactor` line is "unnamed". The file is checked every second, and a change applies to the whole run, as a restart would. If it goes missing or can't be used, the monitor keeps the last good one and says why. It won't start without a good one.
 
 It can also have these lines:
 
@@ -43,8 +43,8 @@ It can also have these lines:
     2027-01-07T09:08:00+01:00 sample 1
     2027-01-07T09:15:00+01:00 result 1 CO2=6.49 CH4=18.70 CO=0.70
 
-- `flow` gives a reactor's feed and outlet in mL/min, which hold until its next `flow` line.
-- `valve` connects a reactor to the shared pipe, and `valve off` connects none. The pipe is flushed once the flush volume has flowed out of that reactor.
+- `flow` gives a reactor's feed and outlet in mL/min, which are rounded to 0.001 and hold until its next `flow` line.
+- `valve` connects a reactor to the shared pipe, and `valve off` connects none. The pipe is flushed once the flush volume has flowed out of that reactor, so a slow flow takes longer.
 - `sample` says that the analyzer drew a sample, and gives it an id that's unique in the run.
 - `result` gives that sample's readings, however much later.
 
@@ -84,9 +84,10 @@ The ranking has "no decline" first, then goes by the low end as it's shown, or b
 - A sudden fall that the rule for "under" misses can still read too long, or as "no decline". That's so if the first counted value is below 4, or the fall doesn't stay below half of that value, or the low end is at most twice the time that it took.
 - Formulas are worked out to about 16 digits. So a conversion or yield that's within 0.00000000001 of a half, or proportionally more above 100%, is rounded as one.
 - A misdated valve line, or a late one with no readable time, can credit the wrong reactor.
-- A write that's cut within its year, behind a comment or another cut write, passes for the end of that one, and casts no doubt. One that was cut before its minutes can be missed too, if such a write follows it, or if neither the next write nor the start of the line has its year.
+- A write that's cut within its year, behind a comment or another cut write, passes for the end of that one, and casts no doubt, since doubting that would take samples away after most ordinary cuts. One that was cut before its minutes can be missed too, if such a write follows it, or if neither the next write nor the start of the line has its year.
 - An id that runs straight into the next write may have been cut short, so it names no sample. Nor does a line whose kind or id is missing or mistyped. The sample that was meant then goes by its other lines.
 - A bare `#` with no newline hides the next line.
+- A file in the run's folder can't be a link to a place outside it.
 - A monitor that's started after the log was rotated, or after rejected.txt was deleted, can't know what was lost.
 - A first charge begins at the earliest flow line that the log holds. So after a rotation it begins again, and so does its break-in, unless the setup has a charge line for it.
 - Samples are known by their ids. If the rig numbers from 1 again after a rotation, each new sample passes for the old one with its id: it lowers the count of those gone, and inherits any rejection.
