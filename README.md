@@ -24,7 +24,7 @@ It's laid out for 80 by 24 or larger.
 ## A run's folder
 Give each run a folder of its own.
 
-**setup.txt** has the catalysts' names, the flush volume, the carbon tolerance and your formulas, which can use `+ - * /` and parentheses. Start from [example/setup.txt](example/setup.txt), which explains each line. The example's yield is a share of the feed, and your formula can make it a share of the feed that reacted. A reactor with no `reactor` line is "unnamed". The file is checked every second, and a change applies to the whole run, as a restart would. If it goes missing or can't be used, the monitor keeps the last good one and says why. It won't start without a good one.
+**setup.txt** has the catalysts' names, the flush volume, the carbon tolerance and your formulas, which can use `+ - * /` and parentheses. Start from [example/setup.txt](example/setup.txt), which explains each line. The example's yield is a share of the feed, and your formula can make it a share of the feed that reacted. A reactor with no `reactor` line is "unnamed", but a blank one, such as `reactor 1:`, gives an empty name. The file is checked every second, and a change applies to the whole run, as a restart would. If it goes missing or can't be used, the monitor keeps the last good one and says why. It won't start without a good one.
 
 It can also have these lines:
 
@@ -48,7 +48,7 @@ It can also have these lines:
 - `sample` says that the analyzer drew a sample, and gives it an id that's unique in the run.
 - `result` gives that sample's readings, however much later.
 
-A line's time decides when it applies, so it can be logged late. If you correct a line, every sample is assessed again. The screen shows just what rig.log holds. If samples that it has seen drawn go from the log, as when that's rotated, it says how many, until they're back or the monitor is restarted.
+A line's time decides when it applies, so it can be logged late. If you correct a line, every sample is assessed again, though a correction that keeps the log's size and modification time isn't seen until the log next changes. The screen shows just what rig.log held when it was last read. If samples that it has seen drawn go from the log, as when that's rotated, it says how many, until they're back or the monitor is restarted.
 
 Until the log is corrected, a sample that's named by an unreadable draw has "no reactor", and a reactor's sample that's named by an unreadable result has "no figures". Its account gives the line's number. Such a line adds no sample of its own.
 
@@ -81,19 +81,43 @@ A charge has halved if its first counted value is at least 4, and from some coun
 The ranking has "no decline" first, then goes by the low end as it's shown, or by the time in "under", and has "too few" last, with no rank. Ties go by reactor, and then by start.
 
 ## Limits
+The ones that you're likeliest to meet come first.
+
+### In an ordinary run
+- A flow never goes stale. If a meter stops reporting, its last flow is used with no notice, unless the carbon misses.
+- A first charge begins at its earliest flow line, even if that's an idle meter's zero. So its break-in can run out before any gas flows, unless the setup has a charge line for it.
 - A sudden fall that the rule for "under" misses can still read too long, or as "no decline". That's so if the first counted value is below 4, or the fall doesn't stay below half of that value, or the low end is at most twice the time that it took.
-- Formulas are worked out to about 16 digits. So a conversion or yield that's within 0.00000000001 of a half, or proportionally more above 100%, is rounded as one.
 - A misdated valve line, or a late one with no readable time, can credit the wrong reactor.
-- A write that's cut within its year, behind a comment or another cut write, passes for the end of that one, and casts no doubt, since doubting that would take samples away after most ordinary cuts. One that was cut before its minutes can be missed too, if such a write follows it, or if neither the next write nor the start of the line has its year.
-- An id that runs straight into the next write may have been cut short, so it names no sample. Nor does a line whose kind or id is missing or mistyped. The sample that was meant then goes by its other lines.
-- A bare `#` with no newline hides the next line.
-- A file in the run's folder can't be a link to a place outside it.
-- A monitor that's started after the log was rotated, or after rejected.txt was deleted, can't know what was lost.
-- A first charge begins at the earliest flow line that the log holds. So after a rotation it begins again, and so does its break-in, unless the setup has a charge line for it.
-- Samples are known by their ids. If the rig numbers from 1 again after a rotation, each new sample passes for the old one with its id: it lowers the count of those gone, and inherits any rejection.
-- A new rejected.txt always decides. If the file is deleted, and a monitor that was started after that saves a decision, the monitors that were keeping the old rejections drop them, with no notice.
+- A result can't be read if its id has an `=`, so that sample has no figures. Nor can a line that's dated in a leap second.
 - An export has each id and name unchanged, so a spreadsheet may take a field that begins with `=`, `+`, `-` or `@` for a formula.
+
+### When you edit the files
+- A second `export` line makes the setup unusable. The screen says so, but `e` goes by the last good setup, and replaces the file that the first line names.
+- A note at the end of a setup line becomes part of it, so `export: w.csv # this week` saves to "w.csv # this week". A setup line that runs into a comment is lost with no notice.
+- A reported line can move the screen's clock. After `# planned: 2027-01-09T14:00:00Z valve off`, the screen is "as of" the 9th, and any charge up to then has begun.
+- Every word in rejected.txt is an id, even in a note that you add by hand.
+- A file in the run's folder can't be a link to a place outside it, such as the rig's own folder. The screen says only "access is denied", and `e` fails too.
+- A tool that keeps the log's size and modification time hides its correction from a running monitor, as described above. Restart the monitor if the run has finished.
+
+### When the log is rotated, or rejected.txt is deleted
+- After a rotation, `e` replaces the full export with just the new log's samples.
+- A first charge begins again at the new log's earliest flow line, and so does its break-in, unless the setup has a charge line for it.
+- Samples are known by their ids. If the rig numbers from 1 again, each new sample passes for the old one with its id: it lowers the count of those gone, and inherits any rejection.
+- A monitor that's started afterward can't know what was lost.
+- A new rejected.txt always decides. If the file is deleted, and a monitor that was started after that saves a decision, the monitors that were keeping the old rejections drop them, with no notice.
+
+### When a file is damaged
+- Sending an old valve line again can end the doubt from one whose time can't be read, though it says nothing new.
+- A bare `#` with no newline hides the next line. A write that runs into a comment is hidden too, if it's cut short and a newline follows.
+- A write that's cut within its year, behind a comment or another cut write, passes for the end of that one. It casts no doubt, since doubting it would take samples away after most ordinary cuts. One that was cut before its minutes can be missed too, if such a write follows it, or if neither the next write nor the start of the line has its year.
+- An id that runs straight into the next write may have been cut short, so it names no sample. Nor does a line whose kind or id is missing or mistyped. The sample that was meant then goes by its other lines.
+- Zero bytes, which a power cut can leave in place of many lines, cast no doubt on the valve if they're within a draw or a flow line. In a draw they pass for part of the id, with no notice. A rejected.txt that's filled with them restores every sample, also with no notice.
 - If the disk fails just after an export has taken the earlier file's place, the screen says that it couldn't save, and the file is the new one or the earlier one, whole.
+
+### Seldom met
+- Formulas are worked out to about 16 digits. So a conversion or yield that's within 0.00000000001 of a half, or proportionally more above 100%, is rounded as one. A rate that's exactly on a half can be rounded either way.
+- The whole log is kept in memory. A month with flows every second, which is 811 MB, took 2.2 GB.
+- A named pipe in place of setup.txt or rejected.txt hangs the monitor, and neither `q` nor Ctrl-C ends it. One in place of rig.log reads as an empty log.
 
 ## What's proved
 These start from the log's lines, and from the setup and the rejections as they were read. They say what's worked out if the monitor doesn't panic, and not that it never does. How that's then drawn on the screen, or written in an export, is only tested.
