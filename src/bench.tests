@@ -1,12 +1,11 @@
-import ./fixtures { log_text, minute, setup_with, simple_setup }
+import ./fixtures { bench_of, log_text, minute, setup_with }
 
 fn Bench.yields(self, reactor: Reactor) -> List<Int> {
   @points(reactor).map(point => point.figures.yield.value.to_int(:down))
 }
 
 test "the points follow the log and the rejections" {
-  var bench = Bench.new(simple_setup())
-  bench.add_lines(log_text(["0 flow 1 in=60 out=60", "0 valve 1", "2 sample a", "4 sample b"]))
+  var bench = bench_of(["0 flow 1 in=60 out=60", "0 valve 1", "2 sample a", "4 sample b"])
   expect bench.yields(1) == []
 
   bench.add_lines(log_text(["5 result a A=60 B=40", "7 result b A=70 B=30"]))
@@ -82,8 +81,7 @@ test "each charge has the samples that a minute-by-minute account gives it" (
   }
 
   break_in = if has_break_in { "break-in: 0.05" } else { "" }
-  var bench = Bench.new(setup_with(charges.keys().join("") + break_in))
-  bench.add_lines(log_text(lines.map(line => line[..])))
+  bench = bench_of(lines.map(line => line[..]), setup_with(charges.keys().join("") + break_in))
 
   for reactor in 1..=2 {
     found = bench.series(reactor).map(

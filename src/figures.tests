@@ -1,6 +1,5 @@
-import ./fixtures { figures_of, setup_text, simple_setup }
+import ./fixtures { example_setup, figures_of, setup_text, simple_setup }
 
-const example_setup: Str = embed "../example/setup.txt"
 const equal_flows = Flows { flow_in: 50, flow_out: 50 }
 
 fn gas(a: F64, b: F64) -> List<Reading> {

@@ -1,7 +1,10 @@
 // What the tests of several modules share.
+import ./bench { Bench }
 import ./figures { Figure, Figures, Percent }
 import ./log { Log }
 import ./setup { CarbonPercent, Setup }
+
+pub const example_setup: Str = embed "../example/setup.txt"
 
 // A feed of pure A turns into B. With equal flows, the yield is B, and the carbon balance is A + B.
 pub const setup_text = """
@@ -50,6 +53,12 @@ pub fn log_of(lines: [Str]) -> Log {
   var read = Log.new()
   read.add_lines(log_text(lines))
   read
+}
+
+pub fn bench_of(lines: [Str], take chosen: Setup = simple_setup()) -> Bench {
+  var bench = Bench.new(chosen)
+  bench.add_lines(log_text(lines))
+  bench
 }
 
 // Nickel's yield falls by 2 points an hour. Sample n3 is a carbon miss, u1 was drawn too early, and

@@ -4,7 +4,7 @@ import extra/tui
 import server/scenarios {
   HostProcess, becomes_true, main_host, read_file, run_command, start_command, write_file,
 }
-import ./fixtures { log_text, setup_text, short_run }
+import ./fixtures { example_setup, log_text, setup_text, short_run }
 
 fn screen(monitor: HostProcess) -> Text {
   var pane = tui.Pane.new(80, 24, 0)
@@ -164,8 +164,6 @@ test "the demo runs by itself, and takes rejections" with scenarios {
     expect comes_to_show(monitor, "× rejected")
   })
 }
-
-const example_setup: Str = embed "../example/setup.txt"
 
 // With the example's setup, both samples count for reactor 1, and their carbon is 99.68%.
 const two_samples = """

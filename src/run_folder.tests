@@ -2,9 +2,17 @@ import file_details
 import sim
 import system { FakeDisk }
 import tasks
-import ./fixtures { log_text, setup_text, setup_with, simple_setup }
+import ./fixtures { bench_of, log_text, setup_text, setup_with, simple_setup }
 
 with Fs, Disk, FileInfo, FileControl = FakeDisk.new()
+
+const input_names: [Str] = ["rig.log", "setup.txt"]
+const own_names: [Str] = ["rig.log", "setup.txt", "rejected.txt"]
+
+// Each is none if that file can't be read.
+fn contents(names: [Str]) -> List<Text?> {
+  names.map(name => some(io.read_text("run/{name}")) catch _ { none })
+}
 
 fn new_run() -> (RunFolder, Bench) {
   io.make_folders("run")
@@ -130,8 +138,7 @@ test "whatever happens to the files, a monitor agrees with a fresh reading of th
     folder.follow_log(edit bench)
     folder.follow_rejections(edit bench)
 
-    var fresh = Bench.new(simple_setup())
-    fresh.add_lines(log_text(lines))
+    var fresh = bench_of(lines)
     fresh.set_rejected(rejected)
     expect bench.samples == fresh.samples and bench.log.problems == fresh.log.problems
   }
@@ -201,10 +208,6 @@ test "no decision is saved through a link to a log or a setup that's missing" {
   expect not io.exists("run/{target.display()}")
 }
 
-fn inputs() -> List<Text?> {
-  ["rig.log", "setup.txt"].map(name => some(io.read_text("run/{name}")) catch _ { none })
-}
-
 test "wherever links lead and whichever file is missing, a decision leaves the inputs alone" {
   var (folder, bench) = new_run()
   for name in ["rig.log", "other.txt", "spare.txt"] { io.save("run/{name}", "") }
@@ -214,9 +217,9 @@ test "wherever links lead and whichever file is missing, a decision leaves the i
   missing = each("rig.log", "setup.txt", "other.txt", "spare.txt")
   io.remove("run/{missing}")
 
-  before = inputs()
+  before = contents(input_names)
   folder.save_decision(edit bench, "1", :reject) catch _ {}
-  expect inputs() == before
+  expect contents(input_names) == before
   if target.display() == "other.txt" { expect io.read_text("run/other.txt") == "1\n" }
 }
 
@@ -235,13 +238,7 @@ test "a crash or a power cut loses no rejection that was saved, and invents none
     or not is_saved and bench.rejected == Set.of(["old"])
 }
 
-fn bench_exporting_to(name: Str) -> Bench {
-  var bench = Bench.new(setup_with("export: {name}"))
-  bench.add_lines(log_text(start))
-  bench
-}
-
-const own_names: [Str] = ["rig.log", "setup.txt", "rejected.txt"]
+fn bench_exporting_to(name: Str) -> Bench { bench_of(start, setup_with("export: {name}")) }
 
 // A run that has all three of its own files.
 fn full_run() -> RunFolder {
@@ -251,19 +248,15 @@ fn full_run() -> RunFolder {
   folder
 }
 
-fn own_files() -> List<Text?> {
-  own_names.map(name => some(io.read_text("run/{name}")) catch _ { none })
-}
-
 test "an export replaces the file that has its name, and leaves no other behind" {
   folder = full_run()
   name = each("week 2.csv", "rig.log.csv", "Rig.log")
   if each(true, false) { io.save("run/{name}", "other text\n".repeat(100)) }
 
-  (before, bench) = (own_files(), bench_exporting_to(name))
+  (before, bench) = (contents(own_names), bench_exporting_to(name))
   folder.save_export(bench)
   expect io.read_text("run/{name}") == spreadsheet.text(bench)
-  expect own_files() == before and io.list_names("run").size == 4
+  expect contents(own_names) == before and io.list_names("run").size == 4
 }
 
 test "an export never replaces or creates the log, the setup or the rejections" {
@@ -272,10 +265,10 @@ test "an export never replaces or creates the log, the setup or the rejections" 
   Fs.ignores_case = each(true, false)
   if each(true, false) { io.remove("run/{own}") }
 
-  before = own_files()
+  before = contents(own_names)
   name = if Fs.ignores_case { own.upper_ascii() } else { Text(own) }
   expect folder.save_export(bench_exporting_to(name)) fails NameInUse { .. }
-  expect own_files() == before
+  expect contents(own_names) == before
 }
 
 test "no link lets an export reach the log, the setup or the rejections" {
@@ -287,9 +280,9 @@ test "no link lets an export reach the log, the setup or the rejections" {
   file_details.make_symlink(target, "run/link")
   file_details.make_symlink(if each(true, false) { target } else { "link" }, "run/{link.display()}")
 
-  before = own_files()
+  before = contents(own_names)
   expect folder.save_export(bench_exporting_to("a.csv")) fails _
-  expect own_files() == before
+  expect contents(own_names) == before
 }
 
 test "an export to a name that can't be a file's is refused" {

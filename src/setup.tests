@@ -1,6 +1,4 @@
-import ./fixtures { setup_text }
-
-const example: Str = embed "../example/setup.txt"
+import ./fixtures { example_setup, setup_text }
 
 fn refusal(text: Str) -> Text {
   _ = parse(text) catch e { return e.reason }
@@ -86,14 +84,15 @@ test "the export's name is that of one file, and is samples.csv unless it's give
 }
 
 test "the example's charge and break-in lines can be used as they're written" {
-  plain = parse(example)
+  plain = parse(example_setup)
   expect plain.break_in == 0 and plain.schedules.all(schedule => schedule.lines.is_empty())
 
-  read = parse(example.replace("# charge 3:", "charge 3:").replace("# break-in:", "break-in:"))
+  read =
+    parse(example_setup.replace("# charge 3:", "charge 3:").replace("# break-in:", "break-in:"))
   expect read.break_in == 1.5 and read.schedules[2].lines[0].name == "Ni/ZrO2"
 }
 
 test "the example's export line can be used as it's written" {
-  expect parse(example).export_name == "samples.csv"
-  expect parse(example.replace("# export:", "export:")).export_name == "week 2.csv"
+  expect parse(example_setup).export_name == "samples.csv"
+  expect parse(example_setup.replace("# export:", "export:")).export_name == "week 2.csv"
 }

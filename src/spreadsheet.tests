@@ -1,14 +1,8 @@
 import extra/term_ui as ui
 import ./app { App }
-import ./fixtures { log_text, minute, setup_with, short_run }
+import ./fixtures { bench_of, example_setup, minute, setup_with, short_run }
 import ./setup
 import ./view
-
-fn bench_of(lines: [Str], more_setup: Str = "") -> Bench {
-  var bench = Bench.new(setup_with(more_setup))
-  bench.add_lines(log_text(lines))
-  bench
-}
 
 test "each sample has a row, oldest first, with what it lacks left empty" {
   expect text(bench_of([])) == heading
@@ -30,7 +24,8 @@ test "each sample has a row, oldest first, with what it lacks left empty" {
 
 test "a field is quoted for a comma or a quote, and is otherwise unchanged" {
   lines = short_run[..3] + ["6 sample a,b", `7 sample "c`, "8 sample =é;'"]
-  expect text(bench_of(lines, `charge 1: 1970-01-01T00:00:00Z Ni, 5% "B"`)).lines()[1..] == [
+  bench = bench_of(lines, setup_with(`charge 1: 1970-01-01T00:00:00Z Ni, 5% "B"`))
+  expect text(bench).lines()[1..] == [
     `"a,b",1970-01-01T00:06:00.000Z,1,"Ni, 5% ""B""",1,0.10,,,,in analyzer`,
     `"""c",1970-01-01T00:07:00.000Z,1,"Ni, 5% ""B""",1,0.12,,,,in analyzer`,
     `=é;',1970-01-01T00:08:00.000Z,1,"Ni, 5% ""B""",1,0.13,,,,in analyzer`,
@@ -96,7 +91,7 @@ test "every row agrees with the table at s, and with a plain count of the charge
     for at in starts { more_setup.add("charge {i + 1}: {minute(at)} From {at}\n") }
   }
 
-  var bench = bench_of(lines.map(line => line[..]), more_setup)
+  var bench = bench_of(lines.map(line => line[..]), setup_with(more_setup))
   bench.set_rejected(rejected)
   (rows, shown) = (csv.rows(text(bench), ',')[1..], table_rows(bench))
   expect rows.size == bench.samples.size
@@ -125,8 +120,6 @@ test "every row agrees with the table at s, and with a plain count of the charge
   }
 }
 
-const example_setup: Str = embed "../example/setup.txt"
-
 type Exact = Decimal(12)
 type Rounded = Decimal(2)
 type Hundredths = Int where -10_000 <= it <= 20_000
@@ -146,13 +139,15 @@ test "a figure on or near a half is exported as exact arithmetic rounds it" (
     Exact.units(billionths * thousandths),
   )
 
-  var bench = Bench.new(setup.parse(example_setup))
-  bench.add_lines(log_text([
-    "0 flow 1 in=50 out={flow}",
-    "0 valve 1",
-    "20 sample a",
-    "25 result a CO2={left} CH4={made} CO=0",
-  ]))
+  bench = bench_of(
+    [
+      "0 flow 1 in=50 out={flow}",
+      "0 valve 1",
+      "20 sample a",
+      "25 result a CO2={left} CH4={made} CO=0",
+    ],
+    setup.parse(example_setup),
+  )
   nearest = Rounded.units(billionths.sign() * ((billionths.abs() + 5_000_000) / 10_000_000))
   expect text(bench).ends_with(",{nearest},{nearest},100.00,counted\n")
 }

@@ -1,14 +1,12 @@
 // A Session runs the view with no terminal.
 import extra/tui { Frame }
-import ./fixtures { log_text, minute, setup_with, short_run, simple_setup }
+import ./fixtures { bench_of, log_text, minute, setup_with, short_run }
 import ./run_folder { Decision }
 
 type Screen { app: App, session: ui.Session }
 
 fn Screen.new(lines: [Str], size: (Int, Int) = (80, 24)) -> Screen {
-  var bench = Bench.new(simple_setup())
-  bench.add_lines(log_text(lines))
-  Screen { app: App { bench }, session: ui.Session.new(size) }
+  Screen { app: App { bench: bench_of(lines) }, session: ui.Session.new(size) }
 }
 
 fn Screen.frame_after(edit self, keys: Str) -> Frame {
@@ -24,6 +22,18 @@ fn Screen.press(edit self, keys: Str) -> Text {
 fn screen_after(lines: [Str], keys: Str) -> Text {
   var screen = Screen(lines)
   screen.press(keys)
+}
+
+// Reactor 1 has a good sample for each yield. The first is drawn at minute `first`, and each result
+// comes `delay` minutes after its draw.
+fn Screen.of_yields(yields: [Int], minutes_apart: Int, first: Int = 5, delay: Int = 4) -> Screen {
+  var lines: List<Text> = ["0 flow 1 in=60 out=60", "0 valve 1"]
+  for i, b in yields {
+    drawn = first + i * minutes_apart
+    lines.extend(["{drawn} sample {i}", "{drawn + delay} result {i} A={100 - b} B={b}"])
+  }
+
+  Screen(lines.map(line => line[..]))
 }
 
 // With these, Nickel has five good samples on its straight line, which is enough for a half-life.
@@ -46,22 +56,16 @@ test "each tile has its catalyst's latest result, half-life, flow and good sampl
 
 test "a tile's flow and count are whole, however many samples it has" {
   count = each(99, 100, 1000)
-  var lines: List<Text> = ["0 flow 1 in=60 out=60", "0 valve 1"]
-  for i in 1..=count { lines.extend(["{i} sample {i}", "{i} result {i} A=20 B=80"]) }
-
-  shown = screen_after(lines.map(line => line[..]), "")
+  var screen = Screen.of_yields(List.filled(count, 80), minutes_apart: 1, first: 1, delay: 0)
+  shown = screen.press("")
   expect shown.contains("│60.0 mL/min ") and shown.contains(" {count}/{count}│")
   expect shown.contains("│60.0 mL/min {count}/{count}│") == (count < 100)
   expect not shown.contains("…")
 }
 
 test "a long half-life is whole on its tile, and so is the result beside it" {
-  var lines: List<Text> = ["0 flow 1 in=60 out=60", "0 valve 1"]
-  for i, b in [60, 66, 54, 66, 57] {
-    lines.extend(["{i * 6000 + 5} sample {i}", "{i * 6000 + 9} result {i} A={100 - b} B={b}"])
-  }
-
-  shown = screen_after(lines.map(line => line[..]), "")
+  var screen = Screen.of_yields([60, 66, 54, 66, 57], minutes_apart: 6000)
+  shown = screen.press("")
   expect shown.contains("│57.00% │") and shown.contains("│ over 953.2 h│")
   expect not shown.contains("…")
 }
@@ -217,14 +221,10 @@ test "a tile and a page's rate go by the current charge, and each sample by its 
   expect screen.press(down.repeat(3)).contains("Sample n1. Reactor 1, Nickel:")
 }
 
-// Reactor 1 has the ticket's fast values and then, with its second charge, the slow ones.
+// Reactor 1's first charge halves every hour, and its second declines slowly.
 fn two_charges(more_setup: Str = "") -> Screen {
-  var lines: List<Text> = ["0 flow 1 in=60 out=60", "0 valve 1"]
-  for i, b in [80, 40, 20, 10, 5, 80, 78, 77, 74, 73] {
-    lines.extend(["{i * 60 + 10} sample {i}", "{i * 60 + 17} result {i} A={100 - b} B={b}"])
-  }
-
-  var screen = Screen(lines.map(line => line[..]))
+  yields = [80, 40, 20, 10, 5, 80, 78, 77, 74, 73]
+  var screen = Screen.of_yields(yields, minutes_apart: 60, first: 10, delay: 7)
   screen.app.bench.set_setup(setup_with("charge 1: {minute(280)} Tin\n{more_setup}"))
   screen
 }
@@ -283,14 +283,8 @@ test "a break-in sample keeps its figures and its place on the graph, and shapes
 }
 
 test "the last six good samples have a rate of their own" {
-  var lines: List<Text> = ["0 flow 1 in=60 out=60", "0 valve 1"]
-  for hour, b in [90, 80, 79, 78, 77, 76, 75] {
-    lines.push("{hour * 60 + 5} sample {hour}")
-    lines.push("{hour * 60 + 9} result {hour} A={100 - b} B={b}")
-  }
-
-  expect screen_after(lines.map(line => line[..]), "1")
-    .contains("-1.96 ± 0.56 points/h, last 6: -1.00")
+  var screen = Screen.of_yields([90, 80, 79, 78, 77, 76, 75], minutes_apart: 60)
+  expect screen.press("1").contains("-1.96 ± 0.56 points/h, last 6: -1.00")
 }
 
 test "a small error doesn't read as none" {
@@ -328,12 +322,7 @@ test "the ranking scrolls, and its ties go by reactor and then by start" {
 }
 
 test "a long name and a long half-life are both whole in the ranking" {
-  var lines: List<Text> = ["0 flow 1 in=60 out=60", "0 valve 1"]
-  for i, b in [80, 78, 77, 74, 73] {
-    lines.extend(["{i * 60_000 + 5} sample {i}", "{i * 60_000 + 9} result {i} A={100 - b} B={b}"])
-  }
-
-  var screen = Screen(lines.map(line => line[..]))
+  var screen = Screen.of_yields([80, 78, 77, 74, 73], minutes_apart: 60_000)
   screen.app.bench.set_setup(
     setup_with("charge 1: {minute(0)} Ni/ZrO2 dried at 500C\ncharge 1: {minute(240_009)}")
   )

@@ -4,7 +4,7 @@
 pub const start = Moment.from_seconds(1_798_761_600)  // 2027-01-01T00:00:00Z
 pub const visit_count = 30 * 24 * 12
 
-// Worked out separately from the ticket's formula, for a log that lacks the last result.
+// Worked out separately, by README.md's rule for half-lives, for a log that lacks the last result.
 pub const half_lives = ["6336.3", "3044.5", "1947.7", "1399.9", "1071.7", "853.5", "698.5", "583.4"]
 
 pub fn result(visit: Int) -> Text {
