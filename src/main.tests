@@ -1,31 +1,17 @@
 // These tests run the real main on a simulated machine. Waiting takes no time there.
 import tasks
-import extra/tui
 import server/scenarios {
   HostProcess, becomes_true, main_host, read_file, run_command, start_command, write_file,
 }
+import ./end_to_end/logs {
+  b_counted, counted, fast, fast_half_life, gas, hourly, hourly_results, one_sample, rejected, slow,
+  slow_half_life, two_samples,
+}
+import ./end_to_end/monitor {
+  add_to_setup, comes_to_list, comes_to_rank, comes_to_show, comes_to_tile, delete_file, down,
+  listed, screen, sheet, start_example, start_monitor, write_short_run,
+}
 import ./fixtures { example_setup, log_text, setup_text, short_run }
-
-fn screen(monitor: HostProcess) -> Text {
-  var pane = tui.Pane.new(80, 24, 0)
-  _ = pane.push(monitor.terminal_output().bytes)
-  pane.frame(0).text()
-}
-
-fn comes_to_show(monitor: HostProcess, text: Str) -> Bool {
-  becomes_true(3s, () => screen(monitor).contains(text))
-}
-
-fn write_short_run() {
-  write_file("run/setup.txt", setup_text)
-  write_file("run/rig.log", log_text(short_run))
-}
-
-fn start_monitor() -> HostProcess {
-  monitor = start_command("run", has_terminal: true)
-  expect comes_to_show(monitor, "Nickel")
-  monitor
-}
 
 test "it waits for the log, follows it and quits at q" with scenarios {
   scenarios.run(main, autostart: false, () => {
@@ -84,8 +70,6 @@ test "the terminal is put back after SIGTERM" with scenarios {
     expect monitor.terminal_output().contains("\x1b[?1049l")
   })
 }
-
-const down = "\x1b[B"
 
 test "a rejected sample leaves its trend, even after a kill, until it's restored" with scenarios {
   scenarios.run(main, autostart: false, () => {
@@ -165,43 +149,6 @@ test "the demo runs by itself, and takes rejections" with scenarios {
   })
 }
 
-// With the example's setup, both samples count for reactor 1, and their carbon is 99.68%.
-const two_samples = """
-  2027-01-07T09:00:00Z flow 1 in=50 out=30.8
-  2027-01-07T09:00:00Z flow 2 in=50 out=30.8
-  2027-01-07T09:00:00Z valve 1
-  2027-01-07T09:08:00Z sample 1
-  2027-01-07T09:15:00Z result 1 CO2=6.49 CH4=18.70 CO=0.70
-  2027-01-07T09:18:00Z sample 2
-  2027-01-07T09:25:00Z result 2 CO2=6.49 CH4=18.70 CO=0.70
-
-  """
-
-const counted = "1 75.01 72.00 99.68 ● counted"
-
-// Starts a monitor with the example's setup, and opens its table of every sample.
-fn start_example(log: Str = two_samples) -> HostProcess {
-  write_file("run/setup.txt", example_setup)
-  write_file("run/rig.log", log)
-  monitor = start_command("run", has_terminal: true)
-  expect comes_to_show(monitor, "Ni/Al2O3")
-  monitor.type_text("s")
-  monitor
-}
-
-// Each of the table's rows, as its id and what follows its time.
-fn listed(monitor: HostProcess) -> List<Text> {
-  screen(monitor).lines().filter_map(line => {
-    words = line.words().list()
-    if words.get(1) != "01-07" or words[0] == "└" { return none }
-    "{words[0]}: {words[3..].join(" ")}"
-  })
-}
-
-fn comes_to_list(monitor: HostProcess, rows: List<Text>) -> Bool {
-  becomes_true(1500ms, () => listed(monitor) == rows)
-}
-
 fn with_notes(notes: Str) -> Text { two_samples.replace("sample 1\n", "sample 1\n{notes}\n") }
 
 test "a note that ends in a space doesn't hide the valve change that runs into it" with scenarios {
@@ -240,8 +187,6 @@ test "a changed tolerance is taken up for the whole run" with scenarios {
   })
 }
 
-const rejected = "1 75.01 72.00 99.68 × rejected"
-
 test "a changed flush volume is taken up, and the rejection and selection stay" with scenarios {
   scenarios.run(main, autostart: false, () => {
     monitor = start_example()
@@ -265,10 +210,6 @@ test "a setup that can't be used leaves the last good one, and it says why" with
     write_file("run/setup.txt", example_setup)
     expect becomes_true(3s, () => not screen(monitor).contains("setup"))
   })
-}
-
-fn delete_file(path: Str) {
-  main_host().edit_disk(disk => _ = disk.files.swap_remove(path))
 }
 
 const lost_rejections = "rejected.txt is missing"
@@ -347,59 +288,6 @@ test "samples that go from the log are counted until they're back" with scenario
     write_file("run/rig.log", two_samples + new_log)
     expect comes_to_list(monitor, [third, "2: {counted}", "1: {counted}"])
     expect not screen(monitor).contains("gone from the log")
-  })
-}
-
-// The log of one reactor, which is sampled hourly from 10 minutes times its number after 09:00.
-fn hourly_results(reactor: Int, results: [Text]) -> Text {
-  nine = Moment.from_seconds(1_799_312_400)  // 2027-01-07T09:00:00Z
-  var log = "{nine} flow {reactor} in=50 out=32\n"
-  for hour, readings in results {
-    (drawn, id) = (nine + 10m * reactor + 1h * hour, "{reactor}-{hour}")
-    log.add("{drawn - 5m} valve {reactor}\n{drawn} sample {id}\n")
-    log.add("{drawn + 7m} result {id} {readings}\n")
-  }
-
-  log
-}
-
-fn gas(conversion: F64, yield: F64) -> Text {
-  "CO2={(100.0 - conversion) / 4.0} CH4={yield / 4.0} CO={(conversion - yield) / 4.0}"
-}
-
-fn hourly(reactor: Int, conversions: [F64], yields: [F64]? = none) -> Text {
-  hourly_results(
-    reactor,
-    List.filled_by(conversions.size, i => gas(conversions[i], (yields else conversions)[i])),
-  )
-}
-
-const fast: [F64] = [80.0, 40.0, 20.0, 10.0, 5.0]
-const slow: [F64] = [80.0, 78.0, 77.0, 74.0, 73.0]
-const fast_half_life = "1.0 h (1.0 to 1.0)"
-const slow_half_life = "29.4 h (24.9 to 36.0)"
-
-fn add_to_setup(lines: Str) { write_file("run/setup.txt", "{example_setup}{lines}\n") }
-
-// Opens the ranking, and waits for it to have just these rows.
-fn comes_to_rank(monitor: HostProcess, rows: List<Text>) -> Bool {
-  monitor.type_text("r")
-  becomes_true(1500ms, () => {
-    lines = screen(monitor).lines().map(line => line.words().list().join(" "))
-    lines.filter(line => line.contains(" 01-07 ")) == rows
-  })
-}
-
-// Opens the first page, and waits for a tile in its top row to have this name and these captions.
-fn comes_to_tile(monitor: HostProcess, reactor: Int, name: Str, captions: List<Text>) -> Bool {
-  monitor.type_text("b")
-  becomes_true(1500ms, () => {
-    rows = screen(monitor).lines()
-    parts = [rows[3], rows[10]].map(row => {
-      (row.split_text("││").get(reactor - 1) else "").replace("│", "").words().list().join(" ")
-    })
-
-    rows[2].contains("{reactor} {name} ") and parts[..] == captions
   })
 }
 
@@ -573,15 +461,14 @@ const four_samples = """
 const result_for_d = "2027-01-07T11:07:00Z result d CO2=7.5 CH4=17 CO=0.5\n"
 
 const row_a = "a,2027-01-07T09:01:00Z,,,,,,,,not flushed"
-const row_b = "b,2027-01-07T09:30:00Z,1,Ni/Al2O3,1,0.50,80.00,78.00,100.00,counted"
-const row_c = "c,2027-01-07T11:10:00+01:00,1,Ni/Al2O3,1,1.17,60.00,48.00,90.00,carbon miss"
-const row_d = "d,2027-01-07T11:00:00Z,1,Ni/Al2O3,1,2.00,,,,in analyzer"
-const four_rows: [Str] = [row_a, row_b, row_c, row_d]
 
-fn sheet(rows: [Str]) -> Text {
-  heading = "sample,drawn,reactor,catalyst,charge,hours,conversion,yield,carbon,status\n"
-  heading + rows.map(row => "{row}\n").join("")
-}
+const row_b = "b,2027-01-07T09:30:00Z,1,Ni/Al2O3,1,0.50,80.00,78.00,100.00,counted"
+
+const row_c = "c,2027-01-07T11:10:00+01:00,1,Ni/Al2O3,1,1.17,60.00,48.00,90.00,carbon miss"
+
+const row_d = "d,2027-01-07T11:00:00Z,1,Ni/Al2O3,1,2.00,,,,in analyzer"
+
+const four_rows: [Str] = [row_a, row_b, row_c, row_d]
 
 // Presses e, and expects these rows in the file and their count on the screen.
 fn expect_export(monitor: HostProcess, rows: [Str], name: Str = "samples.csv") {
@@ -723,6 +610,7 @@ test "monitors that export at the same time leave one whole file" with scenarios
 }
 
 const steady: [F64] = [80.0, 80.2, 80.4, 80.6, 80.8]
+
 const poisoned: [F64] = [80.0, 80.2, 80.4, 80.6, 80.8, 1.5, 0.4, 0.0]
 
 test "a poisoned catalyst ranks by the time that it took to halve" with scenarios {
@@ -777,17 +665,8 @@ test "whether a charge has halved follows m" with scenarios {
   })
 }
 
-// Sample b counts for reactor 1.
-const one_sample = """
-  2027-01-07T09:00:00Z flow 1 in=50 out=32
-  2027-01-07T09:00:00Z valve 1
-  2027-01-07T09:30:00Z sample b
-  2027-01-07T09:37:00Z result b CO2=5 CH4=20 CO=0
-
-  """
-
-const b_counted = "b: 1 80.00 80.00 100.00 ● counted"
 const b_unassigned = "b: - - no reactor"
+
 const one_problem = "1 line of the log can't be used."
 
 fn with_third_line(line: Str) -> Text { one_sample.replace("valve 1\n", "valve 1\n{line}\n") }
