@@ -13,8 +13,11 @@ import ./end_to_end/monitor {
 }
 import ./fixtures { example_setup, log_text, setup_text, short_run }
 
+// Runs the scene on a machine that has the program installed, and hasn't started it.
+pub fn on_machine(scene: fn()) { scenarios.run(main, autostart: false, scene) }
+
 test "it waits for the log, follows it and quits at q" with scenarios {
-  scenarios.run(main, autostart: false, () => {
+  on_machine(() => {
     write_file("run/setup.txt", setup_text)
     monitor = start_monitor()
     expect comes_to_show(monitor, "Can't follow the log")
@@ -31,7 +34,7 @@ test "it waits for the log, follows it and quits at q" with scenarios {
 }
 
 test "Ctrl-C isn't a success" with scenarios {
-  scenarios.run(main, autostart: false, () => {
+  on_machine(() => {
     write_short_run()
     monitor = start_monitor()
     monitor.type_text("\x03")
@@ -45,7 +48,7 @@ fn is_refused(arguments: Str, message: Str) -> Bool {
 }
 
 test "it says why it can't start" with scenarios {
-  scenarios.run(main, autostart: false, () => {
+  on_machine(() => {
     expect is_refused("run", "setup.txt")
 
     write_file("run/setup.txt", "\nyield = B")
@@ -60,7 +63,7 @@ test "it says why it can't start" with scenarios {
 }
 
 test "the terminal is put back after SIGTERM" with scenarios {
-  scenarios.run(main, autostart: false, () => {
+  on_machine(() => {
     write_short_run()
     monitor = start_monitor()
     monitor.signal(:term)
@@ -72,7 +75,7 @@ test "the terminal is put back after SIGTERM" with scenarios {
 }
 
 test "a rejected sample leaves its trend, even after a kill, until it's restored" with scenarios {
-  scenarios.run(main, autostart: false, () => {
+  on_machine(() => {
     write_short_run()
     first = start_monitor()
     first.type_text("1x")
@@ -89,7 +92,7 @@ test "a rejected sample leaves its trend, even after a kill, until it's restored
 }
 
 test "monitors that reject at the same time keep and show each other's decisions" with scenarios {
-  scenarios.run(main, autostart: false, () => {
+  on_machine(() => {
     write_short_run()
     monitors = [start_monitor(), start_monitor(), start_monitor()]
     for i, monitor in monitors { monitor.type_text("1{down.repeat(i)}xb") }
@@ -99,7 +102,7 @@ test "monitors that reject at the same time keep and show each other's decisions
 }
 
 test "a rejection that can't be saved isn't shown as made" with scenarios {
-  scenarios.run(main, autostart: false, () => {
+  on_machine(() => {
     write_short_run()
     monitor = start_monitor()
     main_host().edit_disk(disk => disk.free_bytes = 0)
@@ -114,7 +117,7 @@ test "a rejection that can't be saved isn't shown as made" with scenarios {
 }
 
 test "rejections that become unreadable are kept in force, and it says so" with scenarios {
-  scenarios.run(main, autostart: false, () => {
+  on_machine(() => {
     write_short_run()
     write_file("run/rejected.txt", "n4\n")
     monitor = start_monitor()
@@ -128,7 +131,7 @@ test "rejections that become unreadable are kept in force, and it says so" with 
 
 test "when the whole folder goes missing, rejections are kept in force, and it says so"
     with scenarios {
-  scenarios.run(main, autostart: false, () => {
+  on_machine(() => {
     write_short_run()
     write_file("run/rejected.txt", "n4\n")
     monitor = start_monitor()
@@ -139,7 +142,7 @@ test "when the whole folder goes missing, rejections are kept in force, and it s
 }
 
 test "the demo runs by itself, and takes rejections" with scenarios {
-  scenarios.run(main, autostart: false, () => {
+  on_machine(() => {
     expect run_command(each("", "run --demo")).exit_code == 2
 
     monitor = start_command("--demo", has_terminal: true)
@@ -152,7 +155,7 @@ test "the demo runs by itself, and takes rejections" with scenarios {
 fn with_notes(notes: Str) -> Text { two_samples.replace("sample 1\n", "sample 1\n{notes}\n") }
 
 test "a note that ends in a space doesn't hide the valve change that runs into it" with scenarios {
-  scenarios.run(main, autostart: false, () => {
+  on_machine(() => {
     monitor = start_example(with_notes("# changed cylinder 2027-01-07T09:10:00Z valve 2"))
     expect comes_to_list(monitor, ["2: - - no reactor", "1: {counted}"])
     monitor.type_text("p")
@@ -161,7 +164,7 @@ test "a note that ends in a space doesn't hide the valve change that runs into i
 }
 
 test "a line that's commented out, or is quoted within a note, changes nothing" with scenarios {
-  scenarios.run(main, autostart: false, () => {
+  on_machine(() => {
     line = "2027-01-07T09:10:00Z valve 2"
     monitor = start_example(with_notes("# {line}\n# the line {line} was a slip"))
     expect comes_to_list(monitor, ["2: {counted}", "1: {counted}"])
@@ -173,7 +176,7 @@ test "a line that's commented out, or is quoted within a note, changes nothing" 
 fn change_setup(from: Str, to: Str) { write_file("run/setup.txt", example_setup.replace(from, to)) }
 
 test "a changed tolerance is taken up for the whole run" with scenarios {
-  scenarios.run(main, autostart: false, () => {
+  on_machine(() => {
     monitor = start_example()
     change_setup("tolerance: 3", "tolerance: 0.3")
     missed = "1 75.01 72.00 99.68 ! carbon miss"
@@ -188,7 +191,7 @@ test "a changed tolerance is taken up for the whole run" with scenarios {
 }
 
 test "a changed flush volume is taken up, and the rejection and selection stay" with scenarios {
-  scenarios.run(main, autostart: false, () => {
+  on_machine(() => {
     monitor = start_example()
     monitor.type_text("x")
     expect comes_to_list(monitor, ["2: {rejected}", "1: {counted}"])
@@ -200,7 +203,7 @@ test "a changed flush volume is taken up, and the rejection and selection stay" 
 }
 
 test "a setup that can't be used leaves the last good one, and it says why" with scenarios {
-  scenarios.run(main, autostart: false, () => {
+  on_machine(() => {
     monitor = start_example()
     change_setup("volume: 90", "volume: 0")
     expect comes_to_show(monitor, "the last good setup is in use")
@@ -215,7 +218,7 @@ test "a setup that can't be used leaves the last good one, and it says why" with
 const lost_rejections = "rejected.txt is missing"
 
 test "rejections outlast their file, and the next one saves them all again" with scenarios {
-  scenarios.run(main, autostart: false, () => {
+  on_machine(() => {
     first = start_example()
     first.type_text("x")
     expect comes_to_list(first, ["2: {rejected}", "1: {counted}"])
@@ -236,7 +239,7 @@ test "rejections outlast their file, and the next one saves them all again" with
 
 test "monitors that decide at the same time after the file is lost keep every rejection"
     with scenarios {
-  scenarios.run(main, autostart: false, () => {
+  on_machine(() => {
     write_short_run()
     write_file("run/rejected.txt", "n1\n")
     monitors = [start_monitor(), start_monitor(), start_monitor()]
@@ -250,7 +253,7 @@ test "monitors that decide at the same time after the file is lost keep every re
 
 test "a restoration saves the other rejections again, and an empty file restores all"
     with scenarios {
-  scenarios.run(main, autostart: false, () => {
+  on_machine(() => {
     monitor = start_example()
     monitor.type_text("x{down}x")
     expect comes_to_list(monitor, ["2: {rejected}", "1: {rejected}"])
@@ -267,7 +270,7 @@ test "a restoration saves the other rejections again, and an empty file restores
 }
 
 test "samples that go from the log are counted until they're back" with scenarios {
-  scenarios.run(main, autostart: false, () => {
+  on_machine(() => {
     new_log = """
       2027-01-07T09:30:00Z flow 2 in=50 out=30.8
       2027-01-07T09:30:00Z valve 2
@@ -292,7 +295,7 @@ test "samples that go from the log are counted until they're back" with scenario
 }
 
 test "the ranking has no decline first, then the longest low end, and too few last" with scenarios {
-  scenarios.run(main, autostart: false, () => {
+  on_machine(() => {
     monitor = start_example(
       hourly(1, fast)
         + hourly(2, slow)
@@ -313,7 +316,7 @@ test "the ranking has no decline first, then the longest low end, and too few la
 }
 
 test "values below 2 are counted, but aren't fitted" with scenarios {
-  scenarios.run(main, autostart: false, () => {
+  on_machine(() => {
     monitor = start_example(hourly(1, [32.0, 16.0, 8.0, 4.0, 2.0, 1.96, 0.0, -0.6]))
     expect becomes_true(1s, () => listed(monitor).count(row => row.ends_with("● counted")) == 8)
     expect comes_to_rank(monitor, ["1 1 Ni/Al2O3 01-07 09:00 5 -0.60 {fast_half_life}"])
@@ -324,7 +327,7 @@ test "values below 2 are counted, but aren't fitted" with scenarios {
 }
 
 test "a charge line that's added while it runs divides the samples by their draws" with scenarios {
-  scenarios.run(main, autostart: false, () => {
+  on_machine(() => {
     monitor = start_example(hourly(1, fast + slow))
     expect comes_to_rank(monitor, ["1 1 Ni/Al2O3 01-07 09:00 10 73.00 over 17.0 h"])
 
@@ -346,7 +349,7 @@ test "a charge line that's added while it runs divides the samples by their draw
 }
 
 test "a charge line restarts the flush, and without a name keeps the old one" with scenarios {
-  scenarios.run(main, autostart: false, () => {
+  on_machine(() => {
     monitor = start_example(hourly(1, fast + slow))
     add_to_setup("charge 1: 2027-01-07T14:08:00Z")
     expect becomes_true(1500ms, () => listed(monitor).has("1-5: - ~ not flushed"))
@@ -366,7 +369,7 @@ test "a charge line restarts the flush, and without a name keeps the old one" wi
 }
 
 test "a break-in leaves out the samples that are drawn before it's over" with scenarios {
-  scenarios.run(main, autostart: false, () => {
+  on_machine(() => {
     monitor = start_example(hourly(3, [30.0, 60.0] + slow))
     expect comes_to_rank(monitor, ["1 3 Ni/SiO2 01-07 09:00 7 73.00 over 16.3 h"])
 
@@ -389,7 +392,7 @@ test "a break-in leaves out the samples that are drawn before it's over" with sc
 }
 
 test "m ranks by yield" with scenarios {
-  scenarios.run(main, autostart: false, () => {
+  on_machine(() => {
     monitor = start_example(
       hourly(1, slow, fast)
         + hourly(2, [80.0, 70.0, 60.0, 50.0, 40.0], [40.0, 39.0, 38.5, 37.0, 36.5])
@@ -409,7 +412,7 @@ test "m ranks by yield" with scenarios {
 }
 
 test "a carbon miss or a rejected sample shapes no half-life, even after a restart" with scenarios {
-  scenarios.run(main, autostart: false, () => {
+  on_machine(() => {
     results = slow.map(value => gas(value, value)) + ["CO2=22.5 CH4=2.5 CO=5", gas(20.0, 20.0)]
     first = start_example(hourly_results(1, results))
     expect comes_to_rank(first, ["1 1 Ni/Al2O3 01-07 09:00 6 20.00 over 4.7 h"])
@@ -423,7 +426,7 @@ test "a carbon miss or a rejected sample shapes no half-life, even after a resta
 }
 
 test "a charge begins when the log reaches it, and two can't begin at once" with scenarios {
-  scenarios.run(main, autostart: false, () => {
+  on_machine(() => {
     lines = "charge 1: 2027-01-07T19:00:00Z Ru/C\ncharge 1: 2027-01-07T14:00:00Z"
     second = "1 1 Ni/Al2O3 01-07 14:00 5 73.00 {slow_half_life}"
     first = "2 1 Ni/Al2O3 01-07 09:00 5 5.00 {fast_half_life} ended"
@@ -478,7 +481,7 @@ fn expect_export(monitor: HostProcess, rows: [Str], name: Str = "samples.csv") {
 }
 
 test "e saves every sample, whatever the page and the measure" with scenarios {
-  scenarios.run(main, autostart: false, () => {
+  on_machine(() => {
     monitor = start_example(four_samples)
     monitor.type_text("b")
     expect_export(monitor, four_rows)
@@ -491,7 +494,7 @@ test "e saves every sample, whatever the page and the measure" with scenarios {
 }
 
 test "the export changes only at e" with scenarios {
-  scenarios.run(main, autostart: false, () => {
+  on_machine(() => {
     monitor = start_example(four_samples)
     expect_export(monitor, four_rows)
 
@@ -510,7 +513,7 @@ test "the export changes only at e" with scenarios {
 }
 
 test "an export has each sample's own charge, and its break-in" with scenarios {
-  scenarios.run(main, autostart: false, () => {
+  on_machine(() => {
     monitor = start_example(four_samples + result_for_d)
     add_to_setup("charge 1: 2027-01-07T10:30:00Z Ni, 5% \"B\"\nbreak-in: 0.75")
     expect comes_to_show(monitor, "○ break-in")
@@ -524,7 +527,7 @@ test "an export has each sample's own charge, and its break-in" with scenarios {
 }
 
 test "an export has a result with no draw, and a sample with no figures" with scenarios {
-  scenarios.run(main, autostart: false, () => {
+  on_machine(() => {
     more = """
       2027-01-07T11:10:00Z result z CO2=5 CH4=20 CO=0
       2027-01-07T11:13:30Z sample e,1
@@ -541,7 +544,7 @@ test "an export has a result with no draw, and a sample with no figures" with sc
 }
 
 test "the last good setup names the export, which replaces any file of that name" with scenarios {
-  scenarios.run(main, autostart: false, () => {
+  on_machine(() => {
     write_file("run/week 2.csv", "other text\n".repeat(100))
     monitor = start_example(four_samples)
     add_to_setup("export: week 2.csv")
@@ -558,11 +561,11 @@ test "the last good setup names the export, which replaces any file of that name
 }
 
 test "an empty log's export has the heading alone" with scenarios {
-  scenarios.run(main, autostart: false, () => expect_export(start_example(""), []))
+  on_machine(() => expect_export(start_example(""), []))
 }
 
 test "an export that can't be saved says why, and the monitor carries on" with scenarios {
-  scenarios.run(main, autostart: false, () => {
+  on_machine(() => {
     main_host().edit_disk(disk => disk.folders["run/samples.csv"] = true)
     monitor = start_example(four_samples)
     monitor.type_text("e")
@@ -582,7 +585,7 @@ fn file_names() -> List<Text> {
 }
 
 test "the demo exports nothing, and says so" with scenarios {
-  scenarios.run(main, autostart: false, () => {
+  on_machine(() => {
     before = file_names()
     monitor = start_command("--demo", has_terminal: true)
     expect comes_to_show(monitor, "Ni/CeO2")
@@ -592,7 +595,7 @@ test "the demo exports nothing, and says so" with scenarios {
 }
 
 test "an export has the decisions that were typed before it, and none after" with scenarios {
-  scenarios.run(main, autostart: false, () => {
+  on_machine(() => {
     monitor = start_example(four_samples)
     monitor.type_text("xe{down}xq")
     expect monitor.wait_for_exit(1s) == 0
@@ -601,7 +604,7 @@ test "an export has the decisions that were typed before it, and none after" wit
 }
 
 test "monitors that export at the same time leave one whole file" with scenarios {
-  scenarios.run(main, autostart: false, () => {
+  on_machine(() => {
     monitors = List.filled_by(3, _ => start_example(four_samples))
     for monitor in monitors { monitor.type_text("eee") }
     for monitor in monitors { expect comes_to_show(monitor, "Saved 4 samples") }
@@ -614,7 +617,7 @@ const steady: [F64] = [80.0, 80.2, 80.4, 80.6, 80.8]
 const poisoned: [F64] = [80.0, 80.2, 80.4, 80.6, 80.8, 1.5, 0.4, 0.0]
 
 test "a poisoned catalyst ranks by the time that it took to halve" with scenarios {
-  scenarios.run(main, autostart: false, () => {
+  on_machine(() => {
     monitor = start_example(hourly(1, poisoned) + hourly(2, slow) + hourly(3, fast))
     last: Text = "3 3 Ni/SiO2 01-07 09:00 5 5.00 {fast_half_life}"
     expect comes_to_rank(monitor, [
@@ -637,7 +640,7 @@ test "a poisoned catalyst ranks by the time that it took to halve" with scenario
 }
 
 test "a charge reads under only if it has halved, and its fit says far longer" with scenarios {
-  scenarios.run(main, autostart: false, () => {
+  on_machine(() => {
     cases: List<(List<F64>, Str)> = [
       (steady + [3.0, 2.5, 2.1], "under 5.0 h"),
       (steady + [10.0, 10.0, 10.0], "over 4.9 h"),
@@ -657,7 +660,7 @@ test "a charge reads under only if it has halved, and its fit says far longer" w
 }
 
 test "whether a charge has halved follows m" with scenarios {
-  scenarios.run(main, autostart: false, () => {
+  on_machine(() => {
     monitor = start_example(hourly(1, [90.0; 8], poisoned))
     expect comes_to_rank(monitor, ["1 1 Ni/Al2O3 01-07 09:00 8 90.00 no decline"])
     monitor.type_text("m")
@@ -672,7 +675,7 @@ const one_problem = "1 line of the log can't be used."
 fn with_third_line(line: Str) -> Text { one_sample.replace("valve 1\n", "valve 1\n{line}\n") }
 
 test "a valve change or a flow isn't hidden between other writes" with scenarios {
-  scenarios.run(main, autostart: false, () => {
+  on_machine(() => {
     log = with_third_line(
       each(
         "2027-01-07T09:09:00Z sample a2027-01-07T09:10:00Z val2027-01-07T09:11:00Z sample c",
@@ -692,7 +695,7 @@ test "a valve change or a flow isn't hidden between other writes" with scenarios
 }
 
 test "draws that have run together, and a mere comment, hide nothing" with scenarios {
-  scenarios.run(main, autostart: false, () => {
+  on_machine(() => {
     line = each(
       "2027-01-07T09:09:00Z sample a2027-01-07T09:10:00Z sample e2027-01-07T09:11:00Z sample c",
       "2027-01-07T09:09:00Z sample b2027-01-07T09:11:00Z sample c",
@@ -706,7 +709,7 @@ test "draws that have run together, and a mere comment, hide nothing" with scena
 }
 
 test "a sample has no figures while it has a result that can't be read" with scenarios {
-  scenarios.run(main, autostart: false, () => {
+  on_machine(() => {
     no_figures: Text = "b: 1 ? no figures"
     monitor = start_example(one_sample.replace("CO=0", "CO=n.d."))
     expect comes_to_list(monitor, [no_figures])
@@ -727,7 +730,7 @@ test "a sample has no figures while it has a result that can't be read" with sce
 }
 
 test "a sample has no reactor while it has a draw that can't be read" with scenarios {
-  scenarios.run(main, autostart: false, () => {
+  on_machine(() => {
     monitor = start_example(
       one_sample.cut_text("2027-01-07T09:37").0 + """
         2027-01-07T09:31:00Z flow 2 in=50 out=32
@@ -745,7 +748,7 @@ test "a sample has no reactor while it has a draw that can't be read" with scena
 }
 
 test "conversion and yield read to the nearest hundredth everywhere" with scenarios {
-  scenarios.run(main, autostart: false, () => {
+  on_machine(() => {
     (flow, readings, conversion, yield, carbon) = each(
       ("32.3", "CO2=5.148 CH4=19.652 CO=0", "79.21", "79.34", "100.13"),
       ("30.0", "CO2=5.124 CH4=20.996 CO=0.5", "80.79", "78.74", "99.82"),
@@ -769,7 +772,7 @@ test "conversion and yield read to the nearest hundredth everywhere" with scenar
 }
 
 test "a comment with a whole line after a carriage return is reported" with scenarios {
-  scenarios.run(main, autostart: false, () => {
+  on_machine(() => {
     monitor = start_example(with_third_line("# run 5\r2027-01-07T09:10:00Z valve 2\r# end"))
     expect comes_to_list(monitor, [b_unassigned])
     monitor.type_text("p")
