@@ -1,7 +1,11 @@
 // How the program starts and stops. These tests, and those on other subjects in end_to_end/, run
 // the real main on a simulated machine. Waiting takes no time there.
-import server/scenarios { run_command, start_command, write_file }
-import ./end_to_end/monitor { comes_to_show, start_monitor, write_short_run }
+import server/scenarios { read_file, run_command, start_command, write_file }
+import ./end_to_end/monitor {
+  comes_to_show, comes_to_tile, says, start_example, start_monitor, write_short_run,
+}
+
+const example_log: Str = embed "../example/rig.log"
 
 // Runs the scene on a machine that has the program installed, and hasn't started it.
 pub fn on_machine(scene: fn()) { scenarios.run(main, autostart: false, scene) }
@@ -9,6 +13,23 @@ pub fn on_machine(scene: fn()) { scenarios.run(main, autostart: false, scene) }
 fn is_refused(arguments: Str, message: Str) -> Bool {
   ended = run_command(arguments)
   ended.exit_code == 1 and ended.stderr.contains(message)
+}
+
+test "the example folder opens and is exported as README.md shows" with scenarios {
+  on_machine(() => {
+    monitor = start_example(example_log)
+    expect comes_to_tile(monitor, 1, "Ni/Al2O3", ["66.30% too few", "33.0 mL/min 3/4"])
+    expect comes_to_tile(monitor, 2, "Ni/CeO2", ["83.95% too few", "28.4 mL/min 3/3"])
+    expect says(monitor, "Valve on 2 flushed 1 in analyzer as of 2027-01-07 12:18:00")
+
+    monitor.type_text("e")
+    expect comes_to_show(monitor, "Saved 9 samples to samples.csv.")
+    rows = (read_file("run/samples.csv") else panic("it's saved")).lines().map(row => Text(row))
+    expect rows.size == 10
+    expect rows[2] == "2,2027-01-07T09:11:00+01:00,,,,,,,,not flushed"
+    expect rows[6] == "6,2027-01-07T11:08:00+01:00,1,Ni/Al2O3,1,2.13,72.14,59.35,90.04,carbon miss"
+    expect rows[9] == "9,2027-01-07T12:18:00+01:00,2,Ni/CeO2,1,3.30,,,,in analyzer"
+  })
 }
 
 test "it says why it can't start" with scenarios {

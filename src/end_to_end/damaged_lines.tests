@@ -2,7 +2,7 @@
 import server/scenarios { becomes_true, read_file, write_file }
 import ../main { on_machine }
 import ./logs { b_counted, counted, one_sample, two_samples }
-import ./monitor { comes_to_list, comes_to_show, screen, sheet, start_example }
+import ./monitor { comes_to_list, comes_to_show, says, screen, sheet, start_example }
 
 const b_unassigned = "b: - - no reactor"
 const one_problem = "1 line of the log can't be used."
@@ -36,6 +36,16 @@ test "a comment with a whole line after a carriage return is reported" with scen
     expect comes_to_list(monitor, [b_unassigned])
     monitor.type_text("p")
     expect comes_to_show(monitor, "Line 3: a line has run into this comment")
+  })
+}
+
+test "a reported note about the future moves the screen's clock" with scenarios {
+  on_machine(() => {
+    monitor = start_example(one_sample + "# planned: 2027-01-09T14:00:00Z valve off\n")
+    expect comes_to_list(monitor, [b_counted])
+    expect says(monitor, "Valve unknown") and says(monitor, "as of 2027-01-09 14:00:00")
+    monitor.type_text("p")
+    expect comes_to_show(monitor, "Line 5: a line has run into this comment")
   })
 }
 
@@ -109,5 +119,40 @@ test "a sample has no reactor while it has a draw that can't be read" with scena
 
     monitor.type_text("x")
     expect comes_to_list(monitor, ["b: - × rejected"]) and screen(monitor).contains("line 6")
+  })
+}
+
+test "an account gives the first unreadable line, and a draw's before a result's" with scenarios {
+  on_machine(() => {
+    log = one_sample + "2027-01-07T09:40:00Z result b CO2=?\n2027-01-07T09:41:00Z result b CO=?\n"
+    monitor = start_example(log)
+    expect comes_to_list(monitor, ["b: 1 ? no figures"])
+    expect says(monitor, "can't be calculated, as its result on line 5 of the log can't be read.")
+
+    draws = "2027-01-07T09:42:00Z sample b x\n2027-01-07T09:43:00Z sample b y\n"
+    write_file("run/rig.log", log + draws)
+    expect comes_to_list(monitor, [b_unassigned])
+    expect says(monitor, "Counts for nobody: its draw on line 7 of the log can't be read.")
+    expect says(monitor, "4 lines of the log can't be used.")
+  })
+}
+
+test "a line with no time casts its doubt from the nearest time above it, and from the latest"
+    with scenarios {
+  on_machine(() => {
+    log = one_sample + """
+      2027-01-07T09:40:00Z sample c
+      2027-01-07T09:10:00Z flow 2 in=50 out=32
+      2027-01-07T09:1O:00Z valve 2
+      2027-01-07T09:50:00Z sample d
+
+      """
+    later: List<Text> = ["d: - - no reactor", "c: - - no reactor"]
+
+    monitor = start_example(log)
+    expect comes_to_list(monitor, later + [b_unassigned]) and screen(monitor).contains(one_problem)
+
+    write_file("run/rig.log", log + "2027-01-07T09:20:00Z valve 1\n")
+    expect comes_to_list(monitor, later + [b_counted]) and screen(monitor).contains("Valve unknown")
   })
 }

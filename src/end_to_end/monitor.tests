@@ -16,6 +16,11 @@ pub fn comes_to_show(monitor: HostProcess, text: Str) -> Bool {
   becomes_true(3s, () => screen(monitor).contains(text))
 }
 
+// Whether the screen has these words now, wherever they wrap.
+pub fn says(monitor: HostProcess, words: Str) -> Bool {
+  screen(monitor).words().list().join(" ").contains(words)
+}
+
 pub fn write_short_run() {
   write_file("run/setup.txt", setup_text)
   write_file("run/rig.log", log_text(short_run))

@@ -128,6 +128,23 @@ test "whether a charge has halved follows m" with scenarios {
   })
 }
 
+test "the time to halve goes by a charge's own counted samples" with scenarios {
+  on_machine(() => {
+    log = "2027-01-07T09:00:00Z valve 1\n" + hourly(1, [30.0] + steady + [1.5, 0.4])
+    monitor = start_example(log)
+    expect comes_to_rank(monitor, ["1 1 Ni/Al2O3 01-07 09:00 6 0.40 over 10.9 h"])
+
+    add_to_setup("break-in: 1")
+    expect comes_to_rank(monitor, ["1 1 Ni/Al2O3 01-07 09:00 5 0.40 under 5.0 h"])
+
+    add_to_setup("break-in: 1\ncharge 1: 2027-01-07T14:30:00Z")
+    expect comes_to_rank(monitor, [
+      "1 1 Ni/Al2O3 01-07 09:00 5 80.80 no decline ended",
+      "- 1 Ni/Al2O3 01-07 14:30 0 0.40 too few",
+    ])
+  })
+}
+
 test "a charge line that's added while it runs divides the samples by their draws" with scenarios {
   on_machine(() => {
     monitor = start_example(hourly(1, fast + slow))
