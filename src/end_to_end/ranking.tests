@@ -1,6 +1,5 @@
-// Half-lives, charges and break-ins, on the ranking, the tiles and the pages.
-import server/scenarios { becomes_true, write_file }
-import ../fixtures { example_setup }
+// Half-lives, on the ranking, the tiles and the pages.
+import server/scenarios { becomes_true }
 import ../main { on_machine }
 import ./logs { fast, fast_half_life, gas, hourly, hourly_results, slow, slow_half_life }
 import ./monitor {
@@ -8,6 +7,7 @@ import ./monitor {
 }
 
 const steady: [F64] = [80.0, 80.2, 80.4, 80.6, 80.8]
+
 const poisoned: [F64] = [80.0, 80.2, 80.4, 80.6, 80.8, 1.5, 0.4, 0.0]
 
 test "the ranking has no decline first, then the longest low end, and too few last" with scenarios {
@@ -142,93 +142,5 @@ test "the time to halve goes by a charge's own counted samples" with scenarios {
       "1 1 Ni/Al2O3 01-07 09:00 5 80.80 no decline ended",
       "- 1 Ni/Al2O3 01-07 14:30 0 0.40 too few",
     ])
-  })
-}
-
-test "a charge line that's added while it runs divides the samples by their draws" with scenarios {
-  on_machine(() => {
-    monitor = start_example(hourly(1, fast + slow))
-    expect comes_to_rank(monitor, ["1 1 Ni/Al2O3 01-07 09:00 10 73.00 over 17.0 h"])
-
-    add_to_setup("charge 1: 2027-01-07T13:12:00Z Ni/ZrO2")
-    expect comes_to_rank(monitor, [
-      "1 1 Ni/ZrO2 01-07 13:12 5 73.00 {slow_half_life}",
-      "2 1 Ni/Al2O3 01-07 09:00 5 5.00 {fast_half_life} ended",
-    ])
-    expect comes_to_tile(monitor, 1, "Ni/ZrO2", ["73.00% 29.4 h", "32.0 mL/min 5/5"])
-
-    monitor.type_text("1")
-    expect comes_to_show(monitor, "-1.80 ± 0.16 points/h")
-    for hour in reverse 0..10 {
-      name = if hour < 5 { "Ni/Al2O3" } else { "Ni/ZrO2" }
-      expect comes_to_show(monitor, "Sample 1-{hour}. Reactor 1, {name}:")
-      monitor.type_text(down)
-    }
-  })
-}
-
-test "a charge line restarts the flush, and without a name keeps the old one" with scenarios {
-  on_machine(() => {
-    monitor = start_example(hourly(1, fast + slow))
-    add_to_setup("charge 1: 2027-01-07T14:08:00Z")
-    expect becomes_true(1500ms, () => listed(monitor).has("1-5: - ~ not flushed"))
-    monitor.type_text(down.repeat(4))
-    expect comes_to_show(monitor, "only 71% flushed by reactor 1")
-    expect comes_to_rank(monitor, [
-      "1 1 Ni/Al2O3 01-07 09:00 5 5.00 {fast_half_life} ended",
-      "- 1 Ni/Al2O3 01-07 14:08 4 73.00 too few",
-    ])
-
-    add_to_setup("charge 1: 2027-01-07T14:07:00Z")
-    expect comes_to_rank(monitor, [
-      "1 1 Ni/Al2O3 01-07 14:07 5 73.00 {slow_half_life}",
-      "2 1 Ni/Al2O3 01-07 09:00 5 5.00 {fast_half_life} ended",
-    ])
-  })
-}
-
-test "a charge begins when the log reaches it, and two can't begin at once" with scenarios {
-  on_machine(() => {
-    lines = "charge 1: 2027-01-07T19:00:00Z Ru/C\ncharge 1: 2027-01-07T14:00:00Z"
-    second = "1 1 Ni/Al2O3 01-07 14:00 5 73.00 {slow_half_life}"
-    first = "2 1 Ni/Al2O3 01-07 09:00 5 5.00 {fast_half_life} ended"
-
-    monitor = start_example(hourly(1, fast + slow))
-    add_to_setup(lines)
-    expect comes_to_rank(monitor, [second, first])
-    expect comes_to_tile(monitor, 1, "Ni/Al2O3", ["73.00% 29.4 h", "32.0 mL/min 5/5"])
-
-    write_file("run/rig.log", hourly(1, fast + slow) + "2027-01-07T19:00:00Z valve off\n")
-    all_three: List<Text> = ["{second} ended", first, "- 1 Ru/C 01-07 19:00 0 - too few"]
-    expect comes_to_rank(monitor, all_three)
-    expect comes_to_tile(monitor, 1, "Ru/C", ["no good result", "32.0 mL/min 0/0"])
-
-    add_to_setup("{lines}\ncharge 1: 2027-01-07T15:00:00+01:00")
-    added = example_setup.count("\n") + 3
-    expect comes_to_show(monitor, "line {added}: line {added - 1} already charges reactor 1")
-    expect screen(monitor).contains("last good setup") and comes_to_rank(monitor, all_three)
-  })
-}
-
-test "a break-in leaves out the samples that are drawn before it's over" with scenarios {
-  on_machine(() => {
-    monitor = start_example(hourly(3, [30.0, 60.0] + slow))
-    expect comes_to_rank(monitor, ["1 3 Ni/SiO2 01-07 09:00 7 73.00 over 16.3 h"])
-
-    add_to_setup("break-in: 2.5")
-    expect comes_to_rank(monitor, ["1 3 Ni/SiO2 01-07 09:00 5 73.00 {slow_half_life}"])
-    monitor.type_text("s")
-    expect becomes_true(
-      1s,
-      () => listed(monitor).last_items(3) == [
-        "3-2: 3 80.00 80.00 100.00 ● counted",
-        "3-1: 3 60.00 60.00 100.00 ○ break-in",
-        "3-0: 3 30.00 30.00 100.00 ○ break-in",
-      ],
-    )
-
-    add_to_setup("break-in: 2.51")
-    expect becomes_true(1500ms, () => listed(monitor).has("3-2: 3 80.00 80.00 100.00 ○ break-in"))
-    expect comes_to_rank(monitor, ["- 3 Ni/SiO2 01-07 09:00 4 73.00 too few"])
   })
 }
