@@ -1,14 +1,15 @@
 // All that the rig's log has said so far. Nothing is judged here, since a later line may report
 // something that happened earlier.
+import ./damage { Doubt, Mention, Subject }
 import ./figures { Reading }
-import ./log_line { Doubt, Entry, Stamp, Subject }
+import ./log_line { Entry, Stamp }
+import ./meaning { meaning_of }
 import ./rig { Flows, Position, Reactor, Rig, is_settled, reactor_count }
 import ./timeline { reports_for }
 import ./transcript {
   Line, are_records_of, draws_of, first_flow_time, first_mention, flow_reports, is_doubted,
   is_understood, last_time, latest_time, split_lines, texts_of, valve_reports,
 }
-import ./writes { Mention }
 
 pub data Analysis { reported: Stamp, readings: List<Reading> }
 
@@ -102,7 +103,7 @@ fn Log.add_line(edit self, text: [u8]) {
 
   @line_count += 1
   content = (text.strip_prefix("\u{feff}") else text).trim()
-  meaning = log_line.meaning_of(content)
+  meaning = meaning_of(content)
   @lines = proof_only(@lines + [Line { text, meaning }])
 
   match take meaning {

@@ -1,9 +1,10 @@
 // What a log's lines say, worked out afresh from the lines themselves. Only claims use this: a Log
 // is proved to agree with it.
+import ./damage { Doubt, Mention, Subject }
 import ./log { Analysis, Record }
-import ./log_line { Doubt, Entry, Meaning, Stamp, Subject, means }
+import ./log_line { Entry, Stamp }
+import ./meaning { Meaning, means }
 import ./rig { Flows, Position, Reactor }
-import ./writes { Mention }
 
 pub data Line { text: List<u8>, meaning: Meaning }
 

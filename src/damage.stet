@@ -1,0 +1,206 @@
+// The doubt that a damaged line of the log casts on the valve, on flows and on samples.
+import time
+import ./log_line { Stamp, as_time }
+import ./rig { Reactor, parse_reactor, reactor_count }
+import ./writes
+
+// An unreadable line's time, if that can be read, the doubts that it and its writes cast, and the
+// samples that they name.
+pub data Damage { stamp: Stamp?, doubts: List<Doubt>, mentions: List<Mention> }
+
+// What a line, or a part of one, may have been reporting, and when.
+pub data Doubt {
+  own_time: Moment?,
+  // Its own time, and those of any lines that have run into it.
+  times: Set<Moment>,
+  // Those of the writes before it on its line.
+  earlier: PastTimes,
+  hides_valve: Bool,
+  hidden_flows: List<Reactor>,
+}
+
+pub type Subject = valve | flows(Reactor)
+
+pub fn Doubt.hides(self, subject: Subject) -> Bool {
+  match subject {
+    :valve => @hides_valve
+    :flows(reactor) => @hidden_flows.has(reactor)
+  }
+}
+
+pub data PastTimes { nearest: Moment? = none, latest: Moment? = none }
+
+// What a damaged line may have said of a sample, by its id.
+pub type Mention = draw(Text) | result(Text)
+
+// `lost` is the whole line, or else the line that has run into a comment. Each of several writes
+// also casts the doubt that it would if it were the only damaged one.
+pub spec fn is_damage_of(line: [u8], lost: [u8], found: Damage) -> Bool {
+  opaque
+
+  parts = each_alone(line)
+  found.doubts.size == parts.size + 1
+    and is_doubt_of(lost, found.doubts[0])
+    and found.doubts[0].earlier == PastTimes {}
+    and found.stamp?.moment == found.doubts[0].own_time
+    and found.mentions == mentions(line)
+    and every i, part in parts { is_doubt_of(part, found.doubts[i + 1]) }
+}
+
+pub fn Damage.new(line: [u8], lost: [u8]) -> Damage {
+  claim is_damage_of(line, lost, result)
+
+  var earlier = PastTimes {}, doubts: List<Doubt> = [doubt(lost, earlier)]
+  for part in each_alone(line) {
+    cast = doubt(part, earlier)
+    if cast.own_time is some(own) {
+      earlier = PastTimes { nearest: own, latest: max(own, earlier.latest else own) }
+    }
+
+    doubts.push(cast)
+  }
+
+  Damage {
+    stamp: log_line.parse_stamp(lost.utf8_lossy().words().list()),
+    doubts,
+    mentions: mentions(line),
+  }
+}
+
+// If there are several writes, this returns the line that each would have made as the only damaged
+// one, by running into just the next.
+fn each_alone(line: [u8]) -> List<[u8]> {
+  all = writes.split(line)
+  var parts = List<[u8]>()
+  if all.size < 2 { return parts }
+
+  for i, write in all {
+    parts.push(line[write.start..(all.get(i + 1) else write).end])
+
+    // If it was cut just after its time, the next one's would keep that from being read.
+    own = line[write.start..write.end]
+    if time.parse(own) is not none { parts.push(own) }
+  }
+
+  parts
+}
+
+fn mentions(line: [u8]) -> List<Mention> {
+  writes.split(line)
+    .filter_map(write => mention(line[write.start..write.end], write.end == line.size))
+}
+
+// The kind needn't be the second word, since the time may be missing or have a space in it.
+fn mention(write: [u8], is_last: Bool) -> Mention? {
+  words = write.words().list()
+  kind = try words.find_where(word => word is "valve" | "flow" | "sample" | "result")
+  id = try words.get(kind + 1)
+  may_be_cut = not is_last and kind + 2 == words.size and write.ends_with(id)
+  match words[kind] {
+    "sample" if not may_be_cut => :draw(id.utf8_lossy())
+    "result" if not may_be_cut => :result(id.utf8_lossy())
+    else => none
+  }
+}
+
+// A line that runs into another leaves its time at the end of a word.
+spec fn has_time(words: [[u8]], moment: Moment) -> Bool {
+  any word in words {
+    any start in 0..word.size { time.parse(word[start..]) == moment }
+  }
+}
+
+// There's something in front of a whole time.
+spec fn ends_in_time(word: [u8]) -> Bool {
+  any start in 1..word.size { time.is_valid_timestamp(word[start..]) }
+}
+
+// The word is this kind of line's name, perhaps with the next line's time run into it.
+spec fn is_mention(word: [u8], kind: [u8]) -> Bool {
+  word == kind or word.starts_with(kind) and ends_in_time(word)
+}
+
+// A line is cleared of doubt only by naming another kind, or another reactor, and not mentioning
+// this one anywhere.
+spec fn is_doubt_of(line: [u8], found: Doubt) -> Bool {
+  opaque
+
+  text = line.utf8_lossy()
+  if text.size > Size.max_items() { return false }  // No real text is that long.
+
+  words = text.word_list()
+  kind: [u8] = words.get(1) else ""
+  is_kind_known = (kind == "valve" or kind == "flow" or kind == "sample" or kind == "result")
+    and not ends_in_time(words[0])
+  named = if kind == "flow" and words.size > 2 { parsed_int(words[2]) else 0 } else { 0 }
+  flow_mentions = words.count(word => is_mention(word, "flow"))
+  spares_flows = is_kind_known and flow_mentions == 0
+  hides_one_flow = is_kind_known and flow_mentions == 1 and 1 <= named <= reactor_count
+
+  found.own_time == (if words.size > 0 { time.parse(words[0]) } else { none })
+    and (every moment: Moment { found.times.has(moment) == has_time(words, moment) })
+    and found.hides_valve
+      == (not is_kind_known or words.count(word => is_mention(word, "valve")) > 0)
+    and every reactor: Reactor {
+      found.hidden_flows.has(reactor)
+        == if hides_one_flow { reactor == named } else { not spares_flows }
+    }
+}
+
+fn doubt(line: [u8], earlier: PastTimes) -> Doubt {
+  claim is_doubt_of(line, result) and result.earlier == earlier
+
+  text = line.utf8_lossy()
+  words = text.words().list()
+
+  // A write that was cut short runs into the next line, so the whole line is searched. If it was
+  // cut within its time, the second word is the next line's, and says nothing of what was lost.
+  has_kind =
+    words.get(1) is some("valve" | "flow" | "sample" | "result") and not runs_into_time(words[0])
+  hidden_flows: List<Reactor> = match (count_mentions(words, "flow"), words[..]) {
+    (0, _) if has_kind => []
+    (1, [_, "flow", number, ..]) if has_kind and parse_reactor(number) is some(reactor) => [reactor]
+    else => List.filled_by(reactor_count, i => Reactor(i + 1))
+  }
+
+  Doubt {
+    own_time: words.first().map(first => time.parse(first)) else none,
+    times: times_in(words),
+    earlier,
+    hides_valve: not has_kind or count_mentions(words, "valve") > 0,
+    hidden_flows,
+  }
+}
+
+fn count_mentions(words: [Str], kind: Str) -> Int {
+  words.count(word => word == kind or word.starts_with(kind) and runs_into_time(word))
+}
+
+fn times_in(words: [Str]) -> Set<Moment> {
+  claim every moment: Moment { result.has(moment) == has_time(words, moment) }
+
+  var times = Set<Moment>()
+  for done, word in words {
+    for start in 0..word.size {
+      invariant every moment: Moment {
+        times.has(moment)
+          == (has_time(words[..done], moment)
+            or any earlier in 0..start { time.parse(word.bytes[earlier..]) == moment })
+      }
+
+      if as_time(word.bytes[start..]) is some(moment) { times.add(moment) }
+    }
+  }
+
+  times
+}
+
+fn runs_into_time(word: [u8]) -> Bool {
+  claim result == ends_in_time(word)
+
+  for start in 1..word.size {
+    if as_time(word[start..]) is not none { return true }
+  }
+
+  false
+}
