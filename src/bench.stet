@@ -9,7 +9,7 @@ import ./samples {
 import ./setup { Setup }
 import ./timeline { last_report_holds }
 import ./transcript {
-  Line, draws_of, first_mention, results_of, split_lines, texts_of, valve_reports,
+  Line, draws_of, first_unreadable_line, results_of, split_lines, texts_of, valve_reports,
 }
 import ./trend { Point, Series, is_good_for, is_point_of }
 
@@ -196,8 +196,8 @@ pub proof fn owner_follows_the_lines(bench: Bench, index: Size, reactor: Reactor
 
   claim draws_of(lines, id).size > 0 and every draw in draws_of(lines, id) { draw.moment == drawn }
   claim every each in results_of(lines, id) { drawn <= each.reported.moment }
-  claim first_mention(lines, :draw(id)) is none
-  claim first_mention(lines, :result(id)) is none
+  claim first_unreadable_line(lines, :draw(id)) is none
+  claim first_unreadable_line(lines, :result(id)) is none
     or bench.samples[index].outcome is :incalculable(_)
   claim if is_last_turn(lines, turned, drawn) {
     valve_reports(lines, turned).last() == :connected(reactor)

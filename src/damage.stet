@@ -6,7 +6,7 @@ import ./writes
 
 // An unreadable line's time, if that can be read, the doubts that it and its writes cast, and the
 // samples that they name.
-pub data Damage { stamp: Stamp?, doubts: List<Doubt>, mentions: List<Mention> }
+pub data Damage { stamp: Stamp?, doubts: List<Doubt>, sample_events: List<SampleEvent> }
 
 // What a line, or a part of one, may have been reporting, and when.
 pub data Doubt {
@@ -30,8 +30,8 @@ pub fn Doubt.hides(self, subject: Subject) -> Bool {
 
 pub data PastTimes { nearest: Moment? = none, latest: Moment? = none }
 
-// What a damaged line may have said of a sample, by its id.
-pub type Mention = draw(Text) | result(Text)
+// A draw or a result that a damaged line may have reported, by its sample's id.
+pub type SampleEvent = draw(Text) | result(Text)
 
 // `lost` is the whole line, or else the line that has run into a comment. Each of several writes
 // also casts the doubt that it would if it were the only damaged one.
@@ -43,7 +43,7 @@ pub spec fn is_damage_of(line: [u8], lost: [u8], found: Damage) -> Bool {
     and is_doubt_of(lost, found.doubts[0])
     and found.doubts[0].earlier == PastTimes {}
     and found.stamp?.moment == found.doubts[0].own_time
-    and found.mentions == mentions(line)
+    and found.sample_events == sample_events(line)
     and every i, part in parts { is_doubt_of(part, found.doubts[i + 1]) }
 }
 
@@ -63,7 +63,7 @@ pub fn Damage.new(line: [u8], lost: [u8]) -> Damage {
   Damage {
     stamp: log_line.parse_stamp(lost.utf8_lossy().words().list()),
     doubts,
-    mentions: mentions(line),
+    sample_events: sample_events(line),
   }
 }
 
@@ -85,13 +85,13 @@ fn each_alone(line: [u8]) -> List<[u8]> {
   parts
 }
 
-fn mentions(line: [u8]) -> List<Mention> {
+fn sample_events(line: [u8]) -> List<SampleEvent> {
   writes.split(line)
-    .filter_map(write => mention(line[write.start..write.end], write.end == line.size))
+    .filter_map(write => sample_event(line[write.start..write.end], write.end == line.size))
 }
 
 // The kind needn't be the second word, since the time may be missing or have a space in it.
-fn mention(write: [u8], is_last: Bool) -> Mention? {
+fn sample_event(write: [u8], is_last: Bool) -> SampleEvent? {
   words = write.words().list()
   kind = try words.find_where(word => word is "valve" | "flow" | "sample" | "result")
   id = try words.get(kind + 1)
@@ -116,11 +116,11 @@ spec fn ends_in_time(word: [u8]) -> Bool {
 }
 
 // The word is this kind of line's name, perhaps with the next line's time run into it.
-spec fn is_mention(word: [u8], kind: [u8]) -> Bool {
+spec fn names_kind(word: [u8], kind: [u8]) -> Bool {
   word == kind or word.starts_with(kind) and ends_in_time(word)
 }
 
-// A line is cleared of doubt only by naming another kind, or another reactor, and not mentioning
+// A line is cleared of doubt only by naming another kind, or another reactor, and not naming
 // this one anywhere.
 spec fn is_doubt_of(line: [u8], found: Doubt) -> Bool {
   opaque
@@ -133,14 +133,14 @@ spec fn is_doubt_of(line: [u8], found: Doubt) -> Bool {
   is_kind_known = (kind == "valve" or kind == "flow" or kind == "sample" or kind == "result")
     and not ends_in_time(words[0])
   named = if kind == "flow" and words.size > 2 { parsed_int(words[2]) else 0 } else { 0 }
-  flow_mentions = words.count(word => is_mention(word, "flow"))
-  spares_flows = is_kind_known and flow_mentions == 0
-  hides_one_flow = is_kind_known and flow_mentions == 1 and 1 <= named <= reactor_count
+  flow_count = words.count(word => names_kind(word, "flow"))
+  spares_flows = is_kind_known and flow_count == 0
+  hides_one_flow = is_kind_known and flow_count == 1 and 1 <= named <= reactor_count
 
   found.own_time == (if words.size > 0 { time.parse(words[0]) } else { none })
     and (every moment: Moment { found.times.has(moment) == has_time(words, moment) })
     and found.hides_valve
-      == (not is_kind_known or words.count(word => is_mention(word, "valve")) > 0)
+      == (not is_kind_known or words.count(word => names_kind(word, "valve")) > 0)
     and every reactor: Reactor {
       found.hidden_flows.has(reactor)
         == if hides_one_flow { reactor == named } else { not spares_flows }
@@ -157,7 +157,7 @@ fn doubt(line: [u8], earlier: PastTimes) -> Doubt {
   // cut within its time, the second word is the next line's, and says nothing of what was lost.
   has_kind =
     words.get(1) is some("valve" | "flow" | "sample" | "result") and not runs_into_time(words[0])
-  hidden_flows: List<Reactor> = match (count_mentions(words, "flow"), words[..]) {
+  hidden_flows: List<Reactor> = match (count_naming(words, "flow"), words[..]) {
     (0, _) if has_kind => []
     (1, [_, "flow", number, ..]) if has_kind and parse_reactor(number) is some(reactor) => [reactor]
     else => List.filled_by(reactor_count, i => Reactor(i + 1))
@@ -167,12 +167,12 @@ fn doubt(line: [u8], earlier: PastTimes) -> Doubt {
     own_time: words.first().map(first => time.parse(first)) else none,
     times: times_in(words),
     earlier,
-    hides_valve: not has_kind or count_mentions(words, "valve") > 0,
+    hides_valve: not has_kind or count_naming(words, "valve") > 0,
     hidden_flows,
   }
 }
 
-fn count_mentions(words: [Str], kind: Str) -> Int {
+fn count_naming(words: [Str], kind: Str) -> Int {
   words.count(word => word == kind or word.starts_with(kind) and runs_into_time(word))
 }
 

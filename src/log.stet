@@ -1,13 +1,13 @@
 // All that the rig's log has said so far. Nothing is judged here, since a later line may report
 // something that happened earlier.
-import ./damage { Doubt, Mention, Subject }
+import ./damage { Doubt, SampleEvent, Subject }
 import ./figures { Reading }
 import ./log_line { Entry, Stamp }
 import ./meaning { meaning_of }
 import ./rig { Flows, Position, Reactor, Rig, is_settled, reactor_count }
 import ./timeline { reports_for }
 import ./transcript {
-  Line, are_records_of, draws_of, first_flow_time, first_mention, flow_reports, is_doubted,
+  Line, are_records_of, draws_of, first_flow_time, first_unreadable_line, flow_reports, is_doubted,
   is_understood, last_time, latest_time, split_lines, texts_of, valve_reports,
 }
 
@@ -31,7 +31,7 @@ pub type Log {
   pub readonly records: Map<Text, Record> = Map(),
   // The number of the first line with each draw or result that can't be read. These have no
   // records, since such a line adds no sample.
-  pub readonly unreadable: Map<Mention, Int> = Map(),
+  pub readonly unreadable_events: Map<SampleEvent, Int> = Map(),
   pub readonly problems: List<Problem> = [],
   pub readonly latest: Stamp? = none,
   // The time of each reactor's earliest flow line.
@@ -60,7 +60,9 @@ pub type Log {
 
   // So is each draw and result, for its line's id.
   claim are_records_of(@records, @lines)
-  claim every mention: Mention { @unreadable.get(mention) == first_mention(@lines, mention) }
+  claim every event: SampleEvent {
+    @unreadable_events.get(event) == first_unreadable_line(@lines, event)
+  }
 
   // Each line that can't be read is reported, by its number.
   claim @line_count == @lines.size
@@ -118,9 +120,9 @@ fn Log.add_line(edit self, text: [u8]) {
         @problems.push(problem(@line_count, content, contradiction.reason))
       }
     }
-    :damaged(damage, unreadable) => {
-      @problems.push(problem(@line_count, content, unreadable.reason))
-      note_mentions(edit @unreadable, damage.mentions, @line_count)
+    :damaged(damage, flaw) => {
+      @problems.push(problem(@line_count, content, flaw.reason))
+      note_unreadable(edit @unreadable_events, damage.sample_events, @line_count)
       distrust(edit @rig, damage.doubts, @previous, @latest?.moment)
       if damage.stamp is some(stamp) { note_time(edit @latest, edit @previous, stamp) }
     }
@@ -169,18 +171,22 @@ fn note_time(edit latest: Stamp?, edit previous: Moment?, stamp: Stamp) {
   if latest is not some(known) or known.moment < stamp.moment { latest = stamp }
 }
 
-fn note_mentions(edit first_lines: Map<Mention, Int>, mentions: [Mention], line_number: Int) {
-  claim every mention: Mention {
-    first_lines.get(mention)
-      == if not (old first_lines).has(mention) and mentions.has(mention) {
+fn note_unreadable(
+  edit first_lines: Map<SampleEvent, Int>,
+  events: [SampleEvent],
+  line_number: Int,
+) {
+  claim every event: SampleEvent {
+    first_lines.get(event)
+      == if not (old first_lines).has(event) and events.has(event) {
         some(line_number)
       } else {
-        (old first_lines).get(mention)
+        (old first_lines).get(event)
       }
   }
 
-  for mention in mentions {
-    if not first_lines.has(mention) { first_lines[mention] = line_number }
+  for event in events {
+    if not first_lines.has(event) { first_lines[event] = line_number }
   }
 }
 

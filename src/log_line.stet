@@ -19,16 +19,17 @@ pub type Event =
 
 pub data Entry { stamp: Stamp, event: Event }
 
-pub table Unreadable | reason: Str {
-  bad_text           | "it isn't UTF-8 text"
-  bad_time           | "expected a time such as 2027-01-07T09:00:00Z"
-  bad_kind           | "expected valve, flow, sample or result"
-  bad_valve          | "expected valve and 1 to 8, or valve off"
-  bad_flow           | "expected flow, 1 to 8, in=NUMBER and out=NUMBER"
-  bad_sample         | "expected sample and one id"
-  bad_result         | "expected result, an id and NAME=NUMBER for each reading"
-  repeated_reading   | "a reading is given twice"
-  ran_into_comment   | "a line has run into this comment"
+// Why a line can't be read.
+pub table Flaw     | reason: Str {
+  bad_text         | "it isn't UTF-8 text"
+  bad_time         | "expected a time such as 2027-01-07T09:00:00Z"
+  bad_kind         | "expected valve, flow, sample or result"
+  bad_valve        | "expected valve and 1 to 8, or valve off"
+  bad_flow         | "expected flow, 1 to 8, in=NUMBER and out=NUMBER"
+  bad_sample       | "expected sample and one id"
+  bad_result       | "expected result, an id and NAME=NUMBER for each reading"
+  repeated_reading | "a reading is given twice"
+  ran_into_comment | "a line has run into this comment"
 }
 
 // The format, as a test of whether a line is one way to write an entry.
@@ -82,7 +83,7 @@ spec fn spells_reading(word: [u8], reading: Reading) -> Bool {
     and identical(number_in(number), some(reading.value))
 }
 
-pub fn parse(line: [u8]) -> Entry fails Unreadable {
+pub fn parse(line: [u8]) -> Entry fails Flaw {
   claim if succeeds { spells(line, result) }
 
   // No line that's in the format is refused.
@@ -90,9 +91,9 @@ pub fn parse(line: [u8]) -> Entry fails Unreadable {
     if spells(line, entry) { succeeds }
   }
 
-  text = line.utf8() else fail Unreadable.bad_text
+  text = line.utf8() else fail Flaw.bad_text
   words = text.words().list()
-  stamp = parse_stamp(words) else fail Unreadable.bad_time
+  stamp = parse_stamp(words) else fail Flaw.bad_time
   Entry { stamp, event: parse_event(words[1..]) }
 }
 
@@ -101,7 +102,7 @@ pub fn parse_stamp(words: [Str]) -> Stamp? {
   Stamp { moment: try time.parse(written), written }
 }
 
-fn parse_event(words: [Str]) -> Event fails Unreadable {
+fn parse_event(words: [Str]) -> Event fails Flaw {
   claim if succeeds { spell_event(words, result) }
   claim every event: Event {
     if spell_event(words, event) { succeeds }
@@ -109,18 +110,18 @@ fn parse_event(words: [Str]) -> Event fails Unreadable {
 
   match words {
     ["valve", "off"] => :valve(:closed)
-    ["valve", number] => :valve(:connected(parse_reactor(number) else fail Unreadable.bad_valve))
-    ["valve", ..] => fail Unreadable.bad_valve
+    ["valve", number] => :valve(:connected(parse_reactor(number) else fail Flaw.bad_valve))
+    ["valve", ..] => fail Flaw.bad_valve
     ["flow", number, flow_in, flow_out] => :flow(
-      parse_reactor(number) else fail Unreadable.bad_flow,
-      parse_flows(flow_in, flow_out) else fail Unreadable.bad_flow,
+      parse_reactor(number) else fail Flaw.bad_flow,
+      parse_flows(flow_in, flow_out) else fail Flaw.bad_flow,
     )
-    ["flow", ..] => fail Unreadable.bad_flow
+    ["flow", ..] => fail Flaw.bad_flow
     ["sample", id] => :sample(id)
-    ["sample", ..] => fail Unreadable.bad_sample
+    ["sample", ..] => fail Flaw.bad_sample
     ["result", id, ..] if not id.has('=') => :result(id, parse_readings(words[2..]))
-    ["result", ..] => fail Unreadable.bad_result
-    else => fail Unreadable.bad_kind
+    ["result", ..] => fail Flaw.bad_result
+    else => fail Flaw.bad_kind
   }
 }
 
@@ -133,7 +134,7 @@ fn parse_flows(flow_in: Str, flow_out: Str) -> Flows? {
 
 fn parse_flow(number: Str) -> Flow? { Flow.from_float(try number.to_float(), :half_even) }
 
-fn parse_readings(words: [Str]) -> List<Reading> fails Unreadable {
+fn parse_readings(words: [Str]) -> List<Reading> fails Flaw {
   claim if succeeds { spell_readings(words, result) }
   claim every wanted: List<Reading> {
     if spell_readings(words, wanted) { succeeds }
@@ -148,10 +149,10 @@ fn parse_readings(words: [Str]) -> List<Reading> fails Unreadable {
 
     invariant every reading in readings { names.has(reading.name) }
 
-    (name, some(number)) = word.cut('=') else fail Unreadable.bad_result
-    if names.has(name) { fail Unreadable.repeated_reading }
+    (name, some(number)) = word.cut('=') else fail Flaw.bad_result
+    if names.has(name) { fail Flaw.repeated_reading }
     names.add(name)
-    readings.push(Reading { name, value: number.to_float() else fail Unreadable.bad_result })
+    readings.push(Reading { name, value: number.to_float() else fail Flaw.bad_result })
   }
 
   readings

@@ -1,9 +1,9 @@
 // Decides whether a line of the log is ignored, is an entry or is damaged.
 import ./comments { swallowed_by }
 import ./damage { Damage, is_damage_of }
-import ./log_line { Entry, Unreadable, parse, spells }
+import ./log_line { Entry, Flaw, parse, spells }
 
-pub type Meaning = ignored | entry(Entry) | damaged(Damage, Unreadable)
+pub type Meaning = ignored | entry(Entry) | damaged(Damage, Flaw)
 
 // Only a blank line or a mere comment is ignored, and only one that spells no entry is damaged.
 pub spec fn means(line: [u8], meaning: Meaning) -> Bool {
@@ -33,6 +33,6 @@ pub fn meaning_of(line: [u8]) -> Meaning {
     return :damaged(Damage(line, lost), :ran_into_comment)
   }
 
-  entry = parse(line) catch unreadable { return :damaged(Damage(line, line), unreadable) }
+  entry = parse(line) catch flaw { return :damaged(Damage(line, line), flaw) }
   :entry(entry)
 }

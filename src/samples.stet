@@ -59,7 +59,7 @@ pub fn Sample.stamp(self) -> read Stamp {
 pub spec fn belongs_to(id: Text, record: Record, reactor: Reactor, log: Log, setup: Setup) -> Bool {
   drawn = record.drawn else return false
   not record.is_contradicted
-    and not log.unreadable.has(:draw(id))
+    and not log.unreadable_events.has(:draw(id))
     and (record.analysis is not some(analysis) or drawn.moment <= analysis.reported.moment)
     and is_flushed_by(log.rig, reactor, drawn.moment, setup.flush, setup.schedules)
 }
@@ -83,7 +83,7 @@ pub spec fn own_figures(
   log: Log,
   setup: Setup,
 ) -> Figures? {
-  if log.unreadable.has(:result(id)) { return none }
+  if log.unreadable_events.has(:result(id)) { return none }
   flows = flows_in_force(log.rig, reactor, (try record.drawn).moment)
   figures_for(setup, (try record.analysis).readings, flows)
 }
@@ -91,7 +91,7 @@ pub spec fn own_figures(
 spec fn is_judged_for(sample: Sample, reactor: Reactor, log: Log, setup: Setup) -> Bool {
   drawn = sample.record.drawn else return false
   own = own_figures(sample.id, sample.record, reactor, log, setup)
-  has_result = sample.record.analysis is not none or log.unreadable.has(:result(sample.id))
+  has_result = sample.record.analysis is not none or log.unreadable_events.has(:result(sample.id))
   is_old_enough = is_broken_in(sample.record, reactor, log, setup)
   sample.flows == flows_in_force(log.rig, reactor, drawn.moment) and match sample.outcome {
     :nobodys => false
@@ -181,8 +181,8 @@ fn assess(
   claim result.id == id and identical(result.record, record) and result.is_rejected == is_rejected
   claim follows_rules(result, log, setup)
 
-  unreadable_result = log.unreadable.get(:result(id))
-  origin = trace_origin(record, log.unreadable.get(:draw(id)), gases)
+  unreadable_result = log.unreadable_events.get(:result(id))
+  origin = trace_origin(record, log.unreadable_events.get(:draw(id)), gases)
   if origin is :drawn_from(:pure(reactor)) and record.drawn is some(drawn) {
     flows = log.rig.flows_at(reactor, drawn.moment)
     start = charges.start_at(setup, log, reactor, drawn.moment)

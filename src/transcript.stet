@@ -1,6 +1,6 @@
 // What a log's lines say, worked out afresh from the lines themselves. Only claims use this: a Log
 // is proved to agree with it.
-import ./damage { Doubt, Mention, Subject }
+import ./damage { Doubt, SampleEvent, Subject }
 import ./log { Analysis, Record }
 import ./log_line { Entry, Stamp }
 import ./meaning { Meaning, means }
@@ -110,10 +110,10 @@ pub spec fn flow_reports(lines: [Line], reactor: Reactor, moment: Moment) -> [Fl
 }
 
 // The number of the first damaged line that has this draw or result.
-pub spec fn first_mention(lines: [Line], mention: Mention) -> Int? {
+pub spec fn first_unreadable_line(lines: [Line], event: SampleEvent) -> Int? {
   last = lines.last() else return none
-  if first_mention(lines[..lines.size - 1], mention) is some(above) { return above }
-  if last.meaning is :damaged(damage, _) and damage.mentions.has(mention) {
+  if first_unreadable_line(lines[..lines.size - 1], event) is some(above) { return above }
+  if last.meaning is :damaged(damage, _) and damage.sample_events.has(event) {
     lines.size
   } else {
     none
