@@ -167,7 +167,9 @@ pub proof fn each_point_has_one_charge(bench: Bench, reactor: Reactor, point: Po
   }
 
   prove every id, record in bench.log.records {
-    if record.drawn is some(drawn) { bench.log.latest is some(now) and drawn.moment <= now.moment }
+    if record.drawn is some(drawn) {
+      bench.log.times.latest is some(now) and drawn.moment <= now.moment
+    }
   } by {
     transcript.no_draw_is_past_the_latest_time(bench.log.lines, id)
   }

@@ -21,7 +21,7 @@ pub fn Charge.holds(self, moment: Moment) -> Bool {
 // line unless a charge line is as early.
 pub spec fn began_at(setup: Setup, log: Log, reactor: Reactor, moment: Moment) -> Bool {
   lines = setup.schedules[reactor - 1].lines
-  is_reached = log.latest is some(now) and moment <= now.moment
+  is_reached = log.times.latest is some(now) and moment <= now.moment
   is_reached and (any line in lines { line.start.moment == moment })
     or log.first_flows[reactor - 1]?.moment == moment
       and every line in lines { moment < line.start.moment }
@@ -51,7 +51,7 @@ pub fn begun(setup: Setup, log: Log, reactor: Reactor) -> List<Charge> {
     starts.push(ChargeLine { start: first, name: setup.catalyst(reactor) })
   }
 
-  if log.latest is some(now) {
+  if log.times.latest is some(now) {
     starts.extend(schedule.lines[..schedule.count_by(now.moment)])
   }
 
@@ -66,7 +66,7 @@ pub fn begun(setup: Setup, log: Log, reactor: Reactor) -> List<Charge> {
 // Returns when the charge that was in the reactor at this moment began.
 pub fn start_at(setup: Setup, log: Log, reactor: Reactor, moment: Moment) -> Moment? {
   claim if result is some(start) { start <= moment }
-  claim if log.latest is some(now) and moment <= now.moment and result is some(start) {
+  claim if log.times.latest is some(now) and moment <= now.moment and result is some(start) {
     began_at(setup, log, reactor, start)
   }
 

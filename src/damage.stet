@@ -1,34 +1,40 @@
 // The doubt that a damaged line of the log casts on the valve, on flows and on samples.
 import time
 import ./log_line { Stamp, as_time }
+import ./past_times { PastTimes }
 import ./rig { Reactor, parse_reactor, reactor_count }
+import ./transcript { applies_at, is_doubted, is_doubted_by_writes, times_after }
 import ./writes
 
-// An unreadable line's time, if that can be read, the doubts that it and its writes cast, and the
-// samples that they name.
-pub data Damage { stamp: Stamp?, doubts: List<Doubt>, sample_events: List<SampleEvent> }
+// A line casts doubt both as a whole and by each of its writes. The first alone would miss a write
+// in mid-line that was cut before its kind. The second alone would miss a line with just one write,
+// and would rely on finding where each write begins, which can go wrong.
+pub data Damage {
+  // Its stamp is the line's own time.
+  whole: Doubt,
+  // These are in the line's order. There are none unless it has several writes.
+  by_write: List<Doubt>,
+  sample_events: List<SampleEvent>,
+}
 
 // What a line, or a part of one, may have been reporting, and when.
 pub data Doubt {
-  own_time: Moment?,
-  // Its own time, and those of any lines that have run into it.
+  // The time that it begins with, if that can be read.
+  stamp: Stamp?,
+  // That time, and those of any lines that have run into it.
   times: Set<Moment>,
-  // Those of the writes before it on its line.
-  earlier: PastTimes,
   hides_valve: Bool,
   hidden_flows: List<Reactor>,
 }
 
 pub type Subject = valve | flows(Reactor)
 
-pub fn Doubt.hides(self, subject: Subject) -> Bool {
+fn Doubt.hides(self, subject: Subject) -> Bool {
   match subject {
     :valve => @hides_valve
     :flows(reactor) => @hidden_flows.has(reactor)
   }
 }
-
-pub data PastTimes { nearest: Moment? = none, latest: Moment? = none }
 
 // A draw or a result that a damaged line may have reported, by its sample's id.
 pub type SampleEvent = draw(Text) | result(Text)
@@ -39,32 +45,57 @@ pub spec fn is_damage_of(line: [u8], lost: [u8], found: Damage) -> Bool {
   opaque
 
   parts = each_alone(line)
-  found.doubts.size == parts.size + 1
-    and is_doubt_of(lost, found.doubts[0])
-    and found.doubts[0].earlier == PastTimes {}
-    and found.stamp?.moment == found.doubts[0].own_time
+  is_doubt_of(lost, found.whole)
     and found.sample_events == sample_events(line)
-    and every i, part in parts { is_doubt_of(part, found.doubts[i + 1]) }
+    and found.by_write.size == parts.size
+    and every i, part in parts { is_doubt_of(part, found.by_write[i]) }
 }
 
 pub fn Damage.new(line: [u8], lost: [u8]) -> Damage {
   claim is_damage_of(line, lost, result)
 
-  var earlier = PastTimes {}, doubts: List<Doubt> = [doubt(lost, earlier)]
-  for part in each_alone(line) {
-    cast = doubt(part, earlier)
-    if cast.own_time is some(own) {
-      earlier = PastTimes { nearest: own, latest: max(own, earlier.latest else own) }
+  var by_write = List<Doubt>()
+  for part in each_alone(line) { by_write.push(doubt(part)) }
+  Damage { whole: doubt(lost), by_write, sample_events: sample_events(line) }
+}
+
+// Returns the moments from which the valve or a reactor's flows are unknown. `above` has the times
+// of the lines above this one.
+pub fn Damage.doubted_moments(self, subject: Subject, above: PastTimes) -> Set<Moment> {
+  claim every moment: Moment {
+    result.has(moment) == is_doubted(self, subject, above, moment)
+  }
+
+  var moments = Set<Moment>()
+  @whole.add_moments(edit moments, subject, above)
+  if @by_write.is_empty() { return moments }
+
+  var before = above
+  for done, each in @by_write {
+    invariant before == times_after(above, @by_write[..done])
+    invariant every moment: Moment {
+      moments.has(moment)
+        == (applies_at(@whole, subject, above, moment)
+          or is_doubted_by_writes(@by_write[..done], subject, above, moment))
     }
 
-    doubts.push(cast)
+    each.add_moments(edit moments, subject, before)
+    if each.stamp is some(stamp) { before.note(stamp) }
   }
 
-  Damage {
-    stamp: log_line.parse_stamp(lost.utf8_lossy().words().list()),
-    doubts,
-    sample_events: sample_events(line),
+  moments
+}
+
+fn Doubt.add_moments(self, edit moments: Set<Moment>, subject: Subject, before: PastTimes) {
+  claim every moment: Moment {
+    moments.has(moment) == ((old moments).has(moment) or applies_at(self, subject, before, moment))
   }
+
+  if not @hides(subject) { return }
+  moments.add_all(@times)
+  if @stamp is not none { return }
+  if before.nearest is some(nearest) { moments.add(nearest) }
+  if before.latest is some(latest) { moments.add(latest.moment) }
 }
 
 // If there are several writes, this returns the line that each would have made as the only damaged
@@ -137,7 +168,7 @@ spec fn is_doubt_of(line: [u8], found: Doubt) -> Bool {
   spares_flows = is_kind_known and flow_count == 0
   hides_one_flow = is_kind_known and flow_count == 1 and 1 <= named <= reactor_count
 
-  found.own_time == (if words.size > 0 { time.parse(words[0]) } else { none })
+  found.stamp?.moment == (if words.size > 0 { time.parse(words[0]) } else { none })
     and (every moment: Moment { found.times.has(moment) == has_time(words, moment) })
     and found.hides_valve
       == (not is_kind_known or words.count(word => names_kind(word, "valve")) > 0)
@@ -147,8 +178,8 @@ spec fn is_doubt_of(line: [u8], found: Doubt) -> Bool {
     }
 }
 
-fn doubt(line: [u8], earlier: PastTimes) -> Doubt {
-  claim is_doubt_of(line, result) and result.earlier == earlier
+fn doubt(line: [u8]) -> Doubt {
+  claim is_doubt_of(line, result)
 
   text = line.utf8_lossy()
   words = text.words().list()
@@ -164,9 +195,8 @@ fn doubt(line: [u8], earlier: PastTimes) -> Doubt {
   }
 
   Doubt {
-    own_time: words.first().map(first => time.parse(first)) else none,
+    stamp: log_line.parse_stamp(words),
     times: times_in(words),
-    earlier,
     hides_valve: not has_kind or count_naming(words, "valve") > 0,
     hidden_flows,
   }
@@ -176,6 +206,8 @@ fn count_naming(words: [Str], kind: Str) -> Int {
   words.count(word => word == kind or word.starts_with(kind) and runs_into_time(word))
 }
 
+// A doubt needs moments, so this takes only whole and valid times, wherever they are. `writes`
+// goes by a time's shape instead, since one that's cut short or mistyped still begins a write.
 fn times_in(words: [Str]) -> Set<Moment> {
   claim every moment: Moment { result.has(moment) == has_time(words, moment) }
 

@@ -6,7 +6,8 @@ const everyone: List<Reactor> = [1, 2, 3, 4, 5, 6, 7, 8]
 
 // Whether the line hides the valve, and whose flows it hides.
 fn hidden_by(line: Str) -> (Bool, List<Reactor>) {
-  :damaged(Damage { doubts, .. }, _) = meaning_of(line) else panic("it's reported")
+  :damaged(found, _) = meaning_of(line) else panic("it's reported")
+  doubts = [found.whole] + found.by_write
   (
     doubts.any(each => each.hides(:valve)),
     everyone.filter(reactor => doubts.any(each => each.hides(:flows(reactor)))),

@@ -1,14 +1,15 @@
 // All that the rig's log has said so far. Nothing is judged here, since a later line may report
 // something that happened earlier.
-import ./damage { Doubt, SampleEvent, Subject }
+import ./damage { Damage, SampleEvent }
 import ./figures { Reading }
 import ./log_line { Entry, Stamp }
 import ./meaning { meaning_of }
+import ./past_times { PastTimes }
 import ./rig { Flows, Position, Reactor, Rig, is_settled, reactor_count }
 import ./timeline { reports_for }
 import ./transcript {
   Line, are_records_of, draws_of, first_flow_time, first_unreadable_line, flow_reports, is_doubted,
-  is_understood, last_time, latest_time, split_lines, texts_of, valve_reports,
+  is_understood, split_lines, texts_of, times_of, valve_reports,
 }
 
 pub data Analysis { reported: Stamp, readings: List<Reading> }
@@ -33,17 +34,16 @@ pub type Log {
   // records, since such a line adds no sample.
   pub readonly unreadable_events: Map<SampleEvent, Int> = Map(),
   pub readonly problems: List<Problem> = [],
-  pub readonly latest: Stamp? = none,
+  // The screen is "as of" the latest of these.
+  pub readonly times: PastTimes = PastTimes {},
   // The time of each reactor's earliest flow line.
   pub readonly first_flows: [Stamp?; reactor_count] = [none; reactor_count],
-  // The time of the last line that had one.
-  previous: Moment? = none,
   line_count: Int = 0,
   // Every line so far, which the claims hold the other fields to.
   pub readonly lines: ProofOnly<List<Line>> = proof_only([]),
 }
   claim every line in @lines { is_understood(line) }
-  claim @latest?.moment == latest_time(@lines) and @previous == last_time(@lines)
+  claim @times == times_of(@lines)
   claim every reactor: Reactor {
     @first_flows[reactor - 1]?.moment == first_flow_time(@lines, reactor)
   }
@@ -111,7 +111,7 @@ fn Log.add_line(edit self, text: [u8]) {
   match take meaning {
     :ignored => {}
     :entry(entry) => {
-      note_time(edit @latest, edit @previous, entry.stamp)
+      @times.note(entry.stamp)
       if entry.event is :flow(reactor, _) {
         keep_earlier(edit @first_flows[reactor - 1], entry.stamp)
       }
@@ -123,52 +123,10 @@ fn Log.add_line(edit self, text: [u8]) {
     :damaged(damage, flaw) => {
       @problems.push(problem(@line_count, content, flaw.reason))
       note_unreadable(edit @unreadable_events, damage.sample_events, @line_count)
-      distrust(edit @rig, damage.doubts, @previous, @latest?.moment)
-      if damage.stamp is some(stamp) { note_time(edit @latest, edit @previous, stamp) }
+      distrust(edit @rig, damage, @times)
+      if damage.whole.stamp is some(stamp) { @times.note(stamp) }
     }
   }
-}
-
-// A write with no time of its own goes by two of the times before it. Neither will do alone, since
-// the nearest may be late, and the latest may be mistyped.
-fn doubted_moments(
-  doubts: [Doubt],
-  subject: Subject,
-  previous: Moment?,
-  latest: Moment?,
-) -> Set<Moment> {
-  claim every moment: Moment {
-    result.has(moment) == is_doubted(doubts, subject, previous, latest, moment)
-  }
-
-  var moments = Set<Moment>()
-  for done, doubt in doubts {
-    invariant every moment: Moment {
-      moments.has(moment) == is_doubted(doubts[..done], subject, previous, latest, moment)
-    }
-
-    if not doubt.hides(subject) { continue }
-    moments.add_all(doubt.times)
-    if (doubt.own_time else doubt.earlier.nearest else previous) is some(moment) {
-      moments.add(moment)
-    }
-
-    if (doubt.own_time else later(doubt.earlier.latest, latest)) is some(moment) {
-      moments.add(moment)
-    }
-  }
-
-  moments
-}
-
-fn later(one: Moment?, other: Moment?) -> Moment? {
-  known = one else return other
-  max(known, other else known)
-}
-
-fn note_time(edit latest: Stamp?, edit previous: Moment?, stamp: Stamp) {
-  previous = stamp.moment
-  if latest is not some(known) or known.moment < stamp.moment { latest = stamp }
 }
 
 fn note_unreadable(
@@ -256,32 +214,27 @@ fn problem(line_number: Int, line: [u8], reason: Str) -> Problem {
 // Just skipping an unreadable valve change would credit the next samples to the wrong reactor. So
 // whatever the line may have changed is unknown from each of its times until it's next
 // reported.
-fn distrust(edit rig: Rig, doubts: [Doubt], previous: Moment?, latest: Moment?) {
+fn distrust(edit rig: Rig, damage: Damage, above: PastTimes) {
   claim every moment: Moment {
     reports_for(rig.valve, moment)
       == reports_for((old rig).valve, moment)
-        + if is_doubted(doubts, :valve, previous, latest, moment) { [Position.unknown] } else { [] }
+        + if is_doubted(damage, :valve, above, moment) { [Position.unknown] } else { [] }
   }
 
   claim every reactor: Reactor {
     every moment: Moment {
-      added: [Flows?] = if is_doubted(doubts, :flows(reactor), previous, latest, moment) {
-        [none]
-      } else {
-        []
-      }
+      added: [Flows?] = if is_doubted(damage, :flows(reactor), above, moment) { [none] } else { [] }
 
       reports_for(rig.meters[reactor - 1], moment)
         == reports_for((old rig).meters[reactor - 1], moment) + added
     }
   }
 
-  rig.valve.add_at_each(doubted_moments(doubts, :valve, previous, latest), :unknown)
+  rig.valve.add_at_each(damage.doubted_moments(:valve, above), :unknown)
   for reactor in 1..=reactor_count {
     invariant every done: Reactor {
       every moment: Moment {
-        added: [Flows?] = if done < reactor
-            and is_doubted(doubts, :flows(done), previous, latest, moment) {
+        added: [Flows?] = if done < reactor and is_doubted(damage, :flows(done), above, moment) {
           [none]
         } else {
           []
@@ -292,7 +245,7 @@ fn distrust(edit rig: Rig, doubts: [Doubt], previous: Moment?, latest: Moment?) 
       }
     }
 
-    moments = doubted_moments(doubts, :flows(reactor), previous, latest)
+    moments = damage.doubted_moments(:flows(reactor), above)
     rig.meters[reactor - 1].add_at_each(moments, none)
   }
 }

@@ -8,7 +8,7 @@ test "a draw and its result are paired, in either order" {
     expect read.record(id).drawn is not none and read.record(id).analysis is not none
   }
 
-  expect read.latest?.moment == minute(10) and read.problems.is_empty()
+  expect read.times.latest?.moment == minute(10) and read.problems.is_empty()
 }
 
 test "comments and blank lines are skipped, but keep their numbers from one batch to the next" {

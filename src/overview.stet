@@ -95,7 +95,7 @@ fn tile(app: App, reactor: Reactor, current: Series?) -> Tile {
   Tile {
     reactor,
     title: wording.reactor_title(bench.setup, reactor, current?.charge),
-    is_connected: bench.log.latest is some(now)
+    is_connected: bench.log.times.latest is some(now)
       and bench.log.rig.valve.value_at(now.moment) == :connected(reactor),
     headline,
     spots: spots(points, app.measure),
@@ -132,7 +132,7 @@ fn draw_tile(shown: Tile, axes: Axes?, layout: Layout) {
 }
 
 fn current_flow(app: App, reactor: Reactor) -> Text {
-  if app.bench.log.latest is some(now)
+  if app.bench.log.times.latest is some(now)
       and app.bench.log.rig.flows_at(reactor, now.moment) is some(flows) {
     "{F64(flows.flow_out).round_to(1).to_fixed(1)} mL/min"
   } else {

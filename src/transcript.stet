@@ -1,9 +1,10 @@
 // What a log's lines say, worked out afresh from the lines themselves. Only claims use this: a Log
 // is proved to agree with it.
-import ./damage { Doubt, SampleEvent, Subject }
+import ./damage { Damage, Doubt, SampleEvent, Subject }
 import ./log { Analysis, Record }
 import ./log_line { Entry, Stamp }
 import ./meaning { Meaning, means }
+import ./past_times { PastTimes }
 import ./rig { Flows, Position, Reactor }
 
 pub data Line { text: List<u8>, meaning: Meaning }
@@ -18,24 +19,30 @@ pub spec fn is_understood(line: Line) -> Bool {
   means((line.text.strip_prefix("\u{feff}") else line.text).trim(), line.meaning)
 }
 
-spec fn time_of(line: Line) -> Moment? {
+spec fn stamp_of(line: Line) -> Stamp? {
   match line.meaning {
     :ignored => none
-    :entry(entry) => entry.stamp.moment
-    :damaged(damage, _) => damage.stamp?.moment
+    :entry(entry) => entry.stamp
+    :damaged(damage, _) => damage.whole.stamp
   }
 }
 
-pub spec fn latest_time(lines: [Line]) -> Moment? {
-  last = lines.last() else return none
-  above = latest_time(lines[..lines.size - 1])
-  own = time_of(last) else return above
-  max(own, above else own)
+// Of two ways to write the latest moment, the first is kept.
+spec fn followed_by(past: PastTimes, stamp: Stamp?) -> PastTimes {
+  own = stamp else return past
+  latest = if past.latest is some(earlier) and own.moment <= earlier.moment { earlier } else { own }
+  PastTimes { nearest: own.moment, latest }
 }
 
-pub spec fn last_time(lines: [Line]) -> Moment? {
-  last = lines.last() else return none
-  time_of(last) else last_time(lines[..lines.size - 1])
+pub spec fn times_of(lines: [Line]) -> PastTimes {
+  last = lines.last() else return PastTimes { nearest: none, latest: none }
+  followed_by(times_of(lines[..lines.size - 1]), stamp_of(last))
+}
+
+// For a write, those before it on its line count as lines above it.
+pub spec fn times_after(above: PastTimes, writes: [Doubt]) -> PastTimes {
+  last = writes.last() else return above
+  followed_by(times_after(above, writes[..writes.size - 1]), last.stamp)
 }
 
 // The earliest of the reactor's flow lines that can be read.
@@ -50,30 +57,30 @@ pub spec fn first_flow_time(lines: [Line], reactor: Reactor) -> Moment? {
 }
 
 // A doubt applies at each time that it has. With no time of its own, it also applies at the nearest
-// time before it, and at the latest, whether they're on its own line or above.
-spec fn applies_at(doubt: Doubt, previous: Moment?, latest: Moment?, moment: Moment) -> Bool {
-  if doubt.times.has(moment) { return true }
-  if doubt.own_time is some(own) { return own == moment }
-
-  is_latest = (doubt.earlier.latest == moment or latest == moment)
-    and (doubt.earlier.latest else moment) <= moment
-    and (latest else moment) <= moment
-  is_latest or (doubt.earlier.nearest else previous) == moment
+// time before it, and at the latest.
+pub spec fn applies_at(doubt: Doubt, subject: Subject, before: PastTimes, moment: Moment) -> Bool {
+  stands_in = before.nearest == moment or before.latest?.moment == moment
+  (doubt.times.has(moment) or doubt.stamp is none and stands_in) and match subject {
+    :valve => doubt.hides_valve
+    :flows(reactor) => doubt.hidden_flows.has(reactor)
+  }
 }
 
-pub spec fn is_doubted(
-  doubts: [Doubt],
+pub spec fn is_doubted_by_writes(
+  writes: [Doubt],
   subject: Subject,
-  previous: Moment?,
-  latest: Moment?,
+  above: PastTimes,
   moment: Moment,
 ) -> Bool {
-  any doubt in doubts {
-    applies_at(doubt, previous, latest, moment) and match subject {
-      :valve => doubt.hides_valve
-      :flows(reactor) => doubt.hidden_flows.has(reactor)
-    }
-  }
+  last = writes.last() else return false
+  earlier = writes[..writes.size - 1]
+  applies_at(last, subject, times_after(above, earlier), moment)
+    or is_doubted_by_writes(earlier, subject, above, moment)
+}
+
+pub spec fn is_doubted(damage: Damage, subject: Subject, above: PastTimes, moment: Moment) -> Bool {
+  applies_at(damage.whole, subject, above, moment)
+    or is_doubted_by_writes(damage.by_write, subject, above, moment)
 }
 
 // What the lines reported of the valve for exactly this moment, from the top down.
@@ -82,10 +89,7 @@ pub spec fn valve_reports(lines: [Line], moment: Moment) -> [Position] {
   above = lines[..lines.size - 1]
   valve_reports(above, moment) + match last.meaning {
     :entry(Entry { stamp, event: :valve(position) }) if stamp.moment == moment => [position]
-    :damaged(damage, _)
-      if is_doubted(damage.doubts, :valve, last_time(above), latest_time(above), moment) => [
-        Position.unknown,
-      ]
+    :damaged(damage, _) if is_doubted(damage, :valve, times_of(above), moment) => [Position.unknown]
     else => []
   }
 }
@@ -97,14 +101,7 @@ pub spec fn flow_reports(lines: [Line], reactor: Reactor, moment: Moment) -> [Fl
   flow_reports(above, reactor, moment) + match last.meaning {
     :entry(Entry { stamp, event: :flow(named, flows) })
       if named == reactor and stamp.moment == moment => [some(flows)]
-    :damaged(damage, _)
-      if is_doubted(
-        damage.doubts,
-        :flows(reactor),
-        last_time(above),
-        latest_time(above),
-        moment,
-      ) => [none]
+    :damaged(damage, _) if is_doubted(damage, :flows(reactor), times_of(above), moment) => [none]
     else => []
   }
 }
@@ -130,7 +127,7 @@ pub spec fn draws_of(lines: [Line], id: Text) -> [Stamp] {
 
 pub proof fn no_draw_is_past_the_latest_time(lines: [Line], id: Text) {
   claim every draw in draws_of(lines, id) {
-    latest_time(lines) is some(latest) and draw.moment <= latest
+    times_of(lines).latest is some(latest) and draw.moment <= latest.moment
   }
 
   if lines.size > 0 { no_draw_is_past_the_latest_time(lines[..lines.size - 1], id) }

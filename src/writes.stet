@@ -1,4 +1,5 @@
 // Takes a damaged line apart into the writes that have run together on it. Each began with a time.
+// That may be cut short or mistyped, so it's found by its shape, and isn't parsed.
 
 // The start of a time, with 0 for any digit. An id may well have a date in it, but seldom this.
 const time_shape = "0000-00-00T00:"
