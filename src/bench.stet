@@ -1,5 +1,5 @@
 // Everything that's known about a run. The samples are assessed again after every change.
-import ./charges { began_at }
+import ./charges { ChargeInPlace, began_at }
 import ./log { Log, Record }
 import ./rig { Reactor, is_settled }
 import ./samples {
@@ -74,6 +74,24 @@ pub fn Bench.set_setup(edit self, take setup: Setup) {
 
   @setup = setup
   @samples = assess_all(@log, @setup, @rejected)
+}
+
+// Returns the charge that a reactor's sample was drawn from.
+pub fn Bench.charge_of(self, sample: Sample) -> ChargeInPlace {
+  // It's the one with that number among those that the pages and the ranking show.
+  claim if sample.owner() is some(reactor)
+      and any listed in @samples { identical(listed, sample) } {
+    charges.begun(@setup, @log, reactor).get(result.number - 1) is some(charge)
+      and charge.name == result.name
+      and charge.start.moment == result.start
+      and charge.holds(sample.stamp().moment)
+  } by {
+    transcript.no_draw_is_past_the_latest_time(@log.lines, sample.id)
+  }
+
+  reactor = sample.owner() else panic("it's a reactor's sample")
+  charges.in_place(@setup, @log, reactor, sample.stamp().moment)
+    else panic("it had a charge when it was assessed")
 }
 
 // This goes by the log alone, and not by what the list of samples says of it.

@@ -41,7 +41,7 @@ pub fn show(edit app: App, reactor: Reactor) {
 
   if all.last() is some(current) { charge_summary(current, all.size, app.measure) }
   ui.canvas((edit frame) => draw_graph(edit frame, app, reactor, all))
-  sample_list.show(edit app, :percent(30), all.map(series => series.charge.start.moment))
+  sample_list.show(edit app, :percent(30), shows_charges: all.size > 1)
 }
 
 fn charge_summary(current: Series, number: Size, measure: Measure) {

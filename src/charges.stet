@@ -17,6 +17,9 @@ pub fn Charge.holds(self, moment: Moment) -> Bool {
   @start.moment <= moment and (@end is not some(end) or moment < end)
 }
 
+// Which of a reactor's charges a sample was drawn from. `number` counts from 1.
+pub data ChargeInPlace { number: Size, name: Str, start: Moment }
+
 // A charge begins at each charge line that the log has reached, and at the reactor's earliest flow
 // line unless a charge line is as early.
 pub spec fn began_at(setup: Setup, log: Log, reactor: Reactor, moment: Moment) -> Bool {
@@ -47,7 +50,7 @@ pub fn begun(setup: Setup, log: Log, reactor: Reactor) -> List<Charge> {
 
   schedule = setup.schedules[reactor - 1]
   var starts = List<ChargeLine>()
-  if log.first_flows[reactor - 1] is some(first) and schedule.count_by(first.moment) == 0 {
+  if start_without_line(setup, log, reactor) is some(first) {
     starts.push(ChargeLine { start: first, name: setup.catalyst(reactor) })
   }
 
@@ -63,20 +66,47 @@ pub fn begun(setup: Setup, log: Log, reactor: Reactor) -> List<Charge> {
   })
 }
 
-// Returns when the charge that was in the reactor at this moment began.
-pub fn start_at(setup: Setup, log: Log, reactor: Reactor, moment: Moment) -> Moment? {
-  claim if result is some(start) { start <= moment }
-  claim if log.times.latest is some(now) and moment <= now.moment and result is some(start) {
-    began_at(setup, log, reactor, start)
-  }
-
+// Returns the charge that was in the reactor at this moment. A sample's break-in, its account, its
+// row in a table and its row in an export all go by this.
+pub fn in_place(setup: Setup, log: Log, reactor: Reactor, moment: Moment) -> ChargeInPlace? {
+  spec is_reached = log.times.latest is some(now) and moment <= now.moment
+  claim if result is some(found) { found.start <= moment }
+  claim if is_reached and result is some(found) { began_at(setup, log, reactor, found.start) }
   claim every other: Moment {
     if began_at(setup, log, reactor, other) and other <= moment {
-      result is some(start) and other <= start
+      result is some(found) and other <= found.start
     }
   }
 
-  if setup.schedules[reactor - 1].last_start(moment) is some(start) { return start }
+  // It's the one with that number among those that the pages and the ranking show.
+  claim if is_reached and result is some(found) {
+    begun(setup, log, reactor).get(found.number - 1) is some(charge)
+      and charge.holds(moment)
+      and charge.name == found.name
+      and charge.start.moment == found.start
+  }
+
+  schedule = setup.schedules[reactor - 1]
+  first = start_without_line(setup, log, reactor)
+  count = schedule.count_by(moment)
+  if count > 0 {
+    line = schedule.lines[count - 1]
+    number = if first is none { count } else { count + 1 }
+    return ChargeInPlace { number, name: line.name, start: line.start.moment }
+  }
+
+  start = (try first).moment
+  if moment < start { return none }
+  ChargeInPlace { number: 1, name: setup.catalyst(reactor), start }
+}
+
+// Returns the start of the reactor's first charge, if that has no charge line.
+fn start_without_line(setup: Setup, log: Log, reactor: Reactor) -> read Stamp? {
   first = try log.first_flows[reactor - 1]
-  if first.moment <= moment { first.moment } else { none }
+  if setup.schedules[reactor - 1].lines.first() is some(line)
+      and line.start.moment <= first.moment {
+    return none
+  }
+
+  first
 }

@@ -70,7 +70,7 @@ fn shared_axes(all: [Spot]) -> Axes? {
 fn latest_result(bench: Bench) {
   sample = bench.samples.last_where(each => each.is_analyzed()) else return
   status = wording.status(sample)
-  explanation = wording.explanation(sample, bench.setup)
+  explanation = wording.explanation(sample, bench)
   ui.label("{status.mark} Sample {sample.id}. {explanation}", style: status.style)
 }
 

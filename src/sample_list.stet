@@ -1,6 +1,7 @@
 // A table of samples, newest first, with an account of the selected one below it.
 import extra/term_ui as ui
 import ./app { App }
+import ./bench { Bench }
 import ./samples { Sample }
 import ./wording { muted }
 
@@ -15,8 +16,8 @@ table Column | title: Str | width: ui.Length | align: ui.Align {
   status     | "  Status" | :fill            | :left
 }
 
-// On one reactor's page, `charge_starts` has when each of its charges began.
-pub fn show(edit app: App, height: ui.Length, charge_starts: [Moment] = []) {
+// `shows_charges` is for the page of a reactor that has had several.
+pub fn show(edit app: App, height: ui.Length, shows_charges: Bool = false) {
   // The table has a row for each sample that belongs on this page.
   spec listed = (old app).listed()
   claim listed.size == 0 or ui.table_list called
@@ -31,7 +32,7 @@ pub fn show(edit app: App, height: ui.Length, charge_starts: [Moment] = []) {
   }
 
   // There's no room for both, and a reactor's own page needn't say whose each sample is.
-  left_out: Column = if charge_starts.size > 1 { :reactor } else { :charge }
+  left_out: Column = if shows_charges { :reactor } else { :charge }
   shown = Column.all.filter(column => column != left_out)
   columns = shown.map(column => ui.TableColumn {
     title: column.title,
@@ -46,9 +47,7 @@ pub fn show(edit app: App, height: ui.Length, charge_starts: [Moment] = []) {
     rows.size,
     current,
     height: height,
-    (row, column) => {
-      cell(app.bench.samples[rows[row]], shown[column], charge_starts)
-    },
+    (row, column) => { cell(app.bench.samples[rows[row]], shown[column], app.bench) },
   )
 
   sample = app.bench.samples[rows[chosen]]
@@ -58,14 +57,14 @@ pub fn show(edit app: App, height: ui.Length, charge_starts: [Moment] = []) {
   if ui.is_pressed(:char('u')) { app.decided = (sample.id, :restore) }
 }
 
-fn cell(sample: Sample, column: Column, charge_starts: [Moment]) {
+fn cell(sample: Sample, column: Column, bench: Bench) {
   status = wording.status(sample)
   found = sample.figures()
   text: Text = match column {
     :id => sample.id
     :drawn => if sample.record.drawn is some(drawn) { wording.short_time(drawn) } else { "unknown" }
     :reactor => if sample.owner() is some(reactor) { "{reactor}" } else { "-" }
-    :charge => "#{charge_starts.partition_point(start => start <= sample.stamp().moment)}"
+    :charge => "#{bench.charge_of(sample).number}"
     :conversion => found.map(each => wording.percent(each.conversion)) else ""
     :yield => found.map(each => wording.percent(each.yield)) else ""
     :carbon => found.map(each => "{each.carbon}") else ""
@@ -77,7 +76,7 @@ fn cell(sample: Sample, column: Column, charge_starts: [Moment]) {
 
 fn account(sample: Sample, app: App) {
   ui.separator()
-  ui.text("Sample {sample.id}. {wording.explanation(sample, app.bench.setup)}")
+  ui.text("Sample {sample.id}. {wording.explanation(sample, app.bench)}")
   ui.text(raw_values(sample), style: muted)
 }
 

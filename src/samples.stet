@@ -71,8 +71,8 @@ pub spec fn carbon_adds_up(found: Figures, tolerance: Tolerance) -> Bool {
 // A hundredth of an hour is 36 seconds.
 pub spec fn is_broken_in(record: Record, reactor: Reactor, log: Log, setup: Setup) -> Bool {
   drawn = record.drawn else return false
-  start = charges.start_at(setup, log, reactor, drawn.moment) else return false
-  drawn.moment.micros() - start.micros() >= setup.break_in.units * 36_000_000
+  charge = charges.in_place(setup, log, reactor, drawn.moment) else return false
+  drawn.moment.micros() - charge.start.micros() >= setup.break_in.units * 36_000_000
 }
 
 // What a sample's own result comes to, with its reactor's flows at the draw.
@@ -185,9 +185,9 @@ fn assess(
   origin = trace_origin(record, log.unreadable_events.get(:draw(id)), gases)
   if origin is :drawn_from(:pure(reactor)) and record.drawn is some(drawn) {
     flows = log.rig.flows_at(reactor, drawn.moment)
-    start = charges.start_at(setup, log, reactor, drawn.moment)
+    charge = charges.in_place(setup, log, reactor, drawn.moment)
       else panic("a reactor's gas flows only once a charge has begun")
-    outcome = judge(record, unreadable_result, flows, drawn.moment - start, setup)
+    outcome = judge(record, unreadable_result, flows, drawn.moment - charge.start, setup)
     Sample { id, record, unreadable_result, origin, flows, outcome, is_rejected }
   } else {
     Sample { id, record, unreadable_result, origin, flows: none, outcome: :nobodys, is_rejected }

@@ -1,5 +1,5 @@
 import random
-import ./fixtures { figures_of, log_of, minute, setup_with, simple_setup }
+import ./fixtures { bench_of, figures_of, log_of, minute, setup_with, simple_setup }
 import ./wording
 
 // The pipe takes a minute to flush. The valve is on reactor 1 from minute 0, and on 2 from 10.
@@ -204,11 +204,11 @@ test "however a draw or a result is damaged, the sample that it names doesn't co
   // Only a time shows where a later write begins.
   if lead is not :nothing and start is :spaced_time | :no_time { return }
   event = if is_draw { "sample {id}" } else { "result {id} A=60 B=40" }
-  log = log_of(bench + three_samples + ["{before}{written} {event}{after}"])
+  damaged = bench_of(bench + three_samples + ["{before}{written} {event}{after}"])
   is_readable = lead is :nothing and start is :good_time and ending is :whole
-  if is_readable or lead is :comment and log.problems.is_empty() { return }
+  if is_readable or lead is :comment and damaged.log.problems.is_empty() { return }
 
-  (all, undamaged) = (assess_all(log, simple_setup(), Set()), assessed(bench + three_samples))
+  (all, undamaged) = (damaged.samples, assessed(bench + three_samples))
   expect all.map(sample => sample.id) == ["a", "b", "c"]
   for i, sample in all {
     if sample.id != id.name or not is_draw and undamaged[i].owner() is none {
@@ -217,7 +217,7 @@ test "however a draw or a result is damaged, the sample that it names doesn't co
       status = wording.status(sample)
       expect status == if is_draw { :unassigned } else { :incalculable }
       expect sample.owner() == if is_draw { none } else { 1 }
-      expect wording.explanation(sample, simple_setup()).contains("line 10 ")
+      expect wording.explanation(sample, damaged).contains("line 10 ")
     }
   }
 }

@@ -40,11 +40,6 @@ const required_formulas = ["conversion", "yield", "carbon_in", "carbon_out"]
 // What the reactor holds before any charge line.
 pub fn Setup.catalyst(self, reactor: Reactor) -> Str { @catalysts.get(reactor) else unnamed }
 
-pub fn Setup.catalyst_at(self, reactor: Reactor, moment: Moment) -> Str {
-  count = @schedules[reactor - 1].count_by(moment)
-  if count == 0 { @catalyst(reactor) } else { @schedules[reactor - 1].lines[count - 1].name }
-}
-
 // What the lines so far have given.
 type Draft {
   catalysts: Map<Int, Text> = Map(),

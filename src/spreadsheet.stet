@@ -1,8 +1,7 @@
 // Every sample as a row of CSV, oldest first, for a spreadsheet.
 import csv
 import ./bench { Bench }
-import ./charges { Charge }
-import ./rig { Reactor, reactor_count }
+import ./charges
 import ./samples { Sample }
 import ./wording
 
@@ -11,32 +10,20 @@ type Hours = Decimal(2)
 const heading = "sample,drawn,reactor,catalyst,charge,hours,conversion,yield,carbon,status\n"
 
 pub fn text(bench: Bench) -> Text {
-  begun = List.filled_by(reactor_count, i => charges.begun(bench.setup, bench.log, Reactor(i + 1)))
   var lines = Text(heading)
   for sample in bench.samples {
-    csv.add_exact_row(edit lines, fields(sample, begun), ',', :lf)
+    csv.add_exact_row(edit lines, fields(sample, bench), ',', :lf)
   }
 
   lines
 }
 
-// Each charge is this reactor's, and lasts until the next begins.
-spec fn is_succession(begun: [Charge], reactor: Int) -> Bool {
-  (every i, charge in begun {
-    charge.reactor == reactor and charge.end == begun.get(i + 1)?.start.moment
-  })
-    and every later in 0..begun.size {
-      every earlier in 0..later { begun[earlier].start.moment <= begun[later].start.moment }
-    }
-}
-
-// `begun` has each reactor's charges.
-fn fields(sample: Sample, begun: [List<Charge>]) -> List<Text> {
-  proved require every i, each in begun { is_succession(each, i + 1) }
+fn fields(sample: Sample, bench: Bench) -> List<Text> {
+  proved require any listed in bench.samples { identical(listed, sample) }
 
   // A sample's row has the charge that was in its reactor at the draw, and no other.
   claim if sample.owner() is some(reactor) {
-    any i, charge in begun[reactor - 1] {
+    any i, charge in charges.begun(bench.setup, bench.log, reactor) {
       charge.reactor == reactor
         and charge.holds(sample.stamp().moment)
         and result[3] == charge.name
@@ -48,10 +35,8 @@ fn fields(sample: Sample, begun: [List<Charge>]) -> List<Text> {
   }
 
   source: List<Text> = if sample.owner() is some(reactor) {
-    drawn = sample.stamp().moment
-    number = charge_number(begun[reactor - 1], drawn)
-    charge = begun[reactor - 1][number - 1]
-    ["{reactor}", charge.name, "{number}", "{hours(drawn - charge.start.moment)}"]
+    charge = bench.charge_of(sample)
+    ["{reactor}", charge.name, "{charge.number}", "{hours(sample.stamp().moment - charge.start)}"]
   } else {
     ["", "", "", ""]
   }
@@ -67,11 +52,6 @@ fn fields(sample: Sample, begun: [List<Charge>]) -> List<Text> {
   row.append(figures)
   row.push(wording.status(sample).word)
   row
-}
-
-// Counts from 1, as a reactor's page does.
-fn charge_number(begun: [Charge], drawn: Moment) -> Size {
-  begun.partition_point(charge => charge.start.moment <= drawn)
 }
 
 fn hours(age: Duration) -> Hours {

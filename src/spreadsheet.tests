@@ -1,6 +1,7 @@
 import extra/term_ui as ui
 import ./app { App }
 import ./fixtures { bench_of, example_setup, minute, setup_with, short_run }
+import ./rig { Reactor }
 import ./setup
 import ./view
 

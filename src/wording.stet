@@ -126,8 +126,9 @@ pub proof fn counted_means_in_a_trend(bench: Bench, sample: Sample) {
   claim (status(sample) is :counted) == any reactor: Reactor { is_good_for(sample, reactor) }
 }
 
-pub fn explanation(sample: Sample, setup: Setup) -> Text {
-  origin = origin_text(sample, setup)
+pub fn explanation(sample: Sample, bench: Bench) -> Text {
+  setup = bench.setup
+  origin = origin_text(sample, bench)
   reason = match sample.outcome {
     :nobodys => "Counts for nobody: {origin}."
     :waiting => "{origin}: its result hasn't come yet."
@@ -141,10 +142,9 @@ pub fn explanation(sample: Sample, setup: Setup) -> Text {
   if sample.is_rejected { "Rejected. {reason}" } else { reason }
 }
 
-fn origin_text(sample: Sample, setup: Setup) -> Text {
+fn origin_text(sample: Sample, bench: Bench) -> Text {
   match sample.origin {
-    :drawn_from(:pure(reactor)) =>
-      "Reactor {reactor}, {setup.catalyst_at(reactor, sample.stamp().moment)}"
+    :drawn_from(:pure(reactor)) => "Reactor {reactor}, {bench.charge_of(sample).name}"
     :drawn_from(:mixed(reactor, done)) => "the pipe was only {done}% flushed by reactor {reactor}"
     :drawn_from(:valve_closed) => "the valve was off"
     :drawn_from(:valve_unknown) => "the log doesn't say where the valve was"
