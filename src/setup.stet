@@ -18,7 +18,7 @@ pub type FileName = Text where not it.is_empty() and not it.has('/')
 pub data Definition { name: Text, formula: Formula }
 
 pub type Setup {
-  catalysts: Map<Int, Text>,
+  catalysts: [Text; reactor_count],
   pub readonly schedules: Schedules,
   pub readonly flush: FlushVolume,
   // In percent of the carbon that went in.
@@ -38,7 +38,7 @@ const usual_export_name = "samples.csv"
 const required_formulas = ["conversion", "yield", "carbon_in", "carbon_out"]
 
 // What the reactor holds before any charge line.
-pub fn Setup.catalyst(self, reactor: Reactor) -> Str { @catalysts.get(reactor) else unnamed }
+pub fn Setup.catalyst(self, reactor: Reactor) -> Str { @catalysts[reactor - 1] }
 
 // What the lines so far have given.
 type Draft {
@@ -68,13 +68,14 @@ pub fn parse(text: Str) -> Setup fails BadSetup {
     }
   }
 
-  var schedules = [Schedule(unnamed, []); reactor_count]
-  for i, lines in draft.charges {
-    schedules[i] = Schedule(draft.catalysts.get(i + 1) else unnamed, lines)
-  }
+  var catalysts = [Text(unnamed); reactor_count]
+  for reactor, name in draft.catalysts { catalysts[reactor - 1] = name }
+
+  var schedules = [Schedule("", []); reactor_count]
+  for i, lines in draft.charges { schedules[i] = Schedule(catalysts[i], lines) }
 
   Setup {
-    catalysts: draft.catalysts,
+    catalysts,
     schedules,
     flush: draft.flush else fail bad("there's no flush volume"),
     tolerance: draft.tolerance else fail bad("there's no carbon tolerance"),
