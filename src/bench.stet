@@ -218,7 +218,7 @@ pub proof fn owner_follows_the_lines(bench: Bench, index: Size, reactor: Reactor
   claim every each in results_of(lines, id) { drawn <= each.reported.moment }
   claim first_unreadable_line(lines, :draw(id)) is none
   claim first_unreadable_line(lines, :result(id)) is none
-    or bench.samples[index].outcome is :incalculable(_)
+    or bench.samples[index].outcome is :unreadable_result(_)
   claim if is_last_turn(lines, turned, drawn) {
     valve_reports(lines, turned).last() == :connected(reactor)
   } by {

@@ -68,7 +68,7 @@ fn shared_axes(all: [Spot]) -> Axes? {
 }
 
 fn latest_result(bench: Bench) {
-  sample = bench.samples.last_where(each => each.is_analyzed()) else return
+  sample = bench.samples.last_where(each => each.is_analyzed) else return
   status = wording.status(sample)
   explanation = wording.explanation(sample, bench)
   ui.label("{status.mark} Sample {sample.id}. {explanation}", style: status.style)
@@ -110,7 +110,7 @@ fn tile(app: App, reactor: Reactor, current: Series?) -> Tile {
 fn analyzed_count(bench: Bench, charge: Charge) -> Int {
   bench.samples.count(
     sample => sample.owner() == charge.reactor
-      and sample.outcome is not :waiting
+      and sample.is_analyzed
       and charge.holds(sample.stamp().moment)
   )
 }

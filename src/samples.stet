@@ -17,6 +17,7 @@ pub type Origin =
 pub type Outcome =
   | nobodys
   | waiting
+  | unreadable_result(line_number: Int)
   | incalculable(reason: Text)
   | unbalanced(Figures)
   // Its carbon adds up, but its charge was too new for it to count.
@@ -26,8 +27,8 @@ pub type Outcome =
 pub data Sample {
   id: Text,
   record: Record,
-  // The number of a line that has a result for it, and can't be read.
-  unreadable_result: Int?,
+  // Its result has come, whether or not that can be read, and whoever's sample it is.
+  is_analyzed: Bool,
   origin: Origin,
   // Its reactor's flows when it was drawn.
   flows: Flows?,
@@ -37,10 +38,6 @@ pub data Sample {
 
 pub fn Sample.owner(self) -> Reactor? {
   if @origin is :drawn_from(:pure(reactor)) { reactor } else { none }
-}
-
-pub fn Sample.is_analyzed(self) -> Bool {
-  @record.analysis is not none or @unreadable_result is not none
 }
 
 pub fn Sample.figures(self) -> Figures? {
@@ -88,15 +85,20 @@ pub spec fn own_figures(
   figures_for(setup, (try record.analysis).readings, flows)
 }
 
+spec fn has_result(sample: Sample, log: Log) -> Bool {
+  sample.record.analysis is not none or log.unreadable_events.has(:result(sample.id))
+}
+
 spec fn is_judged_for(sample: Sample, reactor: Reactor, log: Log, setup: Setup) -> Bool {
   drawn = sample.record.drawn else return false
   own = own_figures(sample.id, sample.record, reactor, log, setup)
-  has_result = sample.record.analysis is not none or log.unreadable_events.has(:result(sample.id))
+  unreadable_on = log.unreadable_events.get(:result(sample.id))
   is_old_enough = is_broken_in(sample.record, reactor, log, setup)
   sample.flows == flows_in_force(log.rig, reactor, drawn.moment) and match sample.outcome {
     :nobodys => false
-    :waiting => not has_result
-    :incalculable(_) => has_result and own is none
+    :waiting => not has_result(sample, log)
+    :unreadable_result(line_number) => unreadable_on == line_number
+    :incalculable(_) => has_result(sample, log) and unreadable_on is none and own is none
     :unbalanced(found) => own == found and not carbon_adds_up(found, setup.tolerance)
     :breaking_in(found) => own == found
       and carbon_adds_up(found, setup.tolerance)
@@ -113,6 +115,7 @@ spec fn follows_rules(sample: Sample, log: Log, setup: Setup) -> Bool {
   }
 
   has_right_owner
+    and sample.is_analyzed == has_result(sample, log)
     and if sample.origin is :drawn_from(:pure(reactor)) {
       is_judged_for(sample, reactor, log, setup)
     } else {
@@ -181,16 +184,18 @@ fn assess(
   claim result.id == id and identical(result.record, record) and result.is_rejected == is_rejected
   claim follows_rules(result, log, setup)
 
+  unreadable_draw = log.unreadable_events.get(:draw(id))
   unreadable_result = log.unreadable_events.get(:result(id))
-  origin = trace_origin(record, log.unreadable_events.get(:draw(id)), gases)
+  is_analyzed = record.analysis is not none or unreadable_result is not none
+  origin = trace_origin(record, unreadable_draw, gases)
   if origin is :drawn_from(:pure(reactor)) and record.drawn is some(drawn) {
     flows = log.rig.flows_at(reactor, drawn.moment)
     charge = charges.in_place(setup, log, reactor, drawn.moment)
       else panic("a reactor's gas flows only once a charge has begun")
     outcome = judge(record, unreadable_result, flows, drawn.moment - charge.start, setup)
-    Sample { id, record, unreadable_result, origin, flows, outcome, is_rejected }
+    Sample { id, record, is_analyzed, origin, flows, outcome, is_rejected }
   } else {
-    Sample { id, record, unreadable_result, origin, flows: none, outcome: :nobodys, is_rejected }
+    Sample { id, record, is_analyzed, origin, flows: none, outcome: :nobodys, is_rejected }
   }
 }
 
@@ -213,10 +218,7 @@ fn judge(
   age: Duration,
   setup: Setup,
 ) -> Outcome {
-  if unreadable_result is some(line_number) {
-    return :incalculable("its result on line {line_number} of the log can't be read")
-  }
-
+  if unreadable_result is some(line_number) { return :unreadable_result(line_number) }
   analysis = record.analysis else return :waiting
   found = calculate(setup, analysis.readings, flows) catch e { return :incalculable(e.reason) }
   if not found.is_balanced(setup.tolerance) { return :unbalanced(found) }

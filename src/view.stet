@@ -117,7 +117,7 @@ pub fn show(edit app: App) {
 fn header(bench: Bench) {
   now = bench.log.times.latest
     else return ui.label("Catalyst Bench Monitor: nothing is logged yet", style: strong)
-  waiting = bench.samples.count(sample => not sample.is_analyzed())
+  waiting = bench.samples.count(sample => not sample.is_analyzed)
   ui.row(gap: 2, () => {
     ui.styled_text(valve_state(bench, now.moment), wraps: false, width: :fill)
     ui.label("{waiting} in analyzer")

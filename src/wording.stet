@@ -114,7 +114,7 @@ pub fn status(sample: Sample) -> Status {
     :balanced(_) => :counted
     :breaking_in(_) => :break_in
     :unbalanced(_) => :carbon_miss
-    :incalculable(_) => :incalculable
+    :unreadable_result(_) | :incalculable(_) => :incalculable
     :waiting => :waiting
     :nobodys => if sample.origin is :drawn_from(:mixed(_, _)) { :unflushed } else { :unassigned }
   }
@@ -132,6 +132,8 @@ pub fn explanation(sample: Sample, bench: Bench) -> Text {
   reason = match sample.outcome {
     :nobodys => "Counts for nobody: {origin}."
     :waiting => "{origin}: its result hasn't come yet."
+    :unreadable_result(line_number) =>
+      "{origin}: can't be calculated, as {unreadable("result", line_number)}."
     :incalculable(why) => "{origin}: can't be calculated, as {why}."
     :unbalanced(found) =>
       "{origin}: carbon is {found.carbon}%, outside 100 ± {F64(setup.tolerance)}."
@@ -151,6 +153,10 @@ fn origin_text(sample: Sample, bench: Bench) -> Text {
     :never_drawn => "the log doesn't say when it was drawn"
     :analyzed_before_drawn => "its result is dated before it was drawn"
     :contradicted => "the log has two draws or two results with this id"
-    :unreadable_draw(line_number) => "its draw on line {line_number} of the log can't be read"
+    :unreadable_draw(line_number) => unreadable("draw", line_number)
   }
+}
+
+fn unreadable(event: Str, line_number: Int) -> Text {
+  "its {event} on line {line_number} of the log can't be read"
 }
