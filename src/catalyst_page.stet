@@ -93,7 +93,7 @@ fn graphed_sample(sample: Sample, app: App, reactor: Reactor) -> Graphed? {
 
   if sample.owner() != reactor { return none }
   drawn = try sample.record.drawn
-  spot = Spot { at: drawn.moment, value: F64(app.measure.of_figures(try sample.figures())) }
+  spot = Spot { at: drawn.moment, value: F64(app.measure.trend_value(try sample.figures())) }
   status = wording.status(sample)
   (is_counted, is_selected) = (status is :counted, app.selected == sample.id)
   style = if is_counted { wording.reactor_style(reactor) } else { status.style }

@@ -12,7 +12,7 @@ pub data Figure { value: Percent, shown: ShownPercent }
 
 // A formula's arithmetic can leave an exact half short by this share of the answer, or of the 100
 // that it may have been taken from.
-const rounding_share = 1e-13
+const half_slack_share = 1e-13
 
 // Returns none if it's too large to hold.
 pub fn Figure.from_answer(answer: F64) -> Figure? {
@@ -21,7 +21,7 @@ pub fn Figure.from_answer(answer: F64) -> Figure? {
   value = try Percent.from_float(answer, :half_even)
 
   // For a huge answer, that share would reach the digits that are shown.
-  slack = answer.abs().clamp(100.0, 1e8) * rounding_share
+  slack = answer.abs().clamp(100.0, 1e8) * half_slack_share
   shown =
     ShownPercent.from_float(if answer < 0.0 { answer - slack } else { answer + slack }, :half_up)
   Figure { value, shown: shown else panic("it fits with more decimals") }

@@ -3,13 +3,13 @@ import ./figures { Percent }
 import ./trend { Line, Measure, Observation, Point }
 
 // A half-life is ranked as it's shown, so it's only kept to that precision.
-pub type Hours = Decimal(1)
+pub type HalfLifeHours = Decimal(1)
 
 pub type HalfLife =
-  | about(estimate: Hours, low: Hours, high: Hours)
-  | over(low: Hours)
+  | about(estimate: HalfLifeHours, low: HalfLifeHours, high: HalfLifeHours)
+  | over(low: HalfLifeHours)
   // It fell to below half within this time, which the fit doesn't show.
-  | under(Hours)
+  | under(HalfLifeHours)
   | no_decline
   | too_few
 
@@ -27,16 +27,16 @@ pub fn Curve.value_at(self, moment: Moment) -> F64 { @logarithm.value_at(moment)
 pub data Decay { fitted_count: Size, curve: Curve?, half_life: HalfLife }
 
 // What it's ranked by.
-pub spec fn low_end(found: HalfLife) -> Hours? {
+pub spec fn low_end(found: HalfLife) -> HalfLifeHours? {
   if found is :about(_, low, _) | :over(low) | :under(low) { low } else { none }
 }
 
 // The first value is at least 4, and from this one on, every value is below half of that.
 spec fn is_halved_from(points: [Point], measure: Measure, from: Int) -> Bool {
   if not 0 <= from < points.size { return false }
-  first = measure.of_figures(points[0].figures)
+  first = measure.trend_value(points[0].figures)
   first >= 4 and every i in from..points.size {
-    2 * measure.of_figures(points[i].figures).units < first.units
+    2 * measure.trend_value(points[i].figures).units < first.units
   }
 }
 
@@ -56,7 +56,7 @@ spec fn squares_with(found: HalfLife, micros_to_halve: Int) -> Bool {
 
 // The points are in the order of drawing.
 pub fn fit(points: [Point], measure: Measure) -> Decay {
-  spec large = points.filter(point => measure.of_figures(point.figures) >= 2)
+  spec large = points.filter(point => measure.trend_value(point.figures) >= 2)
   claim result.fitted_count == large.size
   claim (result.half_life is :too_few)
     == (large.size < 5 or every point in large { point.drawn == large[0].drawn })
@@ -72,11 +72,11 @@ pub fn fit(points: [Point], measure: Measure) -> Decay {
     any from in 1..points.size { halves_at(points, measure, from) }
   }
 
-  fitted = points.filter(point => measure.of_figures(point.figures) >= least_value)
+  fitted = points.filter(point => measure.trend_value(point.figures) >= least_value)
 
   // The logarithm of a small value is far less certain, which these weights make up for.
   observations = fitted.map(point => {
-    value = F64(measure.of_figures(point.figures))
+    value = F64(measure.trend_value(point.figures))
     Observation { at: point.drawn, value: value.ln(), weight: value * value }
   })
 
@@ -104,11 +104,11 @@ fn time_to_halve(points: [Point], measure: Measure) -> Duration? {
 
   claim result is none or any from in 1..points.size { halves_at(points, measure, from) }
 
-  first = measure.of_figures((try points.first()).figures)
+  first = measure.trend_value((try points.first()).figures)
   if first < least_to_halve { return none }
 
   half = first.div(2, :up)
-  last_high = points.find_last_where(point => measure.of_figures(point.figures) >= half)
+  last_high = points.find_last_where(point => measure.trend_value(point.figures) >= half)
     else panic("the first value is one")
   prove last_high + 1 == points.size or halves_at(points, measure, last_high + 1)
   (try points.get(last_high + 1)).drawn - points[0].drawn
@@ -122,7 +122,8 @@ fn HalfLife.held_to(self, taken: Duration) -> HalfLife {
   if self is :about(_, low, _) | :over(low) and low.units <= twice_in_tenths { return self }
 
   :under(
-    Hours.from_ratio(taken.micros(), 1h.micros(), :half_up) else panic("any time fits, in hours")
+    HalfLifeHours.from_ratio(taken.micros(), 1h.micros(), :half_up)
+      else panic("any time fits, in hours")
   )
 }
 
@@ -133,7 +134,7 @@ fn from_rate(rate: F64, error: F64) -> HalfLife {
 }
 
 // Returns none for an end that's open.
-fn hours_to_halve(rate: F64) -> Hours? {
+fn hours_to_halve(rate: F64) -> HalfLifeHours? {
   hours = 2.0.ln() / rate
-  if 0.0 < hours <= longest_hours { Hours.from_float(hours, :half_even) } else { none }
+  if 0.0 < hours <= longest_hours { HalfLifeHours.from_float(hours, :half_even) } else { none }
 }

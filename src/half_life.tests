@@ -90,8 +90,8 @@ test "however a charge falls to below half, it reads at most twice as long as th
   fallen = (remnants + [last]).map(share => Percent.units(level * share * 100))
   found = hourly(held + fallen).half_life
   expect found is not (:no_decline | :too_few)
-  if found is :about(_, low, _) | :over(low) { expect low <= Hours(2 * held.size) }
-  if found is :under(hours) { expect hours == Hours(held.size) }
+  if found is :about(_, low, _) | :over(low) { expect low <= HalfLifeHours(2 * held.size) }
+  if found is :under(hours) { expect hours == HalfLifeHours(held.size) }
 }
 
 test "exactly half isn't below half" {

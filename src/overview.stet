@@ -58,7 +58,7 @@ pub fn show(app: App) {
 }
 
 fn spots(points: [Point], measure: Measure) -> List<Spot> {
-  points.map(point => Spot { at: point.drawn, value: F64(measure.of_figures(point.figures)) })
+  points.map(point => Spot { at: point.drawn, value: F64(measure.trend_value(point.figures)) })
 }
 
 // Every tile has the same axes, so that their slopes can be compared by eye.

@@ -5,7 +5,7 @@ import ./charges
 import ./samples { Sample }
 import ./wording
 
-type Hours = Decimal(2)
+type AgeHours = Decimal(2)
 
 const heading = "sample,drawn,reactor,catalyst,charge,hours,conversion,yield,carbon,status\n"
 
@@ -54,11 +54,11 @@ fn fields(sample: Sample, bench: Bench) -> List<Text> {
   row
 }
 
-fn hours(age: Duration) -> Hours {
+fn hours(age: Duration) -> AgeHours {
   // A hundredth of an hour is 36 seconds, and a half is rounded up.
   claim if age >= 0s {
     -18_000_000 <= age.micros() - result.units * 36_000_000 < 18_000_000
   }
 
-  Hours.from_ratio(age.micros(), 1h.micros(), :half_up) else panic("any age fits, in hours")
+  AgeHours.from_ratio(age.micros(), 1h.micros(), :half_up) else panic("any age fits, in hours")
 }

@@ -6,8 +6,10 @@ import ./samples { Sample }
 
 pub type Measure = conversion | yield
 
-pub fn Measure.of_figures(self, figures: Figures) -> Percent { @figure(figures).value }
+// Returns the number that's graphed and fitted, which has more decimals than are shown.
+pub fn Measure.trend_value(self, figures: Figures) -> Percent { @figure(figures).value }
 
+// Returns the whole figure, which also has the number that's shown.
 pub fn Measure.figure(self, figures: Figures) -> Figure {
   match self {
     :conversion => figures.conversion
@@ -80,14 +82,14 @@ pub fn Line.value_at(self, moment: Moment) -> F64 {
 
 // Misses that are less than this share of the values come from the arithmetic, and not from the
 // samples. Without it, a perfect fit would have an error such as 0.0000000000000012.
-const rounding_share = 1e-9
+const perfect_fit_share = 1e-9
 
 // Fits by least squares, in percentage points. Returns none unless the points were drawn at two or
 // more moments.
 pub fn fit(points: [Point], measure: Measure) -> Line? {
   fit_weighted(points.map(point => Observation {
     at: point.drawn,
-    value: F64(measure.of_figures(point.figures)),
+    value: F64(measure.trend_value(point.figures)),
     weight: 1.0,
   }))
 }
@@ -108,7 +110,7 @@ pub fn fit_weighted(all: [Observation]) -> Line? {
   per_hour = total(terms, (x, y) => (x - mean_x) * (y - mean_y)) / spread
   level = mean_y - per_hour * mean_x
   misses = total(terms, (x, y) => (y - level - per_hour * x).powi(2))
-  is_perfect = misses < rounding_share.powi(2) * total(terms, (_, y) => y * y)
+  is_perfect = misses < perfect_fit_share.powi(2) * total(terms, (_, y) => y * y)
   scatter = if is_perfect { 0.0 } else { misses }
   error: F64? = if all.size > 2 { (scatter / F64(all.size - 2) / spread).sqrt() } else { none }
   Line { start, level, per_hour, error }
