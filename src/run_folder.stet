@@ -76,7 +76,7 @@ pub fn RunFolder.follow_rejections(self, edit bench: Bench) -> ignorable Bool {
   claim io.read returned _ or identical(bench, old bench)
 
   saved = io.read(@rejections_path()) catch io.Error { reason: :missing, .. } {
-    @check_folder()
+    @fail_if_setup_and_log_are_missing()
     return false
   }
 
@@ -102,13 +102,12 @@ pub fn RunFolder.save_decision(self, edit bench: Bench, id: Str, decision: Decis
   }
 
   path = @rejections_path()
-  if may_lead_to(path, @log_path()) or may_lead_to(path, @setup_path()) {
-    fail io.error(path, :link)
-  }
+  refuse_if_decision_reaches(path, @log_path())
+  refuse_if_decision_reaches(path, @setup_path())
 
   var ids = Set<Text>()
   io.update(path, wait: turn_wait, saved => {
-    if saved is none { @check_folder() }
+    if saved is none { @fail_if_setup_and_log_are_missing() }
     earlier = if saved is some(bytes) { @parse_ids(bytes) } else { bench.rejected }
     ids = decision.applied(earlier, id)
     text = ids.map(each => "{each}\n").join("")
@@ -139,18 +138,25 @@ pub fn RunFolder.save_export(self, bench: Bench) {
   }
 
   path = @export_path(bench.setup)
-  if not io.exists(@rejections_path()) { @check_folder() }
+  if not io.exists(@rejections_path()) { @fail_if_setup_and_log_are_missing() }
   if io.stat_no_follow(path)?.kind == :link { fail io.error(path, :link) }
 
-  spare(@log_path(), path)
-  spare(@setup_path(), path)
-  spare(@rejections_path(), path)
+  refuse_if_export_reaches(path, @log_path())
+  refuse_if_export_reaches(path, @setup_path())
+  refuse_if_export_reaches(path, @rejections_path())
   io.save(path, spreadsheet.text(bench))
 }
 
-// Fails if saving to `path` could replace or create `own`. While that's missing, nothing shows
-// whether the disk tells capitals from small letters.
-fn spare(own: Path, path: Path) {
+// Fails if saving a decision to `path` could change or create `own`. It's saved through any link
+// that's at `path`.
+fn refuse_if_decision_reaches(path: Path, own: Path) {
+  if may_lead_to(path, own) { fail io.error(path, :link) }
+}
+
+// Fails if saving an export to `path` could change or create `own`. That's never saved through a
+// link, but `own` may be a link to it. While `own` is missing, nothing shows whether the disk tells
+// capitals from small letters.
+fn refuse_if_export_reaches(path: Path, own: Path) {
   (own_name, name) = (file_name(own), file_name(path))
   is_in_use = name == own_name
     or may_lead_to(own, path)
@@ -169,9 +175,9 @@ fn may_lead_to(path: Path, other: Path) -> Bool fails io.Error {
     or io.exists(path) and io.stat(path) is none and io.stat(other) is none
 }
 
-// Given that the rejections are missing, this fails if the setup and the log are too. The whole
-// folder is then away, as when a drive is unmounted, which may leave an empty one behind.
-fn RunFolder.check_folder(self) fails io.Error {
+// If the rejections are missing too, the whole folder is away, as when a drive is unmounted, which
+// may leave an empty one behind.
+fn RunFolder.fail_if_setup_and_log_are_missing(self) fails io.Error {
   if not (io.exists(@setup_path()) or io.exists(@log_path())) { fail io.error(@path, :missing) }
 }
 
