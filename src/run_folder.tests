@@ -6,13 +6,33 @@ import ./fixtures { bench_of, log_text, setup_text, setup_with, simple_setup }
 
 with Fs, Disk, FileInfo, FileControl = FakeDisk.new()
 
+const start: [Str] = ["0 flow 1 in=60 out=60", "0 flow 2 in=60 out=60", "0 valve 1", "5 sample 1"]
+
 const input_names: [Str] = ["rig.log", "setup.txt"]
 const own_names: [Str] = ["rig.log", "setup.txt", "rejected.txt"]
 
-// Each is none if that file can't be read.
-fn contents(names: [Str]) -> List<Text?> {
-  names.map(name => some(io.read_text("run/{name}")) catch _ { none })
-}
+// Several of these are the same length, so that a correction needn't change the file's size.
+const some_lines: [Str] = [
+  "3 valve 1",
+  "3 valve 2",
+  "3 valve ?",
+  "8 sample 2",
+  "9 sample 2",
+  "9 result 1 A=60 B=40",
+]
+
+type Choice = Int where 0 <= it < some_lines.size
+
+type Step =
+  | append(Choice)
+  | correct(place: u8, Choice)
+  | delete(place: u8)
+  | lose_log
+  // A drive that's unmounted may leave an empty folder behind.
+  | lose_folder(leaves_empty_one: Bool, Decision)
+  | decide(is_first: Bool, Decision)
+
+type Steps = List<Step> where it.size <= 12
 
 fn new_run() -> (RunFolder, Bench) {
   io.make_folders("run")
@@ -20,15 +40,30 @@ fn new_run() -> (RunFolder, Bench) {
   (RunFolder.new("run"), Bench.new(simple_setup()))
 }
 
+// A run that has all three of its own files.
+fn full_run() -> RunFolder {
+  (folder, _) = new_run()
+  io.save("run/rig.log", log_text(start))
+  io.save("run/rejected.txt", "1\n")
+  folder
+}
+
+fn bench_exporting_to(name: Str) -> Bench { bench_of(start, setup_with("export: {name}")) }
+
 // As another monitor would, or an earlier session.
 fn decide_elsewhere(id: Str, decision: Decision) {
   var other = Bench.new(simple_setup())
   RunFolder.new("run").save_decision(edit other, id, decision)
 }
 
+// Each is none if that file can't be read.
+fn contents(names: [Str]) -> List<Text?> {
+  names.map(name => some(io.read_text("run/{name}")) catch _ { none })
+}
+
 fn Bench.owners(self) -> List<Int?> { @samples.map(sample => sample.owner()) }
 
-const start: [Str] = ["0 flow 1 in=60 out=60", "0 flow 2 in=60 out=60", "0 valve 1", "5 sample 1"]
+// Following the files.
 
 test "a log that arrives in any pieces is read as if it were whole" (sizes: List<u8>) {
   run_as_written()
@@ -64,29 +99,6 @@ test "a log that's corrected or emptied is read again" {
   folder.follow_log(edit bench)
   expect bench.samples.is_empty()
 }
-
-// Several of these are the same length, so that a correction needn't change the file's size.
-const some_lines: [Str] = [
-  "3 valve 1",
-  "3 valve 2",
-  "3 valve ?",
-  "8 sample 2",
-  "9 sample 2",
-  "9 result 1 A=60 B=40",
-]
-
-type Choice = Int where 0 <= it < some_lines.size
-
-type Step =
-  | append(Choice)
-  | correct(place: u8, Choice)
-  | delete(place: u8)
-  | lose_log
-  // A drive that's unmounted may leave an empty folder behind.
-  | lose_folder(leaves_empty_one: Bool, Decision)
-  | decide(is_first: Bool, Decision)
-
-type Steps = List<Step> where it.size <= 12
 
 test "whatever happens to the files, a monitor agrees with a fresh reading of them" (steps: Steps) {
   run_as_written()
@@ -143,6 +155,8 @@ test "whatever happens to the files, a monitor agrees with a fresh reading of th
     expect bench.samples == fresh.samples and bench.log.problems == fresh.log.problems
   }
 }
+
+// Saving decisions.
 
 test "decisions are saved, and making one twice does no harm" {
   var (folder, bench) = new_run()
@@ -238,15 +252,7 @@ test "a crash or a power cut loses no rejection that was saved, and invents none
     or not is_saved and bench.rejected == Set.of(["old"])
 }
 
-fn bench_exporting_to(name: Str) -> Bench { bench_of(start, setup_with("export: {name}")) }
-
-// A run that has all three of its own files.
-fn full_run() -> RunFolder {
-  (folder, _) = new_run()
-  io.save("run/rig.log", log_text(start))
-  io.save("run/rejected.txt", "1\n")
-  folder
-}
+// Saving exports.
 
 test "an export replaces the file that has its name, and leaves no other behind" {
   folder = full_run()
