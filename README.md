@@ -1,12 +1,51 @@
 # Catalyst Bench Monitor
 
-A full-screen terminal program for a bench on which eight reactors share one gas analyzer. It never drives the valve. It follows the rig's log, decides whose gas each delayed result describes, works out conversion, yield and the carbon balance from your formulas, graphs each catalyst's decline, and ranks the catalysts by half-life.
+This is a full-screen terminal program for chemists who test eight catalysts with one gas analyzer. A valve connects the reactors to the analyzer in turn, and each result comes minutes after its sample was drawn, so it's easy to credit the wrong catalyst.
+
+The monitor follows the log that the rig's software writes, and decides whose gas each result describes. From your formulas, it works out conversion, yield and the carbon balance. It graphs each catalyst's decline, ranks the catalysts by half-life, and lets you reject doubtful samples. It never drives the valve.
+
+## Try it
+From the project's folder, in a terminal of at least 80 by 24, build the monitor and open the example run:
 
     stet build -o tmp/benchmon
-    tmp/benchmon --demo     # a simulated rig, which saves nothing
-    tmp/benchmon example    # a run's folder
+    tmp/benchmon example
 
-| Key | Action |
+The first page has a tile for each reactor, and begins like this:
+
+    Valve on 2  flushed                     1 in analyzer  as of 2027-01-07 12:18:00
+    Latest conversion, and the current charge's half-life          graphs span 3.0 h
+    ╭ 1 Ni/Al2O3 ──────╮╭ ▶ 2 Ni/CeO2 ─────╮╭ 3 Ni/SiO2 ───────╮╭ 4 Ni-Fe/MgO ─────╮
+    │66.30%     too few││83.95%     too few││no good result    ││no good result    │
+    │85┤               ││85┤ ⠁   ⠐    ⠐    ││                  ││                  │
+    │80┤               ││80┤               ││                  ││                  │
+    │  │⡀              ││  │               ││                  ││                  │
+    │75┤     ⡀         ││75┤               ││                  ││                  │
+    │70┤               ││70┤               ││                  ││                  │
+    │65┤              ⠠││65┤               ││                  ││                  │
+    │33.0 mL/min    3/4││28.4 mL/min    3/3││flow unknown   0/0││flow unknown   0/0│
+    ╰──────────────────╯╰──────────────────╯╰──────────────────╯╰──────────────────╯
+
+A *charge* is one filling of a reactor with catalyst. Reactor 1's has a latest conversion of 66.30%. Three of its four analyzed samples count, which is too few for a half-life. Press `1` and then Down to read the account of the one that doesn't:
+
+    Sample 6. Reactor 1, Ni/Al2O3: carbon is 90.04%, outside 100 ± 3.
+
+Press `e` to export, and the screen says "Saved 9 samples to samples.csv." Press `q` to quit. Then `cat example/samples.csv` prints:
+
+    sample,drawn,reactor,catalyst,charge,hours,conversion,yield,carbon,status
+    1,2027-01-07T09:08:00+01:00,1,Ni/Al2O3,1,0.13,75.01,72.00,99.68,counted
+    2,2027-01-07T09:11:00+01:00,,,,,,,,not flushed
+    3,2027-01-07T09:18:00+01:00,2,Ni/CeO2,1,0.30,84.98,84.14,100.04,counted
+    4,2027-01-07T10:08:00+01:00,1,Ni/Al2O3,1,1.13,71.99,68.93,99.90,counted
+    5,2027-01-07T10:18:00+01:00,2,Ni/CeO2,1,1.30,84.56,83.46,99.86,counted
+    6,2027-01-07T11:08:00+01:00,1,Ni/Al2O3,1,2.13,72.14,59.35,90.04,carbon miss
+    7,2027-01-07T11:18:00+01:00,2,Ni/CeO2,1,2.30,83.95,83.07,100.11,counted
+    8,2027-01-07T12:08:00+01:00,1,Ni/Al2O3,1,3.13,66.30,62.99,100.16,counted
+    9,2027-01-07T12:18:00+01:00,2,Ni/CeO2,1,3.30,,,,in analyzer
+
+To see half-lives and a full ranking, run `tmp/benchmon --demo`, which follows a simulated rig. To follow your own rig, give the monitor a folder like the one that's described below.
+
+## Keys
+| Key | What it shows or does |
 |-|-|
 | `b`, Esc | The bench: each reactor's current charge and its half-life, on the same axes |
 | `1` to `8` | One reactor's current half-life and rates, and the graph and samples of all its charges |
@@ -19,12 +58,12 @@ A full-screen terminal program for a bench on which eight reactors share one gas
 | `p` | Lines of the log that can't be used |
 | `?`, `q` | Help, quit |
 
-It's laid out for 80 by 24 or larger.
-
 ## A run's folder
-Give each run a folder of its own.
+Give each run a folder of its own. You write its setup.txt, the rig's software writes its rig.log, and the monitor writes its rejected.txt.
 
-**setup.txt** has the catalysts' names, the flush volume, the carbon tolerance and your formulas, which can use `+ - * /` and parentheses. Start from [example/setup.txt](example/setup.txt), which explains each line. The example's yield is a share of the feed, and your formula can make it a share of the feed that reacted. A reactor with no `reactor` line is "unnamed", but a blank one, such as `reactor 1:`, gives an empty name. The file is checked every second, and a change applies to the whole run, as a restart would. If it goes missing or can't be used, the monitor keeps the last good one and says why. It won't start without a good one.
+**setup.txt** has the catalysts' names, the flush volume, the carbon tolerance and your formulas, which can use `+ - * /` and parentheses. Start from [example/setup.txt](example/setup.txt), which explains each line. The example's yield is a share of the feed, and your formula can make it a share of the feed that reacted. A reactor with no `reactor` line is "unnamed", but a blank one, such as `reactor 1:`, gives an empty name.
+
+The file is checked every second, and a change applies to the whole run, as a restart would. If it goes missing or can't be used, the monitor keeps the last good one and says why. It won't start without a good one.
 
 It can also have these lines:
 
@@ -59,11 +98,7 @@ A line that begins with `#` is a comment. To comment out a line, put only `#` ma
 ## Exports
 On any page, `e` saves the samples of the table at `s`, oldest first, as the screen knows them. The file goes in the run's folder, and replaces any that has its name, without asking. The screen says how many it saved, or why it couldn't, until the next key. A save that fails leaves the earlier file whole. It never replaces the log, the setup, rejected.txt or a link, and the demo saves nothing.
 
-    sample,drawn,reactor,catalyst,charge,hours,conversion,yield,carbon,status
-    a,2027-01-07T09:01:00Z,,,,,,,,not flushed
-    b,2027-01-07T09:30:00Z,1,Ni/Al2O3,1,0.50,80.00,78.00,100.00,counted
-
-`drawn` is the time as the log wrote it. `catalyst` and `charge` are the name and number of the sample's charge, and `hours` is how long that had run at the draw, with halves rounded up. The figures and the status read as in the table, and whatever a sample lacks is empty. The file is UTF-8, and a field with a comma or a double quote goes in double quotes, with its own doubled.
+In the file, which the example above shows, `drawn` is the time as the log wrote it. `catalyst` and `charge` are the name and number of the sample's charge, and `hours` is how long that had run at the draw, with halves rounded up. The figures and the status read as in the table, and whatever a sample lacks is empty. It's UTF-8, and a field with a comma or a double quote goes in double quotes, with its own doubled.
 
 ## Half-lives
 A charge's half-life is how long it takes to lose half of its conversion or yield. It's fitted to the counted samples whose value is at least 2, by least squares on ln(value), with each weighted by its value squared. Its range is two standard errors of the slope each way, and an end is open unless it's between 0 and 100,000 hours.
