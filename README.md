@@ -155,58 +155,27 @@ The ones that you're likeliest to meet come first.
 - A named pipe in place of setup.txt or rejected.txt hangs the monitor, and neither `q` nor Ctrl-C ends it. One in place of rig.log reads as an empty log.
 
 ## What's proved
-These start from the log's lines, and from the setup and the rejections as they were read. They say what's worked out if the monitor doesn't panic, and not that it never does. How that's then drawn on the screen, or written in an export, is only tested.
+The proofs start from the log's lines, and from the setup and the rejections as they were read. They say what the monitor works out if it doesn't panic, and not that it never does.
 
-**Reading the log**
-- Every line in the format above is accepted and read as written, with flows rounded to 0.001 mL/min. The exceptions are a result whose id has an `=`, and a time in a leap second.
-- Any line that isn't accepted, except a blank one or a comment, is listed as a problem by its number. The valve position or flows that it may have hidden become unknown from the times in it. If it has no time of its own, the lines above it stand in, which can be too late (see Limits).
-- A comment is such a problem exactly when it ends in a whole log line, with more than `#` marks and spaces before that, or when what follows one of its carriage returns, up to the next, is a whole line or ends in that way. The line at its end is put in doubt, or else one of those.
-- Each of several writes that are found on a reported line casts the doubt that it would as the only damaged one. Finding them, and which times stand in for one that has none, is only tested.
-- Each line's valve position, flow, draw or result is recorded, at its time and for its reactor or id, and nothing else is. An id is marked as reused exactly when it has two different draws or results.
-- The samples that are counted as gone are exactly those whose ids the log has drawn, in the lines that the monitor has read, and no longer draws.
+- **The log.** Every line in the format above is recorded as written, apart from the two exceptions in Limits. Every other line is reported by its number, unless it's blank or a mere comment. A reported line, and each write that's found on it, makes the valve or flows unknown as [NOTES.md](NOTES.md) describes. The count of samples that have gone from the lines is exact.
+- **Whose sample it is.** A sample is a reactor's exactly when that reactor's gas had flushed the pipe by the draw, since the valve turned to it and since its last charge line. It's nobody's if its draw is missing or was found to be unreadable, or if its lines contradict each other. Each sample is assessed once, and they're kept in the order of drawing.
+- **Figures.** They're the formulas' answers for the sample's own result, and for its own reactor's flows at the draw. A sample has none if its result was found to be unreadable.
+- **Trends.** Charges begin as described above. A charge's trend has each of its good samples once, and those are just the ones that are called "counted". It never has another charge's sample, or one that's unflushed, rejected, in its break-in or a carbon miss.
+- **Half-lives.** Every half-life, curve and rate is fitted to one charge's counted samples alone. "Too few" follows the rule above. A charge that has halved never reads "no decline", or a low end of more than twice the time that it took, and no other charge reads "under". The ranking has every charge that has begun, in the order given above.
+- **Rejections.** A table asks to reject or restore only the selected sample. Neither assessing the samples again nor finding rejected.txt missing restores one.
+- **Files.** A missing or unusable setup changes no sample, and nor does a decision that can't be saved. Only a decision or an export changes a file. Each changes just one, after checking that it isn't another of the run's existing files under a different name.
+- **Exports.** An export is saved only when it's asked for, in one step, from the samples that the screen has. It's reported as saved only if it was. Each row has the name and number of the charge that was in place at the draw, and that charge's hours.
 
-**Whose sample it is**
-- A sample is a reactor's exactly when the valve had been on that reactor, without a break, for long enough to pass the flush volume by the time of the draw, and as much had passed since each of that reactor's charge lines up to then. The exceptions count for nobody: a result with no draw, one dated before its draw, a reused id, and one that an unreadable draw was found to name.
-- Each sample is in the bench's list just once, in the order of drawing. One that counts for nobody has no figures.
-
-**Its figures**
-- They're the answers of the setup's formulas, for the sample's own result and its own reactor's flows at the draw. Conversion and yield are kept to four decimals for trends, and carbon to two.
-- A reactor's result goes without figures only if an unreadable result was found to name its sample, if a formula lacks a value, divides by zero or overflows, if no carbon went in, or if a figure is too large to hold. In the first case it never has any. Finding which samples a damaged line names, and the line's number in their accounts, is only tested.
-
-**Charges**
-- A charge begins at each charge line that the log has reached, at a reactor's earliest readable flow line unless a charge line is as early, and at no other time. It lasts until the next one.
-- A sample is a break-in only if the setup has a break-in, its carbon adds up, and its charge hadn't run that long at the draw. That a reactor's sample has a charge at all is checked on every call.
-
-**Trends, half-lives and the ranking**
-- A reactor's points never include another reactor's sample, an unflushed, break-in or rejected one, or one whose carbon balance misses the tolerance. Each of its other samples that has figures gives one point, in the order of drawing.
-- Each point goes to just one charge, the one in place at its draw. No charge began between the draws of two points that go to the same one.
-- Every half-life, curve and rate is fitted to one charge's points alone. A tile's half-life, and the half-life and rates at the top of a page, are the current charge's. A rate takes all of its points, or the last six.
-- A half-life is "too few" exactly when the charge lacks five points of at least 2 from two moments.
-- A charge that has halved never reads "no decline", or a low end of more than twice the time that it took. Only such a charge reads "under", and with that time to the nearest tenth. That it keeps its fit's reading if the low end is at most twice the time is only tested.
-- The ranking has a row for every charge that has begun and for nothing else, each with that charge's half-life, in the order given above.
-- A sample's status is "counted" exactly when it gives a catalyst a point.
-- A reactor's table has as many rows as it has samples, including carbon misses and rejected ones, and the table at `s` has as many as there are samples in all.
-
-**Rejections and files**
-- A table asks to reject or restore only the selected sample. That this is the highlighted row is only tested.
-- Assessing the samples again, for a changed log or setup, leaves every rejected id rejected.
-- Finding rejected.txt missing restores no sample. That the next `x` or `u` then keeps the other rejections is only tested.
-- Finding the setup missing or unusable changes no sample. Nor does a failed attempt to save a rejection or a restoration.
-- Only a rejection, a restoration or an export changes a file. A rejection or a restoration changes only the file that rejections are read from, after checking that this isn't the log or the setup under another name. An export changes just one file, after checking that it's none of those three.
-- Both checks are proved only for files that are there. Protecting one that's missing is only tested, and so is each file's name, including that an export gets the one in the setup.
-
-**Exports**
-- An export is saved only after one has been asked for. That only `e` asks, and that one press saves just once, is only tested.
-- It's made from the samples that the screen has then, is saved in one step, and is reported as saved only if it was.
-- Given a reactor's list of charges, a sample's row gets the catalyst, number and hours of the one in place at its draw, with halves rounded up. A sample that's no reactor's gets none. That the list is the one that the screen uses is only tested.
+That a reactor's sample has a charge at all is checked on every call.
 
 ## What's only tested
-- Reading setup.txt and following its changes, including the order of operations in a formula, the charge, break-in and export lines, and each charge's name.
-- Following rig.log as it grows, is corrected, is rotated or goes missing.
-- That writes which are cut short, or have run into a comment or each other, leave no wrong valve position or flow.
-- That each conversion and yield reads to the nearest hundredth, with a half rounded away from zero.
-- The arithmetic of the fitted line and its ±, and of a half-life, its range and its curve, including that values below 2 are left out of it.
-- What's drawn: which sample each row shows, the text of each row, rate and half-life, the ranks and the latest values, that no charge is ranked twice, the graphs, the header, the counts on a tile, and that every notice shows on every page.
-- Saving and reading rejections: that `x` and `u` save what they should, that their file is rejected.txt, that other samples' and other monitors' decisions are kept, and that they survive crashes, power cuts and a file or a folder that goes missing.
-- Exporting: that `e` asks for it on every page, that the file has each sample's row once, in order and correctly quoted, that its other fields agree with the table, that the message lasts until the next key, and that a full or failing disk, a crash or a power cut leaves a whole file.
-- Size: a month's log of two million lines is run through the built program, in order, out of order and with the valve left on one reactor. Its setup is changed, it's given up to ten thousand charges, its samples are exported, and its log is rotated. It also has to open promptly on single lines of several megabytes, such as a day's log with bare carriage returns.
+- **The setup.** Reading it is tested, including the order of operations in a formula, the charge, break-in and export lines, and each catalyst's name.
+- **Following the files.** The tests change the setup while the monitor runs, and they extend, correct, rotate and remove the log.
+- **Damaged lines.** The tests cover finding the writes on a line and the samples that they name, and that cut writes leave no wrong valve position or flow.
+- **Arithmetic.** The tests cover rounding to hundredths, the choice between conversion and yield, and the numbers in each rate, half-life and curve. They also check that a charge which has halved keeps its fit's reading when that's near enough.
+- **The screen.** What each key does is tested, and so is all that's drawn: the rows and their highlight, the accounts, ranks, graphs, counts and notices, and that no charge is ranked twice.
+- **Rejections.** The tests check that `x` and `u` save what they should to rejected.txt, and keep other samples' and other monitors' decisions. These have to survive crashes, power cuts and a missing file or folder.
+- **Exports.** The tests check the file's name, rows, quoting and agreement with the table, and that a full or failing disk, a crash or a power cut leaves a whole file. They also check that neither an export nor a decision creates one of the run's other files while that's missing.
+- **Size.** The built program is run on a month's log of two million lines, in and out of order, with up to ten thousand charges, and on single lines of several megabytes.
+
+To check all of this, run `stet prove --thorough`, and then `stet test --thorough --scripts`.
