@@ -192,6 +192,7 @@ pub proof fn each_point_has_one_charge(bench: Bench, reactor: Reactor, point: Po
     transcript.no_draw_is_past_the_latest_time(bench.log.lines, id)
   }
 
+  // The point goes to the last charge that had begun by its draw.
   prove any charge in begun { charge.start.moment <= point.drawn }
   last = begun.find_last_where(charge => charge.start.moment <= point.drawn) else 0
   prove begun[last].holds(point.drawn)
