@@ -132,7 +132,7 @@ The ones that you're likeliest to meet come first.
 - A reported line can move the screen's clock. After `# planned: 2027-01-09T14:00:00Z valve off`, the screen is "as of" the 9th, and any charge up to then has begun.
 - Every word in rejected.txt is an id, even in a note that you add by hand.
 - A file in the run's folder can't be a link to a place outside it, such as the rig's own folder. The screen says only "access is denied", and `e` fails too.
-- A tool that keeps the log's size and modification time hides its correction from a running monitor, as described above. Restart the monitor if the run has finished.
+- If you correct a finished run's log with a tool that keeps its size and modification time, restart the monitor to see the correction.
 
 ### When the log is rotated, or rejected.txt is deleted
 - After a rotation, `e` replaces the full export with just the new log's samples.
@@ -157,13 +157,13 @@ The ones that you're likeliest to meet come first.
 ## What's proved
 The proofs start from the log's lines, and from the setup and the rejections as they were read. They say what the monitor works out if it doesn't panic, and not that it never does.
 
-- **The log.** Every line in the format above is recorded as written, apart from the two exceptions in Limits. Every other line is reported by its number, unless it's blank or a mere comment. A reported line, and each write that's found on it, makes the valve or flows unknown as [NOTES.md](NOTES.md) describes. The count of samples that have gone from the lines is exact.
-- **Whose sample it is.** A sample is a reactor's exactly when that reactor's gas had flushed the pipe by the draw, since the valve turned to it and since its last charge line. It's nobody's if its draw is missing or was found to be unreadable, or if its lines contradict each other. Each sample is assessed once, and they're kept in the order of drawing.
+- **The log.** Every line in the format above is read as written, apart from a result whose id has an `=` and a line in a leap second. Every other line is reported by its number, unless it's blank or a mere comment. An unreadable line, and each write that's found on it, makes the valve or flows unknown as [NOTES.md](NOTES.md) describes. The count of samples that have gone from the lines is exact.
+- **Whose sample it is.** A sample is a reactor's exactly when that reactor's gas had flushed the pipe by the draw, since the valve turned to it and since its last charge line. The exceptions count for nobody: a sample whose draw is missing or was found to be unreadable, and one whose lines contradict each other. Each sample is assessed once, and they're kept in the order of drawing.
 - **Figures.** They're the formulas' answers for the sample's own result, and for its own reactor's flows at the draw. A sample has none if its result was found to be unreadable.
-- **Trends.** Charges begin as described above. A charge's trend has each of its good samples once, and those are just the ones that are called "counted". It never has another charge's sample, or one that's unflushed, rejected, in its break-in or a carbon miss.
+- **Trends.** Charges begin as described above. A charge's trend has each of its good samples once, and those are just the ones that are called "counted". It never has another charge's sample, or one that's unflushed, rejected, in its break-in or a carbon miss. A reactor's table still has as many rows as it has samples.
 - **Half-lives.** Every half-life, curve and rate is fitted to one charge's counted samples alone. "Too few" follows the rule above. A charge that has halved never reads "no decline", or a low end of more than twice the time that it took, and no other charge reads "under". The ranking has every charge that has begun, in the order given above.
 - **Rejections.** A table asks to reject or restore only the selected sample. Neither assessing the samples again nor finding rejected.txt missing restores one.
-- **Files.** A missing or unusable setup changes no sample, and nor does a decision that can't be saved. Only a decision or an export changes a file. Each changes just one, after checking that it isn't another of the run's existing files under a different name.
+- **Files.** A missing or unusable setup changes no sample, and nor does a rejection or a restoration that can't be saved. Only those two and an export change a file. Each changes just one, after checking that it isn't another of the run's three files, if that's there, under a different name.
 - **Exports.** An export is saved only when it's asked for, in one step, from the samples that the screen has. It's reported as saved only if it was. Each row has the name and number of the charge that was in place at the draw, and that charge's hours.
 
 That a reactor's sample has a charge at all is checked on every call.
@@ -175,7 +175,7 @@ That a reactor's sample has a charge at all is checked on every call.
 - **Arithmetic.** The tests cover rounding to hundredths, the choice between conversion and yield, and the numbers in each rate, half-life and curve. They also check that a charge which has halved keeps its fit's reading when that's near enough.
 - **The screen.** What each key does is tested, and so is all that's drawn: the rows and their highlight, the accounts, ranks, graphs, counts and notices, and that no charge is ranked twice.
 - **Rejections.** The tests check that `x` and `u` save what they should to rejected.txt, and keep other samples' and other monitors' decisions. These have to survive crashes, power cuts and a missing file or folder.
-- **Exports.** The tests check the file's name, rows, quoting and agreement with the table, and that a full or failing disk, a crash or a power cut leaves a whole file. They also check that neither an export nor a decision creates one of the run's other files while that's missing.
+- **Exports.** The tests check the file's name, rows, quoting and agreement with the table, and that a full or failing disk, a crash or a power cut leaves a whole file. They also check that no save creates another of the run's three files while that's missing.
 - **Size.** The built program is run on a month's log of two million lines, in and out of order, with up to ten thousand charges, and on single lines of several megabytes.
 
 To check all of this, run `stet prove --thorough`, and then `stet test --thorough --scripts`.
